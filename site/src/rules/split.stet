@@ -1,0 +1,47 @@
+// Splits a cost as evenly as people's limits allow. All money is in whole units, such as dollars.
+
+pub data Payer {
+  // The most that this person can be asked for.
+  room: Size,
+  // What they count as having given already, such as their fare or their work.
+  credit: Size = 0,
+}
+
+// Deals the cost out a dollar at a time, like cards, so no rounding can lose or invent one.
+pub fn split(cost: Size, payers: [Payer]) -> List<Int> {
+  require cost <= payers.sum(payer => payer.room)
+  claim result.size == payers.size and result.sum() == cost
+  claim every i, payer in payers { 0 <= result[i] <= payer.room }
+  claim is_even(result, payers)
+
+  var shares = List.filled(payers.size, 0)
+  for dealt in 0..cost {
+    invariant shares.size == payers.size and shares.sum() == dealt
+    invariant every i, payer in payers { 0 <= shares[i] <= payer.room }
+    invariant is_even(shares, payers)
+
+    next = next_to_pay(shares, payers) else panic("the payers have room for the whole cost")
+    shares[next] += 1
+  }
+
+  shares
+}
+
+// Nobody who pays has given over a dollar more than somebody who has room to spare.
+pub spec fn is_even(shares: [Int], payers: [Payer]) -> Bool {
+  every i, payer in payers {
+    every j, other in payers {
+      if shares[i] > 0 and shares[j] < other.room {
+        payer.credit + shares[i] <= other.credit + shares[j] + 1
+      }
+    }
+  }
+}
+
+// Finds who has given the least, of those who have room. A tie goes to the first of them.
+fn next_to_pay(shares: [Int], payers: [Payer]) -> Int? {
+  require shares.size == payers.size
+
+  with_room = List.filled_by(payers.size, i => i).filter(i => shares[i] < payers[i].room)
+  with_room.min_by(i => payers[i].credit + shares[i])
+}
