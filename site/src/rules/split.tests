@@ -19,7 +19,7 @@ test "a credit lowers a share, but is never paid out" {
 
 test "a free party costs nobody anything" { expect split(0, with_rooms([0, 50])) == [0, 0] }
 
-test "a cost that takes every dollar can still be split" (rooms: List<u8>) {
+test "a cost that takes every dollar can still be split" (rooms: [u8; 6]) {
   limits = rooms.map(room => Int(room))
   expect split(limits.sum(), rooms.map(room => Payer { room })) == limits
 }
