@@ -1,5 +1,6 @@
 import time { Date }
-import ./party { Idea, Money, Party, Task }
+import ./answers { Answers, Offer, Proposal, Stance, Trip }
+import ./party { Hours, Idea, Job, Money, Party, Task }
 
 pub fn june(day: Int) -> Date { Date.of(2027, 6, day) else panic("June has 30 days") }
 
@@ -17,3 +18,19 @@ pub fn party_with(ideas: List<Idea>) -> Party {
     ideas,
   }
 }
+
+// Somebody who lives at home, is free on every date, will do any job, finds every idea fine, and
+// votes for nothing.
+pub fn easygoing(party: Party, budget: Money, hours: Hours = 10) -> Answers {
+  Answers {
+    budget,
+    hours,
+    wishes: Map.of(party.ideas, it => (it.name, Stance.maybe)),
+    dates: Map.of(party.dates, date => (date, Stance.yes)),
+    trips: Map.of(party.places(), place => (place, Trip.fare(0))),
+    jobs: Map.of(Job.all, job => (job, Stance.maybe)),
+    votes: Map.of(Proposal.all, proposal => (proposal, false)),
+  }
+}
+
+pub fn offers_of(answers: [Answers]) -> List<Offer> { answers.map(it => Offer { answers: it }) }

@@ -1,0 +1,93 @@
+// Shares out a celebration's jobs. A sibling is known by their seat, which is their position in
+// the party's list of names.
+import ./answers { Offer }
+import ./party { Task }
+
+pub type Worker = sibling(seat: Int) | hired
+
+pub data Duty { task: Task, worker: Worker }
+
+pub fn hours_worked(roster: [Duty], seat: Int) -> Int {
+  roster.sum(duty => if duty.worker == :sibling(seat) { Int(duty.task.hours) } else { 0 })
+}
+
+pub fn hire_cost(roster: [Duty]) -> Int {
+  roster.sum(duty => if duty.worker is :hired { Int(duty.task.hire else 0) } else { 0 })
+}
+
+// Every task goes to somebody who'd take it on, or to help that can be hired, and nobody works
+// for longer than they offered.
+pub spec fn is_workable(roster: [Duty], tasks: [Task], offers: [Offer]) -> Bool {
+  roster.size == tasks.size
+    and (every i, duty in roster { duty.task == tasks[i] and is_willing(duty, offers) })
+    and (every seat, offer in offers { hours_worked(roster, seat) <= offer.hours() })
+}
+
+spec fn is_willing(duty: Duty, offers: [Offer]) -> Bool {
+  match duty.worker {
+    :sibling(seat) => 0 <= seat < offers.size and offers[seat].answers.on_job(duty.task.job) != :no
+    :hired => duty.task.hire is not none
+  }
+}
+
+// Finds the best way to get the tasks done while spending no more than `spare` on hired help.
+pub fn best_roster(tasks: [Task], offers: [Offer], spare: Int) -> List<Duty>? {
+  claim if result is some(roster) {
+    is_workable(roster, tasks, offers) and hire_cost(roster) <= spare
+  }
+
+  affordable = workable_rosters(tasks, offers).filter(roster => hire_cost(roster) <= spare)
+  affordable.min_by(roster => burden(roster, offers))
+}
+
+// Lists every workable roster, by giving out one task at a time in each way that's open.
+fn workable_rosters(tasks: [Task], offers: [Offer]) -> List<List<Duty>> {
+  claim every roster in result { is_workable(roster, tasks, offers) }
+
+  var rosters: List<List<Duty>> = [[]]
+  for done in 0..tasks.size {
+    invariant every roster in rosters { is_workable(roster, tasks[..done], offers) }
+
+    rosters = rosters.flat_map(roster => with_next_task(roster, tasks[..done + 1], offers))
+  }
+
+  rosters
+}
+
+// Lists the ways to add the last of the tasks to a roster that covers the others.
+fn with_next_task(roster: [Duty], tasks: [Task], offers: [Offer]) -> List<List<Duty>> {
+  proved require tasks.size > 0 and is_workable(roster, tasks[..tasks.size - 1], offers)
+  claim every longer in result { is_workable(longer, tasks, offers) }
+
+  task = tasks[roster.size]
+  var rosters = List<List<Duty>>()
+  for seat, offer in offers {
+    has_time = hours_worked(roster, seat) + task.hours <= offer.hours()
+    if has_time and offer.answers.on_job(task.job) != :no {
+      rosters.push(roster.list() + [Duty { task, worker: :sibling(seat) }])
+    }
+  }
+
+  if task.hire is not none {
+    rosters.push(roster.list() + [Duty { task, worker: :hired }])
+  }
+
+  rosters
+}
+
+// What a roster asks of the family, with what matters most first: hours beyond anybody's first
+// answer, money for hired help, jobs that aren't done gladly, and then how lopsided the work is.
+fn burden(roster: [Duty], offers: [Offer]) -> (Int, Int, Int, Int) {
+  var overtime = 0, lopsidedness = 0
+  for seat, offer in offers {
+    hours = hours_worked(roster, seat)
+    overtime += max(0, hours - offer.answers.hours)
+    lopsidedness += hours * hours
+  }
+
+  chores = roster.count(duty => {
+    duty.worker is :sibling(seat) and offers[seat].answers.on_job(duty.task.job) != :yes
+  })
+
+  (overtime, hire_cost(roster), chores, lopsidedness)
+}
