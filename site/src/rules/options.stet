@@ -1,0 +1,71 @@
+// Tests each celebration against what the siblings have offered, and picks the best that fits.
+import time { Date }
+import ./answers { Offer }
+import ./party { Idea, Party }
+import ./roster { Duty, best_roster, hire_cost, is_workable }
+
+// A celebration with its date and its jobs worked out.
+pub data Option { idea: Idea, date: Date, roster: List<Duty> }
+
+pub fn Option.cost(self) -> Int { @idea.cost + hire_cost(@roster) }
+
+// Everybody can come, the jobs get done, and what's left after their fares covers the cost.
+pub spec fn fits(option: Option, offers: [Offer]) -> Bool {
+  (every offer in offers {
+    can_join(offer, option.idea) and offer.is_free_on(option.date)
+  })
+    and is_workable(option.roster, option.idea.tasks, offers)
+    and option.cost() <= offers.sum(offer => room(offer, option.idea))
+}
+
+// What somebody can put toward a celebration once they've paid to get there.
+pub fn room(offer: Offer, idea: Idea) -> Size {
+  max(0, offer.money() - offer.answers.fare(idea.place))
+}
+
+// The same, without any money that they conceded in the second round.
+pub fn first_room(offer: Offer, idea: Idea) -> Size {
+  max(0, offer.answers.budget - offer.answers.fare(idea.place))
+}
+
+fn can_join(offer: Offer, idea: Idea) -> Bool {
+  offer.answers.wish(idea.name) != :no
+    and offer.answers.can_reach(idea.place)
+    and offer.answers.fare(idea.place) <= offer.money()
+}
+
+// How many siblings said that they'd love it.
+pub fn hearts(idea: Idea, offers: [Offer]) -> Int {
+  offers.count(offer => offer.answers.wish(idea.name) == :yes)
+}
+
+// Of the dates that everybody can make, finds the nearest to the anniversary.
+pub fn best_date(party: Party, offers: [Offer]) -> Date? {
+  claim if result is some(date) {
+    party.dates.has(date) and every offer in offers { offer.is_free_on(date) }
+  }
+
+  open = party.dates.filter(date => offers.all(offer => offer.is_free_on(date)))
+  open.min_by(date => (date.day_number() - party.anniversary.day_number()).abs())
+}
+
+pub fn try_idea(party: Party, idea: Idea, offers: [Offer]) -> Option? {
+  claim if result is some(option) { identical(option.idea, idea) and fits(option, offers) }
+
+  if not offers.all(offer => can_join(offer, idea)) { return none }
+  date = try best_date(party, offers)
+  spare = offers.sum(offer => room(offer, idea)) - idea.cost
+  if spare < 0 { return none }
+  Option { idea, date, roster: try best_roster(idea.tasks, offers, spare) }
+}
+
+// Finds the most loved celebration that fits. Of two that are loved equally, the cheaper wins.
+pub fn best_option(party: Party, offers: [Offer]) -> Option? {
+  claim if result is some(option) { fits(option, offers) }
+
+  for idea in party.ideas.sorted_by(it => (-hearts(it, offers), it.cost)) {
+    if try_idea(party, idea, offers) is some(option) { return option }
+  }
+
+  none
+}
