@@ -1,0 +1,93 @@
+// Turns the chosen celebration into a plan, with a share for each sibling.
+import ./answers { Offer, all_agree }
+import ./options { Option, first_room, fits, room }
+import ./party { Money }
+import ./roster { hours_worked }
+import ./split { Payer, split }
+
+pub data Plan { option: Option, shares: List<Int> }
+
+// What a plan promises the family, written from their answers and not from the planner's helpers.
+pub spec fn keeps_promises(plan: Plan, offers: [Offer]) -> Bool {
+  adds_up(plan) and plan.shares.size == offers.size and every seat, offer in offers {
+    is_affordable(plan, seat, offer) and is_doable(plan, seat, offer) and is_welcome(plan, offer)
+  }
+}
+
+spec fn adds_up(plan: Plan) -> Bool {
+  help = plan.option.roster.sum(duty => {
+    if duty.worker is :hired { Int(duty.task.hire else 0) } else { 0 }
+  })
+
+  plan.shares.sum() == plan.option.idea.cost + help
+}
+
+spec fn is_affordable(plan: Plan, seat: Int, offer: Offer) -> Bool {
+  offer.answers.trips.get(plan.option.idea.place) is some(:fare(fare))
+    and plan.shares[seat] >= 0
+    and plan.shares[seat] + fare <= offer.answers.budget + offer.extra.money
+}
+
+spec fn is_doable(plan: Plan, seat: Int, offer: Offer) -> Bool {
+  hours = plan.option.roster.sum(duty => {
+    if duty.worker == :sibling(seat) { Int(duty.task.hours) } else { 0 }
+  })
+
+  hours <= offer.answers.hours + offer.extra.hours and every duty in plan.option.roster {
+    if duty.worker == :sibling(seat) {
+      offer.answers.jobs.get(duty.task.job) is some(:yes | :maybe)
+    }
+  }
+}
+
+spec fn is_welcome(plan: Plan, offer: Offer) -> Bool {
+  stance = offer.answers.dates.get(plan.option.date)
+  (stance == :yes or (stance == :maybe and offer.extra.dates.has(plan.option.date)))
+    and offer.answers.wishes.get(plan.option.idea.name) is some(:yes | :maybe)
+}
+
+// What a sibling counts as having given before they pay a share.
+pub data Credit { travel: Size, work: Size }
+
+pub fn credit_for(option: Option, offers: [Offer], seat: Int, hourly_rate: Money) -> Credit {
+  require 0 <= seat < offers.size
+  claim if not all_agree(offers, :count_travel) { result.travel == 0 }
+  claim if not all_agree(offers, :count_work) { result.work == 0 }
+
+  fare = offers[seat].answers.fare(option.idea.place)
+  wages = hours_worked(option.roster, seat) * hourly_rate
+  Credit {
+    travel: if all_agree(offers, :count_travel) { fare } else { 0 },
+    work: if all_agree(offers, :count_work) { wages } else { 0 },
+  }
+}
+
+// Money from the second round only covers what the first answers can't, so that nobody stretches
+// while somebody else has room to spare.
+pub fn settle(option: Option, offers: [Offer], hourly_rate: Money) -> Plan {
+  proved require fits(option, offers)
+  claim identical(result.option, option) and keeps_promises(result, offers)
+
+  payers = List.filled_by(offers.size, seat => {
+    credit = credit_for(option, offers, seat, hourly_rate)
+    Payer { room: first_room(offers[seat], option.idea), credit: credit.travel + credit.work }
+  })
+
+  stretchers = offers.map(offer => {
+    Payer { room: room(offer, option.idea) - first_room(offer, option.idea) }
+  })
+
+  covered = min(option.cost(), payers.sum(payer => payer.room))
+  shares = add_up(split(covered, payers), split(option.cost() - covered, stretchers))
+  Plan { option, shares }
+}
+
+fn add_up(first: [Int], second: [Int]) -> List<Int> {
+  require first.size == second.size
+  claim result.size == first.size and result.sum() == first.sum() + second.sum()
+  claim every i in 0..first.size { result[i] == first[i] + second[i] }
+
+  var sums = List<Int>()
+  for i in 0..first.size { sums.push(first[i] + second[i]) }
+  sums
+}
