@@ -1,0 +1,80 @@
+// Looks for small concessions that would bring a better celebration within reach, and makes the
+// final decision once they've been given or refused.
+import ./answers { Answers, Concession, Offer }
+import ./options { Option, best_date, best_option, first_room, hearts, try_idea }
+import ./party { Hours, Idea, Money, Party }
+import ./plan { Plan, keeps_promises, settle }
+import ./roster { hours_worked }
+
+pub const stretch_percent = 15
+pub const stretch_hours = 2
+
+// Requests for money are rounded up to this, so that they don't spell out the family's exact gap.
+const money_step = 5
+
+// What to ask of each sibling, by seat. It's none if no small concession would help.
+pub fn requests(party: Party, answers: [Answers]) -> List<Concession>? {
+  claim if result is some(asked) {
+    asked.size == answers.size and every seat, it in answers { is_small(asked[seat], it) }
+  }
+
+  firm = answers.map(it => Offer { answers: it })
+  stretched = answers.map(it => Offer { answers: it, extra: most_to_ask(party, it) })
+  goal = try best_option(party, stretched)
+  if not is_better(goal, best_option(party, firm), firm) { return none }
+
+  // If extra hours alone would do it, they're asked for too, in case the money is refused.
+  unpaid = stretched.map(offer => Offer { ..offer, extra: Concession { ..offer.extra, money: 0 } })
+  by_work = try_idea(party, goal.idea, unpaid) else copy goal
+  gap = max(0, goal.cost() - firm.sum(offer => first_room(offer, goal.idea)))
+  needs_date = best_date(party, firm) is none
+  open_dates = party.dates.filter(date => needs_date and answers.all(it => it.on_date(date) != :no))
+
+  List.filled_by(answers.size, seat => {
+    hours = max(hours_worked(goal.roster, seat), hours_worked(by_work.roster, seat))
+    Concession {
+      money: money_to_ask(answers[seat], goal.idea, gap),
+      hours: (hours - answers[seat].hours).clamp(0, stretch_hours),
+      dates: open_dates.filter(date => answers[seat].on_date(date) == :maybe),
+    }
+  })
+}
+
+// Nobody is asked for more than 15% on their budget, two more hours, or a date that they refused.
+pub spec fn is_small(request: Concession, answers: Answers) -> Bool {
+  request.money * 100 <= answers.budget * 15
+    and request.hours <= 2
+    and every date in request.dates { answers.dates.get(date) == :maybe }
+}
+
+fn most_to_ask(party: Party, answers: Answers) -> Concession {
+  dates = party.dates.filter(date => answers.on_date(date) == :maybe)
+  Concession { money: most_money(answers), hours: stretch_hours, dates }
+}
+
+fn most_money(answers: Answers) -> Money { answers.budget * stretch_percent / 100 }
+
+// Each is asked for as much of the whole gap as is small for them, so that one refusal needn't
+// sink the plan. `settle` then takes only what's needed.
+fn money_to_ask(answers: Answers, idea: Idea, gap: Size) -> Money {
+  unmet_fare = max(0, answers.fare(idea.place) - answers.budget)
+  min(most_money(answers), (gap + unmet_fare).ceil_div(money_step) * money_step)
+}
+
+fn is_better(option: Option, other: Option?, offers: [Offer]) -> Bool {
+  fallback = other else return true
+  hearts(option.idea, offers) > hearts(fallback.idea, offers)
+}
+
+// Makes the plan, if anything fits. The concessions lapse unless they buy something better.
+pub fn decide(party: Party, offers: [Offer]) -> Plan? {
+  claim if result is some(plan) { keeps_promises(plan, offers) }
+
+  firm = offers.map(offer => Offer { answers: offer.answers })
+  fallback = best_option(party, firm)
+  if best_option(party, offers) is some(option) and is_better(option, fallback, offers) {
+    return settle(option, offers, party.hourly_rate)
+  }
+
+  settle(try fallback, firm, party.hourly_rate)
+}

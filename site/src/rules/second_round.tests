@@ -1,0 +1,85 @@
+import ./helpers { easygoing, idea, june, offers_of, party_with }
+import ./party { Task }
+
+const nothing = Concession {}
+
+fn family(tasks: List<Task> = []) -> Party {
+  party_with([idea("Cabin", 1000, tasks: tasks, place: "Lake"), idea("Tea", 800)])
+}
+
+// Siblings with these budgets, who'd all love the cabin.
+fn siblings(budgets: [Money], hours: Hours = 10) -> List<Answers> {
+  budgets.map(budget => {
+    var answers = easygoing(family(), budget, hours: hours)
+    answers.wishes["Cabin"] = :yes
+    answers
+  })
+}
+
+fn money(amounts: [Money]) -> List<Concession> { amounts.map(it => Concession { money: it }) }
+
+fn decided(answers: [Answers], given: [Concession]) -> (Text, List<Int>)? {
+  offers = List.filled_by(4, seat => Offer { answers: answers[seat], extra: given[seat] })
+  plan = try decide(family(), offers)
+  (plan.option.idea.name, plan.shares)
+}
+
+test "there's no second round if the favorite fits, or is far out of reach" {
+  expect requests(family(), siblings([250, 250, 250, 250])) is none
+  expect requests(family(), siblings([210, 210, 210, 210])) is none
+}
+
+test "nobody is asked to stretch for an idea that's no better loved" {
+  expect requests(family(), List.filled(4, easygoing(family(), 240))) is none
+}
+
+test "nobody is asked to take back a no" {
+  var answers = siblings([240, 240, 240, 240])
+  answers[0].wishes["Cabin"] = :no
+  expect requests(family(), answers) is none
+}
+
+test "each is asked for the gap, rounded up, or else 15% of their budget" {
+  expect requests(family(), siblings([100, 200, 300, 358])) == money([15, 30, 45, 45])
+}
+
+test "a fare that's just over a budget is asked of that sibling alone" {
+  var answers = siblings([100, 500, 500, 500])
+  answers[0].trips["Lake"] = :fare(108)
+  expect requests(family(), answers) == money([10, 0, 0, 0])
+}
+
+test "dates are asked about only if none is firm, and only if nobody refused them" {
+  var answers = siblings([250, 250, 250, 250])
+  answers[0].dates[june(5)] = :maybe
+  answers[1].dates[june(12)] = :maybe
+  answers[2].dates[june(12)] = :no
+  expect requests(family(), answers) is none
+
+  answers[3].dates[june(19)] = :maybe
+  expect requests(family(), answers)
+    == [Concession { dates: [june(5)] }, nothing, nothing, Concession { dates: [june(19)] }]
+}
+
+test "hours are asked for beside money, if either would do" {
+  party = family(tasks: [Task { job: :cake, hours: 3, hire: 20 }])
+  var answers = siblings([250, 250, 250, 250], hours: 0)
+  answers[2].hours = 2
+  some_money = Concession { money: 20 }
+  expect requests(party, answers)
+    == [some_money, some_money, Concession { money: 20, hours: 1 }, some_money]
+}
+
+test "one yes can be enough" {
+  answers = siblings([100, 200, 300, 358])
+  expect decided(answers, money([0, 0, 0, 45])) == ("Cabin", [100, 200, 300, 400])
+}
+
+test "a yes that isn't enough costs nothing" {
+  answers = siblings([100, 200, 300, 358])
+  expect decided(answers, money([15, 0, 0, 0])) == ("Tea", [100, 200, 250, 250])
+}
+
+test "there's no plan if nothing fits" {
+  expect decide(family(), offers_of(siblings([100, 100, 100, 100]))) is none
+}
