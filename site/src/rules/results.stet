@@ -1,0 +1,72 @@
+// Divides a plan into what everybody may see, and what goes in each sibling's envelope.
+import ./answers { Offer, all_agree }
+import ./options { Option, try_idea }
+import ./party { Hours, Money, Party, Task }
+import ./plan { Credit, Plan, credit_for }
+import ./roster { hours_worked }
+
+// The plan as the shared screen has it. No field can hold an answer, or why an idea was set aside.
+pub data Announcement {
+  option: Option,
+  // These are by seat. They're none if they have to stay in the envelopes.
+  shares: List<Int>?,
+  // The names of the ideas that fit everybody's first answers.
+  within_reach: List<Text>,
+}
+
+// One sibling's part, beside what they first offered. It's for their eyes only.
+pub data Envelope {
+  share: Int,
+  fare: Money,
+  budget: Money,
+  tasks: List<Task>,
+  hours: Int,
+  hours_offered: Hours,
+  credit: Credit,
+}
+
+pub fn announce(party: Party, plan: Plan, offers: [Offer]) -> Announcement {
+  require plan.shares.size == offers.size
+  claim identical(result.option, plan.option)
+  claim if result.shares is some(shown) {
+    shown == plan.shares and every seat, offer in offers {
+      offer.answers.votes.get(:show_shares) == true and shown[seat] < offer.answers.budget
+    }
+  }
+
+  firm = offers.map(offer => Offer { answers: offer.answers })
+  fitting = party.ideas.filter(idea => try_idea(party, idea, firm) is not none)
+  Announcement {
+    option: plan.option,
+    shares: if may_show_shares(plan, offers) { plan.shares } else { none },
+    within_reach: fitting.map(idea => idea.name),
+  }
+}
+
+// A share that's been held down to a limit would give that limit away, so then the shares stay
+// private even if everybody voted to show them.
+fn may_show_shares(plan: Plan, offers: [Offer]) -> Bool {
+  for seat, offer in offers {
+    spent = plan.shares[seat] + offer.answers.fare(plan.option.idea.place)
+    if spent >= offer.answers.budget { return false }
+  }
+
+  all_agree(offers, :show_shares)
+}
+
+pub fn envelope_for(party: Party, plan: Plan, offers: [Offer], seat: Int) -> Envelope {
+  require 0 <= seat < offers.size and plan.shares.size == offers.size
+  claim result.share == plan.shares[seat]
+
+  answers = offers[seat].answers
+  roster = plan.option.roster
+  Envelope {
+    share: plan.shares[seat],
+    fare: answers.fare(plan.option.idea.place),
+    budget: answers.budget,
+    tasks: roster.filter(duty => duty.worker == :sibling(seat)).map(duty => duty.task),
+    hours: hours_worked(roster, seat),
+    hours_offered: answers.hours,
+    credit: credit_for(plan.option, offers, seat, party.hourly_rate),
+  }
+}
