@@ -1,0 +1,132 @@
+// Holds everybody's answers. They're private to this file, so the rest of the page can learn only
+// what `board` tells everybody, and what `open` tells somebody who knows their secret word.
+import json { Json }
+import ./answers { Answers, Concession, Offer }
+import ./party { Party, is_same_name }
+import ./plan { Plan, keeps_promises }
+import ./results { Announcement, Envelope, announce, envelope_for }
+import ./seat { Paper, Seat }
+import ./second_round { decide, requests }
+
+part turn_order
+
+// Answers are filed by seat, and nothing records when they came.
+pub type Gathering { pub readonly party: Party, seats: List<Seat> }
+  claim @seats.size == @party.siblings.size
+
+pub Gathering is Json
+
+// All that the shared screen is told.
+pub type Board =
+  | first_round(have_answered: List<Bool>)
+  | second_round(have_replied: List<Bool>)
+  | decided(Announcement)
+  | no_plan(has_a_date: Bool)
+
+// What a sibling sees on their turn.
+pub type Turn = interview(earlier: Answers?) | request(Concession) | envelope(Envelope)
+
+type Stage = interviewing | asking(List<Concession>) | planned(Plan) | stuck
+
+pub fn Gathering.new(party: Party) -> Gathering {
+  Gathering { party, seats: List.filled(party.siblings.size, Seat.empty) }
+}
+
+pub fn Gathering.board(self) -> Board {
+  // While answers are coming in, the board tells who has had a turn and nothing else.
+  claim if not @has_all_answers() { result == :first_round(@seats.map(it => it.has_answered())) }
+
+  match @stage() {
+    :interviewing => :first_round(@seats.map(it => it.has_answered()))
+    :asking(_) => :second_round(@seats.map(it => it.has_replied()))
+    :planned(plan) => :decided(announce(@party, plan, @offers()))
+    :stuck => :no_plan(@has_a_date())
+  }
+}
+
+// Whether `open` will want a secret word.
+pub fn Gathering.is_locked(self, seat: Int) -> Bool { @seats.get(seat)?.paper() is not none }
+
+pub fn Gathering.open(self, seat: Int, lock: Str) -> Turn? {
+  claim if result is not none and @seats[seat].paper() is some(paper) { paper.lock == lock }
+
+  if not @admits(seat, lock) { return none }
+  match @stage() {
+    :interviewing => :interview(@seats[seat].paper()?.answers)
+    :asking(asked) => :request(asked[seat])
+    :planned(plan) => :envelope(envelope_for(@party, plan, @offers(), seat))
+    :stuck => none
+  }
+}
+
+// Files a sibling's answers. They can be changed only until the last sibling's are in, or else
+// somebody could find the others' limits by trying one budget after another.
+pub fn Gathering.answer(edit self, seat: Int, lock: Str, answers: Answers) -> Bool {
+  if not @admits(seat, lock) or @has_all_answers() { return false }
+  @seats[seat] = :answered(Paper { lock, answers })
+  true
+}
+
+// Files what a sibling concedes in the second round, which may be nothing.
+pub fn Gathering.reply(edit self, seat: Int, lock: Str, given: Concession) -> Bool {
+  claim identical(@first_answers(), old @first_answers())
+
+  if not @admits(seat, lock) or @has_all_replies() or @requests() is none { return false }
+  paper = @seats[seat].paper() else return false
+  @seats[seat] = :replied(paper, given)
+  true
+}
+
+// Starts the questions again, perhaps for a changed party. Each sibling's earlier answers wait
+// behind their word, and there's no new result until all of them have sealed those again.
+pub fn Gathering.reopened(self, party: Party) -> Gathering {
+  claim every it in result.seats { not it.has_answered() }
+
+  seats = party.siblings.map(name => {
+    known = @party.siblings.find_where(other => is_same_name(name, other))
+    if known is some(seat) { @seats[seat].unsealed() } else { Seat.empty }
+  })
+
+  Gathering { party, seats }
+}
+
+// Erases the answers of a sibling who has forgotten their word.
+pub fn Gathering.forget(edit self, seat: Int) {
+  if not (0 <= seat < @seats.size) { return }
+  if @has_all_answers() { @seats = @seats.map(it => it.unsealed()) }
+  @seats[seat] = :empty
+}
+
+fn Gathering.stage(self) -> Stage {
+  claim if result is :planned(plan) { keeps_promises(plan, @offers()) }
+
+  if not @has_all_answers() { return :interviewing }
+  if not @has_all_replies() and @requests() is some(asked) { return :asking(asked) }
+  :planned(decide(@party, @offers()) else return :stuck)
+}
+
+fn Gathering.admits(self, seat: Int, lock: Str) -> Bool {
+  0 <= seat < @seats.size and @seats[seat].opens_with(lock)
+}
+
+fn Gathering.has_all_answers(self) -> Bool { @seats.all(it => it.has_answered()) }
+
+fn Gathering.has_all_replies(self) -> Bool { @seats.all(it => it.has_replied()) }
+
+// By seat. It's empty until everybody has answered.
+fn Gathering.offers(self) -> List<Offer> {
+  if not @has_all_answers() { return [] }
+  @seats.map(it => it.offer() else panic("everybody has answered"))
+}
+
+fn Gathering.requests(self) -> List<Concession>? {
+  if not @has_all_answers() { return none }
+  requests(@party, @first_answers())
+}
+
+fn Gathering.first_answers(self) -> List<Answers> { @offers().map(offer => offer.answers) }
+
+fn Gathering.has_a_date(self) -> Bool {
+  answers = @first_answers()
+  @party.dates.any(date => answers.all(it => it.on_date(date) != :no))
+}

@@ -1,0 +1,131 @@
+import json
+import ./helpers { easygoing, idea, june, party_with }
+import ./party { Money }
+import ./seat { lock_for }
+
+const locks: List<Text> = ["oak", "elm", "ash", "fir"]
+
+fn family() -> Party {
+  party_with([idea("Cabin", 1000, place: "Lake"), idea("Tea", 801)])
+}
+
+// Siblings with these budgets, who'd all love the cabin.
+fn siblings(budgets: [Money]) -> List<Answers> {
+  budgets.map(budget => {
+    var answers = easygoing(family(), budget)
+    answers.wishes["Cabin"] = :yes
+    answers
+  })
+}
+
+fn after_turns(answers: [Answers], order: [Int] = [0, 1, 2, 3]) -> Gathering {
+  var gathering = Gathering(family())
+  for seat in order { expect gathering.answer(seat, locks[seat], answers[seat]) }
+  gathering
+}
+
+fn shares(gathering: Gathering) -> List<Int> {
+  List.filled_by(4, seat => {
+    some(:envelope(envelope)) = gathering.open(seat, locks[seat]) else panic("there's a plan")
+    envelope.share
+  })
+}
+
+fn every_order() -> List<List<Int>> {
+  var orders: List<List<Int>> = [[]]
+  for _ in 0..4 {
+    orders = orders.flat_map(order => {
+      [0, 1, 2, 3].filter(seat => not order.has(seat)).map(seat => order + [seat])
+    })
+  }
+
+  orders
+}
+
+test "a secret word forgives capitals and spaces, but nothing else" {
+  expect lock_for(" Oak ") == lock_for("oak")
+  expect lock_for("oak") != lock_for("oaks")
+}
+
+test "answers are opened and changed only with their own word" {
+  answers = siblings([100, 200, 300, 358])
+  var gathering = after_turns(answers, order: [2])
+  expect gathering.board() == :first_round([false, false, true, false])
+  expect gathering.open(2, "elm") is none
+  expect not gathering.answer(2, "elm", answers[0])
+  expect gathering.open(2, "ash") == :interview(answers[2])
+  expect gathering.answer(2, "ash", answers[0])
+  expect gathering.open(4, "ash") is none
+}
+
+test "nothing can be changed once a round is complete" {
+  answers = siblings([100, 200, 300, 358])
+  var gathering = after_turns(answers)
+  expect not gathering.answer(0, "oak", answers[1])
+  for seat in 0..4 { expect gathering.reply(seat, locks[seat], Concession {}) }
+  expect not gathering.reply(3, "fir", Concession { money: 45 })
+}
+
+test "everybody has a second turn, even if nothing is asked of them" {
+  var answers = siblings([100, 500, 500, 500])
+  answers[0].trips["Lake"] = :fare(108)
+  var gathering = after_turns(answers)
+  expect gathering.reply(0, "oak", Concession { money: 10 })
+  expect gathering.board() == :second_round([true, false, false, false])
+  expect gathering.open(1, "elm") == :request(Concession {})
+}
+
+test "every order of turns gives the same plan, in both rounds" {
+  expect every_order().size == 24
+  for order in every_order() {
+    var gathering = after_turns(siblings([100, 200, 300, 359]), order: order)
+    for seat in order.reversed() {
+      given = Concession { money: if seat < 2 { 0 } else { 45 } }
+      expect gathering.reply(seat, locks[seat], given)
+    }
+
+    expect shares(gathering) == [100, 200, 321, 379]
+  }
+}
+
+test "the board is the same whoever ruled an idea out, and why" {
+  seat = each(0..4)
+  var vetoed = siblings([300, 300, 300, 300]), too_far = copy vetoed, too_dear = copy vetoed
+  vetoed[seat].wishes["Cabin"] = :no
+  too_far[seat].trips["Lake"] = :too_far
+  too_dear[seat].trips["Lake"] = :fare(900)
+  too_poor = after_turns(siblings([210, 210, 210, 210])).board()
+  for answers in [vetoed, too_far, too_dear] { expect after_turns(answers).board() == too_poor }
+}
+
+test "with no plan, the board says whether the dates are to blame" {
+  var answers = siblings([10, 10, 10, 10])
+  expect after_turns(answers).board() == :no_plan(true)
+  for seat, day in [5, 12, 19] { answers[seat].dates[june(day)] = :no }
+  expect after_turns(answers).board() == :no_plan(false)
+}
+
+test "reopening keeps each sibling's answers under their name" {
+  answers = siblings([100, 200, 300, 400])
+  gathering = after_turns(answers).reopened(Party { ..family(), siblings: ["Al", "Ann", "Di"] })
+  expect gathering.board() == :first_round([false, false, false])
+  expect gathering.open(0, "") == :interview(none)
+  expect gathering.open(1, "oak") == :interview(answers[0])
+  expect gathering.open(2, "fir") == :interview(answers[3])
+}
+
+test "forgetting a word erases those answers, and takes back any result" {
+  answers = siblings([100, 200, 300, 400])
+  var early = after_turns(answers, order: [0, 1]), late = after_turns(answers)
+  early.forget(1)
+  late.forget(1)
+  expect early.board() == :first_round([true, false, false, false])
+  expect late.board() == :first_round([false, false, false, false])
+  expect late.open(1, "") == :interview(none)
+}
+
+test "a gathering reads back as it was saved" {
+  var gathering = after_turns(siblings([100, 200, 300, 358]))
+  expect gathering.reply(1, "elm", Concession { money: 5, dates: [june(5)] })
+  expect json.try_decode<Gathering>(json.encode(gathering)) == gathering
+}

@@ -1,0 +1,35 @@
+// Proves that two turns in a row can be swapped without leaving any trace in a Gathering. Any
+// order can be reached by such swaps, and every result is worked out from the Gathering alone.
+part of gathering
+
+pub data Move<T> { seat: Int, lock: Text, said: T }
+
+pub fn answers_commute(start: Gathering, a: Move<Answers>, b: Move<Answers>) -> ProofOnly<Bool> {
+  require a.seat != b.seat and 0 <= a.seat < start.seats.size and 0 <= b.seat < start.seats.size
+  require not start.seats[a.seat].has_answered() and not start.seats[b.seat].has_answered()
+  claim result
+
+  var a_first = copy start, b_first = copy start
+  _ = a_first.answer(a.seat, a.lock, a.said)
+  _ = a_first.answer(b.seat, b.lock, b.said)
+  _ = b_first.answer(b.seat, b.lock, b.said)
+  _ = b_first.answer(a.seat, a.lock, a.said)
+  proof_only(identical(a_first, b_first))
+}
+
+pub fn replies_commute(
+  start: Gathering,
+  a: Move<Concession>,
+  b: Move<Concession>,
+) -> ProofOnly<Bool> {
+  require a.seat != b.seat and 0 <= a.seat < start.seats.size and 0 <= b.seat < start.seats.size
+  require not start.seats[a.seat].has_replied() and not start.seats[b.seat].has_replied()
+  claim result
+
+  var a_first = copy start, b_first = copy start
+  _ = a_first.reply(a.seat, a.lock, a.said)
+  _ = a_first.reply(b.seat, b.lock, b.said)
+  _ = b_first.reply(b.seat, b.lock, b.said)
+  _ = b_first.reply(a.seat, a.lock, a.said)
+  proof_only(identical(a_first, b_first))
+}
