@@ -67,6 +67,8 @@ h1:focus-visible { outline: none }
 .lede { max-width: 37rem; color: var(--soft-ink); font-size: 1.1rem; line-height: 1.55; text-wrap: pretty }
 .hint { color: var(--soft-ink); font-size: 0.9rem }
 
+.problem { color: var(--destructive); font-weight: 600; text-align: center }
+
 .sheet {
   display: grid;
   grid-template-columns: minmax(0, 1fr);

@@ -1,5 +1,6 @@
 // The first screen, which says what the page is for.
 import icons { Icon }
+import ../session
 import ./ornaments { EnvelopeArt, Wreath }
 
 pub view Welcome() {
@@ -12,6 +13,9 @@ pub view Welcome() {
           "Nobody wants to be the one who says it’s too much. So don’t say it. Pass this around, "
           "answer in private, and get one plan that fits every one of you."
         </p>
+        <div class="buttons">
+          <button class="large primary" on.click={session.show_setup()}>"Plan ours"</button>
+        </div>
       </div>
       <div class="still-life" aria-hidden="true">
         <div class="invitation"><Wreath>"50"</Wreath><p>"golden years"</p></div>
