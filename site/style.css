@@ -8,6 +8,7 @@
   --font-heading: "Iowan Old Style", "Palatino Linotype", Palatino, Georgia, "Liberation Serif", serif;
   --font-size: 16px;
   --radius: 10px;
+  --spacing: 4.75px;
   --paper: #fbf5e9;
   --sheet: #fffdf8;
   --ink: #33202a;
@@ -80,11 +81,44 @@ h1:focus-visible { outline: none }
   background: var(--sheet);
 }
 
+.medallion {
+  display: grid;
+  flex: none;
+  place-items: center;
+  width: 2.6rem;
+  height: 2.6rem;
+  border-radius: 50%;
+  background: var(--gold-wash);
+  color: var(--gold-ink);
+}
+
+.medallion svg { width: 1.25rem; height: 1.25rem }
+
 .bare { margin: 0; padding: 0; list-style: none }
 .bare > li { margin: 0 }
 
+.questions { display: grid; grid-template-columns: minmax(0, 1fr); gap: 0.5rem }
+
+.question {
+  display: flex;
+  flex-wrap: wrap;
+  align-items: center;
+  gap: 0.7rem 0.85rem;
+  padding: 0.7rem 0.85rem;
+  border: 1px solid transparent;
+  border-radius: 14px;
+  background: var(--sheet);
+}
+
+.words { display: grid; flex: 1 1 10rem; gap: 0.1rem; min-width: 0; overflow-wrap: anywhere }
+.words small { color: var(--soft-ink); font-size: 0.86rem }
+
 .buttons { display: flex; flex-wrap: wrap; gap: 0.75rem; justify-content: center }
 button.large { height: auto; min-height: 3rem; padding-inline: 1.6rem; border-radius: 2rem; font-size: 1.05rem }
+
+.dark .input, .dark label > input:not([type]) { background: var(--paper) }
+.dark button.primary { border-color: transparent; background: var(--gold); color: #2b1520 }
+.dark button.primary:hover { background: #f2d08a }
 
 @keyframes arrive { from { opacity: 0; translate: 0 0.5rem } }
 

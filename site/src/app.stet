@@ -1,6 +1,9 @@
 import widgets/dialog
-import ./session
+import ./rules/gathering { Turn }
+import ./session { Guest }
 import ./views/frame { SharedFrame }
+import ./views/handover { Handover }
+import ./views/interview { Interview }
 import ./views/setup { Setup }
 import ./views/table { FirstRound }
 import ./views/welcome { Welcome }
@@ -9,6 +12,8 @@ view Page() {
   match session.screen {
     :shared => <SharedFrame><SharedScreen/></SharedFrame>
     :setup => <SharedFrame><Setup/></SharedFrame>
+    :handover(seat, name) => <Handover seat={seat} name={name}/>
+    :private(guest, turn) => <PrivateScreen guest={guest} turn={turn}/>
   }
   <dialog.ConfirmDialog/>
 }
@@ -18,5 +23,13 @@ view SharedScreen() {
     <FirstRound party={party} have_answered={have_answered}/>
   } else {
     <Welcome/>
+  }
+}
+
+view PrivateScreen(guest: Guest, turn: Turn) {
+  party = session.party else return
+
+  if turn is :interview(earlier) {
+    <Interview party={party} guest={guest} earlier={earlier}/>
   }
 }

@@ -2,16 +2,23 @@
 import json { Json }
 import locale
 import storage
-import ./rules/gathering { Gathering }
+import ./rules/answers { Answers }
+import ./rules/gathering { Gathering, Turn }
 import ./rules/party { Party }
+import ./rules/seat { lock_for }
 
 data Saved { gathering: Gathering? = none }
 Saved is Json
 
-pub type Screen = shared | setup
+// Whose hands the device is in. A newcomer has no lock until they choose a word.
+pub data Guest { seat: Int, name: Text, lock: Text? }
 
+pub type Screen = shared | setup | handover(seat: Int, name: Text) | private(Guest, Turn)
+
+// A turn can't go on if another tab has changed the gathering under it.
 live saved = storage.slot("party", Saved {}, on.outside_change: show_shared())
 
+// This isn't saved, so a reload never lands on somebody's private screen.
 pub var screen = Screen.shared
 pub live party = @saved.value.gathering?.party
 pub live board = @saved.value.gathering?.board()
@@ -33,4 +40,31 @@ pub fn begin(party: Party) {
 pub fn erase() {
   @saved.set(Saved {})
   show_shared()
+}
+
+pub fn hand_to(seat: Int, name: Str) { @screen = :handover(seat, name) }
+
+pub fn is_locked(seat: Int) -> Bool { @saved.value.gathering?.is_locked(seat) else false }
+
+// Returns false if it's the wrong word.
+pub fn open(seat: Int, name: Str, word: Str) -> Bool {
+  lock = lock_for(word)
+  turn = @saved.value.gathering?.open(seat, lock) else return false
+  @screen = :private(Guest { seat, name, lock: if is_locked(seat) { lock } else { none } }, turn)
+  true
+}
+
+pub fn answer(guest: Guest, new_word: Str, answers: Answers) {
+  lock = guest.lock else lock_for(new_word)
+  update(gathering => _ = gathering.answer(guest.seat, lock, answers))
+  show_shared()
+}
+
+pub fn forget(seat: Int) {
+  update(gathering => gathering.forget(seat))
+  show_shared()
+}
+
+fn update(change: pure fn(edit Gathering)) {
+  @saved.change(it => if edit it.gathering is some(gathering) { change(edit gathering) })
 }

@@ -1,5 +1,7 @@
 // Things that a family does with the page, for the page tests to share.
-import test_tabs { BrowserTab, css, open_tab }
+import test_tabs { BrowserTab, css, in_row, open_tab }
+import ./rules/ideas { usual_ideas }
+import ./rules/party { Job }
 
 pub fn heading(tab: BrowserTab) -> Text { tab.texts(css("h1")).join("|") }
 
@@ -19,4 +21,66 @@ pub fn start(names: [Str] = ["Ann", "Ben", "Cy", "Di"]) -> BrowserTab {
   tab = fill_setup(names: names)
   tab.click("Start passing it around")
   tab
+}
+
+// What somebody says in their interview. `picks` has a question's label and the answer to it, for
+// those where they don't give the easygoing one.
+pub data Script {
+  budget: Int,
+  hours: Int = 20,
+  // To the parents' town, the city and the lake. None stands for "Can’t go".
+  fares: List<Int?> = [0, 0, 0],
+  picks: List<(Text, Text)> = [],
+}
+
+pub const travel_vote = "Should travel count toward a share?"
+pub const work_vote = "Should work count toward a share?"
+pub const shares_vote = "May everybody see the shares?"
+
+pub fn pick(tab: BrowserTab, question: Str, answer: Str) {
+  tab.click(css("[aria-label=\"{question}\"] label", text: answer))
+}
+
+fn pick_all(tab: BrowserTab, script: Script, questions: [Text], usual: Str) {
+  for question in questions {
+    pick(tab, question, script.picks.first_where(it => it.0 == question)?.1 else usual)
+  }
+
+  tab.click("Next")
+}
+
+pub fn hand_to(tab: BrowserTab, name: Str) { tab.click(in_row(name, css("button"))) }
+
+// Everybody's secret word is their name, with an "!".
+pub fn open_as(tab: BrowserTab, name: Str) {
+  hand_to(tab, name)
+  if tab.is_visible("Your secret word") { tab.type("Your secret word", "{name}!") }
+  tab.click("I’m {name}")
+}
+
+// Answers every question, and stops at the last step.
+pub fn answer_questions(tab: BrowserTab, script: Script) {
+  pick_all(tab, script, usual_ideas.map(idea => idea.name), "Fine")
+  pick_all(tab, script, [4, 11, 18, 25].map(day => "Saturday, June {day}, 2044"), "I’m free")
+  for i, place in ["Our parents’ town", "The city", "The lake"] {
+    if script.fares[i] is some(fare) {
+      tab.type("Cost for {place}", "{fare}")
+    } else {
+      tab.click(in_row(place, "Can’t go"))
+    }
+  }
+
+  tab.click("Next")
+  tab.type("The most I can spend", "{script.budget}")
+  tab.click("Next")
+  tab.type(css(".hours input"), "{script.hours}")
+  pick_all(tab, script, Job.all.map(job => Text(job.label)), "If needed")
+  pick_all(tab, script, [travel_vote, work_vote, shares_vote], "No")
+}
+
+pub fn interview(tab: BrowserTab, name: Str, script: Script) {
+  open_as(tab, name)
+  answer_questions(tab, script)
+  tab.type("Choose a secret word", "{name}!")
+  tab.click("Seal my answers")
 }

@@ -1,4 +1,4 @@
-.shared { display: flex; flex-direction: column; min-height: 100dvh }
+.shared, .private { display: flex; flex-direction: column; min-height: 100dvh }
 .bunting { flex: none; height: 76px; background: url(../../bunting.svg) repeat-x center top }
 
 footer {
@@ -11,7 +11,23 @@ footer {
 
 footer :global(svg) { display: inline; margin-inline-end: 0.5em; vertical-align: -0.15em }
 
-h1 { overflow-wrap: anywhere }
+.private { --screen-width: 40rem }
+
+.bar {
+  display: flex;
+  align-items: center;
+  justify-content: space-between;
+  gap: 1rem;
+  padding: 0.6rem 1rem;
+  border-bottom: 1px solid var(--rule);
+  font-size: 0.9rem;
+}
+
+.bar span { display: flex; gap: 0.5rem; align-items: center; color: var(--gold); overflow-wrap: anywhere }
+
+/* The margin brings the top of the page back into sight when the heading takes the focus. */
+h1 { overflow-wrap: anywhere; scroll-margin-top: 100vh }
+.private h1 { font-size: clamp(1.7rem, 5vw, 2.3rem) }
 
 @media (width < 40rem) {
   .bunting { height: 54px; background-size: auto 100% }

@@ -12,6 +12,16 @@ pub view SharedFrame(children: view()) {
   </div>
 }
 
+pub view PrivateFrame(name: Str, on.leave, children: view()) {
+  <div class="private dark">
+    <header class="bar">
+      <span><Icon name={icons.eye_off}/>"For {name}’s eyes only"</span>
+      <button class="ghost small" on.click={on.leave()}>"Leave"<Icon name={icons.x}/></button>
+    </header>
+    children()
+  </div>
+}
+
 // A screen's heading, which takes the focus so that a screen reader announces the new screen.
 pub view Title(eyebrow: Str, heading: Str, children: view()) {
   <header class="title">

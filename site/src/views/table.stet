@@ -26,8 +26,13 @@ pub view Envelopes(names: [Text], are_sealed: [Bool]) {
   <ul class="envelopes bare">
     for seat, name in names key seat {
       <li>
-        <EnvelopeArt name={name} is_sealed={are_sealed[seat]}/>
-        <strong>{name}</strong>
+        <button class="plain" on.click={session.hand_to(seat, name)}>
+          <EnvelopeArt name={name} is_sealed={are_sealed[seat]}/>
+          <strong>{name}</strong>
+          <small class.waiting={not are_sealed[seat]}>
+            if are_sealed[seat] { "Sealed" } else { "Take your turn" }
+          </small>
+        </button>
       </li>
     }
   </ul>

@@ -1,0 +1,63 @@
+// Stands between the shared screen and a private one, while the device changes hands.
+import widgets/dialog
+import ../session
+import ./frame { PrivateFrame, Title }
+import ./ornaments { EnvelopeArt }
+
+pub view Handover(seat: Int, name: Str) {
+  var word = ""
+  var was_wrong = false
+  live is_locked = session.is_locked(seat)
+
+  fn open() {
+    if session.open(seat, name, @word) { return }
+    @was_wrong = true
+    @word = ""
+    Window.focus("word")
+  }
+
+  action forget() {
+    skip if running
+
+    detail =
+      "Without the word, nobody can open these answers. You can erase them and answer again. "
+        + "If everybody had answered, the others will have to seal theirs again too."
+    if await dialog.confirm(
+      "Erase {name}’s answers?",
+      detail: detail,
+      accept: "Erase",
+      is_destructive: true,
+    ) {
+      session.forget(seat)
+    }
+  }
+
+  <PrivateFrame name={name} on.leave={session.show_shared()}>
+    <main class="screen">
+      <div class="art"><EnvelopeArt name={name} is_sealed={@is_locked}/></div>
+      <Title eyebrow="Everybody else, look away" heading="Pass this to {name}">
+        "While the screen is dark, it’s private. It turns light again when it’s safe to hand back."
+      </Title>
+      <form autocomplete="off" on.submit={open()}>
+        if @is_locked {
+          <label>
+            "Your secret word"
+            // A password field would have the browser offer to remember it, for the next sibling.
+            <input
+              id="word"
+              class="masked"
+              autocapitalize="none"
+              spellcheck="false"
+              value={edit @word}
+            />
+          </label>
+        }
+        if @was_wrong { <p class="problem" role="alert">"That isn’t the word."</p> }
+        <button class="large primary">"I’m {name}"</button>
+        if @is_locked {
+          <button type="button" class="ghost small" on.click={forget()}>"I forgot my word"</button>
+        }
+      </form>
+    </main>
+  </PrivateFrame>
+}

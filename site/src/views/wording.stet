@@ -1,0 +1,11 @@
+// Phrases that several screens share.
+import time { Date }
+
+pub fn hours(count: Int) -> Text { count.with_noun("hour", "hours") }
+
+pub fn distance_from(anniversary: Date, date: Date) -> Text {
+  days = date.day_number() - anniversary.day_number()
+  if days == 0 { return "The anniversary itself" }
+  side = if days < 0 { "before" } else { "after" }
+  "{days.abs().with_noun("day", "days")} {side} the anniversary"
+}
