@@ -97,6 +97,16 @@ h1:focus-visible { outline: none }
 .bare { margin: 0; padding: 0; list-style: none }
 .bare > li { margin: 0 }
 
+.halves {
+  display: grid;
+  grid-template-columns: repeat(auto-fit, minmax(min(19rem, 100%), 1fr));
+  gap: 1.25rem;
+  max-width: none;
+}
+
+.lines > li { display: flex; align-items: center; justify-content: space-between; gap: 0.85rem; padding-block: 0.55rem }
+.lines > li + li { border-top: 1px solid var(--rule) }
+
 .questions { display: grid; grid-template-columns: minmax(0, 1fr); gap: 0.5rem }
 
 .question {

@@ -1,11 +1,14 @@
 import widgets/dialog
 import ./rules/gathering { Turn }
 import ./session { Guest }
+import ./views/announcement { PlanScreen }
 import ./views/frame { SharedFrame }
 import ./views/handover { Handover }
 import ./views/interview { Interview }
+import ./views/letter { Letter }
+import ./views/no_plan { NoPlan }
 import ./views/setup { Setup }
-import ./views/table { FirstRound }
+import ./views/table { Curtain, FirstRound }
 import ./views/welcome { Welcome }
 
 view Page() {
@@ -18,9 +21,16 @@ view Page() {
   <dialog.ConfirmDialog/>
 }
 
+// Whatever this draws is made from the party and the board, which hold no private answer.
 view SharedScreen() {
-  if session.party is some(party) and session.board is some(:first_round(have_answered)) {
-    <FirstRound party={party} have_answered={have_answered}/>
+  if session.party is some(party) and session.board is some(board) {
+    match board {
+      :first_round(have_answered) => <FirstRound party={party} have_answered={have_answered}/>
+      :second_round(_) => ""
+      :decided(_) | :no_plan(_) if session.is_curtain_down => <Curtain party={party}/>
+      :decided(plan) => <PlanScreen party={party} plan={plan}/>
+      :no_plan(has_a_date) => <NoPlan has_a_date={has_a_date}/>
+    }
   } else {
     <Welcome/>
   }
@@ -29,7 +39,9 @@ view SharedScreen() {
 view PrivateScreen(guest: Guest, turn: Turn) {
   party = session.party else return
 
-  if turn is :interview(earlier) {
-    <Interview party={party} guest={guest} earlier={earlier}/>
+  match turn {
+    :interview(earlier) => <Interview party={party} guest={guest} earlier={earlier}/>
+    :request(_) => ""
+    :envelope(envelope) => <Letter name={guest.name} envelope={envelope}/>
   }
 }

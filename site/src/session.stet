@@ -20,6 +20,7 @@ live saved = storage.slot("party", Saved {}, on.outside_change: show_shared())
 
 // This isn't saved, so a reload never lands on somebody's private screen.
 pub var screen = Screen.shared
+pub var is_curtain_down = false
 pub live party = @saved.value.gathering?.party
 pub live board = @saved.value.gathering?.board()
 
@@ -57,8 +58,15 @@ pub fn open(seat: Int, name: Str, word: Str) -> Bool {
 pub fn answer(guest: Guest, new_word: Str, answers: Answers) {
   lock = guest.lock else lock_for(new_word)
   update(gathering => _ = gathering.answer(guest.seat, lock, answers))
+  end_turn()
+}
+
+fn end_turn() {
+  @is_curtain_down = @board is some(:decided(_) | :no_plan(_))
   show_shared()
 }
+
+pub fn lift_curtain() { @is_curtain_down = false }
 
 pub fn forget(seat: Int) {
   update(gathering => gathering.forget(seat))

@@ -49,7 +49,7 @@ fn pick_all(tab: BrowserTab, script: Script, questions: [Text], usual: Str) {
   tab.click("Next")
 }
 
-pub fn hand_to(tab: BrowserTab, name: Str) { tab.click(in_row(name, css("button"))) }
+pub fn hand_to(tab: BrowserTab, name: Str) { tab.click(in_row(name, css(".envelopes button"))) }
 
 // Everybody's secret word is their name, with an "!".
 pub fn open_as(tab: BrowserTab, name: Str) {
@@ -83,4 +83,23 @@ pub fn interview(tab: BrowserTab, name: Str, script: Script) {
   answer_questions(tab, script)
   tab.type("Choose a secret word", "{name}!")
   tab.click("Seal my answers")
+}
+
+const siblings: List<Text> = ["Ann", "Ben", "Cy", "Di"]
+
+// Runs the whole first round, with a script for each of the four names.
+pub fn first_round(scripts: [Script], order: [Int] = [0, 1, 2, 3]) -> BrowserTab {
+  tab = start()
+  for seat in order { interview(tab, siblings[seat], scripts[seat]) }
+  tab
+}
+
+// The heading of each sibling's envelope.
+pub fn shares(tab: BrowserTab) -> List<Text> {
+  siblings.map(name => {
+    open_as(tab, name)
+    share = heading(tab).replace("Your share is ", "")
+    tab.click("Close my envelope")
+    share
+  })
 }

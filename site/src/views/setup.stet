@@ -89,9 +89,16 @@ pub view Setup() {
       </section>
     </form>
     if @has_tried and @problem is some(text) { <p class="problem" role="alert">{text}</p> }
+    if session.party is not none {
+      <p class="hint reopens">
+        "Saving reopens everybody’s envelope. Your answers are kept, for you to look over and seal again."
+      </p>
+    }
     <div class="buttons">
       <button class="large ghost" on.click={session.show_shared()}>"Cancel"</button>
-      <button class="large primary" form="setup">"Start passing it around"</button>
+      <button class="large primary" form="setup">
+        if session.party is none { "Start passing it around" } else { "Save and reopen" }
+      </button>
     </div>
   </main>
 }

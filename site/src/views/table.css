@@ -1,4 +1,4 @@
-.envelopes { display: flex; flex-wrap: wrap; justify-content: center; gap: 1.25rem 1.5rem }
+.envelopes { width: 100%; display: flex; flex-wrap: wrap; justify-content: center; gap: 1.25rem 1.5rem }
 .envelopes li { width: min(12rem, 50% - 0.75rem) }
 
 .envelopes button {
@@ -17,6 +17,9 @@
 small { padding: 0.2rem 0.8rem; border-radius: 1rem; color: var(--soft-ink); font-size: 0.85rem }
 small.waiting { background: var(--wine); color: #fff }
 strong { margin-top: 0.4rem; font: 1.45rem / 1.2 var(--font-heading); overflow-wrap: anywhere }
+.pile { display: flex; justify-content: center; padding-bottom: 1.5rem }
+.pile > :global(*) { max-width: 11rem; margin-inline: -0.5rem; rotate: -6deg }
+.pile > :global(:nth-child(even)) { rotate: 5deg; translate: 0 0.75rem }
 .tally { color: var(--soft-ink); text-align: center }
 .housekeeping button { color: var(--soft-ink) }
 

@@ -22,7 +22,22 @@ pub view FirstRound(party: Party, have_answered: [Bool]) {
   </main>
 }
 
-pub view Envelopes(names: [Text], are_sealed: [Bool]) {
+// Keeps the result covered until the device is back from the last sibling's turn.
+pub view Curtain(party: Party) {
+  <main class="screen">
+    <Title eyebrow="Fifty years of {party.parents}" heading="Every envelope is sealed">
+      "Put the device where all of you can see it."
+    </Title>
+    <div class="pile">
+      for seat, name in party.siblings key seat { <EnvelopeArt name={name} is_sealed={true}/> }
+    </div>
+    <div class="buttons">
+      <button class="large primary" on.click={session.lift_curtain()}>"We’re all here"</button>
+    </div>
+  </main>
+}
+
+pub view Envelopes(names: [Text], are_sealed: [Bool], when_sealed: Str = "Sealed") {
   <ul class="envelopes bare">
     for seat, name in names key seat {
       <li>
@@ -30,7 +45,7 @@ pub view Envelopes(names: [Text], are_sealed: [Bool]) {
           <EnvelopeArt name={name} is_sealed={are_sealed[seat]}/>
           <strong>{name}</strong>
           <small class.waiting={not are_sealed[seat]}>
-            if are_sealed[seat] { "Sealed" } else { "Take your turn" }
+            if are_sealed[seat] { {when_sealed} } else { "Take your turn" }
           </small>
         </button>
       </li>
@@ -38,11 +53,23 @@ pub view Envelopes(names: [Text], are_sealed: [Bool]) {
   </ul>
 }
 
-pub view Housekeeping() {
+pub view Housekeeping(can_reopen: Bool = false) {
   <div class="buttons housekeeping">
+    if can_reopen {
+      <button class="ghost small" on.click={ask_to_reopen()}>"Reopen the questions"</button>
+    }
     <button class="ghost small" on.click={session.show_setup()}>"Change the setup"</button>
     <button class="ghost small" on.click={ask_to_erase()}>"Erase everything"</button>
   </div>
+}
+
+action ask_to_reopen() {
+  skip if running
+
+  detail = "Each of you will look over your answers and seal them again, and the result may change."
+  if await dialog.confirm("Reopen the questions?", detail: detail, accept: "Reopen") {
+    session.begin(session.party else return)
+  }
 }
 
 action ask_to_erase() {

@@ -1,7 +1,16 @@
 // Phrases that several screens share.
 import time { Date }
+import ../rules/party { Party }
+import ../rules/roster { Worker }
 
 pub fn hours(count: Int) -> Text { count.with_noun("hour", "hours") }
+
+pub fn worker_name(party: Party, worker: Worker) -> Text {
+  match worker {
+    :sibling(seat) => party.siblings[seat]
+    :hired => "Hired help"
+  }
+}
 
 pub fn distance_from(anniversary: Date, date: Date) -> Text {
   days = date.day_number() - anniversary.day_number()
