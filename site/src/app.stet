@@ -7,8 +7,9 @@ import ./views/handover { Handover }
 import ./views/interview { Interview }
 import ./views/letter { Letter }
 import ./views/no_plan { NoPlan }
+import ./views/request { Request }
 import ./views/setup { Setup }
-import ./views/table { Curtain, FirstRound }
+import ./views/table { Curtain, FirstRound, SecondRound }
 import ./views/welcome { Welcome }
 
 view Page() {
@@ -26,7 +27,7 @@ view SharedScreen() {
   if session.party is some(party) and session.board is some(board) {
     match board {
       :first_round(have_answered) => <FirstRound party={party} have_answered={have_answered}/>
-      :second_round(_) => ""
+      :second_round(have_replied) => <SecondRound party={party} have_replied={have_replied}/>
       :decided(_) | :no_plan(_) if session.is_curtain_down => <Curtain party={party}/>
       :decided(plan) => <PlanScreen party={party} plan={plan}/>
       :no_plan(has_a_date) => <NoPlan has_a_date={has_a_date}/>
@@ -41,7 +42,7 @@ view PrivateScreen(guest: Guest, turn: Turn) {
 
   match turn {
     :interview(earlier) => <Interview party={party} guest={guest} earlier={earlier}/>
-    :request(_) => ""
+    :request(asked) => <Request guest={guest} asked={asked}/>
     :envelope(envelope) => <Letter name={guest.name} envelope={envelope}/>
   }
 }

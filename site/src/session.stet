@@ -2,7 +2,7 @@
 import json { Json }
 import locale
 import storage
-import ./rules/answers { Answers }
+import ./rules/answers { Answers, Concession }
 import ./rules/gathering { Gathering, Turn }
 import ./rules/party { Party }
 import ./rules/seat { lock_for }
@@ -58,6 +58,12 @@ pub fn open(seat: Int, name: Str, word: Str) -> Bool {
 pub fn answer(guest: Guest, new_word: Str, answers: Answers) {
   lock = guest.lock else lock_for(new_word)
   update(gathering => _ = gathering.answer(guest.seat, lock, answers))
+  end_turn()
+}
+
+pub fn reply(guest: Guest, given: Concession) {
+  lock = guest.lock else return
+  update(gathering => _ = gathering.reply(guest.seat, lock, given))
   end_turn()
 }
 

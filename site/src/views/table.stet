@@ -22,6 +22,18 @@ pub view FirstRound(party: Party, have_answered: [Bool]) {
   </main>
 }
 
+pub view SecondRound(party: Party, have_replied: [Bool]) {
+  <main class="screen">
+    <Title eyebrow="Second round" heading="You’re close. Once more around">
+      "A small concession could make a real difference. Everybody takes a turn, even if there’s "
+      "nothing to ask them, so that nobody stands out."
+    </Title>
+    <Envelopes names={party.siblings} are_sealed={have_replied}/>
+    <p class="tally" role="status">"{have_replied.count(it => it)} of {have_replied.size} sealed"</p>
+    <Housekeeping can_reopen={true}/>
+  </main>
+}
+
 // Keeps the result covered until the device is back from the last sibling's turn.
 pub view Curtain(party: Party) {
   <main class="screen">
