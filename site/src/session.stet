@@ -1,11 +1,11 @@
 // The page's state. Views get at the gathering only through this file.
 import json { Json }
-import locale
 import storage
 import ./rules/answers { Answers, Concession }
 import ./rules/gathering { Gathering, Turn }
 import ./rules/party { Party }
 import ./rules/seat { lock_for }
+import ./views/wording { amount_in }
 
 data Saved { gathering: Gathering? = none }
 Saved is Json
@@ -24,9 +24,7 @@ pub var is_curtain_down = false
 pub live party = @saved.value.gathering?.party
 pub live board = @saved.value.gathering?.board()
 
-pub fn money(amount: Int) -> Text {
-  locale.money(amount, @party?.currency.code else "USD", decimals: 0)
-}
+pub fn money(amount: Int) -> Text { amount_in(@party?.currency else :dollars, amount) }
 
 pub fn show_shared() { @screen = :shared }
 

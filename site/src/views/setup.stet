@@ -6,6 +6,7 @@ import ../rules/ideas { usual_ideas }
 import ../rules/party { Currency, Money, Party, max_dates, max_siblings, saturdays_around }
 import ../session
 import ./frame { Title }
+import ./idea_list { Ideas }
 
 pub fn today() -> Date { locale.local_date(Clock.now()) else time.date(Clock.now()) }
 
@@ -88,6 +89,7 @@ pub view Setup() {
         <Dates dates={edit @draft.dates}/>
       </section>
     </form>
+    <Ideas ideas={edit @draft.ideas} currency={@draft.currency}/>
     if @has_tried and @problem is some(text) { <p class="problem" role="alert">{text}</p> }
     if session.party is not none {
       <p class="hint reopens">

@@ -29,7 +29,9 @@ pub view SecondRound(party: Party, have_replied: [Bool]) {
       "nothing to ask them, so that nobody stands out."
     </Title>
     <Envelopes names={party.siblings} are_sealed={have_replied}/>
-    <p class="tally" role="status">"{have_replied.count(it => it)} of {have_replied.size} sealed"</p>
+    <p class="tally" role="status">
+      "{have_replied.count(it => it)} of {have_replied.size} sealed"
+    </p>
     <Housekeeping can_reopen={true}/>
   </main>
 }

@@ -1,7 +1,12 @@
 // Phrases that several screens share.
+import locale
 import time { Date }
-import ../rules/party { Party }
+import ../rules/party { Currency, Party }
 import ../rules/roster { Worker }
+
+pub fn amount_in(currency: Currency, amount: Int) -> Text {
+  locale.money(amount, currency.code, decimals: 0)
+}
 
 pub fn hours(count: Int) -> Text { count.with_noun("hour", "hours") }
 
