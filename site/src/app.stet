@@ -2,6 +2,7 @@ import widgets/dialog
 import ./rules/gathering { Turn }
 import ./session { Guest }
 import ./views/announcement { PlanScreen }
+import ./views/example_bar { ExampleBar }
 import ./views/frame { SharedFrame }
 import ./views/handover { Handover }
 import ./views/interview { Interview }
@@ -25,6 +26,7 @@ view Page() {
 // Whatever this draws is made from the party and the board, which hold no private answer.
 view SharedScreen() {
   if session.party is some(party) and session.board is some(board) {
+    if session.is_example { <ExampleBar/> }
     match board {
       :first_round(have_answered) => <FirstRound party={party} have_answered={have_answered}/>
       :second_round(have_replied) => <SecondRound party={party} have_replied={have_replied}/>

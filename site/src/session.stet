@@ -1,13 +1,15 @@
 // The page's state. Views get at the gathering only through this file.
 import json { Json }
 import storage
+import time { Date }
 import ./rules/answers { Answers, Concession }
+import ./rules/example
 import ./rules/gathering { Gathering, Turn }
 import ./rules/party { Party }
 import ./rules/seat { lock_for }
 import ./views/wording { amount_in }
 
-data Saved { gathering: Gathering? = none }
+data Saved { gathering: Gathering? = none, is_example: Bool = false }
 Saved is Json
 
 // Whose hands the device is in. A newcomer has no lock until they choose a word.
@@ -22,6 +24,7 @@ live saved = storage.slot("party", Saved {}, on.outside_change: show_shared())
 pub var screen = Screen.shared
 pub var is_curtain_down = false
 pub live party = @saved.value.gathering?.party
+pub live is_example = @saved.value.is_example
 pub live board = @saved.value.gathering?.board()
 
 pub fn money(amount: Int) -> Text { amount_in(@party?.currency else :dollars, amount) }
@@ -32,8 +35,22 @@ pub fn show_setup() { @screen = :setup }
 
 // Starts the interviews. If there have been some already, their answers are kept for another look.
 pub fn begin(party: Party) {
-  @saved.change(it => it.gathering = it.gathering?.reopened(party) else Gathering(party))
+  @saved.change(it => {
+    // With other names in it, the example has become somebody's real family.
+    if it.gathering?.party.siblings != party.siblings { it.is_example = false }
+    it.gathering = it.gathering?.reopened(party) else Gathering(party)
+  })
+
   show_shared()
+}
+
+pub fn begin_example(anniversary: Date) {
+  @saved.set(Saved { gathering: example.family(anniversary), is_example: true })
+}
+
+pub fn skip_round() {
+  update(gathering => example.finish_round(edit gathering))
+  end_turn()
 }
 
 pub fn erase() {

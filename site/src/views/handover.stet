@@ -1,11 +1,12 @@
 // Stands between the shared screen and a private one, while the device changes hands.
 import widgets/dialog
+import ../rules/example
 import ../session
 import ./frame { PrivateFrame, Title }
 import ./ornaments { EnvelopeArt }
 
 pub view Handover(seat: Int, name: Str) {
-  var word = ""
+  var word = if session.is_example { Text(example.word) } else { "" }
   var was_wrong = false
   live is_locked = session.is_locked(seat)
 

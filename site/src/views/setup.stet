@@ -8,10 +8,12 @@ import ../session
 import ./frame { Title }
 import ./idea_list { Ideas }
 
-pub fn today() -> Date { locale.local_date(Clock.now()) else time.date(Clock.now()) }
+fn today() -> Date { locale.local_date(Clock.now()) else time.date(Clock.now()) }
+
+pub fn likely_anniversary() -> Date { today().plus_months(5) else today() }
 
 fn blank_party() -> Party {
-  anniversary = today().plus_months(5) else today()
+  anniversary = likely_anniversary()
   Party {
     parents: "",
     anniversary,

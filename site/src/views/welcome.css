@@ -2,6 +2,7 @@
 .hero { display: grid; grid-template-columns: 1.1fr 1fr; gap: 2.5rem; align-items: center }
 .pitch { display: grid; gap: 1.1rem }
 .pitch .buttons { justify-content: start; margin-top: 0.5rem }
+.pitch .ghost { box-shadow: inset 0 0 0 1px var(--gold) }
 h1 { font-size: clamp(2.6rem, 7vw, 4.4rem); line-height: 1.02 }
 h1 em { color: var(--wine) }
 

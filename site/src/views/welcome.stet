@@ -2,6 +2,7 @@
 import icons { Icon }
 import ../session
 import ./ornaments { EnvelopeArt, Wreath }
+import ./setup { likely_anniversary }
 
 pub view Welcome() {
   <main class="screen">
@@ -15,6 +16,9 @@ pub view Welcome() {
         </p>
         <div class="buttons">
           <button class="large primary" on.click={session.show_setup()}>"Plan ours"</button>
+          <button class="large ghost" on.click={session.begin_example(likely_anniversary())}>
+            "Try an example family"
+          </button>
         </div>
       </div>
       <div class="still-life" aria-hidden="true">

@@ -1,0 +1,55 @@
+import test_tabs { BrowserTab, css, open_tab }
+import ../steps { hand_to, heading }
+
+with test_tabs
+
+fn open_example() -> BrowserTab {
+  tab = open_tab("/")
+  tab.click("Try an example family")
+  tab
+}
+
+fn look_in(tab: BrowserTab, name: Str) {
+  hand_to(tab, name)
+  tab.click("I’m {name}")
+}
+
+// After their fares to the lake they have $740, $300, $250 and $630, which is $80 short.
+test "the example goes through both rounds to a plan" {
+  tab = open_example()
+  expect tab.is_visible("3 of 4 sealed")
+  tab.click("Seal the rest")
+  tab.click("Have the rest say yes")
+  tab.click("We’re all here")
+  expect heading(tab) == "Weekend at a lake house"
+  expect tab.texts(css(".jobs strong")) == ["Dev", "Josie", "Josie", "Cara", "Theo"]
+  for (name, share) in [("Cara", 760), ("Dev", 320), ("Josie", 270), ("Theo", 650)] {
+    look_in(tab, name)
+    expect heading(tab) == "Your share is ${share}"
+    tab.click("Close my envelope")
+  }
+
+  tab.click("Leave the example")
+  expect heading(tab) == "A party we can all afford"
+}
+
+test "Josie's answers are ready, and changing them changes the plan" {
+  tab = open_example()
+  look_in(tab, "Josie")
+  for _ in 0..3 { tab.click("Next") }
+  expect tab.value("The most I can spend") == "300"
+  tab.type("The most I can spend", "380")
+  for _ in 0..3 { tab.click("Next") }
+  tab.click("Seal my answers")
+  tab.click("We’re all here")
+  expect heading(tab) == "Weekend at a lake house"
+}
+
+test "with other names it's no longer an example" {
+  tab = open_example()
+  expect tab.is_visible("Leave the example")
+  tab.click("Change the setup")
+  tab.type("Sibling 1", "Ann")
+  tab.click("Save and reopen")
+  expect not tab.is_visible("Leave the example")
+}
