@@ -1,4 +1,5 @@
 import widgets/dialog
+import widgets/toasts
 import ./rules/gathering { Turn }
 import ./session { Guest }
 import ./views/announcement { PlanScreen }
@@ -21,6 +22,7 @@ view Page() {
     :private(guest, turn) => <PrivateScreen guest={guest} turn={turn}/>
   }
   <dialog.ConfirmDialog/>
+  <toasts.ToastList/>
 }
 
 // Whatever this draws is made from the party and the board, which hold no private answer.

@@ -6,6 +6,7 @@ import ../rules/party { Party }
 import ../rules/results { Announcement }
 import ../rules/roster { Duty }
 import ../session { money }
+import ./keepsakes { Keepsakes }
 import ./ornaments { Wreath }
 import ./pictures { JobIcon, PictureIcon }
 import ./table { Envelopes, Housekeeping }
@@ -27,6 +28,7 @@ pub view PlanScreen(party: Party, plan: Announcement) {
         when_sealed="Open in private"
       />
     </section>
+    <Keepsakes party={party} plan={plan}/>
     <Tested party={party} plan={plan}/>
     <Housekeeping can_reopen={true}/>
   </main>

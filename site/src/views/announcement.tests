@@ -81,6 +81,26 @@ test "when a share is at a limit, the shares are only in the envelopes" {
   expect shares(tab) == ["$281", "$301", "$137", "$381"]
 }
 
+test "the copied plan has the shares only if the screen has them" {
+  cy_budget = each(500, 137)
+  tab = revealed(family(cy_budget: cy_budget))
+  tab.click("Copy for the family chat")
+  for_all = """
+    Fifty years of Rose and Walter: Garden party
+    Saturday, June 18, 2044 · Our parents’ town
+
+    Sending the invitations (3 hours): Cy
+    Cooking (8 hours): Ann
+    Decorating (4 hours): Hired help
+    Giving the toast (2 hours): Ben
+    Cleaning up (3 hours): Di
+    To share: $1,100
+    """
+  open_shares = if cy_budget == 500 { "\nAnn: $220\nBen: $240\nCy: $320\nDi: $320" } else { "" }
+  expect tab.copied() == for_all + open_shares
+  expect tab.is_visible("Copied. It has nothing private in it.")
+}
+
 test "the order of turns changes nothing, down to the odd dollar" {
   tab = revealed(family(cy_budget: 136))
   screen = tab.screen()
