@@ -52,6 +52,7 @@ h1:focus-visible { outline: none }
   width: min(100% - 2rem, var(--screen-width, 58rem));
   margin-inline: auto;
   padding-block: 1.5rem 3rem;
+  overflow-wrap: anywhere;
   animation: arrive 0.35s ease-out;
 }
 
@@ -105,6 +106,7 @@ h1:focus-visible { outline: none }
 }
 
 .lines > li { display: flex; align-items: center; justify-content: space-between; gap: 0.85rem; padding-block: 0.55rem }
+.lines > li > :last-child { flex: none }
 .lines > li + li { border-top: 1px solid var(--rule) }
 
 .questions { display: grid; grid-template-columns: minmax(0, 1fr); gap: 0.5rem }
@@ -120,7 +122,7 @@ h1:focus-visible { outline: none }
   background: var(--sheet);
 }
 
-.words { display: grid; flex: 1 1 10rem; gap: 0.1rem; min-width: 0; overflow-wrap: anywhere }
+.words { display: grid; flex: 1 1 10rem; gap: 0.1rem; min-width: 0 }
 .words small { color: var(--soft-ink); font-size: 0.86rem }
 
 .buttons { display: flex; flex-wrap: wrap; gap: 0.75rem; justify-content: center }
@@ -129,6 +131,8 @@ button.large { height: auto; min-height: 3rem; padding-inline: 1.6rem; border-ra
 .dark .input, .dark label > input:not([type]) { background: var(--paper) }
 .dark button.primary { border-color: transparent; background: var(--gold); color: #2b1520 }
 .dark button.primary:hover { background: #f2d08a }
+
+dialog.confirm h2 { margin-bottom: 0.5rem }
 
 @keyframes arrive { from { opacity: 0; translate: 0 0.5rem } }
 

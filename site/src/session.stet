@@ -23,6 +23,7 @@ live saved = storage.slot("party", Saved {}, on.outside_change: show_shared())
 // This isn't saved, so a reload never lands on somebody's private screen.
 pub var screen = Screen.shared
 pub var is_curtain_down = false
+pub var is_celebrating = false
 pub live party = @saved.value.gathering?.party
 pub live is_example = @saved.value.is_example
 pub live board = @saved.value.gathering?.board()
@@ -87,7 +88,14 @@ fn end_turn() {
   show_shared()
 }
 
-pub fn lift_curtain() { @is_curtain_down = false }
+pub action lift_curtain() {
+  restart if running
+
+  @is_curtain_down = false
+  @is_celebrating = true
+  await sleep(5s)
+  @is_celebrating = false
+}
 
 pub fn forget(seat: Int) {
   update(gathering => gathering.forget(seat))

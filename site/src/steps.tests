@@ -11,7 +11,7 @@ pub fn problem(tab: BrowserTab) -> Text { tab.texts(css(".problem")).join("|") }
 pub fn fill_setup(names: [Str] = ["Ann", "Ben", "Cy", "Di"]) -> BrowserTab {
   tab = open_tab("/")
   tab.click("Plan ours")
-  tab.type("The anniversary", "2044-06-14")
+  tab.type("The day of their fiftieth", "2044-06-14")
   tab.type("Whose anniversary is it?", "Rose and Walter")
   for i, name in names { tab.type("Sibling {i + 1}", name) }
   tab

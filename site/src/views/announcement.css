@@ -7,17 +7,20 @@
   animation: unfold 0.7s ease-out;
 }
 
-h1 { color: var(--wine); font-size: clamp(2.2rem, 6vw, 3.5rem); overflow-wrap: anywhere; scroll-margin-top: 100vh }
+h1 { color: var(--wine); font-size: clamp(2.2rem, 6vw, 3.5rem); scroll-margin-top: 100vh }
 .when { font: 1.45rem / 1.2 var(--font-heading) }
 .where { margin-bottom: 0.5rem; color: var(--soft-ink); font: italic 1.25rem / 1.2 var(--font-heading) }
 
-.jobs strong { max-width: 45%; font: 1.25rem var(--font-heading); overflow-wrap: anywhere }
+.jobs strong { max-width: 45%; font: 1.25rem var(--font-heading) }
 .jobs .hired { color: var(--soft-ink); font-style: italic }
 .jobs .words { flex-basis: 6rem }
 .total { font: 1.5rem var(--font-heading) }
 .shares { padding-inline: 1rem; border-radius: 12px; background: var(--gold-wash) }
 .sealed { display: flex; gap: 0.7rem; padding: 1rem; border-radius: 12px; background: var(--gold-wash) }
 .sealed :global(svg) { flex: none; margin-top: 0.2rem; color: var(--gold-ink) }
+
+/* A closed envelope leaves room above it for the flap, which none of these needs. */
+.title :global(.envelopes) { margin-top: -1rem }
 
 .tested { display: grid; grid-template-columns: repeat(auto-fill, minmax(15rem, 1fr)); gap: 1rem }
 .tested li { display: flex; gap: 0.75rem; align-items: center }

@@ -7,12 +7,13 @@ import ../rules/results { Announcement }
 import ../rules/roster { Duty }
 import ../session { money }
 import ./keepsakes { Keepsakes }
-import ./ornaments { Wreath }
+import ./ornaments { Confetti, Wreath }
 import ./pictures { JobIcon, PictureIcon }
 import ./table { Envelopes, Housekeeping }
 import ./wording { hours, worker_name }
 
 pub view PlanScreen(party: Party, plan: Announcement) {
+  if session.is_celebrating { <Confetti/> }
   <main class="screen">
     <Invitation party={party} option={plan.option}/>
     <div class="halves">

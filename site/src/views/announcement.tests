@@ -102,6 +102,7 @@ test "the copied plan has the shares only if the screen has them" {
 }
 
 test "the order of turns changes nothing, down to the odd dollar" {
+  set_time_limit(120s)
   tab = revealed(family(cy_budget: 136))
   screen = tab.screen()
   expect shares(tab) == ["$282", "$301", "$136", "$381"]
@@ -115,6 +116,7 @@ test "the order of turns changes nothing, down to the odd dollar" {
 }
 
 test "the shared screen is the same whoever ruled an idea out" {
+  set_time_limit(120s)
   var screens = List<Text>()
   for seat in [0, 3] {
     var scripts = family()

@@ -7,6 +7,7 @@ footer {
   color: var(--soft-ink);
   font-size: 0.85rem;
   text-align: center;
+  text-wrap: balance;
 }
 
 footer :global(svg) { display: inline; margin-inline-end: 0.5em; vertical-align: -0.15em }
@@ -26,7 +27,7 @@ footer :global(svg) { display: inline; margin-inline-end: 0.5em; vertical-align:
 .bar span { display: flex; gap: 0.5rem; align-items: center; color: var(--gold); overflow-wrap: anywhere }
 
 /* The margin brings the top of the page back into sight when the heading takes the focus. */
-h1 { overflow-wrap: anywhere; scroll-margin-top: 100vh }
+h1 { scroll-margin-top: 100vh }
 .private h1 { font-size: clamp(1.7rem, 5vw, 2.3rem) }
 
 @media (width < 40rem) {

@@ -6,9 +6,10 @@
 
 .editor { width: min(32rem, 100vw - 1.5rem); max-width: none; background: var(--sheet) }
 form { display: grid; grid-template-columns: minmax(0, 1fr); gap: 0.8rem }
-.pair { display: grid; grid-template-columns: minmax(0, 3fr) minmax(0, 2fr); gap: 0.6rem; align-items: end }
+.pair { display: grid; grid-template-columns: minmax(0, 3fr) minmax(0, 2fr); gap: 0.6rem; align-items: start }
 
-.pictures { display: flex; flex-wrap: wrap; gap: 0.4rem }
+.pictures { display: grid; grid-template-columns: repeat(8, minmax(0, 2.6rem)); gap: 0.25rem }
+.pictures button { width: 100%; height: auto; min-height: 0; aspect-ratio: 1 }
 .pictures [aria-pressed="true"] { background: var(--wine); color: #fff }
 
 .tasks { display: grid; grid-template-columns: minmax(0, 1fr) 3.8rem 5.8rem; gap: 0.3rem 0.5rem; align-items: center }

@@ -58,7 +58,7 @@ test "an amount has to be a whole number, and a word has to be chosen" {
 test "the questions give prices, distances, lengths and what a budget leaves" {
   tab = start()
   open_as(tab, "Ann")
-  expect tab.texts(css(".words small"))[3] == "The city · $1,400 in all"
+  expect tab.texts(css(".words small"))[3] == "The city · from $1,400 between you"
   answer_questions(tab, Script { budget: 300, fares: [40, 320, none] })
   press(tab, "Back", 2)
   expect tab.texts(css(".words small"))[3..5] == ["5 to 8 hours", "3 hours"]

@@ -37,3 +37,11 @@
 }
 
 @keyframes stamp { from { scale: 1.8; opacity: 0 } }
+
+.confetti { position: fixed; inset: 0; z-index: 1; overflow: hidden; pointer-events: none }
+.confetti span { position: absolute; top: -1.5rem; width: 0.55rem; height: 0.95rem; background: #d9a441; animation: fall ease-in }
+.confetti span:nth-child(3n) { background: var(--wine); --drift: -5rem }
+.confetti span:nth-child(5n) { background: #4f7d6b; --drift: 7rem }
+.confetti span:nth-child(7n) { background: #e7b9a6; border-radius: 50% }
+
+@keyframes fall { to { translate: var(--drift, 2rem) 108vh; rotate: 1 2 1 900deg } }

@@ -42,3 +42,16 @@ pub view EnvelopeArt(name: Str, is_sealed: Bool, ...span) {
     if is_sealed { <Avatar name={name} class="wax"/> }
   </span>
 }
+
+// The multipliers only scatter the pieces, so that they don't fall in a row.
+pub view Confetti() {
+  <div class="confetti" aria-hidden="true">
+    for piece in 0..70 {
+      <span
+        style.left="{piece * 37 % 100}%"
+        style.animation-delay="{piece * 263 % 1400}ms"
+        style.animation-duration="{2200 + piece * 431 % 1300}ms"
+      ></span>
+    }
+  </div>
+}

@@ -14,7 +14,7 @@ pub view Wishes(party: Party, edit draft: Draft) {
     for idea in party.ideas key idea.name {
       <Choice
         label={idea.name}
-        detail="{idea.place} · {money(idea.cost)} in all"
+        detail="{idea.place} · from {money(idea.cost)} between you"
         options={[(:yes, "Love it"), (:maybe, "Fine"), (:no, "Rule it out")]}
         chosen={@draft.choices.wishes.get(idea.name)}
         on.choose={@draft.choices.wishes[idea.name] = value}

@@ -85,7 +85,7 @@ pub view Setup() {
       <section class="sheet">
         <h2>"The dates"</h2>
         <label>
-          "The anniversary"
+          "The day of their fiftieth"
           <input type="date" value={edit @anniversary} on.change={move_anniversary()}/>
         </label>
         <Dates dates={edit @draft.dates}/>
@@ -145,6 +145,11 @@ view Dates(edit dates: List<Date>) {
 
   <fieldset>
     <legend>"Days when you could celebrate"</legend>
+    if @dates.is_empty() {
+      <p class="hint">
+        "There are none yet. Add a few, so that one has a chance of suiting everybody."
+      </p>
+    }
     <ul class="dates bare" tabindex="-1">
       for date in @dates key date.day_number() {
         day = locale.date(date, :full)

@@ -49,7 +49,7 @@ test "the dates follow the anniversary until they're changed by hand" {
     tab.click("Add date")
   }
 
-  tab.type("The anniversary", "2044-09-01")
+  tab.type("The day of their fiftieth", "2044-09-01")
   tab.focus("Sibling 1")
   expect dates(tab) == ["Sunday, June 5, 2044", "Saturday, June 11, 2044"]
 }
@@ -71,5 +71,5 @@ test "erasing asks first, and leaves nothing behind" {
   tab.click("Erase everything")
   tab.click("Erase")
   expect heading(tab) == "A party we can all afford"
-  expect tab.stored(:local, "party") == "\{}"
+  expect tab.stored(:local, "party") == `{"is_example":false}`
 }

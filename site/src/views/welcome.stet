@@ -47,7 +47,7 @@ pub view Welcome() {
         <Icon name={icons.party_popper}/>
         <h2>"Open one plan"</h2>
         <p>
-          "A date, a job list and shares that add up exactly. Nobody gets more than they offered."
+          "A date, a job list and shares that add up exactly. Nobody gives more than they offered."
         </p>
       </li>
     </ol>
