@@ -1,8 +1,87 @@
-import test_tabs { css, open_tab }
+import json
+import test_tabs { BrowserTab, css, open_tab }
+import ./rules/gathering { Gathering }
+import ./rules/helpers { easygoing, idea, party_with }
+import ./rules/party { Job, Money, Party, Task }
+import ./rules/seat { lock_for }
+import ./steps { Script, hand_to, heading, interview, open_as, start }
 
 with test_tabs
 
-test "the first screen says what the page is for" {
+const first_heading = "A party we can all afford"
+
+// Six siblings with long names, and eight ideas that each have five jobs and cost about a million.
+fn largest_gathering() -> Gathering {
+  tasks = Job.all[..5].map(job => Task { job, hours: 3, hire: 50 })
+  ideas = List.filled_by(
+    8,
+    i => idea("Extravaganza".repeat(4) + "{i}", Money(1_000_000 - i), tasks: tasks),
+  )
+  siblings = List.filled_by(6, i => "Wolfeschlegelsteinhausen{i}")
+  party = Party { ..party_with(ideas), siblings }
+  var gathering = Gathering(party)
+  for seat, name in siblings {
+    expect gathering.answer(seat, lock_for("{name}!"), easygoing(party, 1_000_000, hours: 999))
+  }
+
+  gathering
+}
+
+fn fits_the_screen(tab: BrowserTab) -> Bool { not tab.overflows_horizontally(css("html")) }
+
+test "the first screen says what the page is for" { expect heading(open_tab("/")) == first_heading }
+
+test "the largest family gets its plan, and it fits a small phone" {
+  set_time_limit(120s)
   tab = open_tab("/")
-  expect tab.texts(css("h1")) == ["A party we can all afford"]
+  tab.resize(320, 640)
+  tab.store(:local, "party", "\{\"gathering\":{json.encode(largest_gathering())}}")
+  expect tab.texts(css(".total span")) == ["To share", "$999,993"] and fits_the_screen(tab)
+  open_as(tab, "Wolfeschlegelsteinhausen0")
+  expect heading(tab) == "Your share is $166,666" and fits_the_screen(tab)
+}
+
+test "the setup and every question fit a small phone" {
+  tab = open_tab("/")
+  tab.resize(320, 640)
+  expect fits_the_screen(tab)
+  tab.click("Try an example family")
+  tab.click("Change the setup")
+  expect fits_the_screen(tab)
+  tab.click("Cancel")
+  hand_to(tab, "Josie")
+  tab.click("I’m Josie")
+  for _ in 0..6 {
+    expect fits_the_screen(tab)
+    tab.click("Next")
+  }
+}
+
+test "the interviews go on when the browser can't save them" {
+  tab = start()
+  tab.set_storage_full(true)
+  interview(tab, "Ann", Script { budget: 300 })
+  interview(tab, "Ben", Script { budget: 300 })
+  expect tab.is_visible("2 of 4 sealed")
+}
+
+test "damaged data leads to a fresh start, and erasing removes that too" {
+  tab = open_tab("/")
+  tab.store(:local, "party", `{"gathering":{"budget":437`)
+  tab.reload()
+  expect heading(tab) == first_heading
+  tab.click("Try an example family")
+  expect tab.stored(:local, "party.unread") is not none
+  tab.click("Erase everything")
+  tab.click("Erase")
+  expect tab.stored(:local, "party.unread") is none
+}
+
+test "nothing breaks when somebody presses things at random" {
+  set_time_limit(120s)
+  skips: List<Text> = ["Try an example family", "Seal the rest", "Have the rest say yes"]
+  depth = each(0..=3)
+  tab = open_tab("/")
+  for button in skips[..depth] { tab.click(button) }
+  tab.run_random_steps(80)
 }

@@ -56,6 +56,9 @@ pub fn skip_round() {
 
 pub fn erase() {
   @saved.set(Saved {})
+
+  // A slot keeps copies of what it couldn't fully read, and those may have answers in them.
+  for key in ["party.unread", "party.replaced"] { _ = Storage.set(:local, key, none) }
   show_shared()
 }
 
