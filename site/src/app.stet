@@ -14,6 +14,9 @@ import ./views/setup { Setup }
 import ./views/table { Curtain, FirstRound, SecondRound }
 import ./views/welcome { Welcome }
 
+// The answers stay on this device.
+claim never uses network
+
 view Page() {
   match session.screen {
     :shared => <SharedFrame><SharedScreen/></SharedFrame>

@@ -35,6 +35,9 @@ pub fn Gathering.new(party: Party) -> Gathering {
 pub fn Gathering.board(self) -> Board {
   // While answers are coming in, the board tells who has had a turn and nothing else.
   claim if not @has_all_answers() { result == :first_round(@seats.map(it => it.has_answered())) }
+  claim if result is :decided(plan) and plan.shares is some(shares) {
+    shares.sum() == plan.option.cost()
+  }
 
   match @stage() {
     :interviewing => :first_round(@seats.map(it => it.has_answered()))
@@ -49,6 +52,11 @@ pub fn Gathering.is_locked(self, seat: Int) -> Bool { @seats.get(seat)?.paper() 
 
 pub fn Gathering.open(self, seat: Int, lock: Str) -> Turn? {
   claim if result is not none and @seats[seat].paper() is some(paper) { paper.lock == lock }
+  claim if result is some(:envelope(envelope)) {
+    @seats[seat].offer() is some(offer)
+      and envelope.share + envelope.fare <= offer.answers.budget + offer.extra.money
+      and envelope.hours <= offer.answers.hours + offer.extra.hours
+  }
 
   if not @admits(seat, lock) { return none }
   match @stage() {
@@ -62,6 +70,14 @@ pub fn Gathering.open(self, seat: Int, lock: Str) -> Turn? {
 // Files a sibling's answers. They can be changed only until the last sibling's are in, or else
 // somebody could find the others' limits by trying one budget after another.
 pub fn Gathering.answer(edit self, seat: Int, lock: Str, answers: Answers) -> Bool {
+  claim if result {
+    identical(@seats[seat], Seat.answered(Paper { lock, answers }))
+  }
+
+  claim every other in 0..@seats.size {
+    if other != seat or not result { identical(@seats[other], old @seats[other]) }
+  }
+
   if not @admits(seat, lock) or @has_all_answers() { return false }
   @seats[seat] = :answered(Paper { lock, answers })
   true
