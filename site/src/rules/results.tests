@@ -1,4 +1,4 @@
-import ./answers { Answers }
+import ./answers { Answers, Concession }
 import ./helpers { easygoing, idea, offers_of, party_with }
 import ./second_round { decide }
 
@@ -46,6 +46,13 @@ test "the shares stay private if one of them is at a limit" {
 
 test "the announcement lists the ideas that fit" {
   expect announced(siblings()).within_reach == ["Lunch", "Tea"]
+}
+
+test "an idea that would need a concession isn't said to fit" {
+  var offers = offers_of(List.filled(4, easygoing(family(), 220)))
+  offers[0].extra = Concession { money: 30 }
+  plan = decide(family(), offers) else panic("the lunch fits")
+  expect announce(family(), plan, offers).within_reach == ["Lunch"]
 }
 
 test "an envelope has its owner's part" {

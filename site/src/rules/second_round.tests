@@ -80,6 +80,14 @@ test "a yes that isn't enough costs nothing" {
   expect decided(answers, money([15, 0, 0, 0])) == ("Tea", [100, 200, 250, 250])
 }
 
+test "work still counts in a plan that took a concession" {
+  party = family(tasks: [Task { job: :toast, hours: 2 }])
+  var offers = offers_of(siblings([500, 500, 500, 500], hours: 0))
+  for edit offer in offers { offer.answers.votes[:count_work] = true }
+  offers[1].extra = Concession { hours: 2 }
+  expect decide(party, offers)?.shares == [260, 220, 260, 260]
+}
+
 test "there's no plan if nothing fits" {
   expect decide(family(), offers_of(siblings([100, 100, 100, 100]))) is none
 }

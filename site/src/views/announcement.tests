@@ -74,6 +74,13 @@ test "an envelope shows its owner's part beside what they offered" {
   expect widths(tab, "time") == [some("width: 10%;"), some("width: 0%;")]
 }
 
+test "one no stops work from counting, and leaves travel counted" {
+  var scripts = family()
+  scripts[3].picks.insert(0, (work_vote, "No"))
+  expect revealed(scripts).texts(css(".shares span"))
+    == ["Ann", "$300", "Ben", "$200", "Cy", "$300", "Di", "$300"]
+}
+
 test "when a share is at a limit, the shares are only in the envelopes" {
   tab = revealed(family(cy_budget: 137))
   expect tab.count(css(".shares")) == 0 and not tab.screen().contains("137")

@@ -25,7 +25,12 @@ test "a celebration can be changed, and a change can be discarded" {
   tab.type("Cost, in dollars", "1050")
   tab.click("Cooking")
   tab.type("Hours for Decorating", "6")
+  tab.type("Price for Decorating", "275")
   tab.click("Save")
+  tab.click("Edit Garden party")
+  expect tab.value("Price for Decorating") == "275"
+    and tab.value("Price for Giving the toast") == ""
+  tab.click("Discard")
   tab.type("Currency", "pounds")
   expect listed(tab).size == 6 and details(tab)[2] == "Our parents’ town · £1,050 · 14 hours"
 }

@@ -1,5 +1,5 @@
 import test_tabs { BrowserTab, css }
-import ../steps { fill_setup, heading, problem, start }
+import ../steps { Script, answer_questions, fill_setup, heading, open_as, problem, start }
 
 with test_tabs
 
@@ -26,6 +26,17 @@ test "a half-filled setup says what's missing" {
   tab.type("An hour’s work is worth", "15")
   tab.click("Start passing it around")
   expect tab.is_visible("0 of 3 sealed")
+}
+
+test "the interview uses the family's currency and hourly rate" {
+  tab = fill_setup()
+  tab.type("Currency", "euros")
+  tab.type("An hour’s work is worth", "35")
+  tab.click("Start passing it around")
+  open_as(tab, "Ann")
+  answer_questions(tab, Script { budget: 300 })
+  tab.click("Back")
+  expect tab.is_visible("Each hour on a job would count the same as paying €35.")
 }
 
 test "there's room for six siblings" {
