@@ -3,7 +3,9 @@ import icons { Icon }
 import locale
 import time { Date }
 import ../rules/ideas { usual_ideas }
-import ../rules/party { Currency, Money, Party, max_dates, max_siblings, saturdays_around }
+import ../rules/party {
+  Currency, Money, Party, max_dates, max_siblings, min_siblings, saturdays_around,
+}
 import ../session
 import ./frame { Title }
 import ./idea_list { Ideas }
@@ -109,7 +111,7 @@ pub view Setup() {
 
 view Siblings(edit names: List<Text>) {
   <fieldset>
-    <legend>"The siblings"</legend>
+    <legend>"The siblings, from {min_siblings} to {max_siblings} of you"</legend>
     <div class="pair">
       for i in 0..@names.size {
         <input aria-label="Sibling {i + 1}" placeholder="Name" value={edit @names[i]}/>
