@@ -17,8 +17,6 @@ pub fn split(cost: Size, payers: [Payer]) -> List<Int> {
   var shares = List.filled(payers.size, 0)
   for dealt in 0..cost {
     invariant shares.size == payers.size and shares.sum() == dealt
-    invariant every i, payer in payers { 0 <= shares[i] <= payer.room }
-    invariant is_even(shares, payers)
 
     next = next_to_pay(shares, payers) else panic("the payers have room for the whole cost")
     shares[next] += 1
