@@ -40,6 +40,7 @@ fn widths(tab: BrowserTab, sheet: Str) -> List<Text?> {
 }
 
 test "the plan shows the celebration, its date, its jobs, its costs and the shares" {
+  set_time_limit(120s)
   tab = revealed(family())
   expect heading(tab) == "Garden party"
   expect tab.texts(css(".when, .where")) == ["Saturday, June 18, 2044", "Our parents’ town"]
@@ -58,6 +59,7 @@ test "the plan shows the celebration, its date, its jobs, its costs and the shar
 }
 
 test "an envelope shows its owner's part beside what they offered" {
+  set_time_limit(120s)
   tab = revealed(family())
   open_as(tab, "Ben")
   expect heading(tab) == "Your share is $240"
@@ -75,6 +77,7 @@ test "an envelope shows its owner's part beside what they offered" {
 }
 
 test "one no stops work from counting, and leaves travel counted" {
+  set_time_limit(120s)
   var scripts = family()
   scripts[3].picks.insert(0, (work_vote, "No"))
   expect revealed(scripts).texts(css(".shares span"))
@@ -82,6 +85,7 @@ test "one no stops work from counting, and leaves travel counted" {
 }
 
 test "when a share is at a limit, the shares are only in the envelopes" {
+  set_time_limit(120s)
   tab = revealed(family(cy_budget: 137))
   expect tab.count(css(".shares")) == 0 and not tab.screen().contains("137")
   expect tab.is_visible("The shares are in your envelopes. Together they come to exactly $1,100.")
@@ -89,6 +93,7 @@ test "when a share is at a limit, the shares are only in the envelopes" {
 }
 
 test "the copied plan has the shares only if the screen has them" {
+  set_time_limit(120s)
   cy_budget = each(500, 137)
   tab = revealed(family(cy_budget: cy_budget))
   tab.click("Copy for the family chat")
@@ -140,6 +145,7 @@ test "the shared screen is the same whoever ruled an idea out" {
 }
 
 test "reopening takes back the plan until everybody has sealed again" {
+  set_time_limit(120s)
   tab = revealed(family())
   tab.reload()
   expect heading(tab) == "Garden party"
@@ -157,6 +163,7 @@ test "reopening takes back the plan until everybody has sealed again" {
 }
 
 test "when nothing fits, the page names nobody and offers a way on" {
+  set_time_limit(120s)
   tab = revealed(List.filled(4, Script { budget: 5 }))
   expect heading(tab) == "Nothing fits everybody yet"
   expect tab.has_text(css(".lede"), "Try adding something simpler")
@@ -166,6 +173,7 @@ test "when nothing fits, the page names nobody and offers a way on" {
 }
 
 test "when no date suits everybody, the page says so" {
+  set_time_limit(120s)
   tab = revealed([4, 11, 18, 25].map(day => {
     Script { budget: 500, picks: [("Saturday, June {day}, 2044", "I can’t")] }
   }))

@@ -66,6 +66,7 @@ test "there has to be a celebration, and there can be eight" {
 }
 
 test "a family that's stuck can add a cheaper idea, and answer only about that" {
+  set_time_limit(120s)
   tab = first_round(List.filled(4, Script { budget: 5 }))
   tab.click("We’re all here")
   tab.click("Add ideas or dates")

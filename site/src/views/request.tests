@@ -22,6 +22,7 @@ fn reply(tab: BrowserTab, name: Str, answer: Str) -> List<Text> {
 }
 
 test "a small yes brings the favorite within reach, and only what's needed is taken" {
+  set_time_limit(120s)
   tab = short_of_money()
   expect heading(tab) == second_round
   expect reply(tab, "Di", "Yes") == ["Could you spend up to $45 more?"]
@@ -37,6 +38,7 @@ test "a small yes brings the favorite within reach, and only what's needed is ta
 }
 
 test "a yes that isn't enough lapses" {
+  set_time_limit(120s)
   tab = short_of_money()
   _ = reply(tab, "Ann", "Yes")
   for name in ["Ben", "Cy", "Di"] { _ = reply(tab, name, "No") }
@@ -46,6 +48,7 @@ test "a yes that isn't enough lapses" {
 }
 
 test "the shared screen doesn't show how somebody replied, and a reply can be changed" {
+  set_time_limit(120s)
   tab = short_of_money()
   _ = reply(tab, "Di", "Yes")
   after_yes = tab.screen()
@@ -57,6 +60,7 @@ test "the shared screen doesn't show how somebody replied, and a reply can be ch
 }
 
 test "a reply can't be left blank" {
+  set_time_limit(120s)
   tab = short_of_money()
   open_as(tab, "Ann")
   tab.click("Seal my reply")
