@@ -9,6 +9,11 @@ pub data Option { idea: Idea, date: Date, roster: List<Duty> }
 
 pub fn Option.cost(self) -> Int { @idea.cost + hire_cost(@roster) }
 
+// It's one of the family's celebrations, on one of their dates.
+pub spec fn is_listed(option: Option, party: Party) -> Bool {
+  party.ideas.has(option.idea) and party.dates.has(option.date)
+}
+
 // Everybody can come, the jobs get done, and what's left after their fares covers the cost.
 pub spec fn fits(option: Option, offers: [Offer]) -> Bool {
   (every offer in offers {
@@ -45,12 +50,21 @@ pub fn best_date(party: Party, offers: [Offer]) -> Date? {
     party.dates.has(date) and every offer in offers { offer.is_free_on(date) }
   }
 
+  claim every date in party.dates {
+    if (every offer in offers { offer.is_free_on(date) }) { result is not none }
+  }
+
   open = party.dates.filter(date => offers.all(offer => offer.is_free_on(date)))
   open.min_by(date => (date.day_number() - party.anniversary.day_number()).abs())
 }
 
 pub fn try_idea(party: Party, idea: Idea, offers: [Offer]) -> Option? {
   claim if result is some(option) { identical(option.idea, idea) and fits(option, offers) }
+  claim every other: Option {
+    if other.idea == idea and party.dates.has(other.date) and fits(other, offers) {
+      result is not none
+    }
+  }
 
   if not offers.all(offer => can_join(offer, idea)) { return none }
   date = try best_date(party, offers)
@@ -62,6 +76,11 @@ pub fn try_idea(party: Party, idea: Idea, offers: [Offer]) -> Option? {
 // Finds the most loved celebration that fits. Of two that are loved equally, the cheaper wins.
 pub fn best_option(party: Party, offers: [Offer]) -> Option? {
   claim if result is some(option) { fits(option, offers) }
+  claim every other: Option {
+    if is_listed(other, party) and fits(other, offers) {
+      result is some(option) and hearts(option.idea, offers) >= hearts(other.idea, offers)
+    }
+  }
 
   for idea in party.ideas.sorted_by(it => (-hearts(it, offers), it.cost)) {
     if try_idea(party, idea, offers) is some(option) { return option }

@@ -36,6 +36,10 @@ pub fn best_roster(tasks: [Task], offers: [Offer], spare: Int) -> List<Duty>? {
     is_workable(roster, tasks, offers) and hire_cost(roster) <= spare
   }
 
+  claim every roster: List<Duty> {
+    if is_workable(roster, tasks, offers) and hire_cost(roster) <= spare { result is not none }
+  }
+
   affordable = workable_rosters(tasks, offers).filter(roster => hire_cost(roster) <= spare)
   affordable.min_by(roster => burden(roster, offers))
 }
@@ -43,12 +47,34 @@ pub fn best_roster(tasks: [Task], offers: [Offer], spare: Int) -> List<Duty>? {
 // Lists every workable roster, by giving out one task at a time in each way that's open.
 fn workable_rosters(tasks: [Task], offers: [Offer]) -> List<List<Duty>> {
   claim every roster in result { is_workable(roster, tasks, offers) }
+  claim every roster: List<Duty> {
+    if is_workable(roster, tasks, offers) { result.has(roster) }
+  }
 
   var rosters: List<List<Duty>> = [[]]
   for done in 0..tasks.size {
+    // The list has just the workable rosters for the tasks so far.
     invariant every roster in rosters { is_workable(roster, tasks[..done], offers) }
+    invariant every roster: List<Duty> {
+      if is_workable(roster, tasks[..done], offers) { rosters.has(roster) }
+    }
 
+    spec shorter = rosters
     rosters = rosters.flat_map(roster => with_next_task(roster, tasks[..done + 1], offers))
+
+    // None is missed, since a workable roster is still workable without its last duty.
+    prove every roster: List<Duty> {
+      if is_workable(roster, tasks[..done + 1], offers) { rosters.has(roster) }
+    } by {
+      prove can_add(roster[..done], roster[done], offers)
+      prove any it in shorter { it == roster[..done] }
+      prove with_next_task(roster[..done], tasks[..done + 1], offers).has(roster)
+      prove every it in shorter {
+        if it == roster[..done] { rosters.has(roster) }
+      } by {
+        prove every longer in with_next_task(it, tasks[..done + 1], offers) { rosters.has(longer) }
+      }
+    }
   }
 
   rosters
@@ -58,10 +84,24 @@ fn workable_rosters(tasks: [Task], offers: [Offer]) -> List<List<Duty>> {
 fn with_next_task(roster: [Duty], tasks: [Task], offers: [Offer]) -> List<List<Duty>> {
   proved require tasks.size > 0 and is_workable(roster, tasks[..tasks.size - 1], offers)
   claim every longer in result { is_workable(longer, tasks, offers) }
+  claim every duty: Duty {
+    if duty.task == tasks[roster.size] and can_add(roster, duty, offers) {
+      any it in result { it == roster + [duty] }
+    }
+  }
 
   task = tasks[roster.size]
   var rosters = List<List<Duty>>()
   for seat, offer in offers {
+    invariant every duty: Duty {
+      if duty.task == task
+          and duty.worker is :sibling(earlier)
+          and earlier < seat
+          and can_add(roster, duty, offers) {
+        any it in rosters { it == roster + [duty] }
+      }
+    }
+
     has_time = hours_worked(roster, seat) + task.hours <= offer.hours()
     if has_time and offer.answers.on_job(task.job) != :no {
       rosters.push(roster.list() + [Duty { task, worker: :sibling(seat) }])
@@ -73,6 +113,14 @@ fn with_next_task(roster: [Duty], tasks: [Task], offers: [Offer]) -> List<List<D
   }
 
   rosters
+}
+
+// The duty's worker would take it on, and has time for it beside their others.
+spec fn can_add(roster: [Duty], duty: Duty, offers: [Offer]) -> Bool {
+  is_willing(duty, offers)
+    and if duty.worker is :sibling(seat) {
+      hours_worked(roster, seat) + duty.task.hours <= offers[seat].hours()
+    }
 }
 
 // What a roster asks of the family, with what matters most first: hours beyond anybody's first
