@@ -26,6 +26,26 @@ fn draw_family(seed: u32) -> (Party, List<Answers>) {
   (party, List.filled_by(4, _ => draw_answers(party, edit rng)))
 }
 
+// No date suits everybody. Ideas are often loved equally, and one sibling often has a fare that's
+// just over their budget, since that's when a concession can be taken for nothing.
+fn draw_pinched_family(seed: u32) -> (Party, List<Answers>) {
+  var (party, answers) = draw_family(seed)
+  var rng = random.new(u64(seed) + 1)
+  edit pinched = answers[rng.below(4)]
+  for date in party.dates {
+    if pinched.on_date(date) == :yes { pinched.dates[date] = :maybe }
+  }
+
+  if rng.below(2) == 0 { pinched.trips["Lake"] = :fare(Money(pinched.budget + 2)) }
+  for edit it in answers {
+    for name in ["Lunch", "Cabin"] {
+      if rng.below(8) > 0 { it.wishes[name] = it.wish("Tea") }
+    }
+  }
+
+  (party, answers)
+}
+
 fn draw_answers(party: Party, edit rng: random.Rng) -> Answers {
   var answers = Answers { budget: Money(15 + rng.below(60)), hours: Hours(rng.below(4)) }
   for it in party.ideas { answers.wishes[it.name] = draw_stance(edit rng, 20) }
@@ -98,6 +118,24 @@ fn at_full_stretch(answers: Answers) -> Offer {
   Offer { answers, extra: Concession { money, hours: 2, dates: answers.dates.keys() } }
 }
 
+fn replying(answers: [Answers], given: [Concession]) -> List<Offer> {
+  List.filled_by(4, seat => Offer { answers: answers[seat], extra: given[seat] })
+}
+
+fn dates_alone(given: [Concession]) -> List<Concession> {
+  given.map(it => Concession { dates: it.dates })
+}
+
+// Each thing that's asked gets a yes three times in four.
+fn draw_replies(asked: [Concession], seed: u32) -> List<Concession> {
+  var rng = random.new(u64(seed))
+  asked.map(it => Concession {
+    money: if rng.below(4) > 0 { it.money } else { 0 },
+    hours: if rng.below(4) > 0 { it.hours } else { 0 },
+    dates: it.dates.filter(_ => rng.below(4) > 0),
+  })
+}
+
 test "the plan is the most loved that's possible" (seed: u32) {
   (party, answers) = draw_family(seed)
   offers = offers_of(answers)
@@ -112,8 +150,26 @@ test "a second round is held just when it would help, and a yes from all is enou
   expect (asked is none) == (at_best == at_first)
 
   given = asked else return
-  offers = List.filled_by(4, seat => Offer { answers: answers[seat], extra: given[seat] })
+  expect love_decided(party, replying(answers, given)) == at_best
+}
+
+test "money or hours are asked for just when they'd bring more than the dates alone" (seed: u32) {
+  (party, answers) = each(draw_family(seed), draw_pinched_family(seed))
+  asked = requests(party, answers) else return
+  with_all = most_love_possible(party, replying(answers, asked))
+  with_dates = most_love_possible(party, replying(answers, dates_alone(asked)))
+  expect asked.any(it => it.money > 0 or it.hours > 0) == (with_all != with_dates)
+}
+
+test "money and hours leave no trace unless they bring more than the dates alone" (seed: u32) {
+  (party, answers) = each(draw_family(seed), draw_pinched_family(seed))
+  given = draw_replies(requests(party, answers) else return, seed)
+  (offers, unstretched) = (replying(answers, given), replying(answers, dates_alone(given)))
+  at_best = most_love_possible(party, offers)
   expect love_decided(party, offers) == at_best
+  if at_best == most_love_possible(party, unstretched) {
+    expect decide(party, offers) == decide(party, unstretched)
+  }
 }
 
 test "the random families include each kind of ending" {

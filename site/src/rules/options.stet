@@ -2,7 +2,7 @@
 import time { Date }
 import ./answers { Offer }
 import ./party { Idea, Party }
-import ./roster { Duty, best_roster, hire_cost, is_workable }
+import ./roster { Duty, best_roster, hire_cost, hours_worked, is_workable }
 
 // A celebration with its date and its jobs worked out.
 pub data Option { idea: Idea, date: Date, roster: List<Duty> }
@@ -21,6 +21,16 @@ pub spec fn fits(option: Option, offers: [Offer]) -> Bool {
   })
     and is_workable(option.roster, option.idea.tasks, offers)
     and option.cost() <= offers.sum(offer => room(offer, option.idea))
+}
+
+// It fits without any money or hours that were conceded, though its date may have been.
+pub spec fn fits_first_limits(option: Option, offers: [Offer]) -> Bool {
+  fits(option, offers)
+    and option.cost() <= offers.sum(offer => first_room(offer, option.idea))
+    and every seat, offer in offers {
+      offer.answers.fare(option.idea.place) <= offer.answers.budget
+        and hours_worked(option.roster, seat) <= offer.answers.hours
+    }
 }
 
 // What somebody can put toward a celebration once they've paid to get there.

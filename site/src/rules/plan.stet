@@ -46,6 +46,14 @@ spec fn is_welcome(plan: Plan, offer: Offer) -> Bool {
     and offer.answers.wishes.get(plan.option.idea.name) is some(:yes | :maybe)
 }
 
+// Nobody goes past the money or the hours that they first offered.
+pub spec fn keeps_first_limits(plan: Plan, offers: [Offer]) -> Bool {
+  plan.shares.size == offers.size and every seat, offer in offers {
+    plan.shares[seat] + offer.answers.fare(plan.option.idea.place) <= offer.answers.budget
+      and hours_worked(plan.option.roster, seat) <= offer.answers.hours
+  }
+}
+
 // What a sibling counts as having given before they pay a share.
 pub data Credit { travel: Size, work: Size }
 

@@ -1,9 +1,11 @@
 // Looks for small concessions that would bring a better celebration within reach, and makes the
 // final decision once they've been given or refused.
 import ./answers { Answers, Concession, Offer }
-import ./options { Option, best_date, best_option, first_room, hearts, try_idea }
+import ./options {
+  Option, best_date, best_option, first_room, fits_first_limits, hearts, is_listed, try_idea,
+}
 import ./party { Hours, Idea, Money, Party }
-import ./plan { Plan, keeps_promises, settle }
+import ./plan { Plan, keeps_first_limits, keeps_promises, settle }
 import ./roster { hours_worked }
 
 pub const stretch_percent = 15
@@ -69,6 +71,15 @@ fn is_better(option: Option, other: Option?, offers: [Offer]) -> Bool {
 // Makes the plan, if anything fits. The concessions lapse unless they buy something better.
 pub fn decide(party: Party, offers: [Offer]) -> Plan? {
   claim if result is some(plan) { keeps_promises(plan, offers) }
+
+  // Nobody is taken past a first limit if a plan that's loved as much could have spared them all.
+  claim every other: Option {
+    if is_listed(other, party) and fits_first_limits(other, offers) {
+      result is some(plan)
+        and (keeps_first_limits(plan, offers)
+          or hearts(plan.option.idea, offers) > hearts(other.idea, offers))
+    }
+  }
 
   firm = offers.map(offer => Offer { answers: offer.answers })
   fallback = best_option(party, firm)
