@@ -20,13 +20,14 @@ pub spec fn fits(option: Option, offers: [Offer]) -> Bool {
     can_join(offer, option.idea) and offer.is_free_on(option.date)
   })
     and is_workable(option.roster, option.idea.tasks, offers)
-    and option.cost() <= offers.sum(offer => room(offer, option.idea))
+    and option.idea.cost + hire_cost(option.roster) <= offers.sum(offer => room(offer, option.idea))
 }
 
 // It fits without any money or hours that were conceded, though its date may have been.
 pub spec fn fits_first_limits(option: Option, offers: [Offer]) -> Bool {
   fits(option, offers)
-    and option.cost() <= offers.sum(offer => first_room(offer, option.idea))
+    and option.idea.cost + hire_cost(option.roster)
+      <= offers.sum(offer => first_room(offer, option.idea))
     and every seat, offer in offers {
       offer.answers.fare(option.idea.place) <= offer.answers.budget
         and hours_worked(option.roster, seat) <= offer.answers.hours

@@ -2,7 +2,8 @@
 // final decision once they've been given or refused.
 import ./answers { Answers, Concession, Offer }
 import ./options {
-  Option, best_date, best_option, first_room, fits_first_limits, hearts, is_listed, try_idea,
+  Option, best_date, best_option, first_room, fits, fits_first_limits, hearts, is_listed, room,
+  try_idea,
 }
 import ./party { Hours, Idea, Money, Party }
 import ./plan { Plan, keeps_first_limits, keeps_promises, settle }
@@ -23,21 +24,27 @@ pub fn requests(party: Party, answers: [Answers]) -> List<Concession>? {
   firm = answers.map(it => Offer { answers: it })
   stretched = answers.map(it => Offer { answers: it, extra: most_to_ask(party, it) })
   goal = try best_option(party, stretched)
-  if not is_better(goal, best_option(party, firm), firm) { return none }
+  needs_date = best_date(party, firm) is none
+  open_dates = party.dates.filter(date => needs_date and answers.all(it => it.on_date(date) != :no))
+  for_dates = answers.map(it => {
+    Concession { dates: open_dates.filter(date => it.on_date(date) == :maybe) }
+  })
+
+  if not is_better(goal, best_option(party, baseline(party, stretched)), firm) {
+    return if needs_date { for_dates } else { none }
+  }
 
   // If extra hours alone would do it, they're asked for too, in case the money is refused.
   unpaid = stretched.map(offer => Offer { ..offer, extra: Concession { ..offer.extra, money: 0 } })
   by_work = try_idea(party, goal.idea, unpaid) else copy goal
   gap = max(0, goal.cost() - firm.sum(offer => first_room(offer, goal.idea)))
-  needs_date = best_date(party, firm) is none
-  open_dates = party.dates.filter(date => needs_date and answers.all(it => it.on_date(date) != :no))
 
   List.filled_by(answers.size, seat => {
     hours = max(hours_worked(goal.roster, seat), hours_worked(by_work.roster, seat))
     Concession {
       money: money_to_ask(answers[seat], goal.idea, gap),
       hours: (hours - answers[seat].hours).clamp(0, stretch_hours),
-      dates: open_dates.filter(date => answers[seat].on_date(date) == :maybe),
+      dates: for_dates[seat].dates,
     }
   })
 }
@@ -63,12 +70,19 @@ fn money_to_ask(answers: Answers, idea: Idea, gap: Size) -> Money {
   min(most_money(answers), (gap + unmet_fare).ceil_div(money_step) * money_step)
 }
 
+// What more money or hours have to improve on. That's the first answers, with any conceded dates
+// if no date suits everybody without them.
+fn baseline(party: Party, offers: [Offer]) -> List<Offer> {
+  firm = offers.map(offer => Offer { answers: offer.answers })
+  if best_date(party, firm) is none { offers.map(offer => offer.at_first_limits()) } else { firm }
+}
+
 fn is_better(option: Option, other: Option?, offers: [Offer]) -> Bool {
   fallback = other else return true
   hearts(option.idea, offers) > hearts(fallback.idea, offers)
 }
 
-// Makes the plan, if anything fits. The concessions lapse unless they buy something better.
+// Makes the plan, if anything fits. Money and hours lapse unless they buy something better.
 pub fn decide(party: Party, offers: [Offer]) -> Plan? {
   claim if result is some(plan) { keeps_promises(plan, offers) }
 
@@ -81,11 +95,28 @@ pub fn decide(party: Party, offers: [Offer]) -> Plan? {
     }
   }
 
-  firm = offers.map(offer => Offer { answers: offer.answers })
-  fallback = best_option(party, firm)
+  modest = baseline(party, offers)
+  fallback = best_option(party, modest)
+
+  // Whatever fits the first limits also fits the baseline, if perhaps on another date.
+  prove every other: Option {
+    if is_listed(other, party) and fits_first_limits(other, offers) {
+      fallback is some(it) and hearts(it.idea, offers) >= hearts(other.idea, offers)
+    }
+  } by {
+    prove every offer in offers.map(it => it.at_first_limits()) { offer.is_free_on(other.date) }
+    prove best_date(party, modest) is not none
+    spec moved = Option { ..other, date: best_date(party, modest) else other.date }
+    prove modest.sum(offer => room(offer, other.idea))
+      == offers.sum(offer => first_room(offer, other.idea))
+    prove is_listed(moved, party) and fits(moved, modest)
+    prove hearts(other.idea, offers) == hearts(other.idea, modest)
+    prove if fallback is some(it) { hearts(it.idea, offers) == hearts(it.idea, modest) }
+  }
+
   if best_option(party, offers) is some(option) and is_better(option, fallback, offers) {
     return settle(option, offers, party.hourly_rate)
   }
 
-  settle(try fallback, firm, party.hourly_rate)
+  settle(try fallback, modest, party.hourly_rate)
 }

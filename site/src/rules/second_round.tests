@@ -80,6 +80,14 @@ test "a yes that isn't enough costs nothing" {
   expect decided(answers, money([15, 0, 0, 0])) == ("Tea", [100, 200, 250, 250])
 }
 
+test "a conceded date lapses if another suits everybody" {
+  var answers = siblings([250, 250, 250, 250])
+  answers[0].dates[june(12)] = :maybe
+  var offers = offers_of(answers)
+  offers[0].extra = Concession { dates: [june(12)] }
+  expect decide(family(), offers)?.option.date == june(19)
+}
+
 test "work still counts in a plan that took a concession" {
   party = family(tasks: [Task { job: :toast, hours: 2 }])
   var offers = offers_of(siblings([500, 500, 500, 500], hours: 0))
