@@ -7,8 +7,11 @@ import ./ideas { usual_ideas }
 import ./party { Hours, Money, Party }
 import ./results { Announcement, Envelope }
 
+const cake = "Cake and old photos"
+const picnic = "Picnic in the park"
 const garden = "Garden party"
 const dinner = "Dinner in a private room"
+const lake = "Weekend at a lake house"
 const dance = "Dinner dance with a band"
 const nothing = Concession {}
 const the_date = Concession { dates: [june(11)] }
@@ -78,6 +81,7 @@ test "no money is asked for if the date alone brings an idea that's loved as muc
   gathering = after_ben_gives(answers, the_date)
   expect announced(gathering).option.idea.name == dinner
   expect shares(gathering) == [367, 300, 367, 366]
+  expect announced(gathering).within_reach == [dinner, lake, dance]
 }
 
 test "no hours are asked for if the date alone brings an idea that's loved as much" {
@@ -86,11 +90,12 @@ test "no hours are asked for if the date alone brings an idea that's loved as mu
 
   gathering = after_ben_gives(answers, the_date)
   option = announced(gathering).option
-  expect option.idea.name == "Picnic in the park" and option.cost() == 600
+  expect option.idea.name == picnic and option.cost() == 600
   expect option.roster.filter(duty => duty.worker is :hired).map(duty => duty.task.job)
     == [:cooking]
   expect shares(gathering) == [150, 150, 150, 150]
   expect envelopes(gathering).all(it => it.hours <= 3)
+  expect announced(gathering).within_reach == [picnic, garden, dinner, lake]
 }
 
 test "money that's given with the date lapses if it brings nothing better" {
@@ -102,6 +107,7 @@ test "money that's given with the date lapses if it brings nothing better" {
   gathering = after_ben_gives(answers, of_ben)
   expect announced(gathering).option.idea.name == dinner
   expect shares(gathering) == [367, 300, 367, 366]
+  expect announced(gathering).within_reach == [dinner, lake]
 }
 
 test "the date alone can bring the favorite" {
@@ -111,6 +117,7 @@ test "the date alone can bring the favorite" {
   gathering = after_ben_gives(answers, the_date)
   expect announced(gathering).option.idea.name == garden
   expect shares(gathering) == [225, 225, 225, 225]
+  expect announced(gathering).within_reach == [cake, picnic, garden, dinner, lake, dance]
 }
 
 test "money is asked for with the date, and used, if it brings a better-loved idea" {
@@ -121,6 +128,7 @@ test "money is asked for with the date, and used, if it brings a better-loved id
   gathering = after_ben_gives(answers, of_ben)
   expect announced(gathering).option.idea.name == garden
   expect shares(gathering) == [300, 0, 300, 300]
+  expect announced(gathering).within_reach == [dinner, lake, dance]
 }
 
 test "there's no plan if the date is refused" {

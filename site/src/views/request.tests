@@ -96,3 +96,23 @@ test "hours and dates can each be given or refused" {
   expect tab.texts(css(".when")) == ["Saturday, June 25, 2044"]
   expect tab.texts(css(".jobs strong")) == ["Hired help", "Ann"]
 }
+
+// Ben's fare to the parents' town is $30 over his limit, which sets aside the three ideas there.
+test "a date is all that's asked when it's enough, and the ideas that fit on it say so" {
+  set_time_limit(120s)
+  loves: List<(Text, Text)> = [("Garden party", "Love it"), ("Dinner in a private room", "Love it")]
+  var busy = [4, 18, 25].map(day => ("Saturday, June {day}, 2044", Text("I can’t")))
+  busy.push(("Saturday, June 11, 2044", "At a pinch"))
+  easy = Script { budget: 2000, picks: loves }
+  ben = Script { budget: 300, fares: [330, 0, 0], picks: loves + busy }
+  tab = first_round([easy, ben, easy, easy])
+
+  expect reply(tab, "Ben", "Yes") == ["Could you make Saturday, June 11, 2044?"]
+  for name in ["Ann", "Cy", "Di"] { expect reply(tab, name, "Yes") == [] }
+  tab.click("We’re all here")
+  expect heading(tab) == "Dinner in a private room"
+  expect tab.texts(css(".when")) == ["Saturday, June 11, 2044"]
+  expect shares(tab) == ["$367", "$300", "$367", "$366"]
+  expect tab.texts(css(".tested small"))
+    == ["Set aside", "Set aside", "Set aside", "Chosen", "Also fits", "Also fits"]
+}
