@@ -3,6 +3,7 @@ import random
 import ./answers { Answers, Concession, Offer, Proposal, Stance }
 import ./helpers { idea, offers_of, party_with }
 import ./party { Hours, Idea, Job, Money, Party, Task }
+import ./results { announce }
 import ./second_round { decide, requests }
 
 // The numbers are small and close together, so that limits are often just met or just missed.
@@ -170,6 +171,15 @@ test "money and hours leave no trace unless they bring more than the dates alone
   if at_best == most_love_possible(party, unstretched) {
     expect decide(party, offers) == decide(party, unstretched)
   }
+}
+
+test "the ideas that are said to fit are those within the first money and hours" (seed: u32) {
+  (party, answers) = each(draw_family(seed), draw_pinched_family(seed))
+  asked = requests(party, answers) else List.filled(4, Concession {})
+  offers = replying(answers, draw_replies(asked, seed))
+  plan = decide(party, offers) else return
+  possible = party.ideas.filter(it => is_possible(it, offers_of(answers)))
+  expect announce(party, plan, offers).within_reach == possible.map(it => it.name)
 }
 
 test "the random families include each kind of ending" {

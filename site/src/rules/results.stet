@@ -1,6 +1,6 @@
 // Divides a plan into what everybody may see, and what goes in each sibling's envelope.
 import ./answers { Offer, all_agree }
-import ./options { Option, try_idea }
+import ./options { Option, fits_first_limits, is_listed, try_idea }
 import ./party { Hours, Money, Party, Task }
 import ./plan { Credit, Plan, credit_for }
 import ./roster { hours_worked }
@@ -31,6 +31,15 @@ pub fn announce(party: Party, plan: Plan, offers: [Offer]) -> Announcement {
   claim if result.shares is some(shown) {
     shown == plan.shares and every seat, offer in offers {
       offer.answers.votes.get(:show_shares) == true and shown[seat] < offer.answers.budget
+    }
+  }
+
+  // Nothing is set aside that could be held on the plan's date, within everybody's first limits.
+  claim every other: Option {
+    if is_listed(other, party)
+        and other.date == plan.option.date
+        and fits_first_limits(other, offers) {
+      result.within_reach.has(other.idea.name)
     }
   }
 
