@@ -1,6 +1,6 @@
 // Divides a plan into what everybody may see, and what goes in each sibling's envelope.
 import ./answers { Offer, all_agree }
-import ./options { Option, fits_first_limits, is_listed, try_idea }
+import ./options { Option, fits, fits_first_limits, is_listed, try_idea }
 import ./party { Hours, Money, Party, Task }
 import ./plan { Credit, Plan, credit_for }
 import ./roster { hours_worked }
@@ -10,7 +10,7 @@ pub data Announcement {
   option: Option,
   // These are by seat. They're none if they have to stay in the envelopes.
   shares: List<Int>?,
-  // The names of the ideas that fit everybody's first answers.
+  // The names of the ideas that fit on the plan's date, within everybody's first money and hours.
   within_reach: List<Text>,
 }
 
@@ -43,8 +43,16 @@ pub fn announce(party: Party, plan: Plan, offers: [Offer]) -> Announcement {
     }
   }
 
-  firm = offers.map(offer => Offer { answers: offer.answers })
-  fitting = party.ideas.filter(idea => try_idea(party, idea, firm) is not none)
+  modest = offers.map(offer => offer.at_first_limits())
+  fitting = party.ideas.filter(idea => try_idea(party, idea, modest) is not none)
+
+  // Whatever fits the first limits still fits once the extra money and hours are taken back.
+  prove every other: Option {
+    if is_listed(other, party) and fits_first_limits(other, offers) { fitting.has(other.idea) }
+  } by {
+    prove fits(other, modest)
+  }
+
   Announcement {
     option: plan.option,
     shares: if may_show_shares(plan, offers) { plan.shares } else { none },
