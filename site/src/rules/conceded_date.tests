@@ -52,11 +52,14 @@ fn asked(answers: [Answers]) -> List<Concession> {
   })
 }
 
-// The others concede nothing.
-fn after_ben_gives(answers: [Answers], given: Concession) -> Gathering {
+fn after_replies(answers: [Answers], given: [Concession]) -> Gathering {
   var gathering = after_interviews(answers)
-  for seat, it in [nothing, given, nothing, nothing] { expect gathering.reply(seat, "", it) }
+  for seat, it in given { expect gathering.reply(seat, "", it) }
   gathering
+}
+
+fn after_ben_gives(answers: [Answers], given: Concession) -> Gathering {
+  after_replies(answers, [nothing, given, nothing, nothing])
 }
 
 fn announced(gathering: Gathering) -> Announcement {
@@ -133,4 +136,16 @@ test "money is asked for with the date, and used, if it brings a better-loved id
 
 test "there's no plan if the date is refused" {
   expect after_ben_gives(siblings([garden]), nothing).board() == :no_plan(true)
+}
+
+test "the board is the same whoever gave way" {
+  seat = each(0, 2, 3)
+  var answers = with_ben_short(each(siblings([garden, dinner]), siblings([garden])))
+  for edit it in answers { it.votes[:show_shares] = true }
+  var given = asked(answers)
+  by_ben = after_replies(answers, given).board()
+  answers.swap(1, seat)
+  given.swap(1, seat)
+  expect asked(answers) == given
+  expect after_replies(answers, given).board() == by_ben
 }
