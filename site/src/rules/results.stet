@@ -1,5 +1,5 @@
 // Divides a plan into what everybody may see, and what goes in each sibling's envelope.
-import ./answers { Offer, all_agree }
+import ./answers { Answers, Offer, all_agree }
 import ./options { Option, fits, fits_first_limits, is_listed, try_idea }
 import ./party { Hours, Money, Party, Task }
 import ./plan { Credit, Plan, credit_for }
@@ -28,10 +28,9 @@ pub data Envelope {
 pub fn announce(party: Party, plan: Plan, offers: [Offer]) -> Announcement {
   require plan.shares.size == offers.size
   claim identical(result.option, plan.option)
-  claim if result.shares is some(shown) {
-    shown == plan.shares and every seat, offer in offers {
-      offer.answers.votes.get(:show_shares) == true and shown[seat] < offer.answers.budget
-    }
+  claim if result.shares is some(shown) { shown == plan.shares }
+  claim (result.shares is not none) == every seat, offer in offers {
+    is_safe_to_show(plan.shares[seat], plan.option, offer.answers)
   }
 
   // Nothing is set aside that could be held on the plan's date, within everybody's first limits.
@@ -58,6 +57,13 @@ pub fn announce(party: Party, plan: Plan, offers: [Offer]) -> Announcement {
     shares: if may_show_shares(plan, offers) { plan.shares } else { none },
     within_reach: fitting.map(idea => idea.name),
   }
+}
+
+// Its owner voted to show it, and has money left after both it and their fare. So it wasn't held
+// down to their limit, and took nothing that they conceded.
+pub spec fn is_safe_to_show(share: Int, option: Option, answers: Answers) -> Bool {
+  fare = if answers.trips.get(option.idea.place) is some(:fare(amount)) { Int(amount) } else { 0 }
+  answers.votes.get(:show_shares) == true and share + fare < answers.budget
 }
 
 // A share that's been held down to a limit would give that limit away, so then the shares stay
