@@ -30,6 +30,10 @@ pub data Concession { money: Money = 0, hours: Hours = 0, dates: List<Date> = []
 
 pub Concession is Json
 
+pub fn Concession.is_within(self, asked: Concession) -> Bool {
+  @money <= asked.money and @hours <= asked.hours and @dates.all(date => asked.dates.has(date))
+}
+
 // All that one sibling has put on the table.
 pub data Offer { answers: Answers, extra: Concession = Concession {} }
 

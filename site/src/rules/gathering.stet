@@ -6,13 +6,17 @@ import ./party { Party, is_same_name }
 import ./plan { Plan, keeps_promises }
 import ./results { Announcement, Envelope, announce, envelope_for }
 import ./seat { Paper, Seat }
-import ./second_round { decide, requests }
+import ./second_round { decide, is_small, requests }
 
 part turn_order
 
 // Answers are filed by seat, and nothing records when they came.
 pub type Gathering { pub readonly party: Party, seats: List<Seat> }
   claim @seats.size == @party.siblings.size
+  // The claims on limits allow whatever was conceded, so this is what bounds them.
+  claim every seat in @seats {
+    if seat is :replied(paper, given) { is_small(given, paper.answers) }
+  }
 
 pub Gathering is Json
 
@@ -83,11 +87,25 @@ pub fn Gathering.answer(edit self, seat: Int, lock: Str, answers: Answers) -> Bo
   true
 }
 
-// Files what a sibling concedes in the second round, which may be nothing.
+// Files what a sibling concedes in the second round, which may be all, part or none of what they
+// were asked for.
 pub fn Gathering.reply(edit self, seat: Int, lock: Str, given: Concession) -> Bool {
   claim identical(@first_answers(), old @first_answers())
 
-  if not @admits(seat, lock) or @has_all_replies() or @requests() is none { return false }
+  // It's taken just when their word would show them a request, and it gives no more than that.
+  claim result
+    == (old @open(seat, lock) is some(:request(asked))
+      and given.money <= asked.money
+      and given.hours <= asked.hours
+      and every date in given.dates { asked.dates.has(date) })
+  claim if result { @seats[seat] is :replied(_, filed) and filed == given }
+  claim every other in 0..@seats.size {
+    if other != seat or not result { identical(@seats[other], old @seats[other]) }
+  }
+
+  if not @admits(seat, lock) or @has_all_replies() { return false }
+  asked = @requests() else return false
+  if not given.is_within(asked[seat]) { return false }
   paper = @seats[seat].paper() else return false
   @seats[seat] = :replied(paper, given)
   true

@@ -1,6 +1,6 @@
 import json
 import ./helpers { easygoing, idea, june, party_with }
-import ./party { Money }
+import ./party { Money, Task }
 import ./seat { lock_for }
 
 const locks: List<Text> = ["oak", "elm", "ash", "fir"]
@@ -66,6 +66,41 @@ test "nothing can be changed once a round is complete" {
   expect not gathering.reply(3, "fir", Concession { money: 45 })
 }
 
+// Ann is asked for $15, an hour and June 5. Ben is asked for $30, and Di for June 19 as well.
+fn in_second_round() -> Gathering {
+  toast = Task { job: :toast, hours: 2 }
+  party = party_with([idea("Cabin", 1000, tasks: [toast], place: "Lake")])
+  var answers = [Money(100), 200, 300, 358].map(budget => easygoing(party, budget, hours: 1))
+  for edit it in answers[1..] { it.jobs[:toast] = :no }
+  answers[0].dates[june(5)] = :maybe
+  answers[0].dates[june(12)] = :maybe
+  answers[2].dates[june(12)] = :no
+  answers[3].dates[june(19)] = :maybe
+  var gathering = Gathering(party)
+  for seat, it in answers { expect gathering.answer(seat, locks[seat], it) }
+  gathering
+}
+
+test "a reply can give all or part of what was asked" {
+  asked = Concession { money: 15, hours: 1, dates: [june(5)] }
+  var gathering = in_second_round()
+  expect gathering.open(0, "oak") == :request(asked)
+  expect gathering.reply(0, "oak", each(asked, Concession { money: 14 }, Concession {}))
+}
+
+test "a reply can't give what wasn't asked of that sibling" {
+  (seat, given) = each(
+    (0, Concession { money: 16 }),
+    (0, Concession { hours: 2 }),
+    (0, Concession { dates: [june(5), june(12)] }),
+    (0, Concession { dates: [june(19)] }),
+    (1, Concession { hours: 1 }),
+  )
+  var gathering = in_second_round()
+  expect not gathering.reply(seat, locks[seat], given)
+  expect gathering == in_second_round()
+}
+
 test "everybody has a second turn, even if nothing is asked of them" {
   var answers = siblings([100, 500, 500, 500])
   answers[0].trips["Lake"] = :fare(108)
@@ -125,7 +160,15 @@ test "forgetting a word erases those answers, and takes back any result" {
 }
 
 test "a gathering reads back as it was saved" {
-  var gathering = after_turns(siblings([100, 200, 300, 358]))
-  expect gathering.reply(1, "elm", Concession { money: 5, dates: [june(5)] })
+  var gathering = in_second_round()
+  expect gathering.reply(0, "oak", Concession { money: 5, hours: 1, dates: [june(5)] })
   expect json.try_decode<Gathering>(json.encode(gathering)) == gathering
+}
+
+test "a saved reply that isn't small can't be read" {
+  var gathering = in_second_round()
+  expect gathering.reply(0, "oak", Concession { money: 15 })
+  saved = json.encode(gathering)
+  expect json.try_decode<Gathering>(saved.replace(`"money":15`, `"money":14`)) is not none
+  expect json.try_decode<Gathering>(saved.replace(`"money":15`, `"money":16`)) is none
 }

@@ -50,10 +50,11 @@ pub fn requests(party: Party, answers: [Answers]) -> List<Concession>? {
 }
 
 // Nobody is asked for more than 15% on their budget, two more hours, or a date that they refused.
-pub spec fn is_small(request: Concession, answers: Answers) -> Bool {
-  request.money * 100 <= answers.budget * 15
+// It isn't a spec function, since saved replies are tested against it as they're read.
+pub fn is_small(request: Concession, answers: Answers) -> Bool {
+  Int(request.money) * 100 <= Int(answers.budget) * 15
     and request.hours <= 2
-    and every date in request.dates { answers.dates.get(date) == :maybe }
+    and request.dates.all(date => answers.dates.get(date) == :maybe)
 }
 
 fn most_to_ask(party: Party, answers: Answers) -> Concession {
