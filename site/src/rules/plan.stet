@@ -3,7 +3,7 @@ import ./answers { Offer, all_agree }
 import ./options { Option, first_room, fits, room }
 import ./party { Money }
 import ./roster { hours_worked }
-import ./split { Payer, split }
+import ./split { Payer, odd_dollar, split }
 
 pub data Plan { option: Option, shares: List<Int> }
 
@@ -29,10 +29,7 @@ spec fn is_affordable(plan: Plan, seat: Int, offer: Offer) -> Bool {
 }
 
 spec fn is_doable(plan: Plan, seat: Int, offer: Offer) -> Bool {
-  hours = plan.option.roster.sum(duty => {
-    if duty.worker == :sibling(seat) { Int(duty.task.hours) } else { 0 }
-  })
-
+  hours = hours_of(plan.option, seat)
   hours <= offer.answers.hours + offer.extra.hours and every duty in plan.option.roster {
     if duty.worker == :sibling(seat) {
       offer.answers.jobs.get(duty.task.job) is some(:yes | :maybe)
@@ -54,13 +51,76 @@ pub spec fn keeps_first_limits(plan: Plan, offers: [Offer]) -> Bool {
   }
 }
 
+// The shares are as even as the limits allow. An odd dollar goes to the earlier seat.
+pub spec fn is_fair(plan: Plan, offers: [Offer], hourly_rate: Money) -> Bool {
+  plan.shares.size == offers.size
+    and is_even_within_budgets(plan, offers, hourly_rate)
+    and is_even_past_budgets(plan, offers)
+}
+
+// While one sibling has some of their budget left, nobody's share goes past their own, and nobody
+// who pays has given more.
+spec fn is_even_within_budgets(plan: Plan, offers: [Offer], hourly_rate: Money) -> Bool {
+  every seat in 0..offers.size {
+    every other in 0..offers.size {
+      if plan.shares[seat] > 0 and past_budget(plan, offers, other) < 0 {
+        past_budget(plan, offers, seat) <= 0
+          and given(plan, offers, seat, hourly_rate)
+            <= given(plan, offers, other, hourly_rate) + odd_dollar(seat, other)
+      }
+    }
+  }
+}
+
+// Nobody's share takes more conceded money than that of a sibling who has some of theirs left.
+spec fn is_even_past_budgets(plan: Plan, offers: [Offer]) -> Bool {
+  every seat in 0..offers.size {
+    every other, offer in offers {
+      spent = plan.shares[other] + fare_to(plan.option, offer)
+      if past_budget(plan, offers, seat) > 0 and spent < offer.answers.budget + offer.extra.money {
+        past_budget(plan, offers, seat)
+          <= past_budget(plan, offers, other) + odd_dollar(seat, other)
+      }
+    }
+  }
+}
+
+// How far a share goes past what the fare leaves of a budget. It's negative if there's some left.
+spec fn past_budget(plan: Plan, offers: [Offer], seat: Int) -> Int {
+  plan.shares[seat] - max(0, offers[seat].answers.budget - fare_to(plan.option, offers[seat]))
+}
+
+spec fn given(plan: Plan, offers: [Offer], seat: Int, hourly_rate: Money) -> Int {
+  plan.shares[seat]
+    + travel_credit(plan.option, offers, seat)
+    + work_credit(plan.option, offers, seat, hourly_rate)
+}
+
+pub spec fn travel_credit(option: Option, offers: [Offer], seat: Int) -> Int {
+  is_agreed = every offer in offers { offer.answers.votes.get(:count_travel) == true }
+  if is_agreed { fare_to(option, offers[seat]) } else { 0 }
+}
+
+pub spec fn work_credit(option: Option, offers: [Offer], seat: Int, hourly_rate: Money) -> Int {
+  is_agreed = every offer in offers { offer.answers.votes.get(:count_work) == true }
+  if is_agreed { hours_of(option, seat) * hourly_rate } else { 0 }
+}
+
+pub spec fn fare_to(option: Option, offer: Offer) -> Int {
+  if offer.answers.trips.get(option.idea.place) is some(:fare(fare)) { Int(fare) } else { 0 }
+}
+
+pub spec fn hours_of(option: Option, seat: Int) -> Int {
+  option.roster.sum(duty => if duty.worker == :sibling(seat) { Int(duty.task.hours) } else { 0 })
+}
+
 // What a sibling counts as having given before they pay a share.
 pub data Credit { travel: Size, work: Size }
 
 pub fn credit_for(option: Option, offers: [Offer], seat: Int, hourly_rate: Money) -> Credit {
   require 0 <= seat < offers.size
-  claim if not all_agree(offers, :count_travel) { result.travel == 0 }
-  claim if not all_agree(offers, :count_work) { result.work == 0 }
+  claim result.travel == travel_credit(option, offers, seat)
+  claim result.work == work_credit(option, offers, seat, hourly_rate)
 
   fare = offers[seat].answers.fare(option.idea.place)
   wages = hours_worked(option.roster, seat) * hourly_rate
@@ -75,6 +135,7 @@ pub fn credit_for(option: Option, offers: [Offer], seat: Int, hourly_rate: Money
 pub fn settle(option: Option, offers: [Offer], hourly_rate: Money) -> Plan {
   proved require fits(option, offers)
   claim identical(result.option, option) and keeps_promises(result, offers)
+  claim is_fair(result, offers, hourly_rate)
 
   payers = List.filled_by(offers.size, seat => {
     credit = credit_for(option, offers, seat, hourly_rate)

@@ -6,7 +6,7 @@ import ./options {
   try_idea,
 }
 import ./party { Hours, Idea, Money, Party }
-import ./plan { Plan, keeps_first_limits, keeps_promises, settle }
+import ./plan { Plan, is_fair, keeps_first_limits, keeps_promises, settle }
 import ./roster { hours_worked }
 
 pub const stretch_percent = 15
@@ -86,6 +86,7 @@ fn is_better(option: Option, other: Option?, offers: [Offer]) -> Bool {
 // Makes the plan, if anything fits. Money and hours lapse unless they buy something better.
 pub fn decide(party: Party, offers: [Offer]) -> Plan? {
   claim if result is some(plan) { keeps_promises(plan, offers) }
+  claim if result is some(plan) { is_fair(plan, offers, party.hourly_rate) }
 
   // Nobody is taken past a first limit if a plan that's loved as much could have spared them all.
   claim every other: Option {

@@ -25,15 +25,20 @@ pub fn split(cost: Size, payers: [Payer]) -> List<Int> {
   shares
 }
 
-// Nobody who pays has given over a dollar more than somebody who has room to spare.
+// Nobody who pays has given more than somebody who has room to spare, but for an odd dollar, which
+// goes to whoever comes first.
 pub spec fn is_even(shares: [Int], payers: [Payer]) -> Bool {
   every i, payer in payers {
     every j, other in payers {
       if shares[i] > 0 and shares[j] < other.room {
-        payer.credit + shares[i] <= other.credit + shares[j] + 1
+        payer.credit + shares[i] <= other.credit + shares[j] + odd_dollar(i, j)
       }
     }
   }
+}
+
+pub spec fn odd_dollar(payer: Int, other: Int) -> Int {
+  if payer < other { 1 } else { 0 }
 }
 
 // Finds who has given the least, of those who have room. A tie goes to the first of them.
