@@ -2,12 +2,14 @@
 // what `board` tells everybody, and what `open` tells somebody who knows their secret word.
 import json { Json }
 import ./answers { Answers, Concession, Offer }
+import ./options { is_listed }
 import ./party { Party, is_same_name }
-import ./plan { Plan, keeps_promises }
-import ./results { Announcement, Envelope, announce, envelope_for }
+import ./plan { Plan, is_fair, keeps_promises }
+import ./results { Announcement, Envelope, announce, envelope_for, is_own_part }
 import ./seat { Paper, Seat }
 import ./second_round { decide, is_small, requests }
 
+part one_plan
 part turn_order
 
 // Answers are filed by seat, and nothing records when they came.
@@ -43,6 +45,12 @@ pub fn Gathering.board(self) -> Board {
     shares.sum() == plan.option.cost()
   }
 
+  claim if result is :decided(announced) {
+    @stage() is :planned(plan)
+      and identical(announced.option, plan.option)
+      and if announced.shares is some(shown) { shown == plan.shares }
+  }
+
   match @stage() {
     :interviewing => :first_round(@seats.map(it => it.has_answered()))
     :asking(_) => :second_round(@seats.map(it => it.has_replied()))
@@ -60,6 +68,17 @@ pub fn Gathering.open(self, seat: Int, lock: Str) -> Turn? {
     @seats[seat].offer() is some(offer)
       and envelope.share + envelope.fare <= offer.answers.budget + offer.extra.money
       and envelope.hours <= offer.answers.hours + offer.extra.hours
+  }
+
+  claim if result is some(:envelope(envelope)) {
+    @stage() is :planned(plan)
+      and envelope.share == plan.shares[seat]
+      and is_own_part(envelope, plan.option, @offers(), seat, @party.hourly_rate)
+  }
+
+  // Once there's a plan, the right word always opens an envelope.
+  claim if @board() is :decided(_) and @seats.get(seat)?.paper()?.lock == lock {
+    result is some(:envelope(_))
   }
 
   if not @admits(seat, lock) { return none }
@@ -132,7 +151,11 @@ pub fn Gathering.forget(edit self, seat: Int) {
 }
 
 fn Gathering.stage(self) -> Stage {
-  claim if result is :planned(plan) { keeps_promises(plan, @offers()) }
+  claim if result is :planned(plan) {
+    is_listed(plan.option, @party)
+      and keeps_promises(plan, @offers())
+      and is_fair(plan, @offers(), @party.hourly_rate)
+  }
 
   if not @has_all_answers() { return :interviewing }
   if not @has_all_replies() and @requests() is some(asked) { return :asking(asked) }

@@ -86,7 +86,7 @@ pub fn try_idea(party: Party, idea: Idea, offers: [Offer]) -> Option? {
 
 // Finds the most loved celebration that fits. Of two that are loved equally, the cheaper wins.
 pub fn best_option(party: Party, offers: [Offer]) -> Option? {
-  claim if result is some(option) { fits(option, offers) }
+  claim if result is some(option) { is_listed(option, party) and fits(option, offers) }
   claim every other: Option {
     if is_listed(other, party) and fits(other, offers) {
       result is some(option) and hearts(option.idea, offers) >= hearts(other.idea, offers)

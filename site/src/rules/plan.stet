@@ -9,8 +9,21 @@ pub data Plan { option: Option, shares: List<Int> }
 
 // What a plan promises the family, written from their answers and not from the planner's helpers.
 pub spec fn keeps_promises(plan: Plan, offers: [Offer]) -> Bool {
-  adds_up(plan) and plan.shares.size == offers.size and every seat, offer in offers {
-    is_affordable(plan, seat, offer) and is_doable(plan, seat, offer) and is_welcome(plan, offer)
+  adds_up(plan)
+    and gets_done(plan.option, offers.size)
+    and plan.shares.size == offers.size
+    and every seat, offer in offers {
+      is_affordable(plan, seat, offer) and is_doable(plan, seat, offer) and is_welcome(plan, offer)
+    }
+}
+
+// Each of the celebration's jobs goes to one of the family, or to help that can be hired.
+spec fn gets_done(option: Option, siblings: Int) -> Bool {
+  option.roster.size == option.idea.tasks.size and every i, duty in option.roster {
+    duty.task == option.idea.tasks[i] and match duty.worker {
+      :sibling(seat) => 0 <= seat < siblings
+      :hired => duty.task.hire is not none
+    }
   }
 }
 

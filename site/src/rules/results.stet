@@ -2,7 +2,7 @@
 import ./answers { Answers, Offer, all_agree }
 import ./options { Option, fits, fits_first_limits, is_listed, try_idea }
 import ./party { Hours, Money, Party, Task }
-import ./plan { Credit, Plan, credit_for }
+import ./plan { Credit, Plan, credit_for, fare_to, hours_of, travel_credit, work_credit }
 import ./roster { hours_worked }
 
 // The plan as the shared screen has it. No field can hold an answer, or why an idea was set aside.
@@ -77,9 +77,29 @@ fn may_show_shares(plan: Plan, offers: [Offer]) -> Bool {
   all_agree(offers, :show_shares)
 }
 
+// All in the envelope but its share, which is to say the seat's own figures for that celebration.
+pub spec fn is_own_part(
+  envelope: Envelope,
+  option: Option,
+  offers: [Offer],
+  seat: Int,
+  hourly_rate: Money,
+) -> Bool {
+  own_duties = option.roster.filter(duty => duty.worker == :sibling(seat))
+  0 <= seat < offers.size
+    and envelope.tasks == own_duties.map(duty => duty.task)
+    and envelope.hours == hours_of(option, seat)
+    and envelope.fare == fare_to(option, offers[seat])
+    and envelope.budget == offers[seat].answers.budget
+    and envelope.hours_offered == offers[seat].answers.hours
+    and envelope.credit.travel == travel_credit(option, offers, seat)
+    and envelope.credit.work == work_credit(option, offers, seat, hourly_rate)
+}
+
 pub fn envelope_for(party: Party, plan: Plan, offers: [Offer], seat: Int) -> Envelope {
   require 0 <= seat < offers.size and plan.shares.size == offers.size
   claim result.share == plan.shares[seat]
+  claim is_own_part(result, plan.option, offers, seat, party.hourly_rate)
 
   answers = offers[seat].answers
   roster = plan.option.roster

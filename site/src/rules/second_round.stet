@@ -85,7 +85,10 @@ fn is_better(option: Option, other: Option?, offers: [Offer]) -> Bool {
 
 // Makes the plan, if anything fits. Money and hours lapse unless they buy something better.
 pub fn decide(party: Party, offers: [Offer]) -> Plan? {
-  claim if result is some(plan) { keeps_promises(plan, offers) }
+  claim if result is some(plan) {
+    is_listed(plan.option, party) and keeps_promises(plan, offers)
+  }
+
   claim if result is some(plan) { is_fair(plan, offers, party.hourly_rate) }
 
   // Nobody is taken past a first limit if a plan that's loved as much could have spared them all.
