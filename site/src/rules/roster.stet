@@ -124,8 +124,9 @@ spec fn can_add(roster: [Duty], duty: Duty, offers: [Offer]) -> Bool {
 }
 
 // What a roster asks of the family, with what matters most first: hours beyond anybody's first
-// answer, money for hired help, jobs that aren't done gladly, and then how lopsided the work is.
-fn burden(roster: [Duty], offers: [Offer]) -> (Int, Int, Int, Int) {
+// answer, money for hired help, jobs that are hired out (which may cost nothing), jobs that aren't
+// done gladly, and then how lopsided the work is.
+fn burden(roster: [Duty], offers: [Offer]) -> (Int, Int, Int, Int, Int) {
   var overtime = 0, lopsidedness = 0
   for seat, offer in offers {
     hours = hours_worked(roster, seat)
@@ -137,5 +138,5 @@ fn burden(roster: [Duty], offers: [Offer]) -> (Int, Int, Int, Int) {
     duty.worker is :sibling(seat) and offers[seat].answers.on_job(duty.task.job) != :yes
   })
 
-  (overtime, hire_cost(roster), chores, lopsidedness)
+  (overtime, hire_cost(roster), roster.count(duty => duty.worker is :hired), chores, lopsidedness)
 }

@@ -35,6 +35,12 @@ test "when hours run short, the cheapest help is hired" {
   expect workers([cake, cooking], with_hours([5, 0]), spare: 59) is none
 }
 
+test "a job isn't hired out while the family can cover it, even if the help costs nothing" {
+  free_cake = Task { ..cake, hire: 0 }
+  expect workers([free_cake], with_hours([0, 3])) == [Worker.sibling(1)]
+  expect workers([free_cake], with_hours([0, 2])) == [Worker.hired]
+}
+
 test "a job that can't be hired needs a volunteer" {
   var offers = with_hours([10, 1])
   offers[0].answers.jobs[:toast] = :no
