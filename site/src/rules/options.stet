@@ -2,7 +2,7 @@
 import time { Date }
 import ./answers { Offer }
 import ./party { Idea, Party }
-import ./roster { Duty, best_roster, hire_cost, hours_worked, is_workable }
+import ./roster { Duty, best_roster, hire_cost, hours_worked, is_workable, rank }
 
 // A celebration with its date and its jobs worked out.
 pub data Option { idea: Idea, date: Date, roster: List<Duty> }
@@ -52,7 +52,28 @@ fn can_join(offer: Offer, idea: Idea) -> Bool {
 
 // How many siblings said that they'd love it.
 pub fn hearts(idea: Idea, offers: [Offer]) -> Int {
+  claim result == offers.count(offer => offer.answers.wishes.get(idea.name) == :yes)
+
   offers.count(offer => offer.answers.wish(idea.name) == :yes)
+}
+
+pub spec fn days_from(anniversary: Date, date: Date) -> Int {
+  max(date.day_number() - anniversary.day_number(), anniversary.day_number() - date.day_number())
+}
+
+// More siblings love it than the other, or else as many do and its price is no higher.
+pub spec fn is_as_good(idea: Idea, other: Idea, offers: [Offer]) -> Bool {
+  hearts(idea, offers) > hearts(other, offers)
+    or (hearts(idea, offers) == hearts(other, offers) and idea.cost <= other.cost)
+}
+
+// Its date is the nearest that suits all, and no roster that fits is to be preferred to its own.
+pub spec fn is_best_arranged(option: Option, party: Party, offers: [Offer]) -> Bool {
+  best_date(party, offers) == option.date and every roster: List<Duty> {
+    if fits(Option { ..option, roster }, offers) {
+      not (rank(roster, offers) < rank(option.roster, offers))
+    }
+  }
 }
 
 // Of the dates that everybody can make, finds the nearest to the anniversary.
@@ -62,7 +83,10 @@ pub fn best_date(party: Party, offers: [Offer]) -> Date? {
   }
 
   claim every date in party.dates {
-    if (every offer in offers { offer.is_free_on(date) }) { result is not none }
+    if (every offer in offers { offer.is_free_on(date) }) {
+      result is some(chosen)
+        and days_from(party.anniversary, chosen) <= days_from(party.anniversary, date)
+    }
   }
 
   open = party.dates.filter(date => offers.all(offer => offer.is_free_on(date)))
@@ -71,6 +95,7 @@ pub fn best_date(party: Party, offers: [Offer]) -> Date? {
 
 pub fn try_idea(party: Party, idea: Idea, offers: [Offer]) -> Option? {
   claim if result is some(option) { identical(option.idea, idea) and fits(option, offers) }
+  claim if result is some(option) { is_best_arranged(option, party, offers) }
   claim every other: Option {
     if other.idea == idea and party.dates.has(other.date) and fits(other, offers) {
       result is not none
@@ -87,9 +112,10 @@ pub fn try_idea(party: Party, idea: Idea, offers: [Offer]) -> Option? {
 // Finds the most loved celebration that fits. Of two that are loved equally, the cheaper wins.
 pub fn best_option(party: Party, offers: [Offer]) -> Option? {
   claim if result is some(option) { is_listed(option, party) and fits(option, offers) }
+  claim if result is some(option) { is_best_arranged(option, party, offers) }
   claim every other: Option {
     if is_listed(other, party) and fits(other, offers) {
-      result is some(option) and hearts(option.idea, offers) >= hearts(other.idea, offers)
+      result is some(option) and is_as_good(option.idea, other.idea, offers)
     }
   }
 

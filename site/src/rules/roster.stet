@@ -30,6 +30,38 @@ spec fn is_willing(duty: Duty, offers: [Offer]) -> Bool {
   }
 }
 
+spec fn is_homemade(roster: [Duty], offers: [Offer]) -> Bool {
+  keeps_first_hours(roster, offers) and every duty in roster { duty.worker is :sibling(_) }
+}
+
+pub spec fn keeps_first_hours(roster: [Duty], offers: [Offer]) -> Bool {
+  every seat, offer in offers { hours_worked(roster, seat) <= offer.answers.hours }
+}
+
+// The order in which rosters are preferred, lowest first. `burden` works it out.
+pub spec fn rank(roster: [Duty], offers: [Offer]) -> (Int, Int, Int, Int, Int, [Int]) {
+  (
+    overtime_in(roster, offers),
+    hire_cost(roster),
+    roster.count(duty => duty.worker == :hired),
+    roster.count(duty => is_chore(duty, offers)),
+    range_list(0, offers.size).sum(seat => hours_worked(roster, seat) * hours_worked(roster, seat)),
+    roster.map(duty => if duty.worker is :sibling(seat) { seat } else { offers.size }),
+  )
+}
+
+spec fn overtime_in(roster: [Duty], offers: [Offer]) -> Int {
+  claim result >= 0 and (result == 0) == keeps_first_hours(roster, offers)
+
+  range_list(0, offers.size).sum(seat => {
+    max(0, hours_worked(roster, seat) - offers[seat].answers.hours)
+  })
+}
+
+spec fn is_chore(duty: Duty, offers: [Offer]) -> Bool {
+  duty.worker is :sibling(seat) and offers.get(seat)?.answers.jobs.get(duty.task.job) != :yes
+}
+
 // Finds the best way to get the tasks done while spending no more than `spare` on hired help.
 pub fn best_roster(tasks: [Task], offers: [Offer], spare: Int) -> List<Duty>? {
   claim if result is some(roster) {
@@ -38,6 +70,19 @@ pub fn best_roster(tasks: [Task], offers: [Offer], spare: Int) -> List<Duty>? {
 
   claim every roster: List<Duty> {
     if is_workable(roster, tasks, offers) and hire_cost(roster) <= spare { result is not none }
+  }
+
+  claim every other: List<Duty> {
+    if is_workable(other, tasks, offers) and hire_cost(other) <= spare {
+      result is some(roster) and not (rank(other, offers) < rank(roster, offers))
+    }
+  }
+
+  // Nothing is hired out, and nobody works past their first hours, if the family can do without.
+  claim every other: List<Duty> {
+    if is_workable(other, tasks, offers) and is_homemade(other, offers) and spare >= 0 {
+      result is some(roster) and is_homemade(roster, offers)
+    }
   }
 
   affordable = workable_rosters(tasks, offers).filter(roster => hire_cost(roster) <= spare)
@@ -125,8 +170,10 @@ spec fn can_add(roster: [Duty], duty: Duty, offers: [Offer]) -> Bool {
 
 // What a roster asks of the family, with what matters most first: hours beyond anybody's first
 // answer, money for hired help, jobs that are hired out (which may cost nothing), jobs that aren't
-// done gladly, and then how lopsided the work is.
-fn burden(roster: [Duty], offers: [Offer]) -> (Int, Int, Int, Int, Int) {
+// done gladly, and then how lopsided the work is. A tie goes to the earlier seats, job by job.
+fn burden(roster: [Duty], offers: [Offer]) -> (Int, Int, Int, Int, Int, List<Int>) {
+  claim result == rank(roster, offers)
+
   var overtime = 0, lopsidedness = 0
   for seat, offer in offers {
     hours = hours_worked(roster, seat)
@@ -138,5 +185,7 @@ fn burden(roster: [Duty], offers: [Offer]) -> (Int, Int, Int, Int, Int) {
     duty.worker is :sibling(seat) and offers[seat].answers.on_job(duty.task.job) != :yes
   })
 
-  (overtime, hire_cost(roster), roster.count(duty => duty.worker is :hired), chores, lopsidedness)
+  hired = roster.count(duty => duty.worker is :hired)
+  seats = roster.map(duty => if duty.worker is :sibling(seat) { seat } else { offers.size })
+  (overtime, hire_cost(roster), hired, chores, lopsidedness, seats)
 }

@@ -2,8 +2,8 @@
 // final decision once they've been given or refused.
 import ./answers { Answers, Concession, Offer }
 import ./options {
-  Option, best_date, best_option, first_room, fits, fits_first_limits, hearts, is_listed, room,
-  try_idea,
+  Option, best_date, best_option, first_room, fits, fits_first_limits, hearts, is_as_good,
+  is_listed, room, try_idea,
 }
 import ./party { Hours, Idea, Money, Party }
 import ./plan { Plan, is_fair, keeps_first_limits, keeps_promises, settle }
@@ -91,6 +91,13 @@ pub fn decide(party: Party, offers: [Offer]) -> Plan? {
 
   claim if result is some(plan) { is_fair(plan, offers, party.hourly_rate) }
 
+  // There's a plan whenever anything fits, and nothing that fits is loved more.
+  claim every other: Option {
+    if is_listed(other, party) and fits(other, offers) {
+      result is some(plan) and hearts(plan.option.idea, offers) >= hearts(other.idea, offers)
+    }
+  }
+
   // Nobody is taken past a first limit if a plan that's loved as much could have spared them all.
   claim every other: Option {
     if is_listed(other, party) and fits_first_limits(other, offers) {
@@ -100,13 +107,20 @@ pub fn decide(party: Party, offers: [Offer]) -> Plan? {
     }
   }
 
+  // Nor is a celebration chosen over a cheaper one that's loved as much and needs no stretch.
+  claim every other: Option {
+    if is_listed(other, party) and fits_first_limits(other, offers) {
+      result is some(plan) and is_as_good(plan.option.idea, other.idea, offers)
+    }
+  }
+
   modest = baseline(party, offers)
   fallback = best_option(party, modest)
 
   // Whatever fits the first limits also fits the baseline, if perhaps on another date.
   prove every other: Option {
     if is_listed(other, party) and fits_first_limits(other, offers) {
-      fallback is some(it) and hearts(it.idea, offers) >= hearts(other.idea, offers)
+      fallback is some(it) and is_as_good(it.idea, other.idea, offers)
     }
   } by {
     prove every offer in offers.map(it => it.at_first_limits()) { offer.is_free_on(other.date) }
