@@ -63,9 +63,11 @@ pub fn Offer.is_free_on(self, date: Date) -> Bool {
 }
 
 // Takes back any money and hours that were conceded, and leaves the dates.
-pub fn Offer.at_first_limits(self) -> Offer {
-  Offer { answers: @answers, extra: Concession { dates: @extra.dates } }
+pub fn at_first_limits(offers: [Offer]) -> List<Offer> {
+  offers.map(it => Offer { answers: it.answers, extra: Concession { dates: it.extra.dates } })
 }
+
+pub fn answers_in(offers: [Offer]) -> List<Answers> { offers.map(offer => offer.answers) }
 
 pub fn all_agree(offers: [Offer], proposal: Proposal) -> Bool {
   claim result == every offer in offers { offer.answers.votes.get(proposal) == true }

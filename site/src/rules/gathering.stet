@@ -1,15 +1,19 @@
 // Holds everybody's answers. They're private to this file, so the rest of the page can learn only
 // what `board` tells everybody, and what `open` tells somebody who knows their secret word.
 import json { Json }
-import ./answers { Answers, Concession, Offer }
-import ./options { is_listed }
+import ./answers { Answers, Concession, Offer, answers_in }
+import ./options { Option, is_listed }
 import ./party { Party, is_same_name }
 import ./plan { Plan, is_fair, keeps_promises }
-import ./results { Announcement, Envelope, announce, envelope_for, is_own_part }
+import ./results { Announcement, Envelope, announce, envelope_for, is_own_part, names_within_reach }
 import ./seat { Paper, Seat }
-import ./second_round { decide, is_small, requests }
+import ./second_round {
+  could_gain, decide, is_small, look_alike, requests, same_choice, same_dates_and_ideas,
+  same_second_round,
+}
 
 part one_plan
+part secrecy
 part turn_order
 
 // Answers are filed by seat, and nothing records when they came.
@@ -41,6 +45,14 @@ pub fn Gathering.new(party: Party) -> Gathering {
 pub fn Gathering.board(self) -> Board {
   // While answers are coming in, the board tells who has had a turn and nothing else.
   claim if not @has_all_answers() { result == :first_round(@seats.map(it => it.has_answered())) }
+
+  // In the second round it tells only that, and that there's something to gain by holding one.
+  claim if @has_all_answers() and not @has_all_replies() and could_gain(@party, @first_answers()) {
+    result == :second_round(@seats.map(it => it.has_replied()))
+  } else {
+    result is not :second_round(_)
+  }
+
   claim if result is :decided(plan) and plan.shares is some(shares) {
     shares.sum() == plan.option.cost()
   }
@@ -48,6 +60,7 @@ pub fn Gathering.board(self) -> Board {
   claim if result is :decided(announced) {
     @stage() is :planned(plan)
       and identical(announced.option, plan.option)
+      and announced.within_reach == names_within_reach(@party, @offers())
       and if announced.shares is some(shown) { shown == plan.shares }
   }
 
@@ -157,6 +170,10 @@ fn Gathering.stage(self) -> Stage {
       and is_fair(plan, @offers(), @party.hourly_rate)
   }
 
+  claim (result is :interviewing) == not @has_all_answers()
+  claim (result is :asking(_))
+    == (@has_all_answers() and not @has_all_replies() and could_gain(@party, @first_answers()))
+
   if not @has_all_answers() { return :interviewing }
   if not @has_all_replies() and @requests() is some(asked) { return :asking(asked) }
   :planned(decide(@party, @offers()) else return :stuck)
@@ -181,7 +198,7 @@ fn Gathering.requests(self) -> List<Concession>? {
   requests(@party, @first_answers())
 }
 
-fn Gathering.first_answers(self) -> List<Answers> { @offers().map(offer => offer.answers) }
+fn Gathering.first_answers(self) -> List<Answers> { answers_in(@offers()) }
 
 fn Gathering.has_a_date(self) -> Bool {
   answers = @first_answers()

@@ -23,6 +23,13 @@ pub spec fn fits(option: Option, offers: [Offer]) -> Bool {
     and option.idea.cost + hire_cost(option.roster) <= offers.sum(offer => room(offer, option.idea))
 }
 
+// There's a date and a roster with which it fits.
+pub spec fn is_possible(party: Party, idea: Idea, offers: [Offer]) -> Bool {
+  any option: Option {
+    option.idea == idea and party.dates.has(option.date) and fits(option, offers)
+  }
+}
+
 // It fits without any money or hours that were conceded, though its date may have been.
 pub spec fn fits_first_limits(option: Option, offers: [Offer]) -> Bool {
   fits(option, offers)
@@ -102,6 +109,8 @@ pub fn try_idea(party: Party, idea: Idea, offers: [Offer]) -> Option? {
     }
   }
 
+  claim (result is not none) == is_possible(party, idea, offers)
+
   if not offers.all(offer => can_join(offer, idea)) { return none }
   date = try best_date(party, offers)
   spare = offers.sum(offer => room(offer, idea)) - idea.cost
@@ -116,6 +125,15 @@ pub fn best_option(party: Party, offers: [Offer]) -> Option? {
   claim every other: Option {
     if is_listed(other, party) and fits(other, offers) {
       result is some(option) and is_as_good(option.idea, other.idea, offers)
+    }
+  }
+
+  // Any tie that's left goes to the one that's listed first.
+  claim if result is some(option) {
+    any at in 0..party.ideas.size {
+      party.ideas[at] == option.idea and every earlier in party.ideas[..at] {
+        not (is_possible(party, earlier, offers) and is_as_good(earlier, option.idea, offers))
+      }
     }
   }
 

@@ -1,6 +1,6 @@
 // Divides a plan into what everybody may see, and what goes in each sibling's envelope.
-import ./answers { Answers, Offer, all_agree }
-import ./options { Option, fits, fits_first_limits, is_listed, try_idea }
+import ./answers { Answers, Offer, all_agree, at_first_limits }
+import ./options { Option, fits, fits_first_limits, is_listed, is_possible, try_idea }
 import ./party { Hours, Money, Party, Task }
 import ./plan { Credit, Plan, credit_for, fare_to, hours_of, travel_credit, work_credit }
 import ./roster { hours_worked }
@@ -42,8 +42,13 @@ pub fn announce(party: Party, plan: Plan, offers: [Offer]) -> Announcement {
     }
   }
 
-  modest = offers.map(offer => offer.at_first_limits())
+  // Nor is any said to fit that would need conceded money or hours.
+  claim result.within_reach == names_within_reach(party, offers)
+
+  modest = at_first_limits(offers)
   fitting = party.ideas.filter(idea => try_idea(party, idea, modest) is not none)
+
+  prove fitting == party.ideas.filter(idea => is_possible(party, idea, modest))
 
   // Whatever fits the first limits still fits once the extra money and hours are taken back.
   prove every other: Option {
@@ -59,6 +64,17 @@ pub fn announce(party: Party, plan: Plan, offers: [Offer]) -> Announcement {
   }
 }
 
+pub spec fn names_within_reach(party: Party, offers: [Offer]) -> [Text] {
+  party.ideas
+    .filter(idea => is_possible(party, idea, at_first_limits(offers)))
+    .map(idea => idea.name)
+}
+
+// So `names_within_reach` has just the ideas that need no conceded money or hours.
+pub proof fn first_limits_have_no_extras(option: Option, offers: [Offer]) {
+  claim fits(option, at_first_limits(offers)) == fits_first_limits(option, offers)
+}
+
 // Its owner voted to show it, and has money left after both it and their fare. So it wasn't held
 // down to their limit, and took nothing that they conceded.
 pub spec fn is_safe_to_show(share: Int, option: Option, answers: Answers) -> Bool {
@@ -69,6 +85,11 @@ pub spec fn is_safe_to_show(share: Int, option: Option, answers: Answers) -> Boo
 // A share that's been held down to a limit would give that limit away, so then the shares stay
 // private even if everybody voted to show them.
 fn may_show_shares(plan: Plan, offers: [Offer]) -> Bool {
+  require plan.shares.size == offers.size
+  claim result == every seat, offer in offers {
+    is_safe_to_show(plan.shares[seat], plan.option, offer.answers)
+  }
+
   for seat, offer in offers {
     spent = plan.shares[seat] + offer.answers.fare(plan.option.idea.place)
     if spent >= offer.answers.budget { return false }

@@ -1,13 +1,17 @@
 // Looks for small concessions that would bring a better celebration within reach, and makes the
 // final decision once they've been given or refused.
-import ./answers { Answers, Concession, Offer }
+import time { Date }
+import ./answers { Answers, Concession, Offer, answers_in, at_first_limits }
 import ./options {
   Option, best_date, best_option, first_room, fits, fits_first_limits, hearts, is_as_good,
-  is_listed, room, try_idea,
+  is_listed, is_possible, room, try_idea,
 }
 import ./party { Hours, Idea, Money, Party }
 import ./plan { Plan, is_fair, keeps_first_limits, keeps_promises, settle }
+import ./results { names_within_reach }
 import ./roster { hours_worked }
+
+part prospects
 
 pub const stretch_percent = 15
 pub const stretch_hours = 2
@@ -21,14 +25,23 @@ pub fn requests(party: Party, answers: [Answers]) -> List<Concession>? {
     asked.size == answers.size and every seat, it in answers { is_small(asked[seat], it) }
   }
 
-  firm = answers.map(it => Offer { answers: it })
-  stretched = answers.map(it => Offer { answers: it, extra: most_to_ask(party, it) })
+  // There's a second round just when it could bring a plan, or one that's better loved.
+  claim (result is not none) == could_gain(party, answers)
+
+  firm = first_offers(answers)
+  stretched = at_full_stretch(party, answers)
   goal = try best_option(party, stretched)
   needs_date = best_date(party, firm) is none
   open_dates = party.dates.filter(date => needs_date and answers.all(it => it.on_date(date) != :no))
   for_dates = answers.map(it => {
     Concession { dates: open_dates.filter(date => it.on_date(date) == :maybe) }
   })
+
+  prove if not needs_date { identical(baseline(party, stretched), firm) }
+  prove every idea in party.ideas { hearts(idea, stretched) == hearts(idea, firm) }
+  prove if needs_date {
+    every idea in party.ideas { not is_possible(party, idea, firm) }
+  }
 
   if not is_better(goal, best_option(party, baseline(party, stretched)), firm) {
     return if needs_date { for_dates } else { none }
@@ -57,6 +70,21 @@ pub fn is_small(request: Concession, answers: Answers) -> Bool {
     and request.dates.all(date => answers.dates.get(date) == :maybe)
 }
 
+pub spec fn could_gain(party: Party, answers: [Answers]) -> Bool {
+  (firm, stretched) = (first_offers(answers), at_full_stretch(party, answers))
+  any idea in party.ideas {
+    is_possible(party, idea, stretched) and every other in party.ideas {
+      if is_possible(party, other, firm) { hearts(idea, stretched) > hearts(other, firm) }
+    }
+  }
+}
+
+fn first_offers(answers: [Answers]) -> List<Offer> { answers.map(it => Offer { answers: it }) }
+
+fn at_full_stretch(party: Party, answers: [Answers]) -> List<Offer> {
+  answers.map(it => Offer { answers: it, extra: most_to_ask(party, it) })
+}
+
 fn most_to_ask(party: Party, answers: Answers) -> Concession {
   dates = party.dates.filter(date => answers.on_date(date) == :maybe)
   Concession { money: most_money(answers), hours: stretch_hours, dates }
@@ -74,8 +102,8 @@ fn money_to_ask(answers: Answers, idea: Idea, gap: Size) -> Money {
 // What more money or hours have to improve on. That's the first answers, with any conceded dates
 // if no date suits everybody without them.
 fn baseline(party: Party, offers: [Offer]) -> List<Offer> {
-  firm = offers.map(offer => Offer { answers: offer.answers })
-  if best_date(party, firm) is none { offers.map(offer => offer.at_first_limits()) } else { firm }
+  firm = first_offers(answers_in(offers))
+  if best_date(party, firm) is none { at_first_limits(offers) } else { firm }
 }
 
 fn is_better(option: Option, other: Option?, offers: [Offer]) -> Bool {
@@ -123,7 +151,7 @@ pub fn decide(party: Party, offers: [Offer]) -> Plan? {
       fallback is some(it) and is_as_good(it.idea, other.idea, offers)
     }
   } by {
-    prove every offer in offers.map(it => it.at_first_limits()) { offer.is_free_on(other.date) }
+    prove every offer in at_first_limits(offers) { offer.is_free_on(other.date) }
     prove best_date(party, modest) is not none
     spec moved = Option { ..other, date: best_date(party, modest) else other.date }
     prove modest.sum(offer => room(offer, other.idea))
