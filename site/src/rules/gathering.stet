@@ -2,10 +2,13 @@
 // what `board` tells everybody, and what `open` tells somebody who knows their secret word.
 import json { Json }
 import ./answers { Answers, Concession, Offer, answers_in }
-import ./options { Option, is_listed }
+import ./options { Option, fits, has_best_roster, have_same_means, is_listed, same_roster }
 import ./party { Party, is_same_name }
-import ./plan { Plan, is_fair, keeps_promises }
-import ./results { Announcement, Envelope, announce, envelope_for, is_own_part, names_within_reach }
+import ./plan { Plan, earn_the_same_credit, is_fair, keeps_promises, only_fair_shares }
+import ./results {
+  Announcement, Envelope, announce, envelope_for, is_own_part, is_safe_to_show, names_within_reach,
+}
+import ./roster { keeps_first_hours, offer_the_same_work }
 import ./seat { Paper, Seat }
 import ./second_round {
   could_gain, decide, is_small, look_alike, requests, same_choice, same_dates_and_ideas,
@@ -61,7 +64,10 @@ pub fn Gathering.board(self) -> Board {
     @stage() is :planned(plan)
       and identical(announced.option, plan.option)
       and announced.within_reach == names_within_reach(@party, @offers())
-      and if announced.shares is some(shown) { shown == plan.shares }
+      and (if announced.shares is some(shown) { shown == plan.shares })
+      and (announced.shares is not none) == every seat, offer in @offers() {
+        is_safe_to_show(plan.shares[seat], plan.option, offer.answers)
+      }
   }
 
   match @stage() {
@@ -166,6 +172,8 @@ pub fn Gathering.forget(edit self, seat: Int) {
 fn Gathering.stage(self) -> Stage {
   claim if result is :planned(plan) {
     is_listed(plan.option, @party)
+      and fits(plan.option, @offers())
+      and has_best_roster(plan.option, @offers())
       and keeps_promises(plan, @offers())
       and is_fair(plan, @offers(), @party.hourly_rate)
   }

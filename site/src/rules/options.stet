@@ -2,7 +2,10 @@
 import time { Date }
 import ./answers { Offer }
 import ./party { Idea, Party }
-import ./roster { Duty, best_roster, hire_cost, hours_worked, is_workable, rank }
+import ./roster {
+  Duty, best_roster, cost_of_help, hire_cost, hours_worked, is_workable, keeps_first_hours, no_ties,
+  offer_the_same_work, rank, same_rank,
+}
 
 // A celebration with its date and its jobs worked out.
 pub data Option { idea: Idea, date: Date, roster: List<Duty> }
@@ -20,7 +23,8 @@ pub spec fn fits(option: Option, offers: [Offer]) -> Bool {
     can_join(offer, option.idea) and offer.is_free_on(option.date)
   })
     and is_workable(option.roster, option.idea.tasks, offers)
-    and option.idea.cost + hire_cost(option.roster) <= offers.sum(offer => room(offer, option.idea))
+    and option.idea.cost + cost_of_help(option.roster)
+      <= offers.sum(offer => room(offer, option.idea))
 }
 
 // There's a date and a roster with which it fits.
@@ -33,7 +37,7 @@ pub spec fn is_possible(party: Party, idea: Idea, offers: [Offer]) -> Bool {
 // It fits without any money or hours that were conceded, though its date may have been.
 pub spec fn fits_first_limits(option: Option, offers: [Offer]) -> Bool {
   fits(option, offers)
-    and option.idea.cost + hire_cost(option.roster)
+    and option.idea.cost + cost_of_help(option.roster)
       <= offers.sum(offer => first_room(offer, option.idea))
     and every seat, offer in offers {
       offer.answers.fare(option.idea.place) <= offer.answers.budget
@@ -76,7 +80,11 @@ pub spec fn is_as_good(idea: Idea, other: Idea, offers: [Offer]) -> Bool {
 
 // Its date is the nearest that suits all, and no roster that fits is to be preferred to its own.
 pub spec fn is_best_arranged(option: Option, party: Party, offers: [Offer]) -> Bool {
-  best_date(party, offers) == option.date and every roster: List<Duty> {
+  best_date(party, offers) == option.date and has_best_roster(option, offers)
+}
+
+pub spec fn has_best_roster(option: Option, offers: [Offer]) -> Bool {
+  every roster: List<Duty> {
     if fits(Option { ..option, roster }, offers) {
       not (rank(roster, offers) < rank(option.roster, offers))
     }
@@ -142,4 +150,63 @@ pub fn best_option(party: Party, offers: [Offer]) -> Option? {
   }
 
   none
+}
+
+// A roster that keeps to the first hours and costs least to staff can't be bettered by any other
+// money or hours. So the best for one family is the best for any that offers the same work.
+pub proof fn stays_best(option: Option, a: [Offer], b: [Offer]) {
+  require offer_the_same_work(a, b, option.idea.tasks)
+  require fits(option, a) and has_best_roster(option, a) and keeps_first_hours(option.roster, a)
+  claim has_best_roster(option, b)
+
+  same_rank(option.roster, option.idea.tasks, a, b)
+  prove rank(option.roster, a).0 == 0
+  prove every roster: List<Duty> {
+    if fits(Option { ..option, roster }, b) { not (rank(roster, b) < rank(option.roster, b)) }
+  } by {
+    same_rank(roster, option.idea.tasks, b, a)
+    prove if rank(roster, a) < rank(option.roster, a) {
+      keeps_first_hours(roster, a) and cost_of_help(roster) <= cost_of_help(option.roster)
+    }
+
+    prove if rank(roster, a) < rank(option.roster, a) { fits(Option { ..option, roster }, a) }
+  }
+}
+
+// Each sibling has the same budget and the same fare to it, and conceded the same money and hours.
+pub spec fn have_same_means(a: [Offer], b: [Offer], option: Option) -> Bool {
+  a.size == b.size and every seat in 0..a.size {
+    a[seat].answers.budget == b[seat].answers.budget
+      and a[seat].answers.trips.get(option.idea.place)
+        == b[seat].answers.trips.get(option.idea.place)
+      and a[seat].extra.money == b[seat].extra.money
+      and a[seat].extra.hours == b[seat].extra.hours
+  }
+}
+
+// The best roster for one family fits the other too, and no two rosters tie.
+pub proof fn same_roster(of_a: Option, a: [Offer], of_b: Option, b: [Offer]) {
+  require of_a.idea == of_b.idea and of_a.date == of_b.date
+  require fits(of_a, a) and has_best_roster(of_a, a) and fits(of_b, b) and has_best_roster(of_b, b)
+  require offer_the_same_work(a, b, of_a.idea.tasks)
+  require (keeps_first_hours(of_a.roster, a) and keeps_first_hours(of_b.roster, b))
+    or have_same_means(a, b, of_a)
+  claim of_a.roster == of_b.roster
+
+  same_rank(of_a.roster, of_a.idea.tasks, a, b)
+  same_rank(of_b.roster, of_a.idea.tasks, b, a)
+  if have_same_means(a, b, of_a) {
+    prove a.sum(offer => room(offer, of_a.idea)) == b.sum(offer => room(offer, of_a.idea))
+    prove fits(Option { ..of_a, roster: of_b.roster }, a)
+    prove fits(Option { ..of_b, roster: of_a.roster }, b)
+  } else if cost_of_help(of_a.roster) <= cost_of_help(of_b.roster) {
+    prove fits(Option { ..of_b, roster: of_a.roster }, b)
+    prove cost_of_help(of_a.roster) == cost_of_help(of_b.roster)
+    prove fits(Option { ..of_a, roster: of_b.roster }, a)
+  } else {
+    prove fits(Option { ..of_a, roster: of_b.roster }, a)
+    prove false
+  }
+
+  no_ties(of_a.roster, of_b.roster, of_a.idea.tasks, a)
 }

@@ -173,3 +173,45 @@ fn add_up(first: [Int], second: [Int]) -> List<Int> {
   for i in 0..first.size { sums.push(first[i] + second[i]) }
   sums
 }
+
+pub spec fn earn_the_same_credit(
+  a: [Offer],
+  b: [Offer],
+  option: Option,
+  hourly_rate: Money,
+) -> Bool {
+  a.size == b.size and every seat in 0..a.size {
+    travel_credit(option, a, seat) == travel_credit(option, b, seat)
+      and work_credit(option, a, seat, hourly_rate) == work_credit(option, b, seat, hourly_rate)
+  }
+}
+
+// Shares that leave everybody some of their budget are the only fair ones, whatever the budgets.
+pub proof fn only_fair_shares(of_a: Plan, a: [Offer], of_b: Plan, b: [Offer], hourly_rate: Money) {
+  require of_a.option == of_b.option and earn_the_same_credit(a, b, of_a.option, hourly_rate)
+  require keeps_promises(of_a, a) and is_fair(of_a, a, hourly_rate)
+  require keeps_promises(of_b, b) and is_fair(of_b, b, hourly_rate)
+  require every seat in 0..a.size {
+    past_budget(of_a, a, seat) < 0 and past_budget(of_a, b, seat) < 0
+  }
+
+  claim of_a.shares == of_b.shares
+
+  prove every i in 0..a.size {
+    every j in 0..a.size {
+      not (of_a.shares[i] > of_b.shares[i] and of_a.shares[j] < of_b.shares[j])
+    }
+  }
+
+  same_total(of_a.shares, of_b.shares)
+}
+
+// With the same total, one share can be higher only if another is lower.
+proof fn same_total(a: [Int], b: [Int]) {
+  require a.size == b.size and a.sum() == b.sum()
+  require every i in 0..a.size {
+    every j in 0..a.size { not (a[i] > b[i] and a[j] < b[j]) }
+  }
+
+  claim a == b
+}

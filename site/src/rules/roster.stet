@@ -12,6 +12,13 @@ pub fn hours_worked(roster: [Duty], seat: Int) -> Int {
 }
 
 pub fn hire_cost(roster: [Duty]) -> Int {
+  claim result == cost_of_help(roster)
+
+  roster.sum(duty => if duty.worker is :hired { Int(duty.task.hire else 0) } else { 0 })
+}
+
+// The same sum for claims, where it can't overflow.
+pub spec fn cost_of_help(roster: [Duty]) -> Int {
   roster.sum(duty => if duty.worker is :hired { Int(duty.task.hire else 0) } else { 0 })
 }
 
@@ -42,7 +49,7 @@ pub spec fn keeps_first_hours(roster: [Duty], offers: [Offer]) -> Bool {
 pub spec fn rank(roster: [Duty], offers: [Offer]) -> (Int, Int, Int, Int, Int, [Int]) {
   (
     overtime_in(roster, offers),
-    hire_cost(roster),
+    cost_of_help(roster),
     roster.count(duty => duty.worker == :hired),
     roster.count(duty => is_chore(duty, offers)),
     range_list(0, offers.size).sum(seat => hours_worked(roster, seat) * hours_worked(roster, seat)),
@@ -65,15 +72,15 @@ spec fn is_chore(duty: Duty, offers: [Offer]) -> Bool {
 // Finds the best way to get the tasks done while spending no more than `spare` on hired help.
 pub fn best_roster(tasks: [Task], offers: [Offer], spare: Int) -> List<Duty>? {
   claim if result is some(roster) {
-    is_workable(roster, tasks, offers) and hire_cost(roster) <= spare
+    is_workable(roster, tasks, offers) and cost_of_help(roster) <= spare
   }
 
   claim every roster: List<Duty> {
-    if is_workable(roster, tasks, offers) and hire_cost(roster) <= spare { result is not none }
+    if is_workable(roster, tasks, offers) and cost_of_help(roster) <= spare { result is not none }
   }
 
   claim every other: List<Duty> {
-    if is_workable(other, tasks, offers) and hire_cost(other) <= spare {
+    if is_workable(other, tasks, offers) and cost_of_help(other) <= spare {
       result is some(roster) and not (rank(other, offers) < rank(roster, offers))
     }
   }
@@ -188,4 +195,25 @@ fn burden(roster: [Duty], offers: [Offer]) -> (Int, Int, Int, Int, Int, List<Int
   hired = roster.count(duty => duty.worker is :hired)
   seats = roster.map(duty => if duty.worker is :sibling(seat) { seat } else { offers.size })
   (overtime, hire_cost(roster), hired, chores, lopsidedness, seats)
+}
+
+pub spec fn offer_the_same_work(a: [Offer], b: [Offer], tasks: [Task]) -> Bool {
+  a.size == b.size and every seat in 0..a.size {
+    a[seat].answers.hours == b[seat].answers.hours and every task in tasks {
+      a[seat].answers.jobs.get(task.job) == b[seat].answers.jobs.get(task.job)
+    }
+  }
+}
+
+// A roster's rank depends on no answer but the hours, and the stances on its own jobs.
+pub proof fn same_rank(roster: [Duty], tasks: [Task], a: [Offer], b: [Offer]) {
+  require offer_the_same_work(a, b, tasks) and is_workable(roster, tasks, a)
+  claim rank(roster, a) == rank(roster, b)
+}
+
+pub proof fn no_ties(roster: [Duty], other: [Duty], tasks: [Task], offers: [Offer]) {
+  require is_workable(roster, tasks, offers) and is_workable(other, tasks, offers)
+  require not (rank(roster, offers) < rank(other, offers))
+  require not (rank(other, offers) < rank(roster, offers))
+  claim roster == other
 }

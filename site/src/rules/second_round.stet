@@ -3,8 +3,8 @@
 import time { Date }
 import ./answers { Answers, Concession, Offer, answers_in, at_first_limits }
 import ./options {
-  Option, best_date, best_option, first_room, fits, fits_first_limits, hearts, is_as_good,
-  is_listed, is_possible, room, try_idea,
+  Option, best_date, best_option, first_room, fits, fits_first_limits, has_best_roster, hearts,
+  is_as_good, is_listed, is_possible, room, stays_best, try_idea,
 }
 import ./party { Hours, Idea, Money, Party }
 import ./plan { Plan, is_fair, keeps_first_limits, keeps_promises, settle }
@@ -142,6 +142,11 @@ pub fn decide(party: Party, offers: [Offer]) -> Plan? {
     }
   }
 
+  // No other roster that fits is to be preferred to the plan's.
+  claim if result is some(plan) {
+    fits(plan.option, offers) and has_best_roster(plan.option, offers)
+  }
+
   modest = baseline(party, offers)
   fallback = best_option(party, modest)
 
@@ -165,5 +170,7 @@ pub fn decide(party: Party, offers: [Offer]) -> Plan? {
     return settle(option, offers, party.hourly_rate)
   }
 
-  settle(try fallback, modest, party.hourly_rate)
+  option = try fallback
+  proof stays_best(option, modest, offers)
+  settle(option, modest, party.hourly_rate)
 }

@@ -45,3 +45,75 @@ fn without_parts(board: Board) -> Board {
   :decided(plan) = board else return board
   :decided(Announcement { ..plan, option: Option { ..plan.option, roster: [] }, shares: none })
 }
+
+// Who does which job depends on nothing more than the hours and those jobs that each one offered,
+// unless it takes conceded hours. Then it also depends on those, and on the money for hired help.
+pub proof fn rosters_hide_who_and_why(
+  a: Gathering,
+  b: Gathering,
+  of_a: Announcement,
+  of_b: Announcement,
+) {
+  require are_alike(a, b) and a.board() returns _ and b.board() returns _
+  require a.board() == :decided(of_a) and b.board() == :decided(of_b)
+  require offer_the_same_work(a.offers(), b.offers(), of_a.option.idea.tasks)
+  require (keeps_first_hours(of_a.option.roster, a.offers())
+      and keeps_first_hours(of_b.option.roster, b.offers()))
+    or have_same_means(a.offers(), b.offers(), of_a.option)
+  claim of_a.option == of_b.option
+
+  boards_hide_who_and_why(a, b)
+  prove of_a.option.idea == of_b.option.idea and of_a.option.date == of_b.option.date
+  prove fits(of_a.option, a.offers()) and has_best_roster(of_a.option, a.offers())
+  prove fits(of_b.option, b.offers()) and has_best_roster(of_b.option, b.offers())
+  same_roster(of_a.option, a.offers(), of_b.option, b.offers())
+}
+
+// Shown shares tell nothing of a budget, but that it's more than was spent. Any other budgets of
+// which that's true would show the very same shares.
+pub proof fn shares_hide_budgets(
+  a: Gathering,
+  b: Gathering,
+  of_a: Announcement,
+  of_b: Announcement,
+) {
+  require identical(a.party, b.party) and a.board() returns _ and b.board() returns _
+  require a.board() == :decided(of_a) and b.board() == :decided(of_b) and of_a.option == of_b.option
+  require earn_the_same_credit(a.offers(), b.offers(), of_a.option, a.party.hourly_rate)
+  require of_a.shares is some(shown)
+    and every seat, offer in b.offers() { is_safe_to_show(shown[seat], of_a.option, offer.answers) }
+
+  claim of_b.shares == of_a.shares
+
+  prove a.stage() is :planned(_) and b.stage() is :planned(_)
+
+  if a.stage() is :planned(made_a) and b.stage() is :planned(made_b) {
+    only_fair_shares(made_a, a.offers(), made_b, b.offers(), a.party.hourly_rate)
+  }
+}
+
+// So if all that bears on the chosen celebration was answered alike, the boards are the very same.
+pub proof fn whole_boards_match(a: Gathering, b: Gathering, of_a: Announcement) {
+  require are_alike(a, b) and a.board() returns _ and b.board() returns _
+  require a.board() == :decided(of_a)
+  require offer_the_same_work(a.offers(), b.offers(), of_a.option.idea.tasks)
+  require have_same_means(a.offers(), b.offers(), of_a.option)
+  require every seat, offer in a.offers() { vote_alike(offer.answers, b.offers()[seat].answers) }
+  claim b.board() == a.board()
+
+  boards_hide_who_and_why(a, b)
+  prove b.board() is :decided(_)
+  if b.board() is :decided(of_b) {
+    rosters_hide_who_and_why(a, b, of_a, of_b)
+    prove earn_the_same_credit(a.offers(), b.offers(), of_a.option, a.party.hourly_rate)
+    if of_a.shares is not none { shares_hide_budgets(a, b, of_a, of_b) }
+    if of_b.shares is not none { shares_hide_budgets(b, a, of_b, of_a) }
+    prove of_a.shares == of_b.shares
+  }
+}
+
+spec fn vote_alike(a: Answers, b: Answers) -> Bool {
+  a.votes.get(:count_travel) == b.votes.get(:count_travel)
+    and a.votes.get(:count_work) == b.votes.get(:count_work)
+    and a.votes.get(:show_shares) == b.votes.get(:show_shares)
+}
