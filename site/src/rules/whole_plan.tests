@@ -4,7 +4,7 @@ import random
 import time { Date }
 import ./answers { Answers, Concession, Offer, Proposal, Stance }
 import ./gathering { Board, Gathering }
-import ./helpers { idea, june, party_with }
+import ./helpers { idea, june, offers_of, party_with }
 import ./options { Option }
 import ./party { Hours, Idea, Job, Money, Party, Task }
 import ./plan { Credit }
@@ -69,12 +69,17 @@ fn draw_stance(edit rng: random.Rng, odds_against_no: Int) -> Stance? {
   if rng.below(2) == 0 { :no } else { none }
 }
 
-// Takes every turn in a drawn order. Each thing that's asked for is given four times in five.
-fn after_both_rounds(seed: u32) -> (Gathering, List<Offer>) {
+fn draw_family(seed: u32) -> (Party, List<Answers>) {
   var rng = random.new(u64(seed))
   party = draw_party(edit rng)
   most_hours = [2, 7][rng.below(2)]
-  var offers = party.siblings.map(_ => Offer { answers: draw_answers(party, most_hours, edit rng) })
+  (party, party.siblings.map(_ => draw_answers(party, most_hours, edit rng)))
+}
+
+// Takes every turn in a drawn order. Each thing that's asked for is given four times in five.
+fn after_both_rounds(party: Party, answers: [Answers], seed: u32) -> (Gathering, List<Offer>) {
+  var rng = random.new(u64(seed) + 1)
+  var offers = offers_of(answers)
   var gathering = Gathering(party), order = List.filled_by(offers.size, seat => seat)
   rng.shuffle(edit order)
   for seat in order {
@@ -233,8 +238,7 @@ fn plain_board(party: Party, offers: [Offer]) -> Board {
   })
 }
 
-fn expect_the_plain_result(seed: u32) {
-  (gathering, offers) = after_both_rounds(seed)
+fn expect_the_plain_result(gathering: Gathering, offers: [Offer]) {
   board = gathering.board()
   expect board == plain_board(gathering.party, offers)
 
@@ -245,7 +249,9 @@ fn expect_the_plain_result(seed: u32) {
 }
 
 test "the celebration, the date, the jobs and the shares are the plain version's" (seed: u32) {
-  expect_the_plain_result(seed)
+  (party, answers) = draw_family(seed)
+  (gathering, offers) = after_both_rounds(party, answers, seed)
+  expect_the_plain_result(gathering, offers)
 }
 
 // A run tries few seeds, so these are always tried, and are known to reach the rarer endings.
@@ -253,8 +259,9 @@ test "the first 400 families get the plain version's result, and end in every wa
   set_time_limit(120s)
   var endings = Map<Text, Int>()
   for seed in 0..400 {
-    expect_the_plain_result(u32(seed))
-    (gathering, offers) = after_both_rounds(u32(seed))
+    (party, answers) = draw_family(u32(seed))
+    (gathering, offers) = after_both_rounds(party, answers, u32(seed))
+    expect_the_plain_result(gathering, offers)
     for ending in endings_of(gathering.party, offers) { endings.get_or_insert(ending, 0) += 1 }
   }
 
@@ -274,4 +281,42 @@ fn endings_of(party: Party, offers: [Offer]) -> List<Str> {
     ("a conceded date", offers.any(offer => offer.extra.dates.has(plan.option.date))),
   ]
   endings.filter(it => it.1).map(it => it.0)
+}
+
+type Objection = veto | no_answer | too_far | fare_too_high | nobody_will_do_the_job
+
+// Adds a free ball that everybody would love, so that it would win if nothing stood in its way.
+fn with_a_ball(seed: u32) -> (Party, List<Answers>) {
+  var (party, answers) = draw_family(seed)
+  party.ideas.insert(0, idea("Ball", 0, tasks: [Task { job: :slideshow, hours: 0 }], place: "Hall"))
+  for edit it in answers {
+    it.wishes["Ball"] = :yes
+    it.trips["Hall"] = :fare(0)
+    it.jobs[:slideshow] = :yes
+  }
+
+  (party, answers)
+}
+
+// secrecy.stet proves this of any two gatherings that are alike. Here it's seen that these are.
+test "an idea that's ruled out leaves the same board, whoever did it and why" (seed: u32, by: u8) {
+  var (party, answers) = with_a_ball(seed)
+  if after_both_rounds(party, answers, seed).0.board() is :decided(plan) {
+    expect plan.option.idea.name == "Ball"
+  }
+
+  seat = Int(by) % answers.size
+  match each(Objection.all) {
+    :veto => answers[seat].wishes["Ball"] = :no
+    :no_answer => _ = answers[seat].wishes.swap_remove("Ball")
+    :too_far => answers[seat].trips["Hall"] = :too_far
+    :fare_too_high =>
+      answers[seat].trips["Hall"] = :fare(Money(answers[seat].budget * 115 / 100 + 1))
+    :nobody_will_do_the_job => for edit it in answers { it.jobs[:slideshow] = :no }
+  }
+
+  // It's even the board that they'd have had if the ball had never been thought of.
+  (without_it, as_drawn) = draw_family(seed)
+  expect after_both_rounds(party, answers, seed).0.board()
+    == after_both_rounds(without_it, as_drawn, seed).0.board()
 }
