@@ -26,6 +26,14 @@ pub type Gathering { pub readonly party: Party, seats: List<Seat> }
   claim every seat in @seats {
     if seat is :replied(paper, given) { is_small(given, paper.answers) }
   }
+  // Once all have answered, nothing changes an answer without unsealing every envelope. So nobody
+  // can probe for the others' limits alone.
+  claim every method {
+    if (old self).has_all_answers() {
+      identical(@first_answers(), (old self).first_answers())
+        or every seat in @seats { not seat.has_answered() }
+    }
+  }
 
 pub Gathering is Json
 
@@ -95,6 +103,14 @@ pub fn Gathering.open(self, seat: Int, lock: Str) -> Turn? {
       and is_own_part(envelope, plan.option, @offers(), seat, @party.hourly_rate)
   }
 
+  claim if result is some(:interview(some(earlier))) {
+    @seats[seat].paper() is some(paper) and identical(earlier, paper.answers)
+  }
+
+  claim if result is some(:request(asked)) {
+    @seats[seat].paper() is some(paper) and is_small(asked, paper.answers)
+  }
+
   // Once there's a plan, the right word always opens an envelope.
   claim if @board() is :decided(_) and @seats.get(seat)?.paper()?.lock == lock {
     result is some(:envelope(_))
@@ -112,6 +128,7 @@ pub fn Gathering.open(self, seat: Int, lock: Str) -> Turn? {
 // Files a sibling's answers. They can be changed only until the last sibling's are in, or else
 // somebody could find the others' limits by trying one budget after another.
 pub fn Gathering.answer(edit self, seat: Int, lock: Str, answers: Answers) -> Bool {
+  claim result == (old @open(seat, lock) is some(:interview(_)))
   claim if result {
     identical(@seats[seat], Seat.answered(Paper { lock, answers }))
   }
@@ -164,6 +181,12 @@ pub fn Gathering.reopened(self, party: Party) -> Gathering {
 
 // Erases the answers of a sibling who has forgotten their word.
 pub fn Gathering.forget(edit self, seat: Int) {
+  // It takes no word, so it mustn't leave those answers for whoever chooses the next one.
+  claim if 0 <= seat < @seats.size { @seats[seat] is :empty }
+  claim every other in 0..@seats.size {
+    if other != seat { identical(@seats[other].paper(), old @seats[other].paper()) }
+  }
+
   if not (0 <= seat < @seats.size) { return }
   if @has_all_answers() { @seats = @seats.map(it => it.unsealed()) }
   @seats[seat] = :empty
