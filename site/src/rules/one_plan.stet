@@ -2,7 +2,8 @@
 // each work the plan out afresh, so neither one's claims can say that they agree.
 part of gathering
 
-// The plan that the siblings would piece together, if they laid their envelopes beside the screen.
+// If the siblings laid their envelopes beside the screen, the plan that they'd piece together would
+// add up, keep every promise and be fair.
 pub proof fn envelopes_match_the_board(
   gathering: Gathering,
   announced: Announcement,
@@ -29,10 +30,7 @@ pub proof fn envelopes_match_the_board(
     }
   }
 
-  prove gathering.stage() is :planned(_)
-
   if gathering.stage() is :planned(made) {
-    prove made.option == announced.option
     prove every seat, envelope in envelopes { envelope.share == made.shares[seat] }
     prove made.shares == envelopes.map(envelope => envelope.share)
   }

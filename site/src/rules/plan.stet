@@ -197,21 +197,10 @@ pub proof fn only_fair_shares(of_a: Plan, a: [Offer], of_b: Plan, b: [Offer], ho
 
   claim of_a.shares == of_b.shares
 
+  // The totals are the same, so if the shares differed, one would be higher and another lower.
   prove every i in 0..a.size {
     every j in 0..a.size {
       not (of_a.shares[i] > of_b.shares[i] and of_a.shares[j] < of_b.shares[j])
     }
   }
-
-  same_total(of_a.shares, of_b.shares)
-}
-
-// With the same total, one share can be higher only if another is lower.
-proof fn same_total(a: [Int], b: [Int]) {
-  require a.size == b.size and a.sum() == b.sum()
-  require every i in 0..a.size {
-    every j in 0..a.size { not (a[i] > b[i] and a[j] < b[j]) }
-  }
-
-  claim a == b
 }

@@ -53,6 +53,8 @@ pub proof fn same_choice(party: Party, a: [Offer], b: [Offer]) {
   claim decide(party, a)?.option.date == decide(party, b)?.option.date
 
   same_best_date(party, first_offers(answers_in(a)), first_offers(answers_in(b)))
+
+  // They need a conceded date or not alike, so their baselines have the same prospects.
   prove have_same_prospects(party, baseline(party, a), baseline(party, b))
   same_best_option(party, baseline(party, a), baseline(party, b))
   same_best_option(party, a, b)

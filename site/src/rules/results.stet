@@ -48,8 +48,6 @@ pub fn announce(party: Party, plan: Plan, offers: [Offer]) -> Announcement {
   modest = at_first_limits(offers)
   fitting = party.ideas.filter(idea => try_idea(party, idea, modest) is not none)
 
-  prove fitting == party.ideas.filter(idea => is_possible(party, idea, modest))
-
   // Whatever fits the first limits still fits once the extra money and hours are taken back.
   prove every other: Option {
     if is_listed(other, party) and fits_first_limits(other, offers) { fitting.has(other.idea) }

@@ -120,7 +120,6 @@ fn workable_rosters(tasks: [Task], offers: [Offer]) -> List<List<Duty>> {
     } by {
       prove can_add(roster[..done], roster[done], offers)
       prove any it in shorter { it == roster[..done] }
-      prove with_next_task(roster[..done], tasks[..done + 1], offers).has(roster)
       prove every it in shorter {
         if it == roster[..done] { rosters.has(roster) }
       } by {

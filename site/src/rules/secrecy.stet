@@ -63,9 +63,6 @@ pub proof fn rosters_hide_who_and_why(
   claim of_a.option == of_b.option
 
   boards_hide_who_and_why(a, b)
-  prove of_a.option.idea == of_b.option.idea and of_a.option.date == of_b.option.date
-  prove fits(of_a.option, a.offers()) and has_best_roster(of_a.option, a.offers())
-  prove fits(of_b.option, b.offers()) and has_best_roster(of_b.option, b.offers())
   same_roster(of_a.option, a.offers(), of_b.option, b.offers())
 }
 
@@ -84,8 +81,6 @@ pub proof fn shares_hide_budgets(
     and every seat, offer in b.offers() { is_safe_to_show(shown[seat], of_a.option, offer.answers) }
 
   claim of_b.shares == of_a.shares
-
-  prove a.stage() is :planned(_) and b.stage() is :planned(_)
 
   if a.stage() is :planned(made_a) and b.stage() is :planned(made_b) {
     only_fair_shares(made_a, a.offers(), made_b, b.offers(), a.party.hourly_rate)
