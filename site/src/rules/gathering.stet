@@ -201,6 +201,9 @@ fn Gathering.stage(self) -> Stage {
       and is_fair(plan, @offers(), @party.hourly_rate)
   }
 
+  // So all that's claimed of `decide` holds of the gathering's plan, or of its having none.
+  claim if result is :planned(plan) { decide(@party, @offers()) == plan }
+  claim if result is :stuck { decide(@party, @offers()) is none }
   claim (result is :interviewing) == not @has_all_answers()
   claim (result is :asking(_))
     == (@has_all_answers() and not @has_all_replies() and could_gain(@party, @first_answers()))
