@@ -70,6 +70,24 @@ test "hours are asked for beside money, if either would do" {
     == [some_money, some_money, Concession { money: 20, hours: 1 }, some_money]
 }
 
+test "an hour is asked of everybody who could give it, so that one no needn't sink the plan" {
+  party = family(tasks: [Task { job: :slideshow, hours: 4 }])
+  var answers = siblings([250, 250, 250, 250], hours: 3)
+  answers[2].jobs[:slideshow] = :no
+  an_hour = Concession { hours: 1 }
+  expect requests(party, answers) == [an_hour, an_hour, nothing, an_hour]
+}
+
+// Ann is $8 short of her fare to the cabin, and Ben is $3 short of his to the tea.
+test "what the next best needs is asked for too, in case the favorite is refused" {
+  var answers = siblings([100, 100, 900, 900])
+  answers[0].trips["Lake"] = :fare(108)
+  answers[1].trips["Home"] = :fare(103)
+  expect decided(answers, money([0, 0, 0, 0])) is none
+  expect decided(answers, money([0, 5, 0, 0])) == ("Tea", [100, 0, 350, 350])
+  expect requests(family(), answers) == money([10, 5, 0, 0])
+}
+
 test "one yes can be enough" {
   answers = siblings([100, 200, 300, 358])
   expect decided(answers, money([0, 0, 0, 45])) == ("Cabin", [100, 200, 300, 400])
