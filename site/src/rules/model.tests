@@ -154,6 +154,27 @@ test "a second round is held just when it would help, and a yes from all is enou
   expect love_decided(party, replying(answers, given)) == at_best
 }
 
+// Each sibling has made up their mind beforehand on money, on hours and on each date.
+fn expect_no_yes_to_be_missed(party: Party, answers: [Answers], seed: u32) {
+  asked = requests(party, answers) else return
+  willing = draw_replies(answers.map(it => at_full_stretch(it).extra), seed)
+  given = List.filled_by(4, seat => Concession {
+    money: min(asked[seat].money, willing[seat].money),
+    hours: min(asked[seat].hours, willing[seat].hours),
+    dates: asked[seat].dates.filter(date => willing[seat].dates.has(date)),
+  })
+
+  expect love_decided(party, replying(answers, given))
+    == most_love_possible(party, replying(answers, willing))
+}
+
+test "whoever says no, the plan is the most loved that the others would stretch to" (seed: u32) {
+  (party, answers) = each(draw_family(seed), draw_pinched_family(seed))
+  for minds in 0..8 {
+    expect_no_yes_to_be_missed(party, answers, seed +% u32(minds))
+  }
+}
+
 test "money or hours are asked for just when they'd bring more than the dates alone" (seed: u32) {
   (party, answers) = each(draw_family(seed), draw_pinched_family(seed))
   asked = requests(party, answers) else return
