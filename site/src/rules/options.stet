@@ -55,7 +55,7 @@ pub fn first_room(offer: Offer, idea: Idea) -> Size {
   max(0, offer.answers.budget - offer.answers.fare(idea.place))
 }
 
-fn can_join(offer: Offer, idea: Idea) -> Bool {
+pub fn can_join(offer: Offer, idea: Idea) -> Bool {
   offer.answers.wish(idea.name) != :no
     and offer.answers.can_reach(idea.place)
     and offer.answers.fare(idea.place) <= offer.money()

@@ -97,7 +97,7 @@ pub fn best_roster(tasks: [Task], offers: [Offer], spare: Int) -> List<Duty>? {
 }
 
 // Lists every workable roster, by giving out one task at a time in each way that's open.
-fn workable_rosters(tasks: [Task], offers: [Offer]) -> List<List<Duty>> {
+pub fn workable_rosters(tasks: [Task], offers: [Offer]) -> List<List<Duty>> {
   claim every roster in result { is_workable(roster, tasks, offers) }
   claim every roster: List<Duty> {
     if is_workable(roster, tasks, offers) { result.has(roster) }

@@ -4,17 +4,19 @@ import time { Date }
 import ./answers { Answers, Concession, Offer, answers_in, at_first_limits }
 import ./options {
   Option, best_date, best_option, first_room, fits, fits_first_limits, has_best_roster, hearts,
-  is_as_good, is_listed, is_possible, room, stays_best, try_idea,
+  is_as_good, is_listed, is_possible, room, stays_best,
 }
 import ./party { Hours, Idea, Money, Party }
 import ./plan { Plan, is_fair, keeps_first_limits, keeps_promises, settle }
 import ./results { names_within_reach }
-import ./roster { hours_worked }
+import ./stretch { least_stretches }
 
 part prospects
 
 pub const stretch_percent = 15
 pub const stretch_hours = 2
+
+type ExtraHours = Int where 0 <= it <= stretch_hours
 
 // Requests for money are rounded up to this, so that they don't spell out the family's exact gap.
 const money_step = 5
@@ -43,20 +45,20 @@ pub fn requests(party: Party, answers: [Answers]) -> List<Concession>? {
     every idea in party.ideas { not is_possible(party, idea, firm) }
   }
 
-  if not is_better(goal, best_option(party, baseline(party, stretched)), firm) {
+  fallback = best_option(party, baseline(party, stretched))
+  if not is_better(goal.idea, fallback, firm) {
     return if needs_date { for_dates } else { none }
   }
 
-  // If extra hours alone would do it, they're asked for too, in case the money is refused.
-  unpaid = stretched.map(offer => Offer { ..offer, extra: Concession { ..offer.extra, money: 0 } })
-  by_work = try_idea(party, goal.idea, unpaid) else copy goal
-  gap = max(0, goal.cost() - firm.sum(offer => first_room(offer, goal.idea)))
-
+  // Each is asked for the most that any way to a better plan could need of them.
+  better = party.ideas.filter(idea => is_better(idea, fallback, firm))
+  ways = least_stretches(better, stretched)
   List.filled_by(answers.size, seat => {
-    hours = max(hours_worked(goal.roster, seat), hours_worked(by_work.roster, seat))
+    money = ways.map(way => way.gap + way.unmet_fares[seat]).max() else panic("the goal is one way")
+    hours = ways.map(way => way.overtime[seat]).max() else panic("the goal is one way")
     Concession {
-      money: money_to_ask(answers[seat], goal.idea, gap),
-      hours: (hours - answers[seat].hours).clamp(0, stretch_hours),
+      money: money_to_ask(answers[seat], money),
+      hours: ExtraHours(hours),
       dates: for_dates[seat].dates,
     }
   })
@@ -94,9 +96,8 @@ fn most_money(answers: Answers) -> Money { answers.budget * stretch_percent / 10
 
 // Each is asked for as much of the whole gap as is small for them, so that one refusal needn't
 // sink the plan. `settle` then takes only what's needed.
-fn money_to_ask(answers: Answers, idea: Idea, gap: Size) -> Money {
-  unmet_fare = max(0, answers.fare(idea.place) - answers.budget)
-  min(most_money(answers), (gap + unmet_fare).ceil_div(money_step) * money_step)
+fn money_to_ask(answers: Answers, needed: Size) -> Money {
+  min(most_money(answers), needed.ceil_div(money_step) * money_step)
 }
 
 // What more money or hours have to improve on. That's the first answers, with any conceded dates
@@ -106,9 +107,9 @@ fn baseline(party: Party, offers: [Offer]) -> List<Offer> {
   if best_date(party, firm) is none { at_first_limits(offers) } else { firm }
 }
 
-fn is_better(option: Option, other: Option?, offers: [Offer]) -> Bool {
+fn is_better(idea: Idea, other: Option?, offers: [Offer]) -> Bool {
   fallback = other else return true
-  hearts(option.idea, offers) > hearts(fallback.idea, offers)
+  hearts(idea, offers) > hearts(fallback.idea, offers)
 }
 
 // Makes the plan, if anything fits. Money and hours lapse unless they buy something better.
@@ -166,7 +167,7 @@ pub fn decide(party: Party, offers: [Offer]) -> Plan? {
     prove if fallback is some(it) { hearts(it.idea, offers) == hearts(it.idea, modest) }
   }
 
-  if best_option(party, offers) is some(option) and is_better(option, fallback, offers) {
+  if best_option(party, offers) is some(option) and is_better(option.idea, fallback, offers) {
     return settle(option, offers, party.hourly_rate)
   }
 

@@ -88,6 +88,18 @@ test "what the next best needs is asked for too, in case the favorite is refused
   expect requests(family(), answers) == money([10, 5, 0, 0])
 }
 
+test "nobody is asked for hours that would save no money" {
+  party = family(tasks: [Task { job: :cake, hours: 3 }])
+  var answers = siblings([245, 245, 245, 245], hours: 2)
+  answers[0].hours = 3
+  expect requests(party, answers) == money([20, 20, 20, 20])
+}
+
+test "nobody is asked for more toward a dearer idea that's no better loved" {
+  party = party_with([idea("Cabin", 880), idea("Tea", 810)])
+  expect requests(party, List.filled(4, easygoing(party, 200))) == money([10, 10, 10, 10])
+}
+
 test "one yes can be enough" {
   answers = siblings([100, 200, 300, 358])
   expect decided(answers, money([0, 0, 0, 45])) == ("Cabin", [100, 200, 300, 400])
