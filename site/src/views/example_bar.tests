@@ -1,5 +1,5 @@
 import test_tabs { BrowserTab, css, open_tab }
-import ../steps { hand_to, heading }
+import ../steps { Script, hand_to, heading, interview, problem }
 
 with test_tabs
 
@@ -52,4 +52,21 @@ test "with other names it's no longer an example" {
   tab.type("Sibling 1", "Ann")
   tab.click("Save and reopen")
   expect not tab.is_visible("Leave the example")
+}
+
+test "a real Theo doesn't get the made-up Theo's answers, or his word" {
+  tab = open_example()
+  tab.click("Change the setup")
+  for i, name in ["Ann", "Ben", "Cy"] { tab.type("Sibling {i + 1}", name) }
+  tab.type("The day of their fiftieth", "2044-06-14")
+  tab.click("Save and reopen")
+  hand_to(tab, "Theo")
+  expect not tab.is_visible("Your secret word")
+  tab.click("Leave")
+
+  interview(tab, "Theo", Script { budget: 437 })
+  hand_to(tab, "Theo")
+  tab.type("Your secret word", example.word)
+  tab.click("I’m Theo")
+  expect problem(tab) == "That isn’t the word."
 }
