@@ -70,3 +70,21 @@ test "a real Theo doesn't get the made-up Theo's answers, or his word" {
   tab.click("I’m Theo")
   expect problem(tab) == "That isn’t the word."
 }
+
+test "nothing made up is left once the names differ, whichever of them stay" {
+  tab = open_example()
+  if each(false, true) { tab.click("Seal the rest") }
+  tab.click("Change the setup")
+  tab.click("Add a sibling")
+  tab.type("Sibling {each(1..=5)}", each("Ann", "Zed", ""))
+  tab.click("Save and reopen")
+
+  names = tab.texts(css(".envelopes strong"))
+  is_example = names == ["Cara", "Dev", "Josie", "Theo"]
+  expect tab.is_visible("Leave the example") == is_example
+  for name in names {
+    hand_to(tab, name)
+    expect tab.is_visible("Your secret word") == is_example
+    tab.click("Leave")
+  }
+}
