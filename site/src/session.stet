@@ -37,8 +37,9 @@ pub fn show_setup() { @screen = :setup }
 // Starts the interviews. If there have been some already, their answers are kept for another look.
 pub fn begin(party: Party) {
   @saved.change(it => {
-    // With other names in it, the example has become somebody's real family.
-    if it.gathering?.party.siblings != party.siblings { it.is_example = false }
+    // With other names in it, the example has become somebody's real family. Everybody has seen
+    // its word, so none of its envelopes can be kept.
+    if it.is_example and it.gathering?.party.siblings != party.siblings { it = Saved {} }
     it.gathering = it.gathering?.reopened(party) else Gathering(party)
   })
 

@@ -95,7 +95,11 @@ pub view Setup() {
     </form>
     <Ideas ideas={edit @draft.ideas} currency={@draft.currency}/>
     if @has_tried and @problem is some(text) { <p class="problem" role="alert">{text}</p> }
-    if session.party is not none {
+    if session.is_example {
+      <p class="hint reopens">
+        "With other names, this becomes your own family, and the made-up answers are erased."
+      </p>
+    } else if session.party is not none {
       <p class="hint reopens">
         "Saving reopens everybody’s envelope. Your answers are kept, for you to look over and seal again."
       </p>
