@@ -1,5 +1,7 @@
 import test_tabs { BrowserTab, css }
-import ../steps { Script, answer_questions, fill_setup, heading, open_as, problem, start }
+import ../steps {
+  Script, answer_questions, fill_setup, heading, interview, open_as, problem, start,
+}
 
 with test_tabs
 
@@ -72,6 +74,23 @@ test "a date that's blank or past isn't added" {
   tab.type("Another date", "1960-01-01")
   tab.click("Add date")
   expect tab.is_visible("That day has gone by.") and dates(tab).size == 4
+}
+
+test "respelling a name asks before it erases that sibling's answers" {
+  tab = start(names: ["Ann", "Bne", "Cy", "Di"])
+  interview(tab, "Bne", Script { budget: 300 })
+  tab.click("Change the setup")
+  tab.type("Sibling 2", "Ben")
+  tab.type("Sibling 4", "Dee")
+  before = tab.stored(:local, "party")
+  tab.click("Save and reopen")
+  expect tab.is_visible("Erase the answers of Bne?")
+  tab.click("Go back")
+  expect tab.stored(:local, "party") == before and tab.value("Sibling 2") == "Ben"
+
+  tab.click("Save and reopen")
+  tab.click("Erase")
+  expect tab.texts(css(".envelopes strong")) == ["Ann", "Ben", "Cy", "Dee"]
 }
 
 test "erasing asks first, and leaves nothing behind" {
