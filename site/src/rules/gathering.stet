@@ -171,6 +171,18 @@ pub fn Gathering.reply(edit self, seat: Int, lock: Str, given: Concession) -> Bo
 pub fn Gathering.reopened(self, party: Party) -> Gathering {
   claim every it in result.seats { not it.has_answered() }
 
+  // Nobody gets answers or a word that weren't under their own name.
+  claim every seat, name in party.siblings {
+    result.seats[seat] is :empty or any earlier, other in @party.siblings {
+      is_same_name(name, other) and identical(result.seats[seat].paper(), @seats[earlier].paper())
+    }
+  }
+
+  // Nobody's answers are lost.
+  claim every earlier in @seats {
+    earlier is :empty or any it in result.seats { identical(it.paper(), earlier.paper()) }
+  }
+
   seats = party.siblings.map(name => {
     known = @party.siblings.find_where(other => is_same_name(name, other))
     if known is some(seat) { @seats[seat].unsealed() } else { Seat.empty }
