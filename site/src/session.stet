@@ -46,6 +46,11 @@ pub fn begin(party: Party) {
   show_shared()
 }
 
+// Whose real answers `begin` would erase.
+pub fn losing_answers(party: Party) -> List<Text> {
+  if @is_example { [] } else { @saved.value.gathering?.losing_answers(party) else [] }
+}
+
 pub fn begin_example(anniversary: Date) {
   @saved.set(Saved { gathering: example.family(anniversary), is_example: true })
 }

@@ -178,17 +178,35 @@ pub fn Gathering.reopened(self, party: Party) -> Gathering {
     }
   }
 
-  // Nobody's answers are lost.
-  claim every earlier in @seats {
-    earlier is :empty or any it in result.seats { identical(it.paper(), earlier.paper()) }
+  // Nobody's answers are lost unless `losing_answers` warns of it.
+  claim every earlier, name in @party.siblings {
+    @seats[earlier] is :empty
+      or @losing_answers(party).has(name)
+      or any it in result.seats { identical(it.paper(), @seats[earlier].paper()) }
   }
 
   seats = party.siblings.map(name => {
-    known = @party.siblings.find_where(other => is_same_name(name, other))
-    if known is some(seat) { @seats[seat].unsealed() } else { Seat.empty }
+    if @seat_of(name) is some(seat) { @seats[seat].unsealed() } else { Seat.empty }
   })
 
   Gathering { party, seats }
+}
+
+// The siblings who have answered, and whose names aren't in the changed party.
+pub fn Gathering.losing_answers(self, party: Party) -> List<Text> {
+  claim every seat, name in @party.siblings {
+    @seats[seat] is :empty
+      or result.has(name)
+      or any other in party.siblings { @seat_of(other) == seat }
+  }
+
+  var names = List<Text>()
+  for seat, name in @party.siblings {
+    is_kept = party.siblings.any(other => @seat_of(other) == seat)
+    if @is_locked(seat) and not is_kept { names.push(name) }
+  }
+
+  names
 }
 
 // Erases the answers of a sibling who has forgotten their word.
@@ -223,6 +241,10 @@ fn Gathering.stage(self) -> Stage {
   if not @has_all_answers() { return :interviewing }
   if not @has_all_replies() and @requests() is some(asked) { return :asking(asked) }
   :planned(decide(@party, @offers()) else return :stuck)
+}
+
+fn Gathering.seat_of(self, name: Str) -> Int? {
+  @party.siblings.find_where(other => is_same_name(name, other))
 }
 
 fn Gathering.admits(self, seat: Int, lock: Str) -> Bool {

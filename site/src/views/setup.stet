@@ -2,6 +2,7 @@
 import icons { Icon }
 import locale
 import time { Date }
+import widgets/dialog
 import ../rules/ideas { usual_ideas }
 import ../rules/party {
   Currency, Money, Party, max_dates, max_siblings, min_siblings, saturdays_around,
@@ -48,10 +49,13 @@ pub view Setup() {
     @draft.anniversary = moved
   }
 
-  fn begin() {
+  action begin() {
+    skip if running
+
     @has_tried = true
     if @problem is none and @hourly_rate is some(rate) {
-      session.begin(Party { ..@draft.tidied(), hourly_rate: rate })
+      party = Party { ..@draft.tidied(), hourly_rate: rate }
+      if await may_erase_answers(session.losing_answers(party)) { session.begin(party) }
     }
   }
 
@@ -111,6 +115,17 @@ pub view Setup() {
       </button>
     </div>
   </main>
+}
+
+fn may_erase_answers(names: [Text]) -> Bool {
+  names.is_empty()
+    or await dialog.confirm(
+      "Erase the answers of {names.join(" and ")}?",
+      detail: "Answers are kept by name, so anybody whose name is changed has to answer again.",
+      accept: "Erase",
+      decline: "Go back",
+      is_destructive: true,
+    )
 }
 
 view Siblings(edit names: List<Text>) {
