@@ -134,3 +134,23 @@ test "two tabs share one gathering" {
   interview(other, "Ben", Script { budget: 300 })
   expect tab.is_visible("2 of 4 sealed")
 }
+
+// Another tab puts Al in place of Di, which moves everybody along a seat, while this one is frozen.
+fn reseat_unheard(tab: BrowserTab) {
+  saved = tab.stored(:local, "party") else panic("the family is saved")
+  reseated = saved.replace(`"Ann","Ben","Cy","Di"`, `"Al","Ann","Ben","Cy"`)
+  expect reseated != saved
+  tab.store(:local, "party", reseated, is_heard: false)
+}
+
+test "a tab that has missed a change of seats doesn't seal Ann's answers as Al's" {
+  tab = start()
+  open_as(tab, "Ann")
+  answer_questions(tab, Script { budget: 300 })
+  tab.type("Choose a secret word", "Ann!")
+  reseat_unheard(tab)
+  tab.click("Seal my answers")
+  expect tab.is_visible("0 of 4 sealed")
+  expect tab.texts(css(".envelopes strong")) == ["Al", "Ann", "Ben", "Cy"]
+  expect tab.is_visible("That wasn’t saved, because another tab had changed things. Try it again.")
+}
