@@ -1,0 +1,54 @@
+// A tab that's frozen, or in the browser's back/forward cache, misses what other tabs save.
+import json
+import test_tabs { BrowserTab, open_tab }
+import ./rules/helpers { easygoing, idea, party_with }
+import ./steps
+
+with test_tabs
+
+type Change = new_party | example | setup | reopen | answer | reply | forget | skip | leave_example
+
+// Takes a tab to just before the change, and returns the button that makes it.
+fn prepare(tab: BrowserTab, change: Change) -> Text {
+  if change is :new_party { return "Start passing it around" }
+  if change is :example { return "Try an example family" }
+  tab.click("Try an example family")
+  if change is :reopen | :reply { tab.click("Seal the rest") }
+  if change is :answer | :reply | :forget { steps.hand_to(tab, "Cara") }
+  if change is :answer | :reply { tab.click("I’m Cara") }
+  if change is :reply { steps.pick(tab, "Could you spend up to $80 more?", "Yes") }
+  buttons: List<Text> = match change {
+    :setup => ["Change the setup", "Save and reopen"]
+    :reopen => ["Reopen the questions", "Reopen"]
+    :answer => List.filled(6, Text("Next")) + ["Seal my answers"]
+    :reply => ["Seal my reply"]
+    :forget => ["I forgot my word", "Erase"]
+    :skip => ["Seal the rest"]
+    else => ["Leave the example"]
+  }
+
+  for button in buttons[..buttons.size - 1] { tab.click(button) }
+  buttons[buttons.size - 1]
+}
+
+// It's in its second round, so there's a lot to lose.
+fn another_family() -> Saved {
+  family = party_with([idea("Tea", 810)])
+  var gathering = Gathering(family)
+  for seat in 0..4 {
+    expect gathering.answer(seat, lock_for(example.word), easygoing(family, 200))
+  }
+
+  Saved { gathering }
+}
+
+test "a stale tab changes nothing of a family that it hasn't shown, and says so" {
+  change = each(Change.all)
+  tab = if change is :new_party { steps.fill_setup() } else { open_tab("/") }
+  button = prepare(tab, change)
+  tab.store(:local, "party", json.encode(another_family()), is_heard: false)
+  tab.click(button)
+  expect tab.stored(:local, "party") == json.encode(another_family())
+  expect steps.heading(tab) == "You’re close. Once more around"
+  expect tab.is_visible("That wasn’t saved, because another tab had changed things. Try it again.")
+}
