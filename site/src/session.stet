@@ -2,6 +2,7 @@
 import json { Json }
 import storage
 import time { Date }
+import widgets/toasts
 import ./rules/answers { Answers, Concession }
 import ./rules/example
 import ./rules/gathering { Gathering, Turn }
@@ -36,7 +37,7 @@ pub fn show_setup() { @screen = :setup }
 
 // Starts the interviews. If there have been some already, their answers are kept for another look.
 pub fn begin(party: Party) {
-  @saved.change(it => {
+  _ = save(it => {
     // With other names in it, the example has become somebody's real family. Everybody has seen
     // its word, so none of its envelopes can be kept.
     if it.is_example and it.gathering?.party.siblings != party.siblings { it = Saved {} }
@@ -52,7 +53,7 @@ pub fn losing_answers(party: Party) -> List<Text> {
 }
 
 pub fn begin_example(anniversary: Date) {
-  @saved.set(Saved { gathering: example.family(anniversary), is_example: true })
+  _ = save(it => it = Saved { gathering: example.family(anniversary), is_example: true })
 }
 
 pub fn skip_round() {
@@ -61,7 +62,7 @@ pub fn skip_round() {
 }
 
 pub fn erase() {
-  @saved.set(Saved {})
+  if not save(it => it = Saved {}) { return }
 
   // A slot keeps copies of what it couldn't fully read, and those may have answers in them.
   for key in ["party.unread", "party.replaced"] { _ = Storage.set(:local, key, none) }
@@ -112,5 +113,26 @@ pub fn forget(seat: Int) {
 }
 
 fn update(change: pure fn(edit Gathering)) {
-  @saved.change(it => if edit it.gathering is some(gathering) { change(edit gathering) })
+  _ = save(it => if edit it.gathering is some(gathering) { change(edit gathering) })
+}
+
+// Every change goes through here. A tab that was frozen may have missed a new setup, and then its
+// seats would be somebody else's. So this does nothing, and returns false, if the party has
+// changed.
+fn save(change: pure fn(edit Saved)) -> Bool {
+  shown = @party
+  is_saved = @saved.change(it => {
+    if it.gathering?.party != shown { return false }
+    change(edit it)
+    true
+  })
+
+  if not is_saved {
+    toasts.show(
+      "That wasn’t saved, because another tab had changed things. Try it again.",
+      kind: :error,
+    )
+  }
+
+  is_saved
 }
