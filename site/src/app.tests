@@ -65,6 +65,16 @@ test "the interviews go on when the browser can't save them" {
   expect tab.is_visible("2 of 4 sealed")
 }
 
+test "erasing removes the answers even when the browser can't save" {
+  tab = start()
+  interview(tab, "Ann", Script { budget: 437 })
+  expect (tab.stored(:local, "party") else "").contains("437")
+  tab.set_storage_full(true)
+  tab.click("Erase everything")
+  tab.click("Erase")
+  expect heading(tab) == first_heading and tab.stored_keys(:local) == []
+}
+
 test "damaged data leads to a fresh start, and erasing removes that too" {
   tab = open_tab("/")
   tab.store(:local, "party", `{"gathering":{"budget":437`)
