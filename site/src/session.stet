@@ -64,8 +64,9 @@ pub fn skip_round() {
 pub fn erase() {
   if not save(it => it = Saved {}) { return }
 
-  // A slot keeps copies of what it couldn't fully read, and those may have answers in them.
-  for key in ["party.unread", "party.replaced"] { _ = Storage.set(:local, key, none) }
+  // Removing a key works even if that save failed. A slot also keeps copies of what it couldn't
+  // fully read, and those may have answers in them.
+  for key in ["party", "party.unread", "party.replaced"] { _ = Storage.set(:local, key, none) }
   show_shared()
 }
 

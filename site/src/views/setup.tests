@@ -101,5 +101,5 @@ test "erasing asks first, and leaves nothing behind" {
   tab.click("Erase everything")
   tab.click("Erase")
   expect heading(tab) == "A party we can all afford"
-  expect tab.stored(:local, "party") == `{"is_example":false}`
+  expect tab.stored_keys(:local) == []
 }
