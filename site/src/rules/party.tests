@@ -9,6 +9,11 @@ test "names are trimmed and sorted, and blank ones are dropped" {
   expect with_names([" di", "", "Cy ", "ann", "  ", "Ben"]).siblings == ["ann", "Ben", "Cy", "di"]
 }
 
+test "names with accents are in alphabetical order too, however they were typed in" {
+  names: List<Text> = ["Émile", "Eva", "Łukasz", "Rene", "René", "Zoe"]
+  expect with_names(each(names, names.reversed())).siblings == names
+}
+
 test "a party needs parents, three to six different names, a date and an idea" {
   party = party_with(usual_ideas)
   expect party.problem() is none
