@@ -2,6 +2,7 @@
 import json { Json }
 import time { Date }
 import unicode
+import extra/text_order
 
 // With only two siblings, each could work out the other's answers from the plan.
 pub const min_siblings = 3
@@ -74,7 +75,7 @@ pub fn Party.tidied(self) -> Party {
   Party {
     ..self,
     parents: unicode.trim(@parents),
-    siblings: names.sorted_by(name => unicode.name_key(name)),
+    siblings: names.sorted_by(name => (text_order.sort_key(name), name)),
     dates: @dates.sorted(),
   }
 }
