@@ -84,6 +84,21 @@ test "one no stops work from counting, and leaves travel counted" {
     == ["Ann", "$300", "Ben", "$200", "Cy", "$300", "Di", "$300"]
 }
 
+test "the vote on showing the shares warns that a fare can be read from them" {
+  set_time_limit(120s)
+  var scripts = family()
+  scripts[1].fares[0] = 136
+  scripts[3].picks.insert(0, (work_vote, "No"))
+  tab = revealed(scripts)
+  expect tab.texts(css(".shares span"))[..4] == ["Ann", "$309", "Ben", "${309 - 136}"]
+
+  tab.click("Reopen the questions")
+  tab.click("Reopen")
+  open_as(tab, "Ben")
+  for _ in 0..5 { tab.click("Next") }
+  expect tab.screen().contains("your siblings could work out exactly what yours costs")
+}
+
 test "when a share is at a limit, the shares are only in the envelopes" {
   set_time_limit(120s)
   tab = revealed(family(cy_budget: 137))
