@@ -125,7 +125,7 @@ test "the copied plan has the shares only if the screen has them" {
     """
   open_shares = if cy_budget == 500 { "\nAnn: $220\nBen: $240\nCy: $320\nDi: $320" } else { "" }
   expect tab.copied() == for_all + open_shares
-  expect tab.is_visible("Copied. It has nothing private in it.")
+  expect tab.is_visible("Copied. It has only what’s on this screen.")
 }
 
 test "the order of turns changes nothing, down to the odd dollar" {

@@ -19,7 +19,7 @@ action copy_out(message: Text) {
   skip if running
 
   if await Clipboard.write(message) {
-    toasts.show("Copied. It has nothing private in it.", kind: :success)
+    toasts.show("Copied. It has only what’s on this screen.", kind: :success)
   } else {
     toasts.show("This browser wouldn’t copy it.", kind: :error)
   }
