@@ -35,6 +35,15 @@ test "a celebration can be changed, and a change can be discarded" {
   expect listed(tab).size == 6 and details(tab)[2] == "Our parents’ town · £1,050 · 14 hours"
 }
 
+test "Escape asks before it throws away a new celebration" {
+  tab = fill_setup()
+  describe(tab, "Boat trip", "The river", "700")
+  tab.press("escape")
+  expect tab.is_visible("Leave without saving?")
+  tab.click("Stay")
+  expect tab.value("What is it?") == "Boat trip"
+}
+
 test "a half-written celebration says what's missing" {
   tab = fill_setup()
   describe(tab, "garden PARTY", " the LAKE ", "")

@@ -117,11 +117,12 @@ test "leaving asks first if something would be lost" {
   expect tab.is_visible("0 of 4 sealed")
 }
 
-test "a reload in the middle of a turn lands on the shared screen" {
+test "a reload in the middle of a turn asks first, and lands on the shared screen" {
   tab = start()
   open_as(tab, "Ann")
   answer_questions(tab, Script { budget: 300 })
   tab.reload()
+  expect tab.browser_messages() == ["Leave site?"]
   expect heading(tab) == "Who’ll go first?"
 }
 
