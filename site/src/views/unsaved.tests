@@ -1,0 +1,68 @@
+import test_tabs { BrowserTab, css, open_tab }
+import ../steps { hand_to, pick }
+
+with test_tabs
+
+type Form = setup | celebration | interview | reply
+
+fn open_form(form: Form) -> BrowserTab {
+  tab = open_tab("/")
+  tab.click("Try an example family")
+  if form is :reply { tab.click("Seal the rest") }
+  if form is :interview | :reply {
+    hand_to(tab, "Cara")
+    tab.click("I’m Cara")
+  } else {
+    tab.click("Change the setup")
+    if form is :celebration { tab.click("Edit Garden party") }
+  }
+
+  tab
+}
+
+fn enter_something(tab: BrowserTab, form: Form) {
+  match form {
+    :setup => tab.type(each("Sibling 1", "An hour’s work is worth"), "35")
+    :celebration => tab.type("Hours for Cooking", "9")
+    :interview => pick(tab, "Garden party", "Rule it out")
+    :reply => pick(tab, "Could you spend up to $80 more?", "No")
+  }
+}
+
+fn leave(tab: BrowserTab, form: Form) {
+  match form {
+    :setup => tab.click("Cancel")
+    :celebration => tab.press("escape")
+    :interview | :reply => tab.click("Leave")
+  }
+}
+
+fn headings(tab: BrowserTab) -> List<Text> { tab.texts(css("h1, h2")) }
+
+test "every form asks before it's left, just when something would be lost" {
+  form = each(Form.all)
+  tab = open_form(form)
+  in_form = headings(tab)
+  if each(false, true) {
+    enter_something(tab, form)
+    leave(tab, form)
+    tab.click("Stay")
+    expect headings(tab) == in_form
+    leave(tab, form)
+    tab.click("Discard and leave")
+  } else {
+    leave(tab, form)
+  }
+
+  expect headings(tab) != in_form
+  tab.reload()
+  expect tab.browser_messages() == []
+}
+
+test "every form asks before a reload, just when something would be lost" {
+  (form, is_touched) = (each(Form.all), each(false, true))
+  tab = open_form(form)
+  if is_touched { enter_something(tab, form) }
+  tab.reload()
+  expect tab.browser_messages().has("Leave site?") == is_touched
+}
