@@ -1,18 +1,19 @@
 // One sibling's private interview, a step at a time.
 import icons { Icon }
-import widgets/dialog
 import ../rules/answers { Answers }
 import ../rules/draft { Draft, Step }
 import ../rules/party { Party }
 import ../session { Guest }
 import ./frame { PrivateFrame, Title }
 import ./questions
+import ./unsaved { UnsavedWork, may_leave }
 import ./wording
 
 pub view Interview(party: Party, guest: Guest, earlier: Answers?) {
   var draft = Draft(party, earlier)
   var step = Step.wishes
   var has_tried = false
+  live is_touched = @draft != Draft(party, earlier)
   live gap = @draft.gap(party, @step, guest.lock is none)
 
   fn go(by: Int) {
@@ -30,19 +31,10 @@ pub view Interview(party: Party, guest: Guest, earlier: Answers?) {
   action leave() {
     skip if running
 
-    is_untouched = @draft == Draft(party, earlier)
-    detail = "What you’ve entered on this turn will be lost."
-    if is_untouched
-        or await dialog.confirm(
-          "Leave without sealing?",
-          detail: detail,
-          accept: "Discard and leave",
-          decline: "Stay",
-        ) {
-      session.show_shared()
-    }
+    if await may_leave(@is_touched) { session.show_shared() }
   }
 
+  if @is_touched { <UnsavedWork/> }
   <PrivateFrame name={guest.name} on.leave={leave()}>
     <main class="screen">
       <Progress step={@step}/>

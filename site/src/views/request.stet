@@ -6,6 +6,7 @@ import ../rules/answers { Concession, Stance }
 import ../session { Guest, money }
 import ./choice { Choice }
 import ./frame { PrivateFrame, Title }
+import ./unsaved { UnsavedWork, may_leave }
 import ./wording { hours }
 
 type Favor = money | hours | date(Date)
@@ -36,6 +37,7 @@ fn question(favor: Favor, asked: Concession) -> Text {
 pub view Request(guest: Guest, asked: Concession) {
   var replies = Map<Favor, Stance>()
   var has_tried = false
+  live is_touched = @replies.size > 0
   live is_complete = favors(asked).all(favor => @replies.has(favor))
 
   fn seal() {
@@ -43,7 +45,14 @@ pub view Request(guest: Guest, asked: Concession) {
     if @is_complete { session.reply(guest, granted(asked, @replies)) }
   }
 
-  <PrivateFrame name={guest.name} on.leave={session.show_shared()}>
+  action leave() {
+    skip if running
+
+    if await may_leave(@is_touched) { session.show_shared() }
+  }
+
+  if @is_touched { <UnsavedWork/> }
+  <PrivateFrame name={guest.name} on.leave={leave()}>
     <main class="screen">
       if favors(asked).is_empty() {
         <Title eyebrow="Second round" heading="There’s nothing to ask of you">

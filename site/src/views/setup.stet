@@ -10,6 +10,7 @@ import ../rules/party {
 import ../session
 import ./frame { Title }
 import ./idea_list { Ideas }
+import ./unsaved { UnsavedWork, may_leave }
 
 fn today() -> Date { locale.local_date(Clock.now()) else time.date(Clock.now()) }
 
@@ -27,10 +28,12 @@ fn blank_party() -> Party {
 }
 
 pub view Setup() {
-  var draft = session.party else blank_party()
+  var untouched = session.party else blank_party()
+  var draft = @untouched
   var anniversary: Date? = @draft.anniversary
   var hourly_rate: Money? = @draft.hourly_rate
   var has_tried = false
+  live is_touched = @draft != @untouched or @hourly_rate != @untouched.hourly_rate
   live problem = if @anniversary is none {
     some(Text("Give the date of the anniversary."))
   } else if @hourly_rate is none {
@@ -59,6 +62,13 @@ pub view Setup() {
     }
   }
 
+  action leave() {
+    skip if running
+
+    if await may_leave(@is_touched) { session.show_shared() }
+  }
+
+  if @is_touched { <UnsavedWork/> }
   <main class="screen">
     <Title eyebrow="Do this part together" heading="What’s on the table?">
       "Nothing here is private, and nothing commits you. Leave in the ideas that seem too grand."
@@ -109,7 +119,7 @@ pub view Setup() {
       </p>
     }
     <div class="buttons">
-      <button class="large ghost" on.click={session.show_shared()}>"Cancel"</button>
+      <button class="large ghost" on.click={leave()}>"Cancel"</button>
       <button class="large primary" form="setup">
         if session.party is none { "Start passing it around" } else { "Save and reopen" }
       </button>
