@@ -52,3 +52,14 @@ test "a stale tab changes nothing of a family that it hasn't shown, and says so"
   expect steps.heading(tab) == "You’re close. Once more around"
   expect tab.is_visible("That wasn’t saved, because another tab had changed things. Try it again.")
 }
+
+test "a turn that comes after another tab has closed the round is refused, and the page says so" {
+  tab = open_tab("/")
+  button = prepare(tab, each(Change.answer, Change.reply))
+  var closed = json.decode<Saved>(tab.stored(:local, "party") else "")
+  if edit closed.gathering is some(gathering) { example.finish_round(edit gathering) }
+  tab.store(:local, "party", json.encode(closed), is_heard: false)
+  tab.click(button)
+  expect tab.stored(:local, "party") == json.encode(closed)
+  expect tab.is_visible("That wasn’t saved, because another tab had changed things. Try it again.")
+}
