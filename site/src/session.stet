@@ -84,13 +84,16 @@ pub fn open(seat: Int, name: Str, word: Str) -> Bool {
 
 pub fn answer(guest: Guest, new_word: Str, answers: Answers) {
   lock = guest.lock else lock_for(new_word)
-  update(gathering => _ = gathering.answer(guest.seat, lock, answers))
-  end_turn()
+  seal(gathering => gathering.answer(guest.seat, lock, answers))
 }
 
 pub fn reply(guest: Guest, given: Concession) {
   lock = guest.lock else return
-  update(gathering => _ = gathering.reply(guest.seat, lock, given))
+  seal(gathering => gathering.reply(guest.seat, lock, given))
+}
+
+fn seal(file_turn: pure fn(edit Gathering) -> Bool) {
+  update(gathering => if not file_turn(edit gathering) { fail OutOfDate {} })
   end_turn()
 }
 
@@ -113,27 +116,27 @@ pub fn forget(seat: Int) {
   show_shared()
 }
 
-fn update(change: pure fn(edit Gathering)) {
+// A tab that was frozen has missed what the others saved meanwhile.
+type OutOfDate {}
+
+fn update(change: pure fn(edit Gathering) fails OutOfDate) {
   _ = save(it => if edit it.gathering is some(gathering) { change(edit gathering) })
 }
 
-// Every change goes through here. A tab that was frozen may have missed a new setup, and then its
-// seats would be somebody else's. So this does nothing, and returns false, if the party has
-// changed.
-fn save(change: pure fn(edit Saved)) -> Bool {
+// Every change goes through here. It returns false, and tells the person, if this tab is out of
+// date.
+fn save(change: pure fn(edit Saved) fails OutOfDate) -> Bool {
   shown = @party
-  is_saved = @saved.change(it => {
-    if it.gathering?.party != shown { return false }
+  @saved.change(it => {
+    // In any other party, the seats may be somebody else's.
+    if it.gathering?.party != shown { fail OutOfDate {} }
     change(edit it)
-    true
-  })
-
-  if not is_saved {
-    toasts.show(
-      "That wasn’t saved, because another tab had changed things. Try it again.",
-      kind: :error,
-    )
+  }) catch _ {
+    notice = "That wasn’t saved, because another tab had changed things. Try it again."
+    toasts.show(notice, kind: :error)
+    @saved.read_again()
+    return false
   }
 
-  is_saved
+  true
 }
