@@ -13,6 +13,13 @@ To see it all in a minute, press **Try an example family**. To use it for real:
 3. **If a small concession would help,** everybody takes a second turn, even those who are asked nothing.
 4. **Together,** see the celebration, its date, its cost and who does what. Each share is in its owner's envelope.
 
+## Questions for the owner
+
+- **Should the shares be shown when they give a fare away?** If travel counts, two shares differ by the difference in fares, so the shared screen tells a private answer to the dollar. The vote warns of that, and it takes a yes from all. The alternative is to keep the shares in the envelopes whenever travel counts.
+- **Should everybody choose a word before the first turn?** Once Ann has sealed, whoever holds the device can answer for all the others, after "I forgot my word" if need be. The envelopes then give away Ann's exact budget, and the others learn of it only when their words don't work. Words that are chosen together would stop that, if forgetting one or changing the setup meant choosing them again.
+- **Should a yes be able to be partial?** A sibling is asked once, for the most that any way to a better plan could need. One who refuses $45 might have given the $10 that was needed in the end.
+- **Should old answers expire?** A date that has gone by stays on the list, and can be chosen. After a change of currency, $300 comes back as £300 for its owner to seal again. The page could drop such dates, and ask for such amounts afresh.
+
 ## Where the brief was open
 
 - **Are shares private?** Yes, since a share that's held down to a limit gives that limit away. The shared screen has them only if everybody votes for that and nobody is at their limit.
@@ -20,8 +27,10 @@ To see it all in a minute, press **Try an example family**. To use it for real:
 - **Which plan is best?** Of those that fit, it's the one that most siblings love, then one that needs no conceded money or hours, then the one with the lower listed price, and then the first listed. The date is the nearest to the anniversary that suits all, or the earlier of two.
 - **Who does which job?** Conceded hours are the last resort. Jobs are hired out only when the family can't cover them, even if the help is free, and then as cheaply as can be. They go first to those who'd do them gladly, then as evenly as they can, and then by alphabetical order.
 - **What's a small concession?** Up to 15% more money, two more hours, or a date that was marked "at a pinch". A yes lapses unless it makes a plan possible or brings a better-loved one, and extra money covers only the gap. When a date has to be conceded, money and hours are asked for and used only if they bring more than the date would alone.
+- **Who is asked?** Everybody whose money or hours could be part of a way to a better plan, whether or not it's the favorite. A way is left out if another is loved as much and takes no more from anybody.
 - **Which celebrations "also fit"?** Those that fit on the plan's date, within everybody's first money and hours. One that would need conceded money or hours is "set aside".
-- **Can answers be changed?** Until the last envelope is sealed. After that, or after a change to the setup, there's no new result until everybody has sealed again, so nobody can probe for the others' limits alone.
+- **Can answers be changed?** Until the last envelope is sealed. After that, or after a change to the setup, there's no new result until everybody has sealed again, so nobody can try one budget after another against the others' answers. Answers are kept by name, and the page asks before a change of names erases any. With other names, the example starts with empty envelopes.
+- **What if a form is left half done?** It isn't stored, so the page asks before it's left or reloaded, though a phone may not ask at a reload. A change in another tab closes it without asking, and so leaves no private screen open. A tab that has missed a change to the setup, or the end of a round, saves no turn, and says so.
 
 There can be 3 to 6 siblings, 8 dates, and 8 celebrations with 5 jobs each. Money is in whole dollars, euros or pounds, up to a million, and an odd dollar goes by alphabetical order.
 
@@ -33,15 +42,16 @@ The rules are plain functions in site/src/rules. The proofs are about those, and
 |-|-|-|
 | Shares add up exactly | The shared screen and the envelopes tell of one plan. The envelopes' shares add up to the announced price plus its hired help, none is negative, and any that are shown are the same ones. Each envelope has its owner's jobs from the announced roster, and opens to their word. | That the screens show those figures. |
 | Nobody gives more than they offered | A share plus a fare is within that sibling's budget, and their jobs within their hours, plus whatever they conceded. No plan has a job, a date, a place or a celebration that they refused. It's one of the family's celebrations, on one of their dates, and each job goes to a sibling or to help that can be hired. | That the screens show those figures. |
-| Concessions are small | Nobody is asked for more than 15%, two hours, or a date that they didn't mark "at a pinch". A reply is taken just when that sibling could open a request, and it gives no more than the request asks. A second round is held just when the most that could be asked would bring a plan, or a better-loved one. | That the most that could be asked is the full 15% and two hours, that a yes from all is enough, and that a yes to a date lapses if it isn't needed. |
+| Concessions are small | Nobody is asked for more than 15%, two hours, or a date that they didn't mark "at a pinch". A reply is taken just when that sibling could open a request, and it gives no more than the request asks. A second round is held just when the most that could be asked would bring a plan, or a better-loved one. | That the most that could be asked is the full 15% and two hours, who is asked for what, so that whoever says no, the plan is the most loved that the others would stretch to, and that a yes to a date lapses if it isn't needed. |
 | The best plan is found | There's a plan whenever one fits, and none that fits has more hearts. No cheaper one with as many hearts fits everybody's first money and hours. No other way to share out its jobs ranks higher, by the order above. The search takes the nearest date that suits all, and hires nobody if the family can do every job in their first hours. | The final plan's date, and a tie between two celebrations that both need a concession. Reading an answer to judge what fits, where the proofs share helpers with the code. |
 | Nobody stretches for nothing | Nobody goes past their first money or hours if a plan with as many hearts fits without anybody doing so, on a date that all have accepted. No share takes conceded money while another sibling has some of their budget left. | That money and hours are asked for only if they'd bring more than the dates alone, and that unneeded ones leave no trace in the plan. |
 | Shares are fair | Counting credits, nobody who pays gives more than somebody with budget to spare, but for the odd dollar, which goes to the earlier seat. Conceded money is drawn on evenly too. If all agree, a fare earns its amount in credit, and work the hourly rate. Otherwise they earn none. | That the seats are in alphabetical order. |
 | Nothing that fits is set aside | The shared screen is given the names of just those celebrations that fit everybody's first money and hours. | How it labels them. |
-| The shared screen shows no private answer | During a round, all it's told is which round it is and who has sealed. It's given the shares just when everybody voted for that, and each share plus its owner's fare is below their budget. Any other budgets of which that's true would show the same shares, for the same jobs and credits. Sealed answers, requests and envelopes open only if the secret word's hash matches. | That the screen draws nothing else, and that a reload never lands on a private one. |
+| The shared screen shows no private answer | During a round, all it's told is which round it is and who has sealed. It's given the shares just when everybody voted for that, and each share plus its owner's fare is below their budget. Any other budgets of which that's true would show the same shares, for the same jobs and credits. Sealed answers, requests and envelopes open only if the secret word's hash matches. | That the screen draws nothing else, and that a reload never lands on a private one. Shown shares don't hide fares. |
 | It never tells who ruled an idea out, or why | Take two families with the same setup, for whom the same ideas and dates are possible, with the same hearts: on their first answers, with the dates they conceded, with all they conceded, and with the most that could be asked. The shared screen is told the same for both, apart from the jobs and the shares, whoever stood in the way of the rest, for whatever reason, and whoever gave way. The jobs are the same too if each offered the same hours and jobs, and nobody works conceded hours. All of it is the same if each has the same hours, jobs, budget, fare to that celebration and votes, and conceded the same money and hours. | That an idea that's out of reach leaves the screen as if it had never been listed, and that the page then looks the same. |
 | The order of turns doesn't matter | In either round, swapping two siblings' consecutive turns leaves the very same state, from which every result is worked out. | All 24 orders for one family, and two of them through the page. |
-| Nobody can probe alone | Once all have answered, no first answer changes unless every envelope is unsealed. Reopening unseals them all, and forgetting a word erases that sibling's answers. | That each sibling's answers stay under their name when the setup changes. |
+| Nobody can change an answer alone once all are in | Once all have answered, no first answer changes unless every envelope is unsealed. Reopening unseals them all, and forgetting a word erases that sibling's answers. | That the page then takes the plan back. Nothing stops a sibling from taking the others' turns before that. |
+| Answers stay with their owner | When the setup changes, nobody gets answers or a word that weren't under their name, and anybody whose answers would be lost is on the list to warn of. | That the page gives that warning, and names nobody else in it. That a turn is filed under the right seat. |
 
 Drawn families of 3 to 6 also go through both rounds, and all that they're told is compared with a plain version: the celebration, the date, the jobs, the shares and each envelope. That's in rules/whole_plan.tests, and rules/model.tests does the same for what the second round asks.
 
@@ -49,12 +59,12 @@ Saved answers are checked at run time, as they're read. If they have a concessio
 
 ## What it can't hide
 
-- A plan says something by existing. Everybody can make its date, whoever has a job was willing to do it, and shares that are shown can reveal who pays to travel, as the vote on them warns. Siblings who compare envelopes can work out the remaining share.
-- A second round says that something was nearly in reach, which an idea that somebody refused outright never is. It doesn't say what, or who was short. Shares that stay in the envelopes say that somebody voted no or is at their limit. With no plan, the screen says whether any date was open to all.
+- A plan says something by existing. Everybody can make its date, whoever has a job was willing to do it, and shares that are shown can reveal what each pays to travel, as the vote on them warns. Siblings who compare envelopes can work out the remaining share.
+- A second round says that something was nearly in reach, which an idea that somebody refused outright never is. It doesn't say what, or who was short, though a private request for money can tell the family's gap to within $5. An idea that's set aside, beside a dearer one that fits with the same place and jobs, was plainly ruled out by somebody. Shares that stay in the envelopes say that somebody voted no or is at their limit. With no plan, the screen says whether any date was open to all.
 - Answers are kept unencrypted in the browser's storage, so that a reload doesn't lose them, until somebody presses **Erase everything**. The secret word keeps out a curious sibling, and not one who opens the developer tools, or takes the others' turns for them.
 
 ## The code
 
 site/src/rules has the rules, session.stet the state, and site/src/views the screens. Start at rules/gathering.stet, which keeps the answers to itself, and rules/plan.stet, which says what a plan promises. The proofs that compare two calls are in one_plan.stet, secrecy.stet, prospects.stet and turn_order.stet.
 
-The page uses Stet's look, icons, dialog, toasts, combobox and avatar. It leaves out extra/data_table, since the jobs and costs are short lists to read like a receipt, with no columns to sort or filter. It leaves out tabs, since the interview's steps have to be taken in order.
+The page uses Stet's look, icons, dialog, toasts, combobox, avatar and text_order. It leaves out extra/data_table, since the jobs and costs are short lists to read like a receipt, with no columns to sort or filter. It leaves out tabs, since the interview's steps have to be taken in order.
