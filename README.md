@@ -17,8 +17,6 @@ To see it all in a minute, press **Try an example family**. To use it for real:
 
 - **Should the shares be shown when they give a fare away?** If travel counts, two shares differ by the difference in fares, so the shared screen tells a private answer to the dollar. The vote warns of that, and it takes a yes from all. The alternative is to keep the shares in the envelopes whenever travel counts.
 - **Should everybody choose a word before the first turn?** Once Ann has sealed, whoever holds the device can answer for all the others, after "I forgot my word" if need be. The envelopes then give away Ann's exact budget, and the others learn of it only when their words don't work. Words that are chosen together would stop that, if forgetting one or changing the setup meant choosing them again.
-- **Should a yes be able to be partial?** A sibling is asked once, for the most that any way to a better plan could need. One who refuses $45 might have given the $10 that was needed in the end.
-- **Should old answers expire?** A date that has gone by stays on the list, and can be chosen. After a change of currency, $300 comes back as £300 for its owner to seal again. The page could drop such dates, and ask for such amounts afresh.
 
 ## Where the brief was open
 
@@ -27,12 +25,14 @@ To see it all in a minute, press **Try an example family**. To use it for real:
 - **Which plan is best?** Of those that fit, it's the one that most siblings love, then one that needs no conceded money or hours, then the one with the lower listed price, and then the first listed. The date is the nearest to the anniversary that suits all, or the earlier of two.
 - **Who does which job?** Conceded hours are the last resort. Jobs are hired out only when the family can't cover them, even if the help is free, and then as cheaply as can be. They go first to those who'd do them gladly, then as evenly as they can, and then by alphabetical order.
 - **What's a small concession?** Up to 15% more money, two more hours, or a date that was marked "at a pinch". A yes lapses unless it makes a plan possible or brings a better-loved one, and extra money covers only the gap. When a date has to be conceded, money and hours are asked for and used only if they bring more than the date would alone.
-- **Who is asked?** Everybody whose money or hours could be part of a way to a better plan, whether or not it's the favorite. A way is left out if another is loved as much and takes no more from anybody.
+- **Who is asked?** Everybody whose money or hours could be part of a way to a better plan, whether or not it's the favorite. A way is left out if another is loved as much and takes no more from anybody. Each is asked once, for the most that any way could need, and a yes is all or nothing.
 - **Which celebrations "also fit"?** Those that fit on the plan's date, within everybody's first money and hours. One that would need conceded money or hours is "set aside".
 - **Can answers be changed?** Until the last envelope is sealed. After that, or after a change to the setup, there's no new result until everybody has sealed again, so nobody can try one budget after another against the others' answers. Answers are kept by name, and the page asks before a change of names erases any. With other names, the example starts with empty envelopes.
 - **What if a form is left half done?** It isn't stored, so the page asks before it's left or reloaded, though a phone may not ask at a reload. A change in another tab closes it without asking, and so leaves no private screen open. A tab that has missed a change to the setup, or the end of a round, saves no turn, and says so.
 
 There can be 3 to 6 siblings, 8 dates, and 8 celebrations with 5 jobs each. Money is in whole dollars, euros or pounds, up to a million, and an odd dollar goes by alphabetical order.
+
+Answers don't expire. A result never changes with the calendar, so a date that has gone by stays on the list, and can be chosen. A change of currency converts nothing, so $300 comes back as £300 for its owner to seal again.
 
 ## The rules, and how they're checked
 
@@ -61,6 +61,7 @@ Saved answers are checked at run time, as they're read. If they have a concessio
 
 - A plan says something by existing. Everybody can make its date, whoever has a job was willing to do it, and shares that are shown can reveal what each pays to travel, as the vote on them warns. Siblings who compare envelopes can work out the remaining share.
 - A second round says that something was nearly in reach, which an idea that somebody refused outright never is. It doesn't say what, or who was short, though a private request for money can tell the family's gap to within $5. An idea that's set aside, beside a dearer one that fits with the same place and jobs, was plainly ruled out by somebody. Shares that stay in the envelopes say that somebody voted no or is at their limit. With no plan, the screen says whether any date was open to all.
+- When a plan needs conceded money, a cheaper idea in the same place may show as "Set aside". That hints that somebody stretched, though not who.
 - Answers are kept unencrypted in the browser's storage, so that a reload doesn't lose them, until somebody presses **Erase everything**. The secret word keeps out a curious sibling, and not one who opens the developer tools, or takes the others' turns for them.
 
 ## The code
