@@ -37,6 +37,16 @@ pub const travel_vote = "Should travel count toward a share?"
 pub const work_vote = "Should work count toward a share?"
 pub const shares_vote = "May everybody see the shares?"
 
+// Has plenty to give, loves the garden party, and votes to count travel and to show the shares.
+pub fn generous(fare: Int = 0) -> Script {
+  picks: List<(Text, Text)> = [
+    ("Garden party", "Love it"),
+    (travel_vote, "Yes"),
+    (shares_vote, "Yes"),
+  ]
+  Script { budget: 2000, fares: [fare, 0, 0], picks }
+}
+
 pub fn pick(tab: BrowserTab, question: Str, answer: Str) {
   tab.click(css("[aria-label=\"{question}\"] label", text: answer))
 }

@@ -1,6 +1,7 @@
 import test_tabs { BrowserTab, css }
 import ../steps {
-  Script, first_round, heading, interview, open_as, shares, shares_vote, travel_vote, work_vote,
+  Script, first_round, generous, heading, interview, open_as, shares, shares_vote, travel_vote,
+  work_vote,
 }
 
 with test_tabs
@@ -97,6 +98,19 @@ test "the vote on showing the shares warns that a fare can be read from them" {
   open_as(tab, "Ben")
   for _ in 0..5 { tab.click("Next") }
   expect tab.screen().contains("your siblings could work out exactly what yours costs")
+}
+
+fn with_bens_fare(fare: Int) -> List<Script> { [0, fare, 0, 0].map(it => generous(fare: it)) }
+
+test "when travel counts, no share is on the shared screen or in the copied message" {
+  set_time_limit(120s)
+  tab = revealed(with_bens_fare(136))
+  expect heading(tab) == "Garden party" and tab.is_visible("Saturday, June 11, 2044")
+  expect shares(tab) == ["$259", "$123", "$259", "$259"]
+  expect tab.count(css(".shares")) == 0
+  expect tab.is_visible("The shares are in your envelopes. Together they come to exactly $900.")
+  tab.click("Copy for the family chat")
+  expect (tab.copied() else "").ends_with("To share: $900")
 }
 
 test "when a share is at a limit, the shares are only in the envelopes" {
