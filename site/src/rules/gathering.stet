@@ -4,7 +4,7 @@ import json { Json }
 import ./answers { Answers, Concession, Offer, answers_in }
 import ./options { Option, fits, has_best_roster, have_same_means, is_listed, same_roster }
 import ./party { Party, is_same_name }
-import ./plan { Plan, earn_the_same_credit, is_fair, keeps_promises, only_fair_shares }
+import ./plan { Plan, earn_the_same_credit, fare_to, is_fair, keeps_promises, only_fair_shares }
 import ./results {
   Announcement, Envelope, announce, envelope_for, is_own_part, is_safe_to_show, names_within_reach,
 }

@@ -87,6 +87,22 @@ pub proof fn shares_hide_budgets(
   }
 }
 
+// Shown shares tell nothing of a fare, but that it's within its owner's limit. Any other fares of
+// which that's true would show the very same shares. This doesn't go by `is_safe_to_show`, so that
+// it can't share a mistake with the rule.
+pub proof fn shares_hide_fares(a: Gathering, b: Gathering, of_a: Announcement, of_b: Announcement) {
+  require identical(a.party, b.party) and a.board() returns _ and b.board() returns _
+  require a.board() == :decided(of_a) and b.board() == :decided(of_b) and of_a.option == of_b.option
+  require every seat, offer in a.offers() { vote_alike(offer.answers, b.offers()[seat].answers) }
+  require of_a.shares is some(shown) and every seat, offer in b.offers() {
+    shown[seat] + fare_to(of_a.option, offer) < offer.answers.budget
+  }
+
+  claim of_b.shares == of_a.shares
+
+  shares_hide_budgets(a, b, of_a, of_b)
+}
+
 // So if all that bears on the chosen celebration was answered alike, the boards are the very same.
 pub proof fn whole_boards_match(a: Gathering, b: Gathering, of_a: Announcement) {
   require are_alike(a, b) and a.board() returns _ and b.board() returns _
