@@ -15,12 +15,11 @@ To see it all in a minute, press **Try an example family**. To use it for real:
 
 ## Questions for the owner
 
-- **Should the shares be shown when they give a fare away?** If travel counts, two shares differ by the difference in fares, so the shared screen tells a private answer to the dollar. The vote warns of that, and it takes a yes from all. The alternative is to keep the shares in the envelopes whenever travel counts.
 - **Should everybody choose a word before the first turn?** Once Ann has sealed, whoever holds the device can answer for all the others, after "I forgot my word" if need be. The envelopes then give away Ann's exact budget, and the others learn of it only when their words don't work. Words that are chosen together would stop that, if forgetting one or changing the setup meant choosing them again.
 
 ## Where the brief was open
 
-- **Are shares private?** Yes, since a share that's held down to a limit gives that limit away. The shared screen has them only if everybody votes for that and nobody is at their limit.
+- **Are shares private?** Yes, since a share that's held down to a limit gives that limit away. The shared screen has them only if everybody votes for that, nobody is at their limit, and travel doesn't count, since shares that count it differ by the fares.
 - **Does "if all agree" cover travel, or only work?** There's a vote on each. A fare always comes out of the traveler's own limit, and lowers their share only if all agree.
 - **Which plan is best?** Of those that fit, it's the one that most siblings love, then one that needs no conceded money or hours, then the one with the lower listed price, and then the first listed. The date is the nearest to the anniversary that suits all, or the earlier of two.
 - **Who does which job?** Conceded hours are the last resort. Jobs are hired out only when the family can't cover them, even if the help is free, and then as cheaply as can be. They go first to those who'd do them gladly, then as evenly as they can, and then by alphabetical order.
@@ -47,7 +46,7 @@ The rules are plain functions in site/src/rules. The proofs are about those, and
 | Nobody stretches for nothing | Nobody goes past their first money or hours if a plan with as many hearts fits without anybody doing so, on a date that all have accepted. No share takes conceded money while another sibling has some of their budget left. | That money and hours are asked for only if they'd bring more than the dates alone, and that unneeded ones leave no trace in the plan. |
 | Shares are fair | Counting credits, nobody who pays gives more than somebody with budget to spare, but for the odd dollar, which goes to the earlier seat. Conceded money is drawn on evenly too. If all agree, a fare earns its amount in credit, and work the hourly rate. Otherwise they earn none. | That the seats are in alphabetical order. |
 | Nothing that fits is set aside | The shared screen is given the names of just those celebrations that fit everybody's first money and hours. | How it labels them. |
-| The shared screen shows no private answer | During a round, all it's told is which round it is and who has sealed. It's given the shares just when everybody voted for that, and each share plus its owner's fare is below their budget. Any other budgets of which that's true would show the same shares, for the same jobs and credits. Sealed answers, requests and envelopes open only if the secret word's hash matches. | That the screen draws nothing else, and that a reload never lands on a private one. Shown shares don't hide fares. |
+| The shared screen shows no private answer | During a round, all it's told is which round it is and who has sealed. It's given the shares just when everybody voted for that, travel doesn't count, and each share plus its owner's fare is below their budget. Any other budgets or fares that leave everybody below their budget would show the same shares, for the same celebration, jobs and votes. Sealed answers, requests and envelopes open only if the secret word's hash matches. | That the screen draws nothing else, and that a reload never lands on a private one. That the copied message has no more than the screen. |
 | It never tells who ruled an idea out, or why | Take two families with the same setup, for whom the same ideas and dates are possible, with the same hearts: on their first answers, with the dates they conceded, with all they conceded, and with the most that could be asked. The shared screen is told the same for both, apart from the jobs and the shares, whoever stood in the way of the rest, for whatever reason, and whoever gave way. The jobs are the same too if each offered the same hours and jobs, and nobody works conceded hours. All of it is the same if each has the same hours, jobs, budget, fare to that celebration and votes, and conceded the same money and hours. | That an idea that's out of reach leaves the screen as if it had never been listed, and that the page then looks the same. |
 | The order of turns doesn't matter | In either round, swapping two siblings' consecutive turns leaves the very same state, from which every result is worked out. | All 24 orders for one family, and two of them through the page. |
 | Nobody can change an answer alone once all are in | Once all have answered, no first answer changes unless every envelope is unsealed. Reopening unseals them all, and forgetting a word erases that sibling's answers. | That the page then takes the plan back. Nothing stops a sibling from taking the others' turns before that. |
@@ -59,8 +58,8 @@ Saved answers are checked at run time, as they're read. If they have a concessio
 
 ## What it can't hide
 
-- A plan says something by existing. Everybody can make its date, whoever has a job was willing to do it, and shares that are shown can reveal what each pays to travel, as the vote on them warns. Siblings who compare envelopes can work out the remaining share.
-- A second round says that something was nearly in reach, which an idea that somebody refused outright never is. It doesn't say what, or who was short, though a private request for money can tell the family's gap to within $5. An idea that's set aside, beside a dearer one that fits with the same place and jobs, was plainly ruled out by somebody. Shares that stay in the envelopes say that somebody voted no or is at their limit. With no plan, the screen says whether any date was open to all.
+- A plan says something by existing. Everybody can make its date and afford to get there, and whoever has a job was willing to do it. Siblings who compare envelopes can work out the remaining share. If travel counts, a sibling's own share can tell them what the others' fares come to, though not whose they are.
+- A second round says that something was nearly in reach, which an idea that somebody refused outright never is. It doesn't say what, or who was short, though a private request for money can tell the family's gap to within $5. An idea that's set aside, beside a dearer one that fits with the same place and jobs, was plainly ruled out by somebody. Shares that stay in the envelopes say that travel counts, or that somebody voted no or is at their limit. Shares that are shown say that somebody voted against counting travel. With no plan, the screen says whether any date was open to all.
 - When a plan needs conceded money, a cheaper idea in the same place may show as "Set aside". That hints that somebody stretched, though not who.
 - Answers are kept unencrypted in the browser's storage, so that a reload doesn't lose them, until somebody presses **Erase everything**. The secret word keeps out a curious sibling, and not one who opens the developer tools, or takes the others' turns for them.
 

@@ -73,9 +73,7 @@ pub fn Gathering.board(self) -> Board {
       and identical(announced.option, plan.option)
       and announced.within_reach == names_within_reach(@party, @offers())
       and (if announced.shares is some(shown) { shown == plan.shares })
-      and (announced.shares is not none) == every seat, offer in @offers() {
-        is_safe_to_show(plan.shares[seat], plan.option, offer.answers)
-      }
+      and (announced.shares is not none) == is_safe_to_show(plan.shares, plan.option, @offers())
   }
 
   match @stage() {

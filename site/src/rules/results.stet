@@ -29,9 +29,7 @@ pub fn announce(party: Party, plan: Plan, offers: [Offer]) -> Announcement {
   require plan.shares.size == offers.size
   claim identical(result.option, plan.option)
   claim if result.shares is some(shown) { shown == plan.shares }
-  claim (result.shares is not none) == every seat, offer in offers {
-    is_safe_to_show(plan.shares[seat], plan.option, offer.answers)
-  }
+  claim (result.shares is not none) == is_safe_to_show(plan.shares, plan.option, offers)
 
   // Nothing is set aside that could be held on the plan's date, within everybody's first limits.
   claim every other: Option {
@@ -73,27 +71,28 @@ pub proof fn first_limits_have_no_extras(option: Option, offers: [Offer]) {
   claim fits(option, at_first_limits(offers)) == fits_first_limits(option, offers)
 }
 
-// Its owner voted to show it, and has money left after both it and their fare. So it wasn't held
-// down to their limit, and took nothing that they conceded.
-pub spec fn is_safe_to_show(share: Int, option: Option, answers: Answers) -> Bool {
-  fare = if answers.trips.get(option.idea.place) is some(:fare(amount)) { Int(amount) } else { 0 }
-  answers.votes.get(:show_shares) == true and share + fare < answers.budget
+// Travel doesn't count, and everybody voted to show their share and has money left after both it
+// and their fare. So none was held down to a limit, or took anything that was conceded.
+pub spec fn is_safe_to_show(shares: [Int], option: Option, offers: [Offer]) -> Bool {
+  (any offer in offers { offer.answers.votes.get(:count_travel) != true })
+    and every seat, offer in offers {
+      offer.answers.votes.get(:show_shares) == true
+        and shares[seat] + fare_to(option, offer) < offer.answers.budget
+    }
 }
 
-// A share that's been held down to a limit would give that limit away, so then the shares stay
-// private even if everybody voted to show them.
+// A share that's been held down to a limit would give that limit away, and shares that count travel
+// would differ by the fares. So then they stay private, even if everybody voted to show them.
 fn may_show_shares(plan: Plan, offers: [Offer]) -> Bool {
   require plan.shares.size == offers.size
-  claim result == every seat, offer in offers {
-    is_safe_to_show(plan.shares[seat], plan.option, offer.answers)
-  }
+  claim result == is_safe_to_show(plan.shares, plan.option, offers)
 
   for seat, offer in offers {
     spent = plan.shares[seat] + offer.answers.fare(plan.option.idea.place)
     if spent >= offer.answers.budget { return false }
   }
 
-  all_agree(offers, :show_shares)
+  all_agree(offers, :show_shares) and not all_agree(offers, :count_travel)
 }
 
 // All in the envelope but its share, which is to say the seat's own figures for that celebration.

@@ -77,8 +77,7 @@ pub proof fn shares_hide_budgets(
   require identical(a.party, b.party) and a.board() returns _ and b.board() returns _
   require a.board() == :decided(of_a) and b.board() == :decided(of_b) and of_a.option == of_b.option
   require earn_the_same_credit(a.offers(), b.offers(), of_a.option, a.party.hourly_rate)
-  require of_a.shares is some(shown)
-    and every seat, offer in b.offers() { is_safe_to_show(shown[seat], of_a.option, offer.answers) }
+  require of_a.shares is some(shown) and is_safe_to_show(shown, of_a.option, b.offers())
 
   claim of_b.shares == of_a.shares
 

@@ -229,7 +229,9 @@ fn plain_board(party: Party, offers: [Offer]) -> Board {
   }))
 
   envelopes = plain_envelopes(party, option, offers)
-  may_show = is_agreed(offers, :show_shares) and envelopes.all(it => it.share + it.fare < it.budget)
+  may_show = is_agreed(offers, :show_shares)
+    and not is_agreed(offers, :count_travel)
+    and envelopes.all(it => it.share + it.fare < it.budget)
   fitting = party.ideas.filter(it => plain_roster(it, without_extras(offers)) is not none)
   :decided(Announcement {
     option,

@@ -1,7 +1,7 @@
 import test_tabs { BrowserTab, css }
 import ../steps {
-  Script, first_round, generous, heading, interview, open_as, shares, shares_vote, travel_vote,
-  work_vote,
+  Script, first_round, answer_questions, generous, heading, interview, open_as, shares, shares_vote,
+  start, travel_vote, work_vote,
 }
 
 with test_tabs
@@ -29,6 +29,12 @@ fn family(cy_budget: Int = 500) -> List<Script> {
   ]
 }
 
+// Di votes against counting travel, so that the shares can be shown.
+fn without_travel(take scripts: List<Script>) -> List<Script> {
+  scripts[3].picks.insert(0, (travel_vote, "No"))
+  scripts
+}
+
 fn revealed(scripts: [Script], order: [Int] = [0, 1, 2, 3]) -> BrowserTab {
   tab = first_round(scripts, order: order)
   expect heading(tab) == "Every envelope is sealed"
@@ -42,7 +48,7 @@ fn widths(tab: BrowserTab, sheet: Str) -> List<Text?> {
 
 test "the plan shows the celebration, its date, its jobs, its costs and the shares" {
   set_time_limit(120s)
-  tab = revealed(family())
+  tab = revealed(without_travel(family()))
   expect heading(tab) == "Garden party"
   expect tab.texts(css(".when, .where")) == ["Saturday, June 18, 2044", "Our parents’ town"]
   expect tab.texts(css(".jobs .words span"))
@@ -52,9 +58,9 @@ test "the plan shows the celebration, its date, its jobs, its costs and the shar
   expect tab.texts(css(".costs span"))
     == ["Garden party", "$900", "Decorating, hired", "$200", "To share", "$1,100"]
 
-  // With $420 of work and travel, each sibling gives $380 in all.
+  // With $320 of work, each sibling gives $355 in all.
   expect tab.texts(css(".shares span"))
-    == ["Ann", "$220", "Ben", "$240", "Cy", "$320", "Di", "$320"]
+    == ["Ann", "$195", "Ben", "$315", "Cy", "$295", "Di", "$295"]
   expect tab.texts(css(".tested small"))
     == ["Also fits", "Also fits", "Chosen", "Also fits", "Set aside", "Set aside"]
 }
@@ -81,23 +87,17 @@ test "one no stops work from counting, and leaves travel counted" {
   set_time_limit(120s)
   var scripts = family()
   scripts[3].picks.insert(0, (work_vote, "No"))
-  expect revealed(scripts).texts(css(".shares span"))
-    == ["Ann", "$300", "Ben", "$200", "Cy", "$300", "Di", "$300"]
+  expect shares(revealed(scripts)) == ["$300", "$200", "$300", "$300"]
 }
 
-test "the vote on showing the shares warns that a fare can be read from them" {
-  set_time_limit(120s)
-  var scripts = family()
-  scripts[1].fares[0] = 136
-  scripts[3].picks.insert(0, (work_vote, "No"))
-  tab = revealed(scripts)
-  expect tab.texts(css(".shares span"))[..4] == ["Ann", "$309", "Ben", "${309 - 136}"]
-
-  tab.click("Reopen the questions")
-  tab.click("Reopen")
+test "the vote on showing the shares says that they stay private if travel counts" {
+  tab = start()
   open_as(tab, "Ben")
-  for _ in 0..5 { tab.click("Next") }
-  expect tab.screen().contains("your siblings could work out exactly what yours costs")
+  answer_questions(tab, generous())
+  tab.click("Back")
+  expect tab.is_visible(
+    "They stay in the envelopes anyway if travel counts, or if one is at somebody’s limit."
+  )
 }
 
 fn with_bens_fare(fare: Int) -> List<Script> { [0, fare, 0, 0].map(it => generous(fare: it)) }
@@ -113,18 +113,41 @@ test "when travel counts, no share is on the shared screen or in the copied mess
   expect (tab.copied() else "").ends_with("To share: $900")
 }
 
+test "the shared screen is the same for any fare, and as if somebody had voted to hide the shares" {
+  set_time_limit(120s)
+  tab = revealed(with_bens_fare(136))
+  screen = tab.screen()
+  tab.click("Erase everything")
+  tab.click("Erase")
+  tab.close()
+
+  var scripts = with_bens_fare(0)
+  scripts[3].picks.insert(0, (shares_vote, each("Yes", "No")))
+  other = revealed(scripts)
+  expect other.screen() == screen
+  expect shares(other) == ["$225", "$225", "$225", "$225"]
+}
+
+test "when travel doesn't count, the shares are shown, and have no trace of a fare" {
+  set_time_limit(120s)
+  (vote, shown) = each(("No", [225, 225, 225, 225]), ("Yes", [225, 165, 245, 265]))
+  var scripts = without_travel(with_bens_fare(136))
+  for edit script in scripts { script.picks.push((work_vote, vote)) }
+  expect revealed(scripts).texts(css(".shares span:last-child")) == shown.map(share => "${share}")
+}
+
 test "when a share is at a limit, the shares are only in the envelopes" {
   set_time_limit(120s)
-  tab = revealed(family(cy_budget: 137))
+  tab = revealed(without_travel(family(cy_budget: 137)))
   expect tab.count(css(".shares")) == 0 and not tab.screen().contains("137")
   expect tab.is_visible("The shares are in your envelopes. Together they come to exactly $1,100.")
-  expect shares(tab) == ["$281", "$301", "$137", "$381"]
+  expect shares(tab) == ["$257", "$350", "$137", "$356"]
 }
 
 test "the copied plan has the shares only if the screen has them" {
   set_time_limit(120s)
   cy_budget = each(500, 137)
-  tab = revealed(family(cy_budget: cy_budget))
+  tab = revealed(without_travel(family(cy_budget: cy_budget)))
   tab.click("Copy for the family chat")
   for_all = """
     Fifty years of Rose and Walter: Garden party
@@ -137,7 +160,7 @@ test "the copied plan has the shares only if the screen has them" {
     Cleaning up (3 hours): Di
     To share: $1,100
     """
-  open_shares = if cy_budget == 500 { "\nAnn: $220\nBen: $240\nCy: $320\nDi: $320" } else { "" }
+  open_shares = if cy_budget == 500 { "\nAnn: $195\nBen: $315\nCy: $295\nDi: $295" } else { "" }
   expect tab.copied() == for_all + open_shares
   expect tab.is_visible("Copied. It has only what’s on this screen.")
 }

@@ -147,7 +147,7 @@ pub view Fairness(party: Party, edit draft: Draft) {
       proposal={:show_shares}
       draft={edit @draft}
       label="May everybody see the shares?"
-      detail="If travel counts, your siblings could work out exactly what yours costs. The shares stay private anyway if one is at somebody’s limit."
+      detail="They stay in the envelopes anyway if travel counts, or if one is at somebody’s limit."
     >
       <Icon name={icons.eye}/>
     </Vote>
