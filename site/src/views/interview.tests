@@ -103,6 +103,29 @@ test "somebody who forgets their word can only start again" {
   expect heading(tab) == "If money were no object…" and chosen(tab) == []
 }
 
+test "once one sibling has sealed, nobody can take another's turn without their word" {
+  tab = start()
+  interview(tab, "Ann", Script { budget: 437 })
+  for name in ["Ben", "Cy", "Di"] {
+    hand_to(tab, name)
+    tab.click("I’m {name}")
+    expect problem(tab) == "That isn’t the word."
+    tab.click("Leave")
+  }
+}
+
+test "once a word is forgotten, nobody's answers are still sealed" {
+  tab = start()
+  interview(tab, "Ann", Script { budget: 437 })
+  interview(tab, "Cy", Script { budget: 300 })
+  hand_to(tab, "Cy")
+  tab.click("I forgot my word")
+  tab.click("Erase")
+  interview(tab, "Cy", Script { budget: 2000 })
+  expect tab.texts(css(".envelopes small"))
+    == ["Take your turn", "Take your turn", "Sealed", "Take your turn"]
+}
+
 test "leaving asks first if something would be lost" {
   tab = start()
   open_as(tab, "Ann")
