@@ -34,6 +34,22 @@ pub type Gathering { pub readonly party: Party, seats: List<Seat> }
         or every seat in @seats { not seat.has_answered() }
     }
   }
+  // Nothing is sealed until everybody has a word, and no seal outlasts anybody's word. So nobody
+  // can take over the other turns behind the back of a sibling who has sealed.
+  claim every method {
+    every seat, it in @seats {
+      if it.has_answered() and not identical(it, (old self).seats[seat]) {
+        every earlier in (old self).seats { earlier.lock() is not none }
+      }
+    }
+  }
+  claim every method {
+    every seat, earlier in (old self).seats {
+      if earlier.lock() is not none and @seats[seat].lock() != earlier.lock() {
+        every it in @seats { not it.has_answered() }
+      }
+    }
+  }
 
 pub Gathering is Json
 

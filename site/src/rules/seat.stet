@@ -27,6 +27,8 @@ pub fn Seat.paper(self) -> Paper? {
   }
 }
 
+pub fn Seat.lock(self) -> Text? { @paper()?.lock }
+
 pub fn Seat.opens_with(self, lock: Str) -> Bool {
   paper = @paper() else return true
   paper.lock == lock
