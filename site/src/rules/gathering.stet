@@ -223,16 +223,19 @@ pub fn Gathering.losing_answers(self, party: Party) -> List<Text> {
   names
 }
 
-// Erases the answers of a sibling who has forgotten their word.
+// Erases the answers of a sibling who has forgotten their word, and unseals everybody else's.
 pub fn Gathering.forget(edit self, seat: Int) {
   // It takes no word, so it mustn't leave those answers for whoever chooses the next one.
-  claim if 0 <= seat < @seats.size { @seats[seat] is :empty }
+  claim if 0 <= seat < @seats.size {
+    @seats[seat] is :empty and every it in @seats { not it.has_answered() }
+  }
+
   claim every other in 0..@seats.size {
     if other != seat { identical(@seats[other].paper(), old @seats[other].paper()) }
   }
 
   if not (0 <= seat < @seats.size) { return }
-  if @has_all_answers() { @seats = @seats.map(it => it.unsealed()) }
+  @seats = @seats.map(it => it.unsealed())
   @seats[seat] = :empty
 }
 

@@ -149,12 +149,13 @@ test "reopening keeps each sibling's answers under their name" {
   expect gathering.open(2, "fir") == :interview(answers[3])
 }
 
-test "forgetting a word erases those answers, and takes back any result" {
+test "forgetting a word erases those answers, and unseals and keeps the rest" {
   answers = siblings([100, 200, 300, 400])
   var early = after_turns(answers, order: [0, 1]), late = after_turns(answers)
   early.forget(1)
   late.forget(1)
-  expect early.board() == :first_round([true, false, false, false])
+  expect early.board() == :first_round([false, false, false, false])
+  expect early.open(0, "oak") == :interview(answers[0])
   expect late.board() == :first_round([false, false, false, false])
   expect late.open(1, "") == :interview(none)
 }

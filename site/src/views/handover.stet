@@ -22,7 +22,7 @@ pub view Handover(seat: Int, name: Str) {
 
     detail =
       "Without the word, nobody can open these answers. You can erase them and answer again. "
-        + "If everybody had answered, the others will have to seal theirs again too."
+        + "Everybody else’s answers will be unsealed, and kept for them to seal again."
     if await dialog.confirm(
       "Erase {name}’s answers?",
       detail: detail,

@@ -120,6 +120,7 @@ test "once a word is forgotten, nobody's answers are still sealed" {
   interview(tab, "Cy", Script { budget: 300 })
   hand_to(tab, "Cy")
   tab.click("I forgot my word")
+  expect tab.screen().contains("Everybody else’s answers will be unsealed, and kept")
   tab.click("Erase")
   interview(tab, "Cy", Script { budget: 2000 })
   expect tab.texts(css(".envelopes small"))
