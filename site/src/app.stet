@@ -11,8 +11,9 @@ import ./views/letter { Letter }
 import ./views/no_plan { NoPlan }
 import ./views/request { Request }
 import ./views/setup { Setup }
-import ./views/table { Curtain, FirstRound, SecondRound }
+import ./views/table { ChoosingWords, Curtain, FirstRound, SecondRound }
 import ./views/welcome { Welcome }
+import ./views/word_choice { WordChoice }
 
 // The answers stay on this device.
 claim never uses network
@@ -22,6 +23,7 @@ view Page() {
     :shared => <SharedFrame><SharedScreen/></SharedFrame>
     :setup => <SharedFrame><Setup/></SharedFrame>
     :handover(seat, name) => <Handover seat={seat} name={name}/>
+    :word_choice(seat, name) => <WordChoice seat={seat} name={name}/>
     :private(guest, turn) => <PrivateScreen guest={guest} turn={turn}/>
   }
   <dialog.ConfirmDialog/>
@@ -33,6 +35,7 @@ view SharedScreen() {
   if session.party is some(party) and session.board is some(board) {
     if session.is_example { <ExampleBar/> }
     match board {
+      :choosing_words(have_words) => <ChoosingWords party={party} have_words={have_words}/>
       :first_round(have_answered) => <FirstRound party={party} have_answered={have_answered}/>
       :second_round(have_replied) => <SecondRound party={party} have_replied={have_replied}/>
       :decided(_) | :no_plan(_) if session.is_curtain_down => <Curtain party={party}/>

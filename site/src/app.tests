@@ -1,7 +1,7 @@
 import json
 import test_tabs { BrowserTab, css, open_tab }
 import ./rules/gathering { Gathering }
-import ./rules/helpers { easygoing, idea, party_with }
+import ./rules/helpers { easygoing, idea, party_with, with_words }
 import ./rules/party { Job, Money, Party, Task }
 import ./rules/seat { lock_for }
 import ./steps { Script, hand_to, heading, interview, open_as, start }
@@ -19,7 +19,7 @@ fn largest_gathering() -> Gathering {
   )
   siblings = List.filled_by(6, i => "Wolfeschlegelsteinhausen{i}")
   party = Party { ..party_with(ideas), siblings }
-  var gathering = Gathering(party)
+  var gathering = with_words(party, siblings.map(name => lock_for("{name}!")))
   for seat, name in siblings {
     expect gathering.answer(seat, lock_for("{name}!"), easygoing(party, 1_000_000, hours: 999))
   }

@@ -13,10 +13,15 @@ import ./views/wording { amount_in }
 data Saved { gathering: Gathering? = none, is_example: Bool = false }
 Saved is Json
 
-// Whose hands the device is in. A newcomer has no lock until they choose a word.
-pub data Guest { seat: Int, name: Text, lock: Text? }
+// Whose hands the device is in.
+pub data Guest { seat: Int, name: Text, lock: Text }
 
-pub type Screen = shared | setup | handover(seat: Int, name: Text) | private(Guest, Turn)
+pub type Screen =
+  | shared
+  | setup
+  | handover(seat: Int, name: Text)
+  | word_choice(seat: Int, name: Text)
+  | private(Guest, Turn)
 
 // A turn can't go on if another tab has changed the gathering under it.
 live saved = storage.slot("party", Saved {}, on.outside_change: show_shared())
@@ -72,24 +77,29 @@ pub fn erase() {
 
 pub fn hand_to(seat: Int, name: Str) { @screen = :handover(seat, name) }
 
-pub fn is_locked(seat: Int) -> Bool { @saved.value.gathering?.is_locked(seat) else false }
+pub fn has_word(seat: Int) -> Bool { @saved.value.gathering?.has_word(seat) else false }
+
+pub fn ask_for_word(seat: Int, name: Str) { @screen = :word_choice(seat, name) }
+
+pub fn choose_word(seat: Int, word: Str) {
+  lock = lock_for(word)
+  seal(gathering => gathering.choose_word(seat, lock))
+}
 
 // Returns false if it's the wrong word.
 pub fn open(seat: Int, name: Str, word: Str) -> Bool {
   lock = lock_for(word)
   turn = @saved.value.gathering?.open(seat, lock) else return false
-  @screen = :private(Guest { seat, name, lock: if is_locked(seat) { lock } else { none } }, turn)
+  @screen = :private(Guest { seat, name, lock }, turn)
   true
 }
 
-pub fn answer(guest: Guest, new_word: Str, answers: Answers) {
-  lock = guest.lock else lock_for(new_word)
-  seal(gathering => gathering.answer(guest.seat, lock, answers))
+pub fn answer(guest: Guest, answers: Answers) {
+  seal(gathering => gathering.answer(guest.seat, guest.lock, answers))
 }
 
 pub fn reply(guest: Guest, given: Concession) {
-  lock = guest.lock else return
-  seal(gathering => gathering.reply(guest.seat, lock, given))
+  seal(gathering => gathering.reply(guest.seat, guest.lock, given))
 }
 
 fn seal(file_turn: pure fn(edit Gathering) -> Bool) {

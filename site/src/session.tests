@@ -1,12 +1,22 @@
 // A tab that's frozen, or in the browser's back/forward cache, misses what other tabs save.
 import json
 import test_tabs { BrowserTab, open_tab }
-import ./rules/helpers { easygoing, idea, party_with }
+import ./rules/helpers { easygoing, idea, party_with, with_words }
 import ./steps
 
 with test_tabs
 
-type Change = new_party | example | setup | reopen | answer | reply | forget | skip | leave_example
+type Change =
+  | new_party
+  | example
+  | setup
+  | reopen
+  | word
+  | answer
+  | reply
+  | forget
+  | skip
+  | leave_example
 
 // Takes a tab to just before the change, and returns the button that makes it.
 fn prepare(tab: BrowserTab, change: Change) -> Text {
@@ -14,12 +24,15 @@ fn prepare(tab: BrowserTab, change: Change) -> Text {
   if change is :example { return "Try an example family" }
   tab.click("Try an example family")
   if change is :reopen | :reply { tab.click("Seal the rest") }
-  if change is :answer | :reply | :forget { steps.hand_to(tab, "Cara") }
-  if change is :answer | :reply { tab.click("I’m Cara") }
+  if change is :word { steps.forget_word(tab, "Cara") }
+  if change is :word | :answer | :reply | :forget { steps.hand_to(tab, "Cara") }
+  if change is :word | :answer | :reply { tab.click("I’m Cara") }
+  if change is :word { tab.type("Choose a secret word", "oak") }
   if change is :reply { steps.pick(tab, "Could you spend up to $80 more?", "Yes") }
   buttons: List<Text> = match change {
     :setup => ["Change the setup", "Save and reopen"]
     :reopen => ["Reopen the questions", "Reopen"]
+    :word => ["Keep this word"]
     :answer => List.filled(6, Text("Next")) + ["Seal my answers"]
     :reply => ["Seal my reply"]
     :forget => ["I forgot my word", "Erase"]
@@ -34,7 +47,7 @@ fn prepare(tab: BrowserTab, change: Change) -> Text {
 // It's in its second round, so there's a lot to lose.
 fn another_family() -> Saved {
   family = party_with([idea("Tea", 810)])
-  var gathering = Gathering(family)
+  var gathering = with_words(family, List.filled(4, lock_for(example.word)))
   for seat in 0..4 {
     expect gathering.answer(seat, lock_for(example.word), easygoing(family, 200))
   }

@@ -17,9 +17,11 @@ pub fn fill_setup(names: [Str] = ["Ann", "Ben", "Cy", "Di"]) -> BrowserTab {
   tab
 }
 
+// Goes on until everybody has a word, and the interviews can begin.
 pub fn start(names: [Str] = ["Ann", "Ben", "Cy", "Di"]) -> BrowserTab {
   tab = fill_setup(names: names)
   tab.click("Start passing it around")
+  choose_words(tab, tab.texts(css(".envelopes strong")))
   tab
 }
 
@@ -62,9 +64,24 @@ fn pick_all(tab: BrowserTab, script: Script, questions: [Text], usual: Str) {
 pub fn hand_to(tab: BrowserTab, name: Str) { tab.click(in_row(name, css(".envelopes button"))) }
 
 // Everybody's secret word is their name, with an "!".
+pub fn choose_words(tab: BrowserTab, names: [Text]) {
+  for name in names {
+    hand_to(tab, name)
+    tab.click("I’m {name}")
+    tab.type("Choose a secret word", "{name}!")
+    tab.click("Keep this word")
+  }
+}
+
+pub fn forget_word(tab: BrowserTab, name: Str) {
+  hand_to(tab, name)
+  tab.click("I forgot my word")
+  tab.click("Erase")
+}
+
 pub fn open_as(tab: BrowserTab, name: Str) {
   hand_to(tab, name)
-  if tab.is_visible("Your secret word") { tab.type("Your secret word", "{name}!") }
+  tab.type("Your secret word", "{name}!")
   tab.click("I’m {name}")
 }
 
@@ -91,7 +108,6 @@ pub fn answer_questions(tab: BrowserTab, script: Script) {
 pub fn interview(tab: BrowserTab, name: Str, script: Script) {
   open_as(tab, name)
   answer_questions(tab, script)
-  tab.type("Choose a secret word", "{name}!")
   tab.click("Seal my answers")
 }
 

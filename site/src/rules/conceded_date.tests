@@ -2,7 +2,7 @@
 import time { Date }
 import ./answers { Answers, Concession }
 import ./gathering { Gathering }
-import ./helpers { easygoing, june, party_with }
+import ./helpers { easygoing, june, party_with, with_words }
 import ./ideas { usual_ideas }
 import ./party { Hours, Money, Party }
 import ./results { Announcement, Envelope }
@@ -39,7 +39,7 @@ fn with_ben_short(take answers: List<Answers>) -> List<Answers> {
 }
 
 fn after_interviews(answers: [Answers]) -> Gathering {
-  var gathering = Gathering(family())
+  var gathering = with_words(family(), List.filled(4, Text("")))
   for seat, it in answers { expect gathering.answer(seat, "", it) }
   gathering
 }

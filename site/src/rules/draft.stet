@@ -21,7 +21,6 @@ pub data Draft {
   journeys: List<Journey>,
   budget: Money?,
   hours: Hours?,
-  word: Text = "",
 }
 
 // Nothing is chosen for a newcomer, since a default is one more thing to be too polite to change.
@@ -40,7 +39,7 @@ pub fn Journey.trip(self) -> Trip? {
 }
 
 // Says what still has to be answered before going on from a step, if anything does.
-pub fn Draft.gap(self, party: Party, step: Step, needs_word: Bool) -> Text? {
+pub fn Draft.gap(self, party: Party, step: Step) -> Text? {
   match step {
     :wishes if not party.ideas.all(idea => @choices.wishes.has(idea.name)) =>
       "Choose an answer for each celebration."
@@ -53,7 +52,6 @@ pub fn Draft.gap(self, party: Party, step: Step, needs_word: Bool) -> Text? {
     :jobs if not party.jobs().all(job => @choices.jobs.has(job)) => "Choose an answer for each job."
     :fairness if not Proposal.all.all(proposal => @choices.votes.has(proposal)) =>
       "Answer yes or no to each."
-    :seal if needs_word and @word.is_blank() => "Choose a secret word."
     else => none
   }
 }

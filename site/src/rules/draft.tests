@@ -9,13 +9,12 @@ fn family() -> Party {
 }
 
 fn steps_with_gaps(draft: Draft, party: Party) -> List<Step> {
-  Step.all.filter(step => draft.gap(party, step, false) is not none)
+  Step.all.filter(step => draft.gap(party, step) is not none)
 }
 
 test "a new draft assumes nothing" {
   draft = Draft(family(), none)
   expect steps_with_gaps(draft, family()) == Step.all[..6]
-  expect draft.gap(family(), :seal, true) == "Choose a secret word."
   expect draft.finished() is none
 }
 

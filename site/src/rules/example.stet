@@ -17,7 +17,7 @@ table Sibling | budget: Money | hours: Hours | fares: [Money] | wishes: Str | da
   theo  | 750 | 3  | [90, 0, 120]    | "mmmmmy" | "yyym" | "mmnnmnyy"
 }
 
-// Everybody's answers are filled in, and all but Josie's are sealed.
+// Everybody's word is chosen and their answers are filled in, and all but Josie's are sealed.
 pub fn family(anniversary: Date) -> Gathering {
   party = Party {
     parents: "Rose and Walter",
@@ -28,6 +28,7 @@ pub fn family(anniversary: Date) -> Gathering {
   }
 
   var filled = Gathering(party)
+  for it in Sibling.all { _ = filled.choose_word(Int(it), lock_for(word)) }
   for seat, it in Sibling.all {
     _ = filled.answer(seat, lock_for(word), answers_of(it, party))
   }

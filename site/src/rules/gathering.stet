@@ -55,6 +55,7 @@ pub Gathering is Json
 
 // All that the shared screen is told.
 pub type Board =
+  | choosing_words(have_words: List<Bool>)
   | first_round(have_answered: List<Bool>)
   | second_round(have_replied: List<Bool>)
   | decided(Announcement)
@@ -63,15 +64,18 @@ pub type Board =
 // What a sibling sees on their turn.
 pub type Turn = interview(earlier: Answers?) | request(Concession) | envelope(Envelope)
 
-type Stage = interviewing | asking(List<Concession>) | planned(Plan) | stuck
+type Stage = choosing_words | interviewing | asking(List<Concession>) | planned(Plan) | stuck
 
 pub fn Gathering.new(party: Party) -> Gathering {
   Gathering { party, seats: List.filled(party.siblings.size, Seat.empty) }
 }
 
 pub fn Gathering.board(self) -> Board {
-  // While answers are coming in, the board tells who has had a turn and nothing else.
-  claim if not @has_all_answers() { result == :first_round(@seats.map(it => it.has_answered())) }
+  // While words or answers are coming in, the board tells who has had a turn and nothing else.
+  claim if not @has_all_words() { result == :choosing_words(@seats.map(it => it.has_word())) }
+  claim if @has_all_words() and not @has_all_answers() {
+    result == :first_round(@seats.map(it => it.has_answered()))
+  }
 
   // In the second round it tells only that, and that there's something to gain by holding one.
   claim if @has_all_answers() and not @has_all_replies() and could_gain(@party, @first_answers()) {
@@ -93,6 +97,7 @@ pub fn Gathering.board(self) -> Board {
   }
 
   match @stage() {
+    :choosing_words => :choosing_words(@seats.map(it => it.has_word()))
     :interviewing => :first_round(@seats.map(it => it.has_answered()))
     :asking(_) => :second_round(@seats.map(it => it.has_replied()))
     :planned(plan) => :decided(announce(@party, plan, @offers()))
@@ -100,11 +105,31 @@ pub fn Gathering.board(self) -> Board {
   }
 }
 
-// Whether `open` will want a secret word.
-pub fn Gathering.is_locked(self, seat: Int) -> Bool { @seats.get(seat)?.paper() is not none }
+pub fn Gathering.has_word(self, seat: Int) -> Bool { @seats.get(seat)?.lock() is not none }
+
+// Gives a word to a sibling who has none. The only way to change one is to `forget` it first.
+pub fn Gathering.choose_word(edit self, seat: Int, lock: Str) -> Bool {
+  claim result == (0 <= seat < @seats.size and old @seats[seat] is :empty)
+  claim if result { @seats[seat] == :ready(lock) }
+  claim every other in 0..@seats.size {
+    if other != seat or not result { identical(@seats[other], old @seats[other]) }
+  }
+
+  if @seats.get(seat) is not some(:empty) { return false }
+  @seats[seat] = :ready(lock)
+  true
+}
 
 pub fn Gathering.open(self, seat: Int, lock: Str) -> Turn? {
-  claim if result is not none and @seats[seat].paper() is some(paper) { paper.lock == lock }
+  // Nothing opens until everybody has a word, and then only to its owner's.
+  claim if result is not none {
+    @seats[seat].lock() == lock and every it in @seats { it.lock() is not none }
+  }
+
+  claim if @board() is :first_round(_) and @seats.get(seat)?.lock() == lock {
+    result is some(:interview(_))
+  }
+
   claim if result is some(:envelope(envelope)) {
     @seats[seat].offer() is some(offer)
       and envelope.share + envelope.fare <= offer.answers.budget + offer.extra.money
@@ -135,7 +160,7 @@ pub fn Gathering.open(self, seat: Int, lock: Str) -> Turn? {
     :interviewing => :interview(@seats[seat].paper()?.answers)
     :asking(asked) => :request(asked[seat])
     :planned(plan) => :envelope(envelope_for(@party, plan, @offers(), seat))
-    :stuck => none
+    :choosing_words | :stuck => none
   }
 }
 
@@ -151,7 +176,7 @@ pub fn Gathering.answer(edit self, seat: Int, lock: Str, answers: Answers) -> Bo
     if other != seat or not result { identical(@seats[other], old @seats[other]) }
   }
 
-  if not @admits(seat, lock) or @has_all_answers() { return false }
+  if not @admits(seat, lock) or not @has_all_words() or @has_all_answers() { return false }
   @seats[seat] = :answered(Paper { lock, answers })
   true
 }
@@ -188,13 +213,20 @@ pub fn Gathering.reopened(self, party: Party) -> Gathering {
   // Nobody gets answers or a word that weren't under their own name.
   claim every seat, name in party.siblings {
     result.seats[seat] is :empty or any earlier, other in @party.siblings {
-      is_same_name(name, other) and identical(result.seats[seat].paper(), @seats[earlier].paper())
+      is_same_name(name, other)
+        and result.seats[seat].lock() == @seats[earlier].lock()
+        and identical(result.seats[seat].paper(), @seats[earlier].paper())
     }
+  }
+
+  // Whoever stays keeps their word.
+  claim every seat, name in party.siblings {
+    if @seat_of(name) is some(earlier) { result.seats[seat].lock() == @seats[earlier].lock() }
   }
 
   // Nobody's answers are lost unless `losing_answers` warns of it.
   claim every earlier, name in @party.siblings {
-    @seats[earlier] is :empty
+    @seats[earlier].paper() is none
       or @losing_answers(party).has(name)
       or any it in result.seats { identical(it.paper(), @seats[earlier].paper()) }
   }
@@ -209,7 +241,7 @@ pub fn Gathering.reopened(self, party: Party) -> Gathering {
 // The siblings who have answered, and whose names aren't in the changed party.
 pub fn Gathering.losing_answers(self, party: Party) -> List<Text> {
   claim every seat, name in @party.siblings {
-    @seats[seat] is :empty
+    @seats[seat].paper() is none
       or result.has(name)
       or any other in party.siblings { @seat_of(other) == seat }
   }
@@ -217,7 +249,7 @@ pub fn Gathering.losing_answers(self, party: Party) -> List<Text> {
   var names = List<Text>()
   for seat, name in @party.siblings {
     is_kept = party.siblings.any(other => @seat_of(other) == seat)
-    if @is_locked(seat) and not is_kept { names.push(name) }
+    if @seats[seat].paper() is not none and not is_kept { names.push(name) }
   }
 
   names
@@ -231,7 +263,10 @@ pub fn Gathering.forget(edit self, seat: Int) {
   }
 
   claim every other in 0..@seats.size {
-    if other != seat { identical(@seats[other].paper(), old @seats[other].paper()) }
+    if other != seat {
+      @seats[other].lock() == old @seats[other].lock()
+        and identical(@seats[other].paper(), old @seats[other].paper())
+    }
   }
 
   if not (0 <= seat < @seats.size) { return }
@@ -251,10 +286,12 @@ fn Gathering.stage(self) -> Stage {
   // So all that's claimed of `decide` holds of the gathering's plan, or of its having none.
   claim if result is :planned(plan) { decide(@party, @offers()) == plan }
   claim if result is :stuck { decide(@party, @offers()) is none }
-  claim (result is :interviewing) == not @has_all_answers()
+  claim (result is :choosing_words) == not @has_all_words()
+  claim (result is :interviewing) == (@has_all_words() and not @has_all_answers())
   claim (result is :asking(_))
     == (@has_all_answers() and not @has_all_replies() and could_gain(@party, @first_answers()))
 
+  if not @has_all_words() { return :choosing_words }
   if not @has_all_answers() { return :interviewing }
   if not @has_all_replies() and @requests() is some(asked) { return :asking(asked) }
   :planned(decide(@party, @offers()) else return :stuck)
@@ -265,8 +302,10 @@ fn Gathering.seat_of(self, name: Str) -> Int? {
 }
 
 fn Gathering.admits(self, seat: Int, lock: Str) -> Bool {
-  0 <= seat < @seats.size and @seats[seat].opens_with(lock)
+  0 <= seat < @seats.size and @seats[seat].lock() == lock
 }
+
+fn Gathering.has_all_words(self) -> Bool { @seats.all(it => it.has_word()) }
 
 fn Gathering.has_all_answers(self) -> Bool { @seats.all(it => it.has_answered()) }
 

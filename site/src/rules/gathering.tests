@@ -1,5 +1,5 @@
 import json
-import ./helpers { easygoing, idea, june, party_with }
+import ./helpers { easygoing, idea, june, party_with, with_words }
 import ./party { Money, Task }
 import ./seat { lock_for }
 
@@ -19,7 +19,7 @@ fn siblings(budgets: [Money]) -> List<Answers> {
 }
 
 fn after_turns(answers: [Answers], order: [Int] = [0, 1, 2, 3]) -> Gathering {
-  var gathering = Gathering(family())
+  var gathering = with_words(family(), locks)
   for seat in order { expect gathering.answer(seat, locks[seat], answers[seat]) }
   gathering
 }
@@ -45,6 +45,28 @@ fn every_order() -> List<List<Int>> {
 test "a secret word forgives capitals and spaces, but nothing else" {
   expect lock_for(" Oak ") == lock_for("oak")
   expect lock_for("oak") != lock_for("oaks")
+}
+
+test "no interview opens until everybody has a word, and a word can't be chosen twice" {
+  answers = easygoing(family(), 100)
+  var gathering = Gathering(family())
+  for seat in [3, 0, 2] { expect gathering.choose_word(seat, locks[seat]) }
+  expect gathering.board() == :choosing_words([true, false, true, true])
+  for seat, lock in locks {
+    expect gathering.open(seat, lock) is none and not gathering.answer(seat, lock, answers)
+  }
+
+  expect not gathering.choose_word(0, "elm") and not gathering.choose_word(4, "elm")
+  expect gathering.choose_word(1, "elm")
+  expect gathering.open(0, "oak") == :interview(none) and gathering.open(0, "elm") is none
+}
+
+test "every order of choosing words leaves the same gathering" {
+  for order in every_order() {
+    var gathering = Gathering(family())
+    for seat in order { expect gathering.choose_word(seat, locks[seat]) }
+    expect gathering == with_words(family(), locks)
+  }
 }
 
 test "answers are opened and changed only with their own word" {
@@ -76,7 +98,7 @@ fn in_second_round() -> Gathering {
   answers[0].dates[june(12)] = :maybe
   answers[2].dates[june(12)] = :no
   answers[3].dates[june(19)] = :maybe
-  var gathering = Gathering(party)
+  var gathering = with_words(party, locks)
   for seat, it in answers { expect gathering.answer(seat, locks[seat], it) }
   gathering
 }
@@ -142,9 +164,11 @@ test "with no plan, the board says whether the dates are to blame" {
 
 test "reopening keeps each sibling's answers under their name" {
   answers = siblings([100, 200, 300, 400])
-  gathering = after_turns(answers).reopened(Party { ..family(), siblings: ["Al", "Ann", "Di"] })
+  var gathering = after_turns(answers).reopened(Party { ..family(), siblings: ["Al", "Ann", "Di"] })
+  expect gathering.board() == :choosing_words([false, true, true])
+  expect gathering.choose_word(0, "yew")
   expect gathering.board() == :first_round([false, false, false])
-  expect gathering.open(0, "") == :interview(none)
+  expect gathering.open(0, "yew") == :interview(none)
   expect gathering.open(1, "oak") == :interview(answers[0])
   expect gathering.open(2, "fir") == :interview(answers[3])
 }
@@ -154,10 +178,12 @@ test "forgetting a word erases those answers, and unseals and keeps the rest" {
   var early = after_turns(answers, order: [0, 1]), late = after_turns(answers)
   early.forget(1)
   late.forget(1)
+  expect late.board() == :choosing_words([true, false, true, true]) and late.open(0, "oak") is none
+  expect early.choose_word(1, "yew") and late.choose_word(1, "yew")
   expect early.board() == :first_round([false, false, false, false])
   expect early.open(0, "oak") == :interview(answers[0])
   expect late.board() == :first_round([false, false, false, false])
-  expect late.open(1, "") == :interview(none)
+  expect late.open(1, "yew") == :interview(none) and late.open(1, "elm") is none
 }
 
 test "a gathering reads back as it was saved" {

@@ -1,5 +1,6 @@
 import time { Date }
 import ./answers { Answers, Offer, Proposal, Stance, Trip }
+import ./gathering { Gathering }
 import ./party { Hours, Idea, Job, Money, Party, Task }
 
 pub fn june(day: Int) -> Date { Date.of(2027, 6, day) else panic("June has 30 days") }
@@ -31,6 +32,13 @@ pub fn easygoing(party: Party, budget: Money, hours: Hours = 10) -> Answers {
     jobs: Map.of(Job.all, job => (job, Stance.maybe)),
     votes: Map.of(Proposal.all, proposal => (proposal, false)),
   }
+}
+
+// A gathering whose interviews can begin.
+pub fn with_words(party: Party, locks: [Text]) -> Gathering {
+  var gathering = Gathering(party)
+  for seat, lock in locks { expect gathering.choose_word(seat, lock) }
+  gathering
 }
 
 pub fn offers_of(answers: [Answers]) -> List<Offer> { answers.map(it => Offer { answers: it }) }

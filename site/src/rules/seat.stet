@@ -9,7 +9,10 @@ import ./answers { Answers, Concession, Offer }
 pub data Paper { lock: Text, answers: Answers }
 
 pub type Seat =
+  // They have no word, and so no answers.
   | empty
+  // They've chosen a word, and have yet to answer.
+  | ready(lock: Text)
   // They've answered before, but the questions have been reopened since.
   | reopened(Paper)
   | answered(Paper)
@@ -22,17 +25,16 @@ pub fn lock_for(word: Str) -> Text { codec.hex(sha256.sha256(unicode.name_key(wo
 
 pub fn Seat.paper(self) -> Paper? {
   match self {
-    :empty => none
+    :empty | :ready(_) => none
     :reopened(paper) | :answered(paper) | :replied(paper, _) => paper
   }
 }
 
-pub fn Seat.lock(self) -> Text? { @paper()?.lock }
-
-pub fn Seat.opens_with(self, lock: Str) -> Bool {
-  paper = @paper() else return true
-  paper.lock == lock
+pub fn Seat.lock(self) -> Text? {
+  if self is :ready(lock) { lock } else { @paper()?.lock }
 }
+
+pub fn Seat.has_word(self) -> Bool { self is not :empty }
 
 pub fn Seat.has_answered(self) -> Bool { self is :answered(_) | :replied(_, _) }
 
@@ -40,10 +42,10 @@ pub fn Seat.has_replied(self) -> Bool { self is :replied(_, _) }
 
 pub fn Seat.offer(self) -> Offer? {
   match self {
-    :empty | :reopened(_) => none
+    :empty | :ready(_) | :reopened(_) => none
     :answered(paper) => Offer { answers: paper.answers }
     :replied(paper, extra) => Offer { answers: paper.answers, extra }
   }
 }
 
-pub fn Seat.unsealed(self) -> Seat { :reopened(@paper() else return :empty) }
+pub fn Seat.unsealed(self) -> Seat { :reopened(@paper() else return self) }

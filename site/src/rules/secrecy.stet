@@ -7,7 +7,8 @@ spec fn are_alike(a: Gathering, b: Gathering) -> Bool {
   identical(a.party, b.party)
     and look_alike(a.party, a.offers(), b.offers())
     and every seat in 0..a.seats.size {
-      a.seats[seat].has_answered() == b.seats[seat].has_answered()
+      a.seats[seat].has_word() == b.seats[seat].has_word()
+        and a.seats[seat].has_answered() == b.seats[seat].has_answered()
         and a.seats[seat].has_replied() == b.seats[seat].has_replied()
     }
 }
@@ -20,8 +21,10 @@ pub proof fn boards_hide_who_and_why(a: Gathering, b: Gathering) {
   claim without_parts(a.board()) == without_parts(b.board())
 
   same_second_round(a.party, a.offers(), b.offers())
+  prove a.has_all_words() == b.has_all_words()
   prove a.has_all_answers() == b.has_all_answers()
   prove a.has_all_replies() == b.has_all_replies()
+  prove a.seats.map(it => it.has_word()) == b.seats.map(it => it.has_word())
   prove a.seats.map(it => it.has_answered()) == b.seats.map(it => it.has_answered())
   prove a.seats.map(it => it.has_replied()) == b.seats.map(it => it.has_replied())
   prove a.stage() returns _ and b.stage() returns _

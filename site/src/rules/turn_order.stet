@@ -4,6 +4,18 @@ part of gathering
 
 pub data Move<T> { seat: Int, lock: Text, said: T }
 
+pub fn words_commute(start: Gathering, a: (Int, Text), b: (Int, Text)) -> ProofOnly<Bool> {
+  require a.0 != b.0
+  claim result
+
+  var a_first = copy start, b_first = copy start
+  _ = a_first.choose_word(a.0, a.1)
+  _ = a_first.choose_word(b.0, b.1)
+  _ = b_first.choose_word(b.0, b.1)
+  _ = b_first.choose_word(a.0, a.1)
+  proof_only(identical(a_first, b_first))
+}
+
 pub fn answers_commute(start: Gathering, a: Move<Answers>, b: Move<Answers>) -> ProofOnly<Bool> {
   require a.seat != b.seat and 0 <= a.seat < start.seats.size and 0 <= b.seat < start.seats.size
   require not start.seats[a.seat].has_answered() and not start.seats[b.seat].has_answered()

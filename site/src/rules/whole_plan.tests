@@ -82,7 +82,8 @@ fn after_both_rounds(party: Party, answers: [Answers], seed: u32) -> (Gathering,
   var offers = offers_of(answers)
   var gathering = Gathering(party), order = List.filled_by(offers.size, seat => seat)
   rng.shuffle(edit order)
-  for seat in order {
+  for seat in order { expect gathering.choose_word(seat, "{seat}") }
+  for seat in order.reversed() {
     expect gathering.answer(seat, "{seat}", offers[seat].answers)
   }
 

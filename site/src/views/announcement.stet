@@ -25,8 +25,8 @@ pub view PlanScreen(party: Party, plan: Announcement) {
       <p class="lede">"It has your share and your jobs, beside what you offered."</p>
       <Envelopes
         names={party.siblings}
-        are_sealed={party.siblings.map(_ => true)}
-        when_sealed="Open in private"
+        are_done={party.siblings.map(_ => true)}
+        when_done="Open in private"
       />
     </section>
     <Keepsakes party={party} plan={plan}/>

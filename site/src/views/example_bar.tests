@@ -1,5 +1,5 @@
 import test_tabs { BrowserTab, css, open_tab }
-import ../steps { Script, hand_to, heading, interview, problem }
+import ../steps { Script, choose_words, hand_to, heading, interview, problem }
 
 with test_tabs
 
@@ -64,6 +64,7 @@ test "a real Theo doesn't get the made-up Theo's answers, or his word" {
   expect not tab.is_visible("Your secret word")
   tab.click("Leave")
 
+  choose_words(tab, ["Ann", "Ben", "Cy", "Theo"])
   interview(tab, "Theo", Script { budget: 437 })
   hand_to(tab, "Theo")
   tab.type("Your secret word", example.word)
@@ -85,6 +86,7 @@ test "nothing made up is left once the names differ, whichever of them stay" {
   for name in names {
     hand_to(tab, name)
     expect tab.is_visible("Your secret word") == is_example
+    expect tab.is_visible("I forgot my word") == is_example
     tab.click("Leave")
   }
 }

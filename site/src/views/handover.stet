@@ -8,9 +8,11 @@ import ./ornaments { EnvelopeArt }
 pub view Handover(seat: Int, name: Str) {
   var word = if session.is_example { Text(example.word) } else { "" }
   var was_wrong = false
-  live is_locked = session.is_locked(seat)
+  live has_word = session.has_word(seat)
+  live must_wait = @has_word and session.board is some(:choosing_words(_))
 
   fn open() {
+    if not @has_word { return session.ask_for_word(seat, name) }
     if session.open(seat, name, @word) { return }
     @was_wrong = true
     @word = ""
@@ -20,9 +22,8 @@ pub view Handover(seat: Int, name: Str) {
   action forget() {
     skip if running
 
-    detail =
-      "Without the word, nobody can open these answers. You can erase them and answer again. "
-        + "Everybody else’s answers will be unsealed, and kept for them to seal again."
+    detail = "Without the word, nobody can open these answers. You can erase them, choose a new word and answer again. "
+      + "Everybody else’s answers will be unsealed, and kept for them to seal again."
     if await dialog.confirm(
       "Erase {name}’s answers?",
       detail: detail,
@@ -35,27 +36,39 @@ pub view Handover(seat: Int, name: Str) {
 
   <PrivateFrame name={name} on.leave={session.show_shared()}>
     <main class="screen">
-      <div class="art"><EnvelopeArt name={name} is_sealed={@is_locked}/></div>
-      <Title eyebrow="Everybody else, look away" heading="Pass this to {name}">
-        "While the screen is dark, it’s private. It turns light again when it’s safe to hand back."
-      </Title>
+      <div class="art"><EnvelopeArt name={name} is_sealed={@has_word}/></div>
+      if @must_wait {
+        <Title eyebrow="Not yet" heading="{name} has a word">
+          "No interview opens until everybody has one."
+        </Title>
+      } else {
+        <Title eyebrow="Everybody else, look away" heading="Pass this to {name}">
+          "While the screen is dark, it’s private. It turns light again when it’s safe to hand back."
+        </Title>
+      }
       <form autocomplete="off" on.submit={open()}>
-        if @is_locked {
-          <label>
-            "Your secret word"
-            // A password field would have the browser offer to remember it, for the next sibling.
-            <input
-              id="word"
-              class="masked"
-              autocapitalize="none"
-              spellcheck="false"
-              value={edit @word}
-            />
-          </label>
+        if @must_wait {
+          <button type="button" class="large primary" on.click={session.show_shared()}>
+            "Go back"
+          </button>
+        } else {
+          if @has_word {
+            <label>
+              "Your secret word"
+              // A password field would have the browser offer to remember it, for the next sibling.
+              <input
+                id="word"
+                class="masked"
+                autocapitalize="none"
+                spellcheck="false"
+                value={edit @word}
+              />
+            </label>
+          }
+          if @was_wrong { <p class="problem" role="alert">"That isn’t the word."</p> }
+          <button class="large primary">"I’m {name}"</button>
         }
-        if @was_wrong { <p class="problem" role="alert">"That isn’t the word."</p> }
-        <button class="large primary">"I’m {name}"</button>
-        if @is_locked {
+        if @has_word {
           <button type="button" class="ghost small" on.click={forget()}>"I forgot my word"</button>
         }
       </form>

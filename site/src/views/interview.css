@@ -10,5 +10,3 @@ form { display: grid; grid-template-columns: minmax(0, 1fr); gap: 1.5rem; max-wi
 .sheet { text-align: center }
 .promise { font: 1.35rem / 1.45 var(--font-heading); text-wrap: balance }
 .promise strong { color: var(--gold) }
-.word { width: min(100%, 18rem); margin: 0.5rem auto 0 }
-.word input { text-align: center }

@@ -14,7 +14,7 @@ pub view Interview(party: Party, guest: Guest, earlier: Answers?) {
   var step = Step.wishes
   var has_tried = false
   live is_touched = @draft != Draft(party, earlier)
-  live gap = @draft.gap(party, @step, guest.lock is none)
+  live gap = @draft.gap(party, @step)
 
   fn go(by: Int) {
     @step = Step.all[Int(@step) + by]
@@ -25,7 +25,7 @@ pub view Interview(party: Party, guest: Guest, earlier: Answers?) {
     @has_tried = true
     if @gap is not none { return }
     if @step != :seal { return go(1) }
-    session.answer(guest, @draft.word, @draft.finished() else panic("no step has a gap"))
+    session.answer(guest, @draft.finished() else panic("no step has a gap"))
   }
 
   action leave() {
@@ -53,7 +53,7 @@ pub view Interview(party: Party, guest: Guest, earlier: Answers?) {
           :money => <questions.Budget party={party} draft={edit @draft}/>
           :jobs => <questions.Jobs party={party} draft={edit @draft}/>
           :fairness => <questions.Fairness party={party} draft={edit @draft}/>
-          :seal => <Seal needs_word={guest.lock is none} draft={edit @draft}/>
+          :seal => <Seal draft={@draft}/>
         }
         if @has_tried and @gap is some(text) { <p class="problem" role="alert">{text}</p> }
         <div class="buttons">
@@ -77,22 +77,13 @@ view Progress(step: Step) {
   </div>
 }
 
-view Seal(needs_word: Bool, edit draft: Draft) {
+view Seal(draft: Draft) {
   <div class="sheet">
-    if @draft.budget is some(budget) and @draft.hours is some(most) {
+    if draft.budget is some(budget) and draft.hours is some(most) {
       <p class="promise">
         "The plan won’t ask you for more than " <strong>{session.money(budget)}</strong>
         ", travel included, or " <strong>{wording.hours(most)}</strong>
         ", unless you agree to it in private."
-      </p>
-    }
-    if needs_word {
-      <label class="word">
-        "Choose a secret word"
-        <input autocapitalize="none" spellcheck="false" value={edit @draft.word}/>
-      </label>
-      <p class="hint">
-        "You’ll need it to open your envelope. Pick one that your siblings wouldn’t guess."
       </p>
     }
   </div>

@@ -1,6 +1,7 @@
 import test_tabs { BrowserTab, css, open_tab }
 import ../steps {
-  Script, answer_questions, hand_to, heading, interview, open_as, pick, problem, start,
+  Script, answer_questions, choose_words, forget_word, hand_to, heading, interview, open_as, pick,
+  problem, start,
 }
 
 with test_tabs
@@ -37,7 +38,7 @@ test "a step can't be left half answered" {
   expect tab.count(css(".question.open")) == 5
 }
 
-test "an amount has to be a whole number, and a word has to be chosen" {
+test "an amount has to be a whole number" {
   tab = start()
   open_as(tab, "Ann")
   answer_questions(tab, Script { budget: 300, hours: 1 })
@@ -51,8 +52,6 @@ test "an amount has to be a whole number, and a word has to be chosen" {
   tab.type("The most I can spend", "1,200")
   press(tab, "Next", 3)
   expect tab.texts(css(".promise strong")) == ["$1,200", "1 hour"]
-  tab.click("Seal my answers")
-  expect problem(tab) == "Choose a secret word."
 }
 
 test "the questions give prices, distances, lengths and what a budget leaves" {
@@ -95,9 +94,8 @@ test "sealed answers come back only for the right word, and can be changed" {
 test "somebody who forgets their word can only start again" {
   tab = start()
   interview(tab, "Ann", Script { budget: 300 })
-  hand_to(tab, "Ann")
-  tab.click("I forgot my word")
-  tab.click("Erase")
+  forget_word(tab, "Ann")
+  choose_words(tab, ["Ann"])
   expect tab.is_visible("0 of 4 sealed")
   open_as(tab, "Ann")
   expect heading(tab) == "If money were no object…" and chosen(tab) == []
@@ -122,6 +120,7 @@ test "once a word is forgotten, nobody's answers are still sealed" {
   tab.click("I forgot my word")
   expect tab.screen().contains("Everybody else’s answers will be unsealed, and kept")
   tab.click("Erase")
+  choose_words(tab, ["Cy"])
   interview(tab, "Cy", Script { budget: 2000 })
   expect tab.texts(css(".envelopes small"))
     == ["Take your turn", "Take your turn", "Sealed", "Take your turn"]
@@ -172,7 +171,6 @@ test "a tab that has missed a change of seats doesn't seal Ann's answers as Al's
   tab = start()
   open_as(tab, "Ann")
   answer_questions(tab, Script { budget: 300 })
-  tab.type("Choose a secret word", "Ann!")
   reseat_unheard(tab)
   tab.click("Seal my answers")
   expect tab.is_visible("0 of 4 sealed")

@@ -1,6 +1,6 @@
 import test_tabs { BrowserTab, css }
 import ../steps {
-  Script, answer_questions, fill_setup, heading, interview, open_as, problem, start,
+  Script, answer_questions, choose_words, fill_setup, heading, interview, open_as, problem, start,
 }
 
 with test_tabs
@@ -27,7 +27,7 @@ test "a half-filled setup says what's missing" {
   expect problem(tab) == "Say what an hour’s work is worth."
   tab.type("An hour’s work is worth", "15")
   tab.click("Start passing it around")
-  expect tab.is_visible("0 of 3 sealed")
+  expect tab.is_visible("0 of 3 words chosen")
 }
 
 test "the interview uses the family's currency and hourly rate" {
@@ -35,6 +35,7 @@ test "the interview uses the family's currency and hourly rate" {
   tab.type("Currency", "euros")
   tab.type("An hour’s work is worth", "35")
   tab.click("Start passing it around")
+  choose_words(tab, ["Ann", "Ben", "Cy", "Di"])
   open_as(tab, "Ann")
   answer_questions(tab, Script { budget: 300 })
   tab.click("Back")
@@ -50,7 +51,7 @@ test "there's room for six siblings" {
 
   expect not tab.is_visible("Add a sibling")
   tab.click("Start passing it around")
-  expect tab.is_visible("0 of 6 sealed")
+  expect tab.is_visible("0 of 6 words chosen")
 }
 
 test "the dates follow the anniversary until they're changed by hand" {

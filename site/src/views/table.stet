@@ -5,6 +5,26 @@ import ../session
 import ./frame { Title }
 import ./ornaments { EnvelopeArt }
 
+pub view ChoosingWords(party: Party, have_words: [Bool]) {
+  <main class="screen">
+    <Title eyebrow="Do this while you’re all together" heading="Choose your secret words">
+      "Each of you picks your own envelope and gives it a word, in any order. "
+      "No interview opens until everybody has one."
+    </Title>
+    <Envelopes
+      names={party.siblings}
+      are_done={have_words}
+      when_done="Has a word"
+      when_waiting="Choose a word"
+      has_wax={false}
+    />
+    <p class="tally" role="status">
+      "{have_words.count(it => it)} of {have_words.size} words chosen"
+    </p>
+    <Housekeeping/>
+  </main>
+}
+
 pub view FirstRound(party: Party, have_answered: [Bool]) {
   answered = have_answered.count(it => it)
 
@@ -16,7 +36,7 @@ pub view FirstRound(party: Party, have_answered: [Bool]) {
       "Pick your envelope and take the device somewhere quiet. "
       "The order you go in makes no difference to the plan."
     </Title>
-    <Envelopes names={party.siblings} are_sealed={have_answered}/>
+    <Envelopes names={party.siblings} are_done={have_answered}/>
     <p class="tally" role="status">"{answered} of {have_answered.size} sealed"</p>
     <Housekeeping/>
   </main>
@@ -28,7 +48,7 @@ pub view SecondRound(party: Party, have_replied: [Bool]) {
       "A small concession could make a real difference. Everybody takes a turn, even if there’s "
       "nothing to ask them, so that nobody stands out."
     </Title>
-    <Envelopes names={party.siblings} are_sealed={have_replied}/>
+    <Envelopes names={party.siblings} are_done={have_replied}/>
     <p class="tally" role="status">
       "{have_replied.count(it => it)} of {have_replied.size} sealed"
     </p>
@@ -51,15 +71,21 @@ pub view Curtain(party: Party) {
   </main>
 }
 
-pub view Envelopes(names: [Text], are_sealed: [Bool], when_sealed: Str = "Sealed") {
+pub view Envelopes(
+  names: [Text],
+  are_done: [Bool],
+  when_done: Str = "Sealed",
+  when_waiting: Str = "Take your turn",
+  has_wax: Bool = true,
+) {
   <ul class="envelopes bare">
     for seat, name in names key seat {
       <li>
         <button class="plain" on.click={session.hand_to(seat, name)}>
-          <EnvelopeArt name={name} is_sealed={are_sealed[seat]}/>
+          <EnvelopeArt name={name} is_sealed={has_wax and are_done[seat]}/>
           <strong>{name}</strong>
-          <small class.waiting={not are_sealed[seat]}>
-            if are_sealed[seat] { {when_sealed} } else { "Take your turn" }
+          <small class.waiting={not are_done[seat]}>
+            if are_done[seat] { {when_done} } else { {when_waiting} }
           </small>
         </button>
       </li>

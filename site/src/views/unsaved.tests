@@ -1,15 +1,16 @@
 import test_tabs { BrowserTab, css, open_tab }
-import ../steps { hand_to, pick }
+import ../steps { forget_word, hand_to, pick }
 
 with test_tabs
 
-type Form = setup | celebration | interview | reply
+type Form = setup | celebration | word | interview | reply
 
 fn open_form(form: Form) -> BrowserTab {
   tab = open_tab("/")
   tab.click("Try an example family")
   if form is :reply { tab.click("Seal the rest") }
-  if form is :interview | :reply {
+  if form is :word { forget_word(tab, "Cara") }
+  if form is :word | :interview | :reply {
     hand_to(tab, "Cara")
     tab.click("I’m Cara")
   } else {
@@ -24,6 +25,7 @@ fn enter_something(tab: BrowserTab, form: Form) {
   match form {
     :setup => tab.type(each("Sibling 1", "An hour’s work is worth"), "35")
     :celebration => tab.type("Hours for Cooking", "9")
+    :word => tab.type("Choose a secret word", "oak")
     :interview => pick(tab, "Garden party", "Rule it out")
     :reply => pick(tab, "Could you spend up to $80 more?", "No")
   }
@@ -33,7 +35,7 @@ fn leave(tab: BrowserTab, form: Form) {
   match form {
     :setup => tab.click("Cancel")
     :celebration => tab.press("escape")
-    :interview | :reply => tab.click("Leave")
+    :word | :interview | :reply => tab.click("Leave")
   }
 }
 

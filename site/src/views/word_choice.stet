@@ -1,0 +1,39 @@
+// Where a sibling chooses the secret word that guards their envelope.
+import unicode
+import ../session
+import ./frame { PrivateFrame, Title }
+import ./unsaved { UnsavedWork, may_leave }
+
+pub view WordChoice(seat: Int, name: Str) {
+  var word = ""
+  var has_tried = false
+  live is_blank = unicode.trim(@word).is_empty()
+
+  fn choose() {
+    @has_tried = true
+    if not @is_blank { session.choose_word(seat, @word) }
+  }
+
+  action leave() {
+    skip if running
+
+    if await may_leave(not @is_blank) { session.show_shared() }
+  }
+
+  if not @is_blank { <UnsavedWork/> }
+  <PrivateFrame name={name} on.leave={leave()}>
+    <main class="screen">
+      <Title eyebrow="Before the questions" heading="What will open your envelope?">
+        "You’ll need this word for every turn. Pick one that your siblings wouldn’t guess."
+      </Title>
+      <form autocomplete="off" on.submit={choose()}>
+        <label>
+          "Choose a secret word"
+          <input autocapitalize="none" spellcheck="false" value={edit @word}/>
+        </label>
+        if @has_tried and @is_blank { <p class="problem" role="alert">"Choose a secret word."</p> }
+        <button class="large primary">"Keep this word"</button>
+      </form>
+    </main>
+  </PrivateFrame>
+}
