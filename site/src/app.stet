@@ -30,7 +30,8 @@ view Page() {
   <toasts.ToastList/>
 }
 
-// Whatever this draws is made from the party and the board, which hold no private answer.
+// Whatever this draws is made from the party, the board and the names of those with new words,
+// which hold no private answer.
 view SharedScreen() {
   if session.party is some(party) and session.board is some(board) {
     if session.is_example { <ExampleBar/> }

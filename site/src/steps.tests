@@ -7,6 +7,9 @@ pub fn heading(tab: BrowserTab) -> Text { tab.texts(css("h1")).join("|") }
 
 pub fn problem(tab: BrowserTab) -> Text { tab.texts(css(".problem")).join("|") }
 
+// Who is said to have a new word.
+pub fn named(tab: BrowserTab) -> Text { tab.texts(css(".new-words strong")).join("|") }
+
 // Fills in the setup, which then has the Saturdays from June 4 to June 25, 2044.
 pub fn fill_setup(names: [Str] = ["Ann", "Ben", "Cy", "Di"]) -> BrowserTab {
   tab = open_tab("/")

@@ -20,7 +20,13 @@ part secrecy
 part turn_order
 
 // Answers are filed by seat, and nothing records when they came.
-pub type Gathering { pub readonly party: Party, seats: List<Seat> }
+pub type Gathering {
+  pub readonly party: Party,
+  seats: List<Seat>,
+  // The siblings whose word has been replaced or added since everybody last sealed, in seat order.
+  // Somebody else may have chosen it, so everybody is told.
+  pub readonly new_words: List<Text> = [],
+}
   claim @seats.size == @party.siblings.size
   // The claims on limits allow whatever was conceded, so this is what bounds them.
   claim every seat in @seats {
@@ -46,14 +52,20 @@ pub type Gathering { pub readonly party: Party, seats: List<Seat> }
   claim every method {
     every seat, earlier in (old self).seats {
       if earlier.lock() is not none and @seats[seat].lock() != earlier.lock() {
-        every it in @seats { not it.has_answered() }
+        @new_words.has(@party.siblings[seat]) and every it in @seats { not it.has_answered() }
       }
+    }
+  }
+  // Nobody who is named for a new word drops off the list until everybody has sealed.
+  claim every method {
+    @has_all_answers() or every name in @party.siblings {
+      if (old self).new_words.has(name) { @new_words.has(name) }
     }
   }
 
 pub Gathering is Json
 
-// All that the shared screen is told.
+// All that the shared screen is told, beside the party and who has a new word.
 pub type Board =
   | choosing_words(have_words: List<Bool>)
   | first_round(have_answered: List<Bool>)
@@ -111,6 +123,7 @@ pub fn Gathering.has_word(self, seat: Int) -> Bool { @seats.get(seat)?.lock() is
 pub fn Gathering.choose_word(edit self, seat: Int, lock: Str) -> Bool {
   claim result == (0 <= seat < @seats.size and old @seats[seat] is :empty)
   claim if result { @seats[seat] == :ready(lock) }
+  claim @new_words == old @new_words
   claim every other in 0..@seats.size {
     if other != seat or not result { identical(@seats[other], old @seats[other]) }
   }
@@ -172,19 +185,26 @@ pub fn Gathering.answer(edit self, seat: Int, lock: Str, answers: Answers) -> Bo
     identical(@seats[seat], Seat.answered(Paper { lock, answers }))
   }
 
+  claim if result and @has_all_answers() {
+    @new_words.is_empty()
+  } else {
+    @new_words == old @new_words
+  }
+
   claim every other in 0..@seats.size {
     if other != seat or not result { identical(@seats[other], old @seats[other]) }
   }
 
   if not @admits(seat, lock) or not @has_all_words() or @has_all_answers() { return false }
   @seats[seat] = :answered(Paper { lock, answers })
+  if @has_all_answers() { @new_words = [] }
   true
 }
 
 // Files what a sibling concedes in the second round, which may be all, part or none of what they
 // were asked for.
 pub fn Gathering.reply(edit self, seat: Int, lock: Str, given: Concession) -> Bool {
-  claim identical(@first_answers(), old @first_answers())
+  claim identical(@first_answers(), old @first_answers()) and @new_words == old @new_words
 
   // It's taken just when their word would show them a request, and it gives no more than that.
   claim result
@@ -224,6 +244,16 @@ pub fn Gathering.reopened(self, party: Party) -> Gathering {
     if @seat_of(name) is some(earlier) { result.seats[seat].lock() == @seats[earlier].lock() }
   }
 
+  // Whoever was named for a new word still is, and so is a newcomer, once words have been chosen.
+  claim every name in party.siblings {
+    result.new_words.has(name)
+      == if @seat_of(name) is some(earlier) {
+        @new_words.has(@party.siblings[earlier])
+      } else {
+        not @new_words.is_empty() or any it in @seats { it.lock() is not none }
+      }
+  }
+
   // Nobody's answers are lost unless `losing_answers` warns of it.
   claim every earlier, name in @party.siblings {
     @seats[earlier].paper() is none
@@ -235,7 +265,13 @@ pub fn Gathering.reopened(self, party: Party) -> Gathering {
     if @seat_of(name) is some(seat) { @seats[seat].unsealed() } else { Seat.empty }
   })
 
-  Gathering { party, seats }
+  // Until somebody has had a word, a change of names is only a correction to the first setup.
+  has_begun = @seats.any(it => it.has_word()) or not @new_words.is_empty()
+  new_words = party.siblings.filter(name => {
+    if @seat_of(name) is some(seat) { @new_words.has(@party.siblings[seat]) } else { has_begun }
+  })
+
+  Gathering { party, seats, new_words }
 }
 
 // The siblings who have answered, and whose names aren't in the changed party.
@@ -269,7 +305,14 @@ pub fn Gathering.forget(edit self, seat: Int) {
     }
   }
 
+  claim if 0 <= seat < @seats.size {
+    every name in @party.siblings {
+      @new_words.has(name) == (name == @party.siblings[seat] or (old @new_words).has(name))
+    }
+  }
+
   if not (0 <= seat < @seats.size) { return }
+  @new_words = @party.siblings.filter(name => name == @party.siblings[seat] or @new_words.has(name))
   @seats = @seats.map(it => it.unsealed())
   @seats[seat] = :empty
 }

@@ -199,3 +199,9 @@ test "a saved reply that isn't small can't be read" {
   expect json.try_decode<Gathering>(saved.replace(`"money":15`, `"money":14`)) is not none
   expect json.try_decode<Gathering>(saved.replace(`"money":15`, `"money":16`)) is none
 }
+
+test "replacing every name twice over leaves them all named" {
+  others = Party { ..family(), siblings: ["Al", "Bo", "Cam"] }
+  gathering = with_words(family(), locks).reopened(others).reopened(family())
+  expect gathering.new_words == ["Ann", "Ben", "Cy", "Di"]
+}

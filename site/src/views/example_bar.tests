@@ -1,5 +1,5 @@
 import test_tabs { BrowserTab, css, open_tab }
-import ../steps { Script, choose_words, hand_to, heading, interview, problem }
+import ../steps { Script, choose_words, hand_to, heading, interview, named, problem }
 
 with test_tabs
 
@@ -52,6 +52,18 @@ test "with other names it's no longer an example" {
   tab.type("Sibling 1", "Ann")
   tab.click("Save and reopen")
   expect not tab.is_visible("Leave the example")
+}
+
+test "the example's words are chosen already, and a real family's are a first choosing" {
+  tab = open_example()
+  expect heading(tab) == "Who’s next?" and named(tab) == ""
+  tab.click("Change the setup")
+  names: List<Text> = ["Ann", "Ben", "Cy", "Di"]
+  for i, name in names { tab.type("Sibling {i + 1}", name) }
+  tab.click("Save and reopen")
+  expect tab.is_visible("0 of 4 words chosen") and named(tab) == ""
+  choose_words(tab, names)
+  expect tab.is_visible("0 of 4 sealed") and named(tab) == ""
 }
 
 test "a real Theo doesn't get the made-up Theo's answers, or his word" {

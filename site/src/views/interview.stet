@@ -5,6 +5,7 @@ import ../rules/draft { Draft, Step }
 import ../rules/party { Party }
 import ../session { Guest }
 import ./frame { PrivateFrame, Title }
+import ./new_words { NewWords }
 import ./questions
 import ./unsaved { UnsavedWork, may_leave }
 import ./wording
@@ -87,6 +88,7 @@ view Seal(draft: Draft) {
       </p>
     }
   </div>
+  <NewWords/>
 }
 
 table question(step: Step) -> Str {

@@ -131,7 +131,7 @@ fn may_erase_answers(names: [Text]) -> Bool {
   names.is_empty()
     or await dialog.confirm(
       "Erase the answers of {names.join(" and ")}?",
-      detail: "Answers are kept by name, so anybody whose name is changed has to answer again.",
+      detail: "Answers are kept by name, so anybody whose name is changed has to choose a word and answer again.",
       accept: "Erase",
       decline: "Go back",
       is_destructive: true,

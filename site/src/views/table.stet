@@ -3,6 +3,7 @@ import widgets/dialog
 import ../rules/party { Party }
 import ../session
 import ./frame { Title }
+import ./new_words { NewWords }
 import ./ornaments { EnvelopeArt }
 
 pub view ChoosingWords(party: Party, have_words: [Bool]) {
@@ -11,6 +12,7 @@ pub view ChoosingWords(party: Party, have_words: [Bool]) {
       "Each of you picks your own envelope and gives it a word, in any order. "
       "No interview opens until everybody has one."
     </Title>
+    <NewWords/>
     <Envelopes
       names={party.siblings}
       are_done={have_words}
@@ -36,6 +38,7 @@ pub view FirstRound(party: Party, have_answered: [Bool]) {
       "Pick your envelope and take the device somewhere quiet. "
       "The order you go in makes no difference to the plan."
     </Title>
+    <NewWords/>
     <Envelopes names={party.siblings} are_done={have_answered}/>
     <p class="tally" role="status">"{answered} of {have_answered.size} sealed"</p>
     <Housekeeping/>

@@ -1,5 +1,5 @@
 import test_tabs { BrowserTab, css }
-import ../steps { choose_words, fill_setup, hand_to, heading, problem }
+import ../steps { choose_words, fill_setup, hand_to, heading, named, problem }
 
 with test_tabs
 
@@ -29,7 +29,7 @@ test "no interview opens until everybody has a word, and then each only to its o
   expect_no_interview(tab, ["Ann", "Cy", "Di"])
 
   choose_words(tab, ["Ben"])
-  expect tab.is_visible("0 of 4 sealed")
+  expect tab.is_visible("0 of 4 sealed") and named(tab) == ""
   for name in siblings {
     hand_to(tab, name)
     for other in siblings.filter(it => it != name) + [name] {
