@@ -76,3 +76,29 @@ test "a turn that comes after another tab has closed the round is refused, and t
   expect tab.stored(:local, "party") == json.encode(closed)
   expect tab.is_visible("That wasn’t saved, because another tab had changed things. Try it again.")
 }
+
+test "a tab that has missed a new word seals nothing until it has shown whose it is" {
+  tab = open_tab("/")
+  button = prepare(tab, :answer)
+  var changed = json.decode<Saved>(tab.stored(:local, "party") else "")
+  if edit changed.gathering is some(gathering) {
+    gathering.forget(1)
+    expect gathering.choose_word(1, lock_for("oak"))
+  }
+
+  tab.store(:local, "party", json.encode(changed), is_heard: false)
+  tab.click(button)
+  expect tab.stored(:local, "party") == json.encode(changed) and steps.named(tab) == "Dev"
+  expect tab.is_visible("That wasn’t saved, because another tab had changed things. Try it again.")
+}
+
+test "of two tabs that choose a word for one sibling, the later is refused" {
+  tab = open_tab("/")
+  button = prepare(tab, :word)
+  var changed = json.decode<Saved>(tab.stored(:local, "party") else "")
+  if edit changed.gathering is some(gathering) { expect gathering.choose_word(0, lock_for("elm")) }
+  tab.store(:local, "party", json.encode(changed), is_heard: false)
+  tab.click(button)
+  expect tab.stored(:local, "party") == json.encode(changed)
+  expect tab.is_visible("That wasn’t saved, because another tab had changed things. Try it again.")
+}
