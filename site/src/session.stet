@@ -96,7 +96,11 @@ pub fn open(seat: Int, name: Str, word: Str) -> Bool {
 }
 
 pub fn answer(guest: Guest, answers: Answers) {
-  seal(gathering => gathering.answer(guest.seat, guest.lock, answers))
+  // Nobody may seal without having been warned of every new word.
+  shown = @new_words
+  seal(
+    gathering => gathering.new_words == shown and gathering.answer(guest.seat, guest.lock, answers)
+  )
 }
 
 pub fn reply(guest: Guest, given: Concession) {
