@@ -4,7 +4,7 @@ import ./rules/gathering { Gathering }
 import ./rules/helpers { easygoing, idea, party_with, with_words }
 import ./rules/party { Job, Money, Party, Task }
 import ./rules/seat { lock_for }
-import ./steps { Script, hand_to, heading, interview, open_as, start }
+import ./steps { Script, choose_words, forget_word, hand_to, heading, interview, open_as, start }
 
 with test_tabs
 
@@ -39,6 +39,20 @@ test "the largest family gets its plan, and it fits a small phone" {
   expect tab.texts(css(".total span")) == ["To share", "$999,993"] and fits_the_screen(tab)
   open_as(tab, "Wolfeschlegelsteinhausen0")
   expect heading(tab) == "Your share is $166,666" and fits_the_screen(tab)
+}
+
+test "the largest family's new words fit a small phone" {
+  set_time_limit(120s)
+  tab = open_tab("/")
+  tab.resize(320, 640)
+  gathering = largest_gathering()
+  names = gathering.party.siblings
+  tab.store(:local, "party", "\{\"gathering\":{json.encode(gathering)}}")
+  for name in names { forget_word(tab, name) }
+  expect tab.is_visible("0 of 6 words chosen") and fits_the_screen(tab)
+  choose_words(tab, names)
+  expect tab.is_visible("0 of 6 sealed") and fits_the_screen(tab)
+  expect names.all(name => tab.has_text(css(".new-words"), name))
 }
 
 test "the setup and every question fit a small phone" {

@@ -65,8 +65,7 @@ test "a sibling who is added needs a word, and only they are named" {
   tab.click("Add a sibling")
   tab.type("Sibling 5", "Ed")
   tab.click("Save and reopen")
-  expect states(tab) == List.filled(4, Text("Has a word")) + ["Choose a word"]
-    and named(tab) == "Ed"
+  expect states(tab) == List.filled(4, Text("Has a word")) + ["Pick a word"] and named(tab) == "Ed"
   hand_to(tab, "Ann")
   expect heading(tab) == "Ann has a word"
   tab.click("Go back")

@@ -17,7 +17,7 @@ pub view ChoosingWords(party: Party, have_words: [Bool]) {
       names={party.siblings}
       are_done={have_words}
       when_done="Has a word"
-      when_waiting="Choose a word"
+      when_waiting="Pick a word"
       has_wax={false}
     />
     <p class="tally" role="status">

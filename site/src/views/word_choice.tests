@@ -24,7 +24,7 @@ test "no interview opens until everybody has a word, and then each only to its o
   choose_words(tab, ["Di", "Ann", "Cy"])
   if each(false, true) { tab.reload() }
   expect tab.texts(css(".envelopes small"))
-    == ["Has a word", "Choose a word", "Has a word", "Has a word"]
+    == ["Has a word", "Pick a word", "Has a word", "Has a word"]
   expect tab.is_visible("3 of 4 words chosen")
   expect_no_interview(tab, ["Ann", "Cy", "Di"])
 
