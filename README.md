@@ -9,13 +9,10 @@ Siblings planning their parents' fiftieth anniversary pass one device around, sa
 To see it all in a minute, press **Try an example family**. To use it for real:
 
 1. **Together,** name the siblings, and adjust the dates and the possible celebrations.
-2. **Each in turn,** answer questions about wishes, dates, travel, money, jobs and fairness, and seal them with a secret word. A dark screen is private, and a light one is for everybody.
-3. **If a small concession would help,** everybody takes a second turn, even those who are asked nothing.
-4. **Together,** see the celebration, its date, its cost and who does what. Each share is in its owner's envelope.
-
-## Questions for the owner
-
-- **Should everybody choose a word before the first turn?** Once Ann has sealed, whoever holds the device can answer for all the others, after "I forgot my word" if need be. The envelopes then give away Ann's exact budget, and the others learn of it only when their words don't work. Words that are chosen together would stop that, if forgetting one or changing the setup meant choosing them again.
+2. **Still together,** each choose a secret word, in any order. A dark screen is private, and a light one is for everybody. No interview opens until everybody has a word.
+3. **Each in turn,** open your envelope with your word, answer questions about wishes, dates, travel, money, jobs and fairness, and seal them.
+4. **If a small concession would help,** everybody takes a second turn, even those who are asked nothing.
+5. **Together,** see the celebration, its date, its cost and who does what. Each share is in its owner's envelope.
 
 ## Where the brief was open
 
@@ -27,7 +24,9 @@ To see it all in a minute, press **Try an example family**. To use it for real:
 - **Who is asked?** Everybody whose money or hours could be part of a way to a better plan, whether or not it's the favorite. A way is left out if another is loved as much and takes no more from anybody. Each is asked once, for the most that any way could need, and a yes is all or nothing.
 - **Which celebrations "also fit"?** Those that fit on the plan's date, within everybody's first money and hours. One that would need conceded money or hours is "set aside".
 - **Can answers be changed?** Until the last envelope is sealed. After that, or after a change to the setup, there's no new result until everybody has sealed again, so nobody can try one budget after another against the others' answers. Answers are kept by name, and the page asks before a change of names erases any. With other names, the example starts with empty envelopes.
-- **What if a form is left half done?** It isn't stored, so the page asks before it's left or reloaded, though a phone may not ask at a reload. A change in another tab closes it without asking, and so leaves no private screen open. A tab that has missed a change to the setup, or the end of a round, saves no turn, and says so.
+- **What if a word is forgotten?** That sibling's answers are erased, and everybody else's are unsealed and kept. No interview opens until they've chosen a new word. A name that's added or changed in the setup needs a word in the same way.
+- **Who is named as having a new word?** Each of those siblings, on the shared screen and the last step of every interview, from then until everybody has next sealed. That's so even if others have yet to choose their first word. The words of the first choosing aren't named, and those include a name that's added or corrected while nobody has a word or has lost one, and the missing words of a family that was saved without them.
+- **What if a form is left half done?** It isn't stored, so the page asks before it's left or reloaded, though a phone may not ask at a reload. A change in another tab closes it without asking, and so leaves no private screen open. A tab that has missed a change to the setup, the naming of a new word, or the end of a round, saves no turn, and says so.
 
 There can be 3 to 6 siblings, 8 dates, and 8 celebrations with 5 jobs each. Money is in whole dollars, euros or pounds, up to a million, and an odd dollar goes by alphabetical order.
 
@@ -46,22 +45,24 @@ The rules are plain functions in site/src/rules. The proofs are about those, and
 | Nobody stretches for nothing | Nobody goes past their first money or hours if a plan with as many hearts fits without anybody doing so, on a date that all have accepted. No share takes conceded money while another sibling has some of their budget left. | That money and hours are asked for only if they'd bring more than the dates alone, and that unneeded ones leave no trace in the plan. |
 | Shares are fair | Counting credits, nobody who pays gives more than somebody with budget to spare, but for the odd dollar, which goes to the earlier seat. Conceded money is drawn on evenly too. If all agree, a fare earns its amount in credit, and work the hourly rate. Otherwise they earn none. | That the seats are in alphabetical order. |
 | Nothing that fits is set aside | The shared screen is given the names of just those celebrations that fit everybody's first money and hours. | How it labels them. |
-| The shared screen shows no private answer | During a round, all it's told is which round it is and who has sealed. It's given the shares just when everybody voted for that, travel doesn't count, and each share plus its owner's fare is below their budget. Any other budgets or fares that leave everybody below their budget would show the same shares, for the same celebration, jobs and votes. Sealed answers, requests and envelopes open only if the secret word's hash matches. | That the screen draws nothing else, and that a reload never lands on a private one. That the copied message has no more than the screen. |
+| The shared screen shows no private answer | Beside the setup and who has a new word, all it's told before a result is who has a word, or which round it is and who has sealed. It's given the shares just when everybody voted for that, travel doesn't count, and each share plus its owner's fare is below their budget. Any other budgets or fares that leave everybody below their budget would show the same shares, for the same celebration, jobs and votes. Interviews, requests and envelopes open only if the secret word's hash matches. | That the screen draws nothing else, and that a reload never lands on a private one. That the copied message has no more than the screen. |
 | It never tells who ruled an idea out, or why | Take two families with the same setup, for whom the same ideas and dates are possible, with the same hearts: on their first answers, with the dates they conceded, with all they conceded, and with the most that could be asked. The shared screen is told the same for both, apart from the jobs and the shares, whoever stood in the way of the rest, for whatever reason, and whoever gave way. The jobs are the same too if each offered the same hours and jobs, and nobody works conceded hours. All of it is the same if each has the same hours, jobs, budget, fare to that celebration and votes, and conceded the same money and hours. | That an idea that's out of reach leaves the screen as if it had never been listed, and that the page then looks the same. |
-| The order of turns doesn't matter | In either round, swapping two siblings' consecutive turns leaves the very same state, from which every result is worked out. | All 24 orders for one family, and two of them through the page. |
-| Nobody can change an answer alone once all are in | Once all have answered, no first answer changes unless every envelope is unsealed. Reopening unseals them all, and forgetting a word erases that sibling's answers. | That the page then takes the plan back. Nothing stops a sibling from taking the others' turns before that. |
+| The order of turns doesn't matter | In the choosing of words and in either round, swapping two siblings' consecutive turns leaves the very same state, from which every result is worked out. | All 24 orders for one family, and two of them through the page. |
+| Nobody can change an answer alone once all are in | Once all have answered, no first answer changes unless every envelope is unsealed. Reopening unseals them all, and forgetting a word erases that sibling's answers. | That the page then takes the plan back. |
+| Nobody can answer for another unnoticed | Nothing opens or is sealed until everybody has a word. A word can't be replaced without erasing its owner's answers and unsealing everybody's, and a change to the setup unseals them too. There's no second round or result until all have sealed again. Whoever's word is forgotten is on the list to name, and so is a newcomer to a family that has any word. They stay on it, for as long as they're in the family, until the last envelope is sealed, and then it's emptied. | That the screens show that list, that the page warns before it erases a word, and that a frozen tab can't seal without the list. Matching a name to its earlier seat, where the proofs share a helper with the code. |
 | Answers stay with their owner | When the setup changes, nobody gets answers or a word that weren't under their name, and anybody whose answers would be lost is on the list to warn of. | That the page gives that warning, and names nobody else in it. That a turn is filed under the right seat. |
 
-Drawn families of 3 to 6 also go through both rounds, and all that they're told is compared with a plain version: the celebration, the date, the jobs, the shares and each envelope. That's in rules/whole_plan.tests, and rules/model.tests does the same for what the second round asks.
+Drawn families of 3 to 6 also go through both rounds, and all that they're told is compared with a plain version: the celebration, the date, the jobs, the shares and each envelope. That's in rules/whole_plan.tests, and rules/model.tests does the same for what the second round asks. rules/history.tests takes a family through drawn histories of forgotten words, turns and changes of name.
 
-Saved answers are checked at run time, as they're read. If they have a concession that isn't small, the page starts afresh. The compiler checks that the page's code never uses the network.
+Saved answers are checked at run time, as they're read. If they have a concession that isn't small, the page starts afresh. Two families that an earlier version saved are opened in old_saves.tests. The compiler checks that the page's code never uses the network.
 
 ## What it can't hide
 
 - A plan says something by existing. Everybody can make its date and afford to get there, and whoever has a job was willing to do it. Siblings who compare envelopes can work out the remaining share. If travel counts, a sibling's own share can tell them what the others' fares come to, though not whose they are.
 - A second round says that something was nearly in reach, which an idea that somebody refused outright never is. It doesn't say what, or who was short, though a private request for money can tell the family's gap to within $5. An idea that's set aside, beside a dearer one that fits with the same place and jobs, was plainly ruled out by somebody. Shares that stay in the envelopes say that travel counts, or that somebody voted no or is at their limit. Shares that are shown say that somebody voted against counting travel. With no plan, the screen says whether any date was open to all.
 - When a plan needs conceded money, a cheaper idea in the same place may show as "Set aside". That hints that somebody stretched, though not who.
-- Answers are kept unencrypted in the browser's storage, so that a reload doesn't lose them, until somebody presses **Erase everything**. The secret word keeps out a curious sibling, and not one who opens the developer tools, or takes the others' turns for them.
+- Answers are kept unencrypted in the browser's storage, so that a reload doesn't lose them, until somebody presses **Erase everything**. The secret word keeps out a curious sibling, and not one who opens the developer tools.
+- The page can't tell who chose a word. It relies on the family being together for the first choosing, and on each sibling checking with whoever is named before they seal. A sibling whose own word stops working should check with all the others, since whoever replaced it could have replaced theirs too, and cleared the names by sealing every envelope.
 
 ## The code
 

@@ -265,7 +265,7 @@ pub fn Gathering.reopened(self, party: Party) -> Gathering {
     if @seat_of(name) is some(seat) { @seats[seat].unsealed() } else { Seat.empty }
   })
 
-  // Until somebody has had a word, a change of names is only a correction to the first setup.
+  // If nobody has a word or has lost one, a change of names only corrects the first setup.
   has_begun = @seats.any(it => it.has_word()) or not @new_words.is_empty()
   new_words = party.siblings.filter(name => {
     if @seat_of(name) is some(seat) { @new_words.has(@party.siblings[seat]) } else { has_begun }
