@@ -13,6 +13,7 @@ To see it all in a minute, press **Try an example family**. To use it for real:
 3. **Each in turn,** open your envelope with your word, answer questions about wishes, dates, travel, money, jobs and fairness, and seal them.
 4. **If a small concession would help,** everybody takes a second turn, even those who are asked nothing.
 5. **Together,** see the celebration, its date, its cost and who does what. Each share is in its owner's envelope.
+6. **When the real bills are in,** press **Settle up**, and settle them through a kitty.
 
 ## Where the brief was open
 
@@ -31,6 +32,20 @@ To see it all in a minute, press **Try an example family**. To use it for real:
 There can be 3 to 6 siblings, 8 dates, and 8 celebrations with 5 jobs each. Money is in whole dollars, euros or pounds, up to a million, and an odd dollar goes by alphabetical order.
 
 Answers don't expire. A result never changes with the calendar, so a date that has gone by stays on the list, and can be chosen. A change of currency converts nothing, so $300 comes back as £300 for its owner to seal again.
+
+## Settling up
+
+1. **Together,** enter up to 30 bills, each with a description, a whole amount above zero, and who paid: a sibling or the kitty. Their total, a million at most, replaces the planned price and hired help. The celebration, date and jobs stay as they are.
+2. **Each in turn,** seal three figures, which can be changed until the last turn is sealed. Your real fare starts at the planned one. Your limit, travel included, starts at your budget, or your planned share plus planned fare if that's more, and can be anything from there up. What you've put into the kitty or taken out starts at nothing.
+3. **Each in turn,** read your final share, put in or take out what your envelope says, and press **Done**, even with nothing to move. That adds the move to your kitty figure, once. When all have, the party is paid for.
+
+- **How is the total shared?** By the plan's rules and votes, with the real fares and the planned hours. Money past a budget is used only once every budget is spent, and then evenly. A fare above its owner's limit gives a share of nothing, and stops nothing.
+- **What if the limits can't cover it?** Nobody gets a final share. The shared screen says so, with no amount or name, and every turn is unsealed, with its figures kept. Each turn tells that round's gap, rounded up to $5, until all have sealed again, a bill changes or the plan is taken back.
+- **What does everybody see?** The bills, their total beside the planned cost, and who has sealed or is done. Final shares are shown on the same terms as planned ones, going by real fares and first budgets. A fare, a limit or a kitty figure never is. The copied message and the printout have the plan, the bills and any shown shares.
+- **What takes a result back?** Changing the bills, or **Go round again**, which is offered once there's a result. Either unseals every turn, after a warning if any is sealed. Figures are kept, so a late bill asks each sibling only for the difference. Saving a bill as it was changes nothing.
+- **What if the plan is taken back?** The bills and kitty figures are kept, and fares and limits start afresh from the next plan. A kitty figure is erased with its owner's answers. When the example becomes a real family, its bills go too.
+- **What if a payer leaves the family?** No turn opens until their bills have another payer. Payers are kept by name, as answers are, so a changed name has left, and one that comes back has its bills again.
+- **Where is the plan meanwhile?** Behind **Back to the plan**, with the planned shares and the jobs in its envelopes. A family that has bills reloads to settling up.
 
 ## The rules, and how they're checked
 
