@@ -1,5 +1,6 @@
 import time { Date }
 import ./answers { Answers, Offer, Proposal, Stance, Trip }
+import ./bills { Amount, Bill }
 import ./gathering { Gathering }
 import ./party { Hours, Idea, Job, Money, Party, Task }
 
@@ -42,3 +43,8 @@ pub fn with_words(party: Party, locks: [Text]) -> Gathering {
 }
 
 pub fn offers_of(answers: [Answers]) -> List<Offer> { answers.map(it => Offer { answers: it }) }
+
+// The kitty paid it, unless a sibling is named.
+pub fn bill(description: Str, amount: Amount, payer: Str? = none) -> Bill {
+  Bill { description, amount, paid_by: if payer is some(name) { :sibling(name) } else { :kitty } }
+}

@@ -1,0 +1,70 @@
+// What the celebration really cost, and who paid. The family enters these in the open.
+import json { Json }
+import unicode
+import ./idea_draft { Unfinished }
+import ./party { Party, is_same_name }
+
+pub const max_bills = 30
+pub const max_total = 1_000_000
+
+pub type Amount = Int where 1 <= it <= max_total
+
+// A sibling goes by name, since a change to the setup can move their seat.
+pub type PaidBy = kitty | sibling(name: Text)
+
+pub data Bill { description: Text, amount: Amount, paid_by: PaidBy }
+
+pub Bill is Json
+
+pub fn total_of(bills: [Bill]) -> Int { bills.sum(bill => Int(bill.amount)) }
+
+pub fn are_within_limits(bills: [Bill]) -> Bool {
+  bills.size <= max_bills and total_of(bills) <= max_total
+}
+
+// It's none if the kitty paid, or somebody who has left the family.
+pub fn Bill.payer_seat(self, party: Party) -> Int? {
+  :sibling(name) = @paid_by else return none
+  party.siblings.find_where(other => is_same_name(name, other))
+}
+
+pub fn Bill.has_payer(self, party: Party) -> Bool {
+  @paid_by is :kitty or @payer_seat(party) is not none
+}
+
+// What one sibling has paid toward the bills from their own pocket.
+pub fn paid_from(seat: Int, bills: [Bill], party: Party) -> Int {
+  bills.sum(bill => if bill.payer_seat(party) == seat { Int(bill.amount) } else { 0 })
+}
+
+// Who can be given as a bill's payer: each sibling, by seat, and then the kitty.
+pub fn payers_in(party: Party) -> List<PaidBy> {
+  party.siblings.map(name => PaidBy.sibling(name)) + [PaidBy.kitty]
+}
+
+// A bill that's being written or changed, and may have gaps. `payer` is a position in `payers_in`.
+pub data BillDraft { description: Text = "", amount: Int? = none, payer: Int? = none }
+
+pub fn BillDraft.new(party: Party, earlier: Bill?) -> BillDraft {
+  bill = earlier else return BillDraft {}
+  payer = if bill.paid_by is :kitty { some(party.siblings.size) } else { bill.payer_seat(party) }
+  BillDraft { description: bill.description, amount: bill.amount, payer }
+}
+
+// Makes the bill that's to go beside `others`, or says why it can't.
+pub fn BillDraft.finished(self, party: Party, others: [Bill]) -> Bill {
+  description = unicode.trim(@description)
+  if others.size >= max_bills {
+    fail Unfinished { reason: "There can be up to {max_bills} bills." }
+  }
+
+  if description.is_empty() { fail Unfinished { reason: "Say what the bill is for." } }
+  amount = @amount else fail Unfinished { reason: "Give a whole amount, with no cents." }
+  if amount <= 0 { fail Unfinished { reason: "Give an amount above zero." } }
+  if amount > max_total - total_of(others) {
+    fail Unfinished { reason: "The bills can’t come to more than {max_total.with_commas()}." }
+  }
+
+  payer = @payer else fail Unfinished { reason: "Say who paid it." }
+  Bill { description, amount: Amount(amount), paid_by: payers_in(party)[payer] }
+}
