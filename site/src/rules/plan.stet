@@ -3,7 +3,7 @@ import ./answers { Offer, all_agree }
 import ./options { Option, first_room, fits, room }
 import ./party { Money }
 import ./roster { hours_worked }
-import ./split { Payer, odd_dollar, split }
+import ./split { Payer, odd_dollar, split_in_two }
 
 pub data Plan { option: Option, shares: List<Int> }
 
@@ -159,19 +159,7 @@ pub fn settle(option: Option, offers: [Offer], hourly_rate: Money) -> Plan {
     Payer { room: room(offer, option.idea) - first_room(offer, option.idea) }
   })
 
-  covered = min(option.cost(), payers.sum(payer => payer.room))
-  shares = add_up(split(covered, payers), split(option.cost() - covered, stretchers))
-  Plan { option, shares }
-}
-
-fn add_up(first: [Int], second: [Int]) -> List<Int> {
-  require first.size == second.size
-  claim result.size == first.size and result.sum() == first.sum() + second.sum()
-  claim every i in 0..first.size { result[i] == first[i] + second[i] }
-
-  var sums = List<Int>()
-  for i in 0..first.size { sums.push(first[i] + second[i]) }
-  sums
+  Plan { option, shares: split_in_two(option.cost(), payers, stretchers) }
 }
 
 pub spec fn earn_the_same_credit(

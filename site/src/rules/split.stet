@@ -25,6 +25,23 @@ pub fn split(cost: Size, payers: [Payer]) -> List<Int> {
   shares
 }
 
+// Splits as much as `payers` have room for, and only the rest among `stretchers`. Those are the same
+// people, with the room that each has past their budget.
+pub fn split_in_two(cost: Size, payers: [Payer], stretchers: [Payer]) -> List<Int> {
+  covered = min(cost, payers.sum(payer => payer.room))
+  add_up(split(covered, payers), split(cost - covered, stretchers))
+}
+
+fn add_up(first: [Int], second: [Int]) -> List<Int> {
+  require first.size == second.size
+  claim result.size == first.size and result.sum() == first.sum() + second.sum()
+  claim every i in 0..first.size { result[i] == first[i] + second[i] }
+
+  var sums = List<Int>()
+  for i in 0..first.size { sums.push(first[i] + second[i]) }
+  sums
+}
+
 // Nobody who pays has given more than somebody who has room to spare, but for an odd dollar, which
 // goes to whoever comes first.
 pub spec fn is_even(shares: [Int], payers: [Payer]) -> Bool {
