@@ -1,9 +1,13 @@
 // Holds everybody's answers. They're private to this file, so the rest of the page can learn only
-// what `board` tells everybody, and what `open` tells somebody who knows their secret word.
+// what `board` and `ledger` tell everybody, and what `open` and `open_kitty` tell somebody who
+// knows their secret word.
 import json { Json }
 import ./answers { Answers, Concession, Offer, answers_in }
+import ./bills { Bill, are_within_limits, paid_from, total_of }
+import ./final_shares { Means, final_shares, may_show_final }
+import ./kitty { Kitty }
 import ./options { Option, fits, has_best_roster, have_same_means, is_listed, same_roster }
-import ./party { Party, is_same_name }
+import ./party { Money, Party, is_same_name }
 import ./plan { Plan, earn_the_same_credit, fare_to, is_fair, keeps_promises, only_fair_shares }
 import ./results {
   Announcement, Envelope, announce, envelope_for, is_own_part, is_safe_to_show, names_within_reach,
@@ -17,6 +21,7 @@ import ./second_round {
 
 part one_plan
 part secrecy
+part settling
 part turn_order
 
 // Answers are filed by seat, and nothing records when they came.
@@ -26,8 +31,20 @@ pub type Gathering {
   // The siblings whose word has been replaced or added since everybody last sealed, in seat order.
   // Somebody else may have chosen it, so everybody is told.
   pub readonly new_words: List<Text> = [],
+  // It's none until the family enters a bill.
+  kitty: Kitty? = none,
 }
   claim @seats.size == @party.siblings.size
+  // A fare or a limit outlasts no plan, and no limit is below its owner's budget.
+  claim if @kitty is some(kept) {
+    kept.accounts.size == @seats.size and every seat, account in kept.accounts {
+      if account.slip.means() is some(means) {
+        (every it in @seats { it.has_answered() })
+          and @seats[seat].paper() is some(paper)
+          and means.limit >= paper.answers.budget
+      }
+    }
+  }
   // The claims on limits allow whatever was conceded, so this is what bounds them.
   claim every seat in @seats {
     if seat is :replied(paper, given) { is_small(given, paper.answers) }
@@ -271,7 +288,8 @@ pub fn Gathering.reopened(self, party: Party) -> Gathering {
     if @seat_of(name) is some(seat) { @new_words.has(@party.siblings[seat]) } else { has_begun }
   })
 
-  Gathering { party, seats, new_words }
+  owners = party.siblings.map(name => @seat_of(name))
+  Gathering { party, seats, new_words, kitty: @kitty?.without_plan(owners) }
 }
 
 // The siblings who have answered, and whose names aren't in the changed party.
@@ -315,6 +333,8 @@ pub fn Gathering.forget(edit self, seat: Int) {
   @new_words = @party.siblings.filter(name => name == @party.siblings[seat] or @new_words.has(name))
   @seats = @seats.map(it => it.unsealed())
   @seats[seat] = :empty
+  owners = List.filled_by(@seats.size, other => if other == seat { none } else { some(other) })
+  @kitty = @kitty?.without_plan(owners)
 }
 
 fn Gathering.stage(self) -> Stage {

@@ -1,5 +1,5 @@
 import json
-import ./helpers { easygoing, idea, june, party_with, with_words }
+import ./helpers { easygoing, every_order, idea, june, party_with, with_words }
 import ./party { Money, Task }
 import ./seat { lock_for }
 
@@ -29,17 +29,6 @@ fn shares(gathering: Gathering) -> List<Int> {
     some(:envelope(envelope)) = gathering.open(seat, locks[seat]) else panic("there's a plan")
     envelope.share
   })
-}
-
-fn every_order() -> List<List<Int>> {
-  var orders: List<List<Int>> = [[]]
-  for _ in 0..4 {
-    orders = orders.flat_map(order => {
-      [0, 1, 2, 3].filter(seat => not order.has(seat)).map(seat => order + [seat])
-    })
-  }
-
-  orders
 }
 
 test "a secret word forgives capitals and spaces, but nothing else" {

@@ -2,7 +2,9 @@ import time { Date }
 import ./answers { Answers, Offer, Proposal, Stance, Trip }
 import ./bills { Amount, Bill }
 import ./gathering { Gathering }
-import ./party { Hours, Idea, Job, Money, Party, Task }
+import ./ideas { usual_ideas }
+import ./party { Hours, Idea, Job, Money, Party, Task, saturdays_around }
+import ./seat { lock_for }
 
 pub fn june(day: Int) -> Date { Date.of(2027, 6, day) else panic("June has 30 days") }
 
@@ -47,4 +49,60 @@ pub fn offers_of(answers: [Answers]) -> List<Offer> { answers.map(it => Offer { 
 // The kitty paid it, unless a sibling is named.
 pub fn bill(description: Str, amount: Amount, payer: Str? = none) -> Bill {
   Bill { description, amount, paid_by: if payer is some(name) { :sibling(name) } else { :kitty } }
+}
+
+pub fn every_order() -> List<List<Int>> {
+  var orders: List<List<Int>> = [[]]
+  for _ in 0..4 {
+    orders = orders.flat_map(order => {
+      [0, 1, 2, 3].filter(seat => not order.has(seat)).map(seat => order + [seat])
+    })
+  }
+
+  orders
+}
+
+// Ann, Ben, Cy and Di, with the usual celebrations and an anniversary on June 14, 2044.
+pub fn usual_party() -> Party {
+  anniversary = Date.of(2044, 6, 14) else panic("that's a date")
+  Party { ..party_with(usual_ideas), anniversary, dates: saturdays_around(anniversary, june(1)) }
+}
+
+// Siblings who have 20 hours each, love the garden party, and vote yes only to what's `agreed`.
+pub fn garden_lovers(
+  budgets: [Money] = [2000, 2000, 2000, 2000],
+  agreed: [Proposal] = [],
+) -> List<Answers> {
+  budgets.map(budget => {
+    var answers = easygoing(usual_party(), budget, hours: 20)
+    answers.wishes["Garden party"] = :yes
+    for proposal in agreed { answers.votes[proposal] = true }
+    answers
+  })
+}
+
+// As in the page tests, everybody's word is their name, with an "!".
+pub fn lock_at(gathering: Gathering, seat: Int) -> Text {
+  lock_for("{gathering.party.siblings[seat]}!")
+}
+
+// Takes everybody through to a plan, with a yes to whatever the second round asks.
+pub fn make_plan(edit gathering: Gathering, answers: [Answers]) {
+  for seat in 0..answers.size { _ = gathering.choose_word(seat, lock_at(gathering, seat)) }
+  for seat, it in answers { expect gathering.answer(seat, lock_at(gathering, seat), it) }
+  for seat in 0..answers.size {
+    some(:request(asked)) = gathering.open(seat, lock_at(gathering, seat)) else break
+    expect gathering.reply(seat, lock_at(gathering, seat), asked)
+  }
+}
+
+pub fn planned(answers: [Answers], bills: [Bill] = []) -> Gathering {
+  var gathering = Gathering(usual_party())
+  make_plan(edit gathering, answers)
+  if not bills.is_empty() { expect gathering.set_bills(bills) }
+  gathering
+}
+
+pub fn food_and_flowers() -> List<Bill> {
+  [bill("Food", 640, payer: "Ann"), bill("Flowers", 400, payer: "Di")]
 }

@@ -18,8 +18,8 @@ pub const stretch_hours = 2
 
 type ExtraHours = Int where 0 <= it <= stretch_hours
 
-// Requests for money are rounded up to this, so that they don't spell out the family's exact gap.
-const money_step = 5
+// A gap is rounded up to this before anybody is told of it, so that it isn't spelled out exactly.
+pub const money_step = 5
 
 // What to ask of each sibling, by seat. It's none if no small concession would help.
 pub fn requests(party: Party, answers: [Answers]) -> List<Concession>? {
