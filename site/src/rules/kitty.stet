@@ -10,15 +10,19 @@ pub type Slip =
   | blank
   | reopened(Means)
   | sealed(Means)
+  // They've seen their final share, and made their move.
+  | done(Means)
 
 pub fn Slip.means(self) -> Means? {
   match self {
     :blank => none
-    :reopened(means) | :sealed(means) => means
+    :reopened(means) | :sealed(means) | :done(means) => means
   }
 }
 
-pub fn Slip.is_sealed(self) -> Bool { self is :sealed(_) }
+pub fn Slip.is_sealed(self) -> Bool { self is :sealed(_) | :done(_) }
+
+pub fn Slip.is_done(self) -> Bool { self is :done(_) }
 
 fn Slip.unsealed(self) -> Slip { :reopened(@means() else return self) }
 
@@ -36,6 +40,10 @@ pub type Kitty {
   // A round whose limits fall short doesn't stay sealed.
   claim if (any it in @accounts { it.slip.is_sealed() }) {
     (any it in @accounts { not it.slip.is_sealed() }) or total_of(@bills) <= room_in(@accounts)
+  }
+  // Nobody is done without a result.
+  claim if (any it in @accounts { it.slip.is_done() }) {
+    every it in @accounts { it.slip.is_sealed() }
   }
 
 pub Kitty is Json
@@ -72,6 +80,13 @@ pub fn Kitty.seal(edit self, seat: Int, means: Means, put_in: Int) {
   short = total_of(@bills) - room_in(@accounts)
   @gap = if short > 0 { short.ceil_div(money_step) * money_step } else { none }
   if short > 0 { @accounts = unsealed(@accounts) }
+}
+
+pub fn Kitty.record_move(edit self, seat: Int, move: Int) {
+  proved require 0 <= seat < @accounts.size and @is_all_sealed()
+
+  :sealed(means) = @accounts[seat].slip else return
+  @accounts[seat] = Account { put_in: @accounts[seat].put_in + move, slip: :done(means) }
 }
 
 // What's left once the plan is taken back. For each seat, `owners` has the earlier seat whose kitty

@@ -42,10 +42,21 @@ fn seal_all(edit family: Gathering, order: [Int] = [0, 1, 2, 3]) {
   for seat in order { expect seal(edit family, seat) }
 }
 
+fn finish(edit family: Gathering, seat: Int) -> Bool {
+  family.mark_done(seat, lock_at(family, seat))
+}
+
 const nobody: List<Bool> = [false, false, false, false]
 
 fn with_cy_at_240() -> Gathering {
   planned(garden_lovers(budgets: [2000, 2000, 240, 2000]), bills: food_and_flowers())
+}
+
+fn with_ben_and_cy_done() -> Gathering {
+  var family = with_cy_at_240()
+  seal_all(edit family)
+  expect finish(edit family, 1) and finish(edit family, 2)
+  family
 }
 
 fn short_by_43() -> Gathering {
@@ -58,7 +69,7 @@ test "every order of turns gives the same final shares and moves" {
     var family = copy start
     seal_all(edit family, order: order)
     expect shares(family) == [267, 267, 240, 266] and moves(family) == [-373, 267, 240, -134]
-    expect family.ledger().standing == :paying(none)
+    expect family.ledger().standing == :paying(nobody, none)
   }
 }
 
@@ -86,7 +97,7 @@ test "real fares, planned hours and what's in the kitty all count" {
 
   expect statements(family).map(it => it.planned_share) == [259, 63, 279, 299]
   expect shares(family) == [314, 0, 333, 353] and moves(family) == [55, -63, 54, -46]
-  expect family.ledger().standing == :paying(none)
+  expect family.ledger().standing == :paying(nobody, none)
 }
 
 test "a gap unseals everybody, and stays the same until all have sealed again" {
@@ -174,4 +185,46 @@ test "a kitty reads back as it was saved, but not with a limit below its owner's
   expect json.try_decode<Gathering>(saved) == family
   expect json.try_decode<Gathering>(saved.replace(`"limit":241`, `"limit":240`)) is not none
   expect json.try_decode<Gathering>(saved.replace(`"limit":241`, `"limit":239`)) is none
+}
+
+test "a move is counted once, with its owner's word, and only when there's a result" {
+  var early = with_cy_at_240(), family = with_ben_and_cy_done()
+  expect seal(edit early, 1) and not finish(edit early, 1)
+  expect not finish(edit family, 1) and not family.mark_done(0, lock_at(family, 1))
+  expect family == with_ben_and_cy_done()
+  expect family.ledger().standing == :paying([false, true, true, false], none)
+  expect statements(family).map(it => it.put_in) == [0, 267, 240, 0]
+  expect moves(family) == [-373, 0, 0, -134]
+}
+
+test "a late bill asks each sibling only for the difference" {
+  var family = with_ben_and_cy_done()
+  expect family.set_bills(food_and_flowers() + [bill("Candles", 60, payer: "Cy")])
+  seal_all(edit family, order: [3, 1, 0])
+  expect family.ledger().standing == :sealing([true, true, false, true], false)
+  expect seal(edit family, 2) and family.ledger().standing == :paying(nobody, none)
+  expect shares(family) == [287, 287, 240, 286] and moves(family) == [-353, 20, -60, -114]
+}
+
+test "going round again with a fare past a limit puts shown shares back in the envelopes" {
+  var family =
+    planned(garden_lovers(agreed: [:show_shares]), bills: [bill("All", 1000, payer: "Ann")])
+  seal_all(edit family)
+  expect family.ledger().standing == :paying(nobody, [250, 250, 250, 250])
+  family.go_round_again()
+  expect family.ledger().standing == :sealing(nobody, false) and seal(edit family, 1, fare: 2100)
+  seal_all(edit family, order: [0, 2, 3])
+  expect shares(family) == [334, 0, 333, 333] and moves(family) == [-666, 0, 333, 333]
+  expect family.ledger().standing == :paying(nobody, none)
+}
+
+test "a forgotten word erases its owner's kitty figure, and nobody else's" {
+  var family = with_ben_and_cy_done()
+  family.forget(2)
+  make_plan(edit family, garden_lovers(budgets: [2000, 2000, 240, 2000]))
+  expect family.ledger().bills == food_and_flowers()
+  expect [0, 1, 2, 3].map(seat => form(family, seat).figures.put_in) == [0, 267, 0, 0]
+  expect seal(edit family, 2, put_in: 240)
+  seal_all(edit family, order: [0, 1, 3])
+  expect shares(family) == [267, 267, 240, 266] and moves(family) == [-373, 0, 0, -134]
 }

@@ -10,7 +10,7 @@ pub type Standing =
   | needs_payer
   | sealing(have_sealed: List<Bool>, fell_short: Bool)
   // The shares are none if they have to stay in the envelopes.
-  | paying(shares: List<Int>?)
+  | paying(are_done: List<Bool>, shares: List<Int>?)
 
 // What a sibling sees on their turn to settle up.
 pub type KittyTurn = form(Form) | statement(Statement)
@@ -19,7 +19,7 @@ pub data Figures { fare: Money, limit: Size, put_in: Int }
 
 pub data Form { figures: Figures, least_limit: Size, gap: Int? }
 
-pub data Statement { share: Int, planned_share: Int, paid_in_bills: Int, put_in: Int }
+pub data Statement { share: Int, planned_share: Int, paid_in_bills: Int, put_in: Int, is_done: Bool }
 
 pub fn Statement.paid(self) -> Int { @paid_in_bills + @put_in }
 
@@ -51,6 +51,7 @@ pub fn Gathering.open_kitty(self, seat: Int, lock: Str) -> KittyTurn? {
       planned_share: plan.shares[seat],
       paid_in_bills: paid_from(seat, kept.bills, @party),
       put_in: account.put_in,
+      is_done: account.slip.is_done(),
     })
   }
 
@@ -72,12 +73,28 @@ pub fn Gathering.seal_figures(edit self, seat: Int, lock: Str, figures: Figures)
   true
 }
 
+// Adds the move in a sibling's envelope to their kitty figure.
+pub fn Gathering.mark_done(edit self, seat: Int, lock: Str) -> Bool {
+  some(:statement(statement)) = @open_kitty(seat, lock) else return false
+  if statement.is_done { return false }
+  var changed = @kitty else panic("a turn has opened")
+  changed.record_move(seat, statement.move())
+  @kitty = changed
+  true
+}
+
+// Takes the result back, and leaves everybody's figures for them to seal again.
+pub fn Gathering.go_round_again(edit self) {
+  if edit @kitty is some(kept) { kept.unseal() }
+}
+
 fn Gathering.standing(self, kept: Kitty) -> Standing {
   if kept.bills.is_empty() { return :no_bills }
   if not is_open(kept.bills, @party) { return :needs_payer }
   if kept.sealed_means() is some(means) and @stage() is :planned(plan) {
     shares = @shares_of(kept.bills, means, plan)
-    return :paying(if may_show_final(shares, means, @offers()) { shares } else { none })
+    are_done = kept.accounts.map(it => it.slip.is_done())
+    return :paying(are_done, if may_show_final(shares, means, @offers()) { shares } else { none })
   }
 
   :sealing(kept.accounts.map(it => it.slip.is_sealed()), kept.gap is not none)
