@@ -10,6 +10,7 @@ import ./views/interview { Interview }
 import ./views/letter { Letter }
 import ./views/no_plan { NoPlan }
 import ./views/request { Request }
+import ./views/settle_up { SettleUp }
 import ./views/setup { Setup }
 import ./views/table { ChoosingWords, Curtain, FirstRound, SecondRound }
 import ./views/welcome { Welcome }
@@ -20,7 +21,7 @@ claim never uses network
 
 view Page() {
   match session.screen {
-    :shared => <SharedFrame><SharedScreen/></SharedFrame>
+    :shared | :bill(_) => <SharedFrame><SharedScreen/></SharedFrame>
     :setup => <SharedFrame><Setup/></SharedFrame>
     :handover(seat, name) => <Handover seat={seat} name={name}/>
     :word_choice(seat, name) => <WordChoice seat={seat} name={name}/>
@@ -30,16 +31,17 @@ view Page() {
   <toasts.ToastList/>
 }
 
-// Whatever this draws is made from the party, the board and the names of those with new words,
-// which hold no private answer.
+// Whatever this draws is made from the party, the board, the ledger and the names of those with new
+// words, which hold no private answer.
 view SharedScreen() {
-  if session.party is some(party) and session.board is some(board) {
+  if session.party is some(party) and session.board is some(board) and session.ledger is some(ledger) {
     if session.is_example { <ExampleBar/> }
     match board {
       :choosing_words(have_words) => <ChoosingWords party={party} have_words={have_words}/>
       :first_round(have_answered) => <FirstRound party={party} have_answered={have_answered}/>
       :second_round(have_replied) => <SecondRound party={party} have_replied={have_replied}/>
       :decided(_) | :no_plan(_) if session.is_curtain_down => <Curtain party={party}/>
+      :decided(plan) if session.is_settling => <SettleUp party={party} plan={plan} ledger={ledger}/>
       :decided(plan) => <PlanScreen party={party} plan={plan}/>
       :no_plan(has_a_date) => <NoPlan has_a_date={has_a_date}/>
     }

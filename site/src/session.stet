@@ -4,8 +4,9 @@ import storage
 import time { Date }
 import widgets/toasts
 import ./rules/answers { Answers, Concession }
+import ./rules/bills { Bill }
 import ./rules/example
-import ./rules/gathering { Gathering, Turn }
+import ./rules/gathering { Gathering, Ledger, Turn }
 import ./rules/party { Party }
 import ./rules/seat { lock_for }
 import ./views/wording { amount_in }
@@ -19,6 +20,8 @@ pub data Guest { seat: Int, name: Text, lock: Text }
 pub type Screen =
   | shared
   | setup
+  // The shared screen, with one of the bills open.
+  | bill(position: Int)
   | handover(seat: Int, name: Text)
   | word_choice(seat: Int, name: Text)
   | private(Guest, Turn)
@@ -34,12 +37,24 @@ pub live party = @saved.value.gathering?.party
 pub live new_words = @saved.value.gathering?.new_words else []
 pub live is_example = @saved.value.is_example
 pub live board = @saved.value.gathering?.board()
+pub live ledger = @saved.value.gathering?.ledger()
+pub live has_bills = @ledger?.bills.is_empty() == false
+
+// Whether the shared screen has the kitty in place of the plan.
+var wants_kitty = @has_bills
+pub live is_settling = @wants_kitty and @board is some(:decided(_))
 
 pub fn money(amount: Int) -> Text { amount_in(@party?.currency else :dollars, amount) }
 
 pub fn show_shared() { @screen = :shared }
 
 pub fn show_setup() { @screen = :setup }
+
+pub fn show_plan() { @wants_kitty = false }
+
+pub fn show_kitty() { @wants_kitty = true }
+
+pub fn show_bill(position: Int) { @screen = :bill(position) }
 
 // Starts the interviews. If there have been some already, their answers are kept for another look.
 pub fn begin(party: Party) {
@@ -114,6 +129,7 @@ fn seal(file_turn: pure fn(edit Gathering) -> Bool) {
 
 fn end_turn() {
   @is_curtain_down = @board is some(:decided(_) | :no_plan(_))
+  show_plan()
   show_shared()
 }
 
@@ -128,6 +144,15 @@ pub action lift_curtain() {
 
 pub fn forget(seat: Int) {
   update(gathering => gathering.forget(seat))
+  show_shared()
+}
+
+pub fn set_bills(seen: Ledger, bills: List<Bill>) {
+  settle(gathering => gathering.ledger() == seen and gathering.set_bills(bills))
+}
+
+fn settle(change: pure fn(edit Gathering) -> Bool) {
+  update(gathering => if not change(edit gathering) { fail OutOfDate {} })
   show_shared()
 }
 

@@ -1,5 +1,7 @@
 // Things that a family does with the page, for the page tests to share.
+import json
 import test_tabs { BrowserTab, css, in_row, open_tab }
+import ./rules/gathering { Gathering }
 import ./rules/ideas { usual_ideas }
 import ./rules/party { Job }
 
@@ -132,3 +134,27 @@ pub fn shares(tab: BrowserTab) -> List<Text> {
     share
   })
 }
+
+// Opens the page on a family that was saved earlier.
+pub fn open_family(gathering: Gathering) -> BrowserTab {
+  tab = open_tab("/")
+  tab.store(:local, "party", "\{\"gathering\":{json.encode(gathering)}}")
+  tab.reload()
+  tab
+}
+
+pub fn add_bill(tab: BrowserTab, description: Str, amount: Str, payer: Str) {
+  tab.click("Add a bill")
+  tab.type("What was it for?", description)
+  tab.type("Amount, in dollars", amount)
+  tab.type("Who paid?", payer)
+  tab.click("Save")
+}
+
+// Each bill's description, payer and amount.
+pub fn bills_shown(tab: BrowserTab) -> List<Text> {
+  tab.texts(css(".bills strong, .bills small, .bills li > span")).chunks(3).map(it => it.join(", "))
+}
+
+// The planned cost, and then the total of the bills.
+pub fn totals(tab: BrowserTab) -> List<Text> { tab.texts(css(".totals dd")) }

@@ -29,6 +29,10 @@ pub view PlanScreen(party: Party, plan: Announcement) {
         when_done="Open in private"
       />
     </section>
+    <section class="title on-screen">
+      <p class="lede">"These prices are guesses. When the real bills are in, share them through a kitty."</p>
+      <button class="large primary" on.click={session.show_kitty()}>"Settle up"</button>
+    </section>
     <Keepsakes party={party} plan={plan}/>
     <Tested party={party} plan={plan}/>
     <Housekeeping can_reopen={true}/>

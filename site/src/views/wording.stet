@@ -1,6 +1,7 @@
 // Phrases that several screens share.
 import locale
 import time { Date }
+import ../rules/bills { Bill }
 import ../rules/party { Currency, Party }
 import ../rules/roster { Worker }
 
@@ -15,6 +16,12 @@ pub fn worker_name(party: Party, worker: Worker) -> Text {
     :sibling(seat) => party.siblings[seat]
     :hired => "Hired help"
   }
+}
+
+pub fn paid_by(party: Party, bill: Bill) -> Text {
+  :sibling(name) = bill.paid_by else return "Paid by the kitty"
+  seat = bill.payer_seat(party) else return "Paid by {name}, who has left the family"
+  "Paid by {party.siblings[seat]}"
 }
 
 pub fn distance_from(anniversary: Date, date: Date) -> Text {

@@ -1,0 +1,135 @@
+// The bills as everybody may see them, and the dialog that changes one.
+import icons { Icon }
+import widgets/dialog
+import ../rules/bills { Bill, BillDraft, max_bills, payers_in, total_of }
+import ../rules/gathering { Ledger }
+import ../rules/party { Party }
+import ../session { money }
+import ./unsaved { UnsavedWork, may_leave }
+import ./wording { paid_by }
+
+pub view Bills(party: Party, ledger: Ledger, planned_cost: Int, can_change: Bool = false) {
+  <section class="sheet">
+    <h2>"The bills"</h2>
+    if ledger.bills.is_empty() { <p class="hint">"There are none yet."</p> }
+    <ul class="bills lines bare" tabindex="-1">
+      for position, bill in ledger.bills key position {
+        <li>
+          <div class="words">
+            <strong>{bill.description}</strong>
+            <small class.needs-payer={not bill.has_payer(party)}>{paid_by(party, bill)}</small>
+          </div>
+          <span>{money(bill.amount)}</span>
+          if can_change { <Controls ledger={ledger} position={position}/> }
+        </li>
+      }
+    </ul>
+    if can_change {
+      is_full = ledger.bills.size >= max_bills
+      <div class="add">
+        <button disabled={is_full} on.click={session.show_bill(ledger.bills.size)}>
+          <Icon name={icons.plus}/>"Add a bill"
+        </button>
+        if is_full { <p class="hint">"There can be up to {max_bills} bills."</p> }
+      </div>
+    }
+    <dl class="totals">
+      <div><dt>"Planned"</dt><dd>{money(planned_cost)}</dd></div>
+      <div class="real"><dt>"The bills come to"</dt><dd>{money(total_of(ledger.bills))}</dd></div>
+    </dl>
+    if session.screen is :bill(position) {
+      <Editor party={party} ledger={ledger} position={position}/>
+    }
+  </section>
+}
+
+view Controls(ledger: Ledger, position: Int) {
+  description = ledger.bills[position].description
+
+  <div class="controls">
+    <button
+      class="ghost icon"
+      aria-label="Edit {description}"
+      on.click={session.show_bill(position)}
+    >
+      <Icon name={icons.pencil}/>
+    </button>
+    <button
+      class="ghost icon"
+      aria-label="Remove {description}"
+      on.click={change_bills(ledger, all_but(position, ledger.bills))}
+    >
+      <Icon name={icons.x}/>
+    </button>
+  </div>
+}
+
+// A new bill's position is just past the end.
+view Editor(party: Party, ledger: Ledger, position: Int) {
+  var draft = BillDraft(party, ledger.bills.get(position))
+  var problem = ""
+  live is_touched = @draft != BillDraft(party, ledger.bills.get(position))
+
+  fn save() {
+    var changed = all_but(position, ledger.bills)
+    bill = @draft.finished(party, changed) catch e {
+      @problem = e.reason
+      return
+    }
+
+    changed.insert(position, bill)
+    change_bills(ledger, changed)
+  }
+
+  action leave() {
+    skip if running
+
+    if await may_leave(@is_touched) { session.show_shared() }
+  }
+
+  if @is_touched { <UnsavedWork/> }
+  <dialog.Dialog class="editor" aria-label="Bill" on.close={leave()}>
+    <form autocomplete="off" novalidate on.submit={save()}>
+      <h2>
+        if position < ledger.bills.size { "Change this bill" } else { "A new bill" }
+      </h2>
+      <label>
+        "What was it for?" <input placeholder="Flowers" value={edit @draft.description}/>
+      </label>
+      <label>
+        "Amount, in {party.currency.name}" <input inputmode="numeric" value={edit @draft.amount}/>
+      </label>
+      <label>
+        "Who paid?"
+        <select value={edit @draft.payer}>
+          <option value="">"Choose…"</option>
+          for choice, payer in payers_in(party) key choice {
+            <option value="{choice}">
+              if payer is :sibling(name) { {name} } else { "The kitty" }
+            </option>
+          }
+        </select>
+      </label>
+      if not @problem.is_empty() { <p class="problem" role="alert">{@problem}</p> }
+      <footer>
+        <button type="button" class="ghost" on.click={session.show_shared()}>"Discard"</button>
+        <button class="primary">"Save"</button>
+      </footer>
+    </form>
+  </dialog.Dialog>
+}
+
+fn all_but(position: Int, bills: [Bill]) -> List<Bill> {
+  var others = List<Bill>()
+  for at, bill in bills {
+    if at != position { others.push(bill) }
+  }
+
+  others
+}
+
+action change_bills(seen: Ledger, changed: List<Bill>) {
+  skip if running
+
+  session.set_bills(seen, changed)
+}

@@ -1,0 +1,1 @@
+.receipt { width: min(100%, 40rem); margin-inline: auto }
