@@ -1,9 +1,11 @@
 import widgets/dialog
 import widgets/toasts
-import ./rules/gathering { Turn }
+import ./rules/gathering { KittyTurn, Turn }
 import ./session { Guest }
 import ./views/announcement { PlanScreen }
 import ./views/example_bar { ExampleBar }
+import ./views/figures { FiguresTurn }
+import ./views/final_letter { FinalLetter }
 import ./views/frame { SharedFrame }
 import ./views/handover { Handover }
 import ./views/interview { Interview }
@@ -26,6 +28,7 @@ view Page() {
     :handover(seat, name) => <Handover seat={seat} name={name}/>
     :word_choice(seat, name) => <WordChoice seat={seat} name={name}/>
     :private(guest, turn) => <PrivateScreen guest={guest} turn={turn}/>
+    :kitty(guest, turn) => <KittyScreen guest={guest} turn={turn}/>
   }
   <dialog.ConfirmDialog/>
   <toasts.ToastList/>
@@ -57,5 +60,16 @@ view PrivateScreen(guest: Guest, turn: Turn) {
     :interview(earlier) => <Interview party={party} guest={guest} earlier={earlier}/>
     :request(asked) => <Request guest={guest} asked={asked}/>
     :envelope(envelope) => <Letter name={guest.name} envelope={envelope}/>
+  }
+}
+
+view KittyScreen(guest: Guest, turn: KittyTurn) {
+  party = session.party else return
+  ledger = session.ledger else return
+  some(:decided(plan)) = session.board else return
+
+  match turn {
+    :form(form) => <FiguresTurn party={party} ledger={ledger} planned_cost={plan.option.cost()} guest={guest} form={form}/>
+    :statement(statement) => <FinalLetter guest={guest} statement={statement}/>
   }
 }

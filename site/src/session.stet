@@ -6,7 +6,7 @@ import widgets/toasts
 import ./rules/answers { Answers, Concession }
 import ./rules/bills { Bill }
 import ./rules/example
-import ./rules/gathering { Gathering, Ledger, Turn }
+import ./rules/gathering { Figures, Form, Gathering, KittyTurn, Ledger, Statement, Turn }
 import ./rules/party { Party }
 import ./rules/seat { lock_for }
 import ./views/wording { amount_in }
@@ -25,6 +25,7 @@ pub type Screen =
   | handover(seat: Int, name: Text)
   | word_choice(seat: Int, name: Text)
   | private(Guest, Turn)
+  | kitty(Guest, KittyTurn)
 
 // A turn can't go on if another tab has changed the gathering under it.
 live saved = storage.slot("party", Saved {}, on.outside_change: show_shared())
@@ -104,9 +105,14 @@ pub fn choose_word(seat: Int, word: Str) {
 
 // Returns false if it's the wrong word.
 pub fn open(seat: Int, name: Str, word: Str) -> Bool {
-  lock = lock_for(word)
-  turn = @saved.value.gathering?.open(seat, lock) else return false
-  @screen = :private(Guest { seat, name, lock }, turn)
+  guest = Guest { seat, name, lock: lock_for(word) }
+  gathering = @saved.value.gathering else return false
+  @screen = if @is_settling {
+    :kitty(guest, gathering.open_kitty(seat, guest.lock) else return false)
+  } else {
+    :private(guest, gathering.open(seat, guest.lock) else return false)
+  }
+
   true
 }
 
@@ -151,6 +157,24 @@ pub fn set_bills(seen: Ledger, bills: List<Bill>) {
   settle(gathering => gathering.ledger() == seen and gathering.set_bills(bills))
 }
 
+pub fn seal_figures(guest: Guest, seen: Form, figures: Figures) {
+  bills = @ledger?.bills
+  settle(gathering => {
+    gathering.open_kitty(guest.seat, guest.lock) == :form(seen)
+      and gathering.ledger().bills == bills
+      and gathering.seal_figures(guest.seat, guest.lock, figures)
+  })
+}
+
+pub fn mark_done(guest: Guest, seen: Statement) {
+  settle(gathering => {
+    gathering.open_kitty(guest.seat, guest.lock) == :statement(seen)
+      and gathering.mark_done(guest.seat, guest.lock)
+  })
+}
+
+// Each of these changes is made only to what the person had `seen`, since another tab may have
+// changed the bills or the figures meanwhile.
 fn settle(change: pure fn(edit Gathering) -> Bool) {
   update(gathering => if not change(edit gathering) { fail OutOfDate {} })
   show_shared()

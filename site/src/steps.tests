@@ -125,6 +125,9 @@ pub fn first_round(scripts: [Script], order: [Int] = [0, 1, 2, 3]) -> BrowserTab
   tab
 }
 
+// What each sibling's envelope says below its name.
+pub fn states(tab: BrowserTab) -> List<Text> { tab.texts(css(".envelopes small")) }
+
 // The heading of each sibling's envelope.
 pub fn shares(tab: BrowserTab) -> List<Text> {
   siblings.map(name => {
@@ -158,3 +161,28 @@ pub fn bills_shown(tab: BrowserTab) -> List<Text> {
 
 // The planned cost, and then the total of the bills.
 pub fn totals(tab: BrowserTab) -> List<Text> { tab.texts(css(".totals dd")) }
+
+// Each seals their figures as they stand.
+pub fn seal_figures(tab: BrowserTab, names: [Text] = siblings) {
+  for name in names {
+    open_as(tab, name)
+    tab.click("Seal my figures")
+  }
+}
+
+pub fn press_done(tab: BrowserTab, names: [Text]) {
+  for name in names {
+    open_as(tab, name)
+    tab.click("Done")
+  }
+}
+
+// The final share and the instruction in each sibling's envelope.
+pub fn final_parts(tab: BrowserTab, names: [Text] = siblings) -> List<Text> {
+  names.map(name => {
+    open_as(tab, name)
+    part = tab.texts(css("h1, h2")).join(": ").replace("Your final share is ", "")
+    tab.click("Close my envelope")
+    part
+  })
+}

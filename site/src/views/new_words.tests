@@ -1,12 +1,10 @@
 import test_tabs { BrowserTab, css }
 import ../steps {
   Script, choose_words, fill_setup, forget_word, generous, hand_to, heading, interview, named,
-  open_as, start,
+  open_as, start, states,
 }
 
 with test_tabs
-
-fn states(tab: BrowserTab) -> List<Text> { tab.texts(css(".envelopes small")) }
 
 // Opens earlier answers, checks their budget, and stops at the last step.
 fn look_over(tab: BrowserTab, name: Str, budget: Int) {

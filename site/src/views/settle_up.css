@@ -1,1 +1,2 @@
 .receipt { width: min(100%, 40rem); margin-inline: auto }
+.tally { color: var(--soft-ink); text-align: center }

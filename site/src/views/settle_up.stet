@@ -6,13 +6,14 @@ import ../rules/results { Announcement }
 import ../session
 import ./bill_list { Bills }
 import ./frame { Title }
-import ./table { Housekeeping }
+import ./table { Envelopes, Housekeeping }
 
 pub view SettleUp(party: Party, plan: Announcement, ledger: Ledger) {
   <main class="screen">
     <Title eyebrow="Settling up · {plan.option.idea.name}" heading={headline(ledger.standing)}>
       {advice(ledger.standing)}
     </Title>
+    <Turns names={party.siblings} standing={ledger.standing}/>
     <div class="receipt">
       <Bills party={party} ledger={ledger} planned_cost={plan.option.cost()} can_change={true}/>
     </div>
@@ -25,18 +26,42 @@ pub view SettleUp(party: Party, plan: Announcement, ledger: Ledger) {
   </main>
 }
 
+view Turns(names: [Text], standing: Standing) {
+  match standing {
+    :sealing(have_sealed, _) => {
+      <Envelopes names={names} are_done={have_sealed}/>
+      <p class="tally" role="status">"{have_sealed.count(it => it)} of {names.size} sealed"</p>
+    }
+    :paying(are_done, _) => {
+      <Envelopes names={names} are_done={are_done} when_done="Done" when_waiting="Open in private"/>
+      <p class="tally" role="status">"{are_done.count(it => it)} of {names.size} done"</p>
+    }
+    :no_bills | :needs_payer => ""
+  }
+}
+
 fn headline(standing: Standing) -> Str {
   match standing {
     :no_bills => "What did it really cost?"
     :needs_payer => "A bill needs another payer"
-    else => "Take your turns to settle up"
+    :sealing(_, false) => "Take your turns to settle up"
+    :sealing(_, true) => "The limits can’t cover the bills"
+    :paying(are_done, _) if are_done.all(it => it) => "The party is paid for"
+    :paying(_, _) => "The final shares are ready"
   }
 }
 
 fn advice(standing: Standing) -> Str {
   match standing {
-    :no_bills => "Add the bills together. Their total replaces the planned price and any hired help."
+    :no_bills =>
+      "Add the bills together. Their total replaces the planned price and any hired help."
     :needs_payer => "Whoever paid it has left the family. No turn opens until it has another."
-    else => "Once the bills are all in, each of you checks three figures in private, in any order."
+    :sealing(_, false) =>
+      "Once the bills are all in, each of you checks three figures in private, in any order."
+    :sealing(_, true) =>
+      "It’s nobody’s fault. Every turn was unsealed, with its figures kept, for you to take again."
+    :paying(are_done, _) if are_done.all(it => it) =>
+      "Everybody has paid just their share. If a late bill turns up, add it below."
+    :paying(_, _) => "Each of you opens your envelope, does what it says, and presses “Done”, even with nothing to move."
   }
 }
