@@ -157,6 +157,13 @@ pub fn set_bills(seen: Ledger, bills: List<Bill>) {
   settle(gathering => gathering.ledger() == seen and gathering.set_bills(bills))
 }
 
+pub fn go_round_again(seen: Ledger) {
+  update(gathering => {
+    if gathering.ledger() != seen { fail OutOfDate {} }
+    gathering.go_round_again()
+  })
+}
+
 pub fn seal_figures(guest: Guest, seen: Form, figures: Figures) {
   bills = @ledger?.bills
   settle(gathering => {

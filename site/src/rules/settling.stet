@@ -12,6 +12,14 @@ pub type Standing =
   // The shares are none if they have to stay in the envelopes.
   | paying(are_done: List<Bool>, shares: List<Int>?)
 
+pub fn Standing.has_any_seal(self) -> Bool {
+  match self {
+    :no_bills | :needs_payer => false
+    :sealing(have_sealed, _) => have_sealed.has(true)
+    :paying(_, _) => true
+  }
+}
+
 // What a sibling sees on their turn to settle up.
 pub type KittyTurn = form(Form) | statement(Statement)
 

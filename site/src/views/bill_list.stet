@@ -131,5 +131,18 @@ fn all_but(position: Int, bills: [Bill]) -> List<Bill> {
 action change_bills(seen: Ledger, changed: List<Bill>) {
   skip if running
 
-  session.set_bills(seen, changed)
+  if changed == seen.bills or await may_unseal(seen) { session.set_bills(seen, changed) }
+}
+
+pub fn may_unseal(ledger: Ledger) -> Bool {
+  if not ledger.standing.has_any_seal() { return true }
+  detail =
+    "There will be no final shares until each of you has sealed again. Your figures are kept, "
+      + "so you’ll only be asked for the difference."
+  await dialog.confirm(
+    "Unseal everybody’s turn?",
+    detail: detail,
+    accept: "Unseal",
+    decline: "Go back",
+  )
 }

@@ -4,7 +4,7 @@ import ../rules/gathering { Ledger, Standing }
 import ../rules/party { Party }
 import ../rules/results { Announcement }
 import ../session
-import ./bill_list { Bills }
+import ./bill_list { Bills, may_unseal }
 import ./frame { Title }
 import ./table { Envelopes, Housekeeping }
 
@@ -21,9 +21,20 @@ pub view SettleUp(party: Party, plan: Announcement, ledger: Ledger) {
       <button class="ghost" on.click={session.show_plan()}>
         <Icon name={icons.arrow_left}/>"Back to the plan"
       </button>
+      if ledger.standing is :paying(_, _) {
+        <button class="ghost" on.click={go_round_again(ledger)}>
+          <Icon name={icons.refresh_cw}/>"Go round again"
+        </button>
+      }
     </div>
     <Housekeeping can_reopen={true}/>
   </main>
+}
+
+action go_round_again(seen: Ledger) {
+  skip if running
+
+  if await may_unseal(seen) { session.go_round_again(seen) }
 }
 
 view Turns(names: [Text], standing: Standing) {

@@ -1,8 +1,8 @@
 import test_tabs { BrowserTab, css }
 import ../rules/helpers { garden_lovers, planned }
 import ../steps {
-  add_bill, bills_shown, final_parts, heading, open_as, open_family, press_done, seal_figures,
-  states, totals,
+  Script, add_bill, bills_shown, choose_words, final_parts, forget_word, heading, interview,
+  open_as, open_family, press_done, seal_figures, states, totals,
 }
 
 with test_tabs
@@ -39,4 +39,104 @@ test "the party is paid for only once all four are done" {
   open_as(tab, "Ann")
   expect tab.texts(css(".paid li > *"))
     == ["Bills that you paid", "$640", "Taken out of the kitty", "$373", "Paid so far", "$267"]
+}
+
+test "a move is counted once, and a late bill asks only for the difference" {
+  tab = with_a_result()
+  press_done(tab, ["Ben", "Cy"])
+  tab.reload()
+  open_as(tab, "Ben")
+  expect tab.is_visible("You’re done") and not tab.is_visible("Done")
+  tab.click("Close my envelope")
+
+  add_bill(tab, "Candles", "60", "Cy")
+  tab.click("Unseal")
+  seal_figures(tab, names: ["Ann", "Ben", "Cy"])
+  expect states(tab) == ["Sealed", "Sealed", "Sealed", "Take your turn"]
+  seal_figures(tab, names: ["Di"])
+  expect tab.is_visible("0 of 4 done")
+  expect final_parts(tab) == [
+    "$287: Take $353 out of the kitty",
+    "$287: Put $20 into the kitty",
+    "$240: Take $60 out of the kitty",
+    "$286: Take $114 out of the kitty",
+  ]
+}
+
+test "whatever would unseal a turn asks first, and a bill that's saved as it was unseals none" {
+  tab = with_a_result()
+  tab.click("Edit Food")
+  tab.click("Save")
+  for button in ["Remove Food", "Go round again"] {
+    tab.click(button)
+    tab.click("Go back")
+  }
+
+  expect tab.is_visible("0 of 4 done") and bills_shown(tab) == both_bills
+  tab.click("Go round again")
+  tab.click("Unseal")
+  seal_figures(tab, names: ["Di"])
+  tab.click("Edit Food")
+  tab.type("What was it for?", "Lunch")
+  tab.click("Save")
+  tab.click("Go back")
+  expect tab.value("What was it for?") == "Lunch" and tab.is_visible("1 of 4 sealed")
+  tab.click("Save")
+  tab.click("Unseal")
+  expect tab.is_visible("0 of 4 sealed") and bills_shown(tab)[0] == "Lunch, Paid by Ann, $640"
+}
+
+fn seal_answers_again(tab: BrowserTab, names: [Text]) {
+  for name in names {
+    open_as(tab, name)
+    for _ in 0..6 { tab.click("Next") }
+    tab.click("Seal my answers")
+  }
+
+  tab.click("We’re all here")
+  expect heading(tab) == "Garden party"
+  tab.click("Settle up")
+}
+
+test "a forgotten word keeps the bills, and every kitty figure but its owner's" {
+  set_time_limit(120s)
+  tab = with_a_result()
+  press_done(tab, ["Ben", "Cy"])
+  forget_word(tab, "Cy")
+  choose_words(tab, ["Cy"])
+  tab.reload()
+  interview(tab, "Cy", Script { budget: 240, picks: [("Garden party", "Love it")] })
+  seal_answers_again(tab, ["Ann", "Ben", "Di"])
+  expect bills_shown(tab) == both_bills
+  for (name, kept, entered) in [("Ben", "267", "267"), ("Cy", "0", "240")] {
+    open_as(tab, name)
+    expect tab.value("My kitty figure") == kept
+    tab.type("My kitty figure", entered)
+    tab.click("Seal my figures")
+  }
+
+  seal_figures(tab, names: ["Ann", "Di"])
+  expect final_parts(tab) == [
+    "$267: Take $373 out of the kitty",
+    "$267: You have nothing to move",
+    "$240: You have nothing to move",
+    "$266: Take $134 out of the kitty",
+  ]
+}
+
+test "no turn opens until the bill of a sibling who has left has another payer" {
+  set_time_limit(120s)
+  tab = with_a_result()
+  tab.click("Change the setup")
+  tab.type("Sibling 4", "")
+  tab.click("Save and reopen")
+  tab.click("Erase")
+  seal_answers_again(tab, ["Ann", "Ben", "Cy"])
+  expect heading(tab) == "A bill needs another payer" and states(tab) == []
+  expect bills_shown(tab)[1] == "Flowers, Paid by Di, who has left the family, $400"
+  tab.click("Edit Flowers")
+  tab.type("Who paid?", "Ben")
+  tab.click("Save")
+  seal_figures(tab, names: ["Ann", "Ben", "Cy"])
+  expect final_parts(tab, names: ["Ben"]) == ["$400: You have nothing to move"]
 }

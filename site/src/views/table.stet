@@ -118,7 +118,7 @@ action ask_to_reopen() {
 action ask_to_erase() {
   skip if running
 
-  detail = "The setup, everybody’s answers and any plan will be gone from this device."
+  detail = "The setup, everybody’s answers and any plan or bills will be gone from this device."
   if await dialog.confirm(
     "Erase everything?",
     detail: detail,
