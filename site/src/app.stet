@@ -45,7 +45,7 @@ view SharedScreen() {
       :second_round(have_replied) => <SecondRound party={party} have_replied={have_replied}/>
       :decided(_) | :no_plan(_) if session.is_curtain_down => <Curtain party={party}/>
       :decided(plan) if session.is_settling => <SettleUp party={party} plan={plan} ledger={ledger}/>
-      :decided(plan) => <PlanScreen party={party} plan={plan}/>
+      :decided(plan) => <PlanScreen party={party} plan={plan} ledger={ledger}/>
       :no_plan(has_a_date) => <NoPlan has_a_date={has_a_date}/>
     }
   } else {

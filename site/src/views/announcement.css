@@ -15,9 +15,6 @@ h1 { color: var(--wine); font-size: clamp(2.2rem, 6vw, 3.5rem); scroll-margin-to
 .jobs .hired { color: var(--soft-ink); font-style: italic }
 .jobs .words { flex-basis: 6rem }
 .total { font: 1.5rem var(--font-heading) }
-.shares { padding-inline: 1rem; border-radius: 12px; background: var(--gold-wash) }
-.sealed { display: flex; gap: 0.7rem; padding: 1rem; border-radius: 12px; background: var(--gold-wash) }
-.sealed :global(svg) { flex: none; margin-top: 0.2rem; color: var(--gold-ink) }
 
 /* A closed envelope leaves room above it for the flap, which none of these needs. */
 .title :global(.envelopes) { margin-top: -1rem }

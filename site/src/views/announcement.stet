@@ -1,25 +1,26 @@
 // The plan, as everybody may see it.
-import icons { Icon }
 import locale
+import ../rules/gathering { Ledger }
 import ../rules/options { Option }
 import ../rules/party { Party }
 import ../rules/results { Announcement }
 import ../rules/roster { Duty }
 import ../session { money }
+import ./bill_list { Bills }
 import ./keepsakes { Keepsakes }
 import ./ornaments { Confetti, Wreath }
 import ./pictures { JobIcon, PictureIcon }
+import ./shares { Shares }
 import ./table { Envelopes, Housekeeping }
 import ./wording { hours, worker_name }
 
-pub view PlanScreen(party: Party, plan: Announcement) {
+pub view PlanScreen(party: Party, plan: Announcement, ledger: Ledger) {
   if session.is_celebrating { <Confetti/> }
   <main class="screen">
-    <Invitation party={party} option={plan.option}/>
-    <div class="halves">
-      <Jobs party={party} roster={plan.option.roster}/>
-      <Costs party={party} plan={plan}/>
-    </div>
+    <Summary party={party} plan={plan}/>
+    if session.has_bills {
+      <Bills party={party} ledger={ledger} planned_cost={plan.option.cost()}/>
+    }
     <section class="title on-screen">
       <h2>"Open your own envelope"</h2>
       <p class="lede">"It has your share and your jobs, beside what you offered."</p>
@@ -30,13 +31,21 @@ pub view PlanScreen(party: Party, plan: Announcement) {
       />
     </section>
     <section class="title on-screen">
-      <p class="lede">"These prices are guesses. When the real bills are in, share them through a kitty."</p>
+      <p class="lede">"A plan’s prices are guesses. The real bills are shared through a kitty."</p>
       <button class="large primary" on.click={session.show_kitty()}>"Settle up"</button>
     </section>
-    <Keepsakes party={party} plan={plan}/>
+    <Keepsakes party={party} plan={plan} ledger={ledger}/>
     <Tested party={party} plan={plan}/>
     <Housekeeping can_reopen={true}/>
   </main>
+}
+
+pub view Summary(party: Party, plan: Announcement) {
+  <Invitation party={party} option={plan.option}/>
+  <div class="halves">
+    <Jobs party={party} roster={plan.option.roster}/>
+    <Costs party={party} plan={plan}/>
+  </div>
 }
 
 view Invitation(party: Party, option: Option) {
@@ -72,7 +81,9 @@ view Costs(party: Party, plan: Announcement) {
   option = plan.option
 
   <section class="sheet">
-    <h2>"What it costs"</h2>
+    <h2>
+      if session.has_bills { "What was planned" } else { "What it costs" }
+    </h2>
     <ul class="costs lines bare">
       <li><span>{option.idea.name}</span><span>{money(option.idea.cost)}</span></li>
       for i, duty in option.roster key i {
@@ -82,18 +93,12 @@ view Costs(party: Party, plan: Announcement) {
       }
       <li class="total"><span>"To share"</span><span>{money(option.cost())}</span></li>
     </ul>
-    if plan.shares is some(shares) {
-      <ul class="shares lines bare">
-        for seat, share in shares key seat {
-          <li><span>{party.siblings[seat]}</span><span>{money(share)}</span></li>
-        }
-      </ul>
-    } else {
-      <p class="sealed">
-        <Icon name={icons.lock}/>
-        "The shares are in your envelopes. Together they come to exactly {money(option.cost())}."
-      </p>
-    }
+    <Shares
+      names={party.siblings}
+      shares={plan.shares}
+      total={option.cost()}
+      noun={if session.has_bills { "planned shares" } else { "shares" }}
+    />
     <p class="hint">
       "Each of you pays for your own travel. That’s been allowed for within your limit."
     </p>

@@ -5,6 +5,7 @@ import ../rules/bills { Bill, BillDraft, max_bills, payers_in, total_of }
 import ../rules/gathering { Ledger }
 import ../rules/party { Party }
 import ../session { money }
+import ./shares { Shares }
 import ./unsaved { UnsavedWork, may_leave }
 import ./wording { paid_by }
 
@@ -37,6 +38,10 @@ pub view Bills(party: Party, ledger: Ledger, planned_cost: Int, can_change: Bool
       <div><dt>"Planned"</dt><dd>{money(planned_cost)}</dd></div>
       <div class="real"><dt>"The bills come to"</dt><dd>{money(total_of(ledger.bills))}</dd></div>
     </dl>
+    if ledger.standing is :paying(_, shares) {
+      <h3>"Final shares"</h3>
+      <Shares names={party.siblings} shares={shares} total={total_of(ledger.bills)} noun="final shares"/>
+    }
     if session.screen is :bill(position) {
       <Editor party={party} ledger={ledger} position={position}/>
     }

@@ -4,19 +4,25 @@ import ../rules/gathering { Ledger, Standing }
 import ../rules/party { Party }
 import ../rules/results { Announcement }
 import ../session
+import ./announcement { Summary }
 import ./bill_list { Bills, may_unseal }
 import ./frame { Title }
+import ./keepsakes { Keepsakes }
 import ./table { Envelopes, Housekeeping }
 
 pub view SettleUp(party: Party, plan: Announcement, ledger: Ledger) {
   <main class="screen">
-    <Title eyebrow="Settling up · {plan.option.idea.name}" heading={headline(ledger.standing)}>
-      {advice(ledger.standing)}
-    </Title>
-    <Turns names={party.siblings} standing={ledger.standing}/>
+    <div class="on-screen">
+      <Title eyebrow="Settling up · {plan.option.idea.name}" heading={headline(ledger.standing)}>
+        {advice(ledger.standing)}
+      </Title>
+      <Turns names={party.siblings} standing={ledger.standing}/>
+    </div>
+    <div class="on-paper"><Summary party={party} plan={plan}/></div>
     <div class="receipt">
       <Bills party={party} ledger={ledger} planned_cost={plan.option.cost()} can_change={true}/>
     </div>
+    <Keepsakes party={party} plan={plan} ledger={ledger}/>
     <div class="buttons">
       <button class="ghost" on.click={session.show_plan()}>
         <Icon name={icons.arrow_left}/>"Back to the plan"

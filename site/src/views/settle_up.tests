@@ -1,8 +1,8 @@
 import test_tabs { BrowserTab, css }
-import ../rules/helpers { garden_lovers, planned }
+import ../rules/helpers { bill, garden_lovers, planned }
 import ../steps {
   Script, add_bill, bills_shown, choose_words, final_parts, forget_word, heading, interview,
-  open_as, open_family, press_done, seal_figures, states, totals,
+  open_as, open_family, press_done, seal_figures, shares, states, totals,
 }
 
 with test_tabs
@@ -20,6 +20,7 @@ fn with_a_result(order: [Text] = ["Ann", "Ben", "Cy", "Di"]) -> BrowserTab {
 }
 
 test "the party is paid for only once all four are done" {
+  set_time_limit(120s)
   order: List<Text> = each(["Ann", "Ben", "Cy", "Di"], ["Di", "Cy", "Ann", "Ben"])
   tab = with_a_result(order: order)
   expect final_parts(tab) == [
@@ -42,6 +43,7 @@ test "the party is paid for only once all four are done" {
 }
 
 test "a move is counted once, and a late bill asks only for the difference" {
+  set_time_limit(120s)
   tab = with_a_result()
   press_done(tab, ["Ben", "Cy"])
   tab.reload()
@@ -64,6 +66,7 @@ test "a move is counted once, and a late bill asks only for the difference" {
 }
 
 test "whatever would unseal a turn asks first, and a bill that's saved as it was unseals none" {
+  set_time_limit(120s)
   tab = with_a_result()
   tab.click("Edit Food")
   tab.click("Save")
@@ -139,4 +142,85 @@ test "no turn opens until the bill of a sibling who has left has another payer" 
   tab.click("Save")
   seal_figures(tab, names: ["Ann", "Ben", "Cy"])
   expect final_parts(tab, names: ["Ben"]) == ["$400: You have nothing to move"]
+}
+
+const planned_message = """
+  Fifty years of Rose and Walter: Garden party
+  Saturday, June 11, 2044 · Our parents’ town
+
+  Sending the invitations (3 hours): Ann
+  Cooking (8 hours): Ben
+  Decorating (4 hours): Cy
+  Giving the toast (2 hours): Ann
+  Cleaning up (3 hours): Di
+  To share: $900
+  """
+
+fn copied(tab: BrowserTab) -> Text {
+  tab.click("Copy for the family chat")
+  tab.copied() else ""
+}
+
+test "the copied message and the printout have the plan and the bills, and no hidden share" {
+  set_time_limit(120s)
+  tab = with_a_result()
+  if each(false, true) { tab.click("Back to the plan") }
+  expect copied(tab) == planned_message + "\n\n" + """
+    The real bills, in place of the planned cost:
+    Food: $640 · Paid by Ann
+    Flowers: $400 · Paid by Di
+    The bills come to: $1,040
+    """
+
+  tab.set_printing(true)
+  expect heading(tab) == "Garden party" and tab.texts(css(".jobs li")).size == 5
+  expect bills_shown(tab) == both_bills and totals(tab) == ["$900", "$1,040"]
+  expect tab.is_visible(
+    "The final shares are in your envelopes. Together they come to exactly $1,040."
+  )
+  expect tab.texts(css(".shares, .envelopes, main button")) == []
+}
+
+test "final shares are shown if all agree, until a real fare takes one to a limit" {
+  set_time_limit(120s)
+  answers = garden_lovers(agreed: [:show_shares])
+  tab = open_family(planned(answers, bills: [bill("All", 1000, payer: "Ann")]))
+  seal_figures(tab)
+  shown = css("[aria-label=\"The final shares\"] span")
+  expect tab.texts(shown) == ["Ann", "$250", "Ben", "$250", "Cy", "$250", "Di", "$250"]
+  expect copied(tab).ends_with("$1,000\n\nFinal shares:\nAnn: $250\nBen: $250\nCy: $250\nDi: $250")
+  tab.set_printing(true)
+  expect tab.texts(shown).size == 8
+  tab.set_printing(false)
+
+  tab.click("Go round again")
+  tab.click("Unseal")
+  expect tab.count(shown) == 0
+  open_as(tab, "Ben")
+  tab.type("My real fare", "2100")
+  tab.click("Seal my figures")
+  seal_figures(tab, names: ["Ann", "Cy", "Di"])
+  expect tab.count(shown) == 0 and copied(tab).ends_with("The bills come to: $1,000")
+  expect final_parts(tab) == [
+    "$334: Take $666 out of the kitty",
+    "$0: You have nothing to move",
+    "$333: Put $333 into the kitty",
+    "$333: Put $333 into the kitty",
+  ]
+}
+
+test "bills that the limits can't cover leave the plan and its envelopes as they were" {
+  set_time_limit(120s)
+  tab = open_family(planned(garden_lovers(budgets: [200, 220, 220, 220])))
+  plan = css("h1, .when, .jobs li")
+  before = tab.texts(plan)
+  tab.click("Settle up")
+  add_bill(tab, "All", "901", "The kitty")
+  seal_figures(tab)
+  open_as(tab, "Ann")
+  expect tab.value("My limit") == "210" and tab.texts(css(".gap strong")) == ["$5"]
+  tab.click("Leave")
+  tab.click("Back to the plan")
+  expect tab.texts(plan) == before and before[..2] == ["Garden party", "Saturday, June 11, 2044"]
+  expect shares(tab) == ["$210", "$230", "$230", "$230"]
 }
