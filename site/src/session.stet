@@ -157,10 +157,17 @@ pub fn set_bills(seen: Ledger, bills: List<Bill>) {
   settle(gathering => gathering.ledger() == seen and gathering.set_bills(bills))
 }
 
-pub fn go_round_again(seen: Ledger) {
-  update(gathering => {
-    if gathering.ledger() != seen { fail OutOfDate {} }
-    gathering.go_round_again()
+pub fn go_round_again(seen: Ledger) { change_ledger(seen, gathering => gathering.go_round_again()) }
+
+pub fn skip_kitty_round(seen: Ledger) {
+  change_ledger(seen, gathering => example.finish_kitty_round(edit gathering))
+}
+
+fn change_ledger(seen: Ledger, change: pure fn(edit Gathering)) {
+  settle(gathering => {
+    if gathering.ledger() != seen { return false }
+    change(edit gathering)
+    true
   })
 }
 

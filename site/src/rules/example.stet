@@ -56,6 +56,19 @@ fn take_turn(edit gathering: Gathering, seat: Int) {
   }
 }
 
+// The same for settling up. Each seals their figures as they stand, or presses "Done".
+pub fn finish_kitty_round(edit gathering: Gathering) {
+  (:sealing(are_done, _) | :paying(are_done, _)) = gathering.ledger().standing else return
+  lock = lock_for(word)
+  for seat, is_done in are_done {
+    if is_done { continue }
+    match gathering.open_kitty(seat, lock) else continue {
+      :form(form) => _ = gathering.seal_figures(seat, lock, form.figures)
+      :statement(_) => _ = gathering.mark_done(seat, lock)
+    }
+  }
+}
+
 fn answers_of(sibling: Sibling, party: Party) -> Answers {
   var answers = Answers { budget: sibling.budget, hours: sibling.hours }
   for i, idea in party.ideas { answers.wishes[idea.name] = stance(sibling.wishes[i]) }

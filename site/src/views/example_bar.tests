@@ -1,5 +1,5 @@
 import test_tabs { BrowserTab, css, open_tab }
-import ../steps { Script, choose_words, hand_to, heading, interview, named, problem }
+import ../steps { Script, add_bill, choose_words, hand_to, heading, interview, named, problem }
 
 with test_tabs
 
@@ -101,4 +101,41 @@ test "nothing made up is left once the names differ, whichever of them stay" {
     expect tab.is_visible("I forgot my word") == is_example
     tab.click("Leave")
   }
+}
+
+fn example_with_a_bill() -> BrowserTab {
+  tab = open_example()
+  for button in ["Seal the rest", "Have the rest say yes", "We’re all here", "Settle up"] {
+    tab.click(button)
+  }
+
+  add_bill(tab, "The house", "2042", "Cara")
+  tab
+}
+
+// The plan took all of everybody's limit, so the bill is $42 too much.
+test "one person can take the example from its plan to paid for" {
+  tab = example_with_a_bill()
+  tab.click("Seal the rest")
+  expect heading(tab) == "The limits can’t cover the bills"
+  look_in(tab, "Josie")
+  expect tab.texts(css(".gap strong")) == ["$45"] and tab.value("My limit") == "320"
+  tab.type("My limit", "365")
+  tab.click("Seal my figures")
+  tab.click("Seal the rest")
+  look_in(tab, "Josie")
+  expect heading(tab) == "Your final share is $312"
+  tab.click("Done")
+  tab.click("Have the rest press “Done”")
+  expect heading(tab) == "The party is paid for"
+    and not tab.is_visible("Have the rest press “Done”")
+}
+
+test "the example's bills go when it becomes a real family" {
+  tab = example_with_a_bill()
+  expect (tab.stored(:local, "party") else "").contains("The house")
+  tab.click("Change the setup")
+  tab.type("Sibling 2", "Dan")
+  tab.click("Save and reopen")
+  expect not (tab.stored(:local, "party") else "").contains("The house")
 }
