@@ -59,7 +59,7 @@ pub fn BillDraft.finished(self, party: Party, others: [Bill]) -> Bill {
   }
 
   if description.is_empty() { fail Unfinished { reason: "Say what the bill is for." } }
-  amount = @amount else fail Unfinished { reason: "Give a whole amount, with no cents." }
+  amount = @amount else fail Unfinished { reason: "Give the amount as a whole number." }
   if amount <= 0 { fail Unfinished { reason: "Give an amount above zero." } }
   if amount > max_total - total_of(others) {
     fail Unfinished { reason: "The bills can’t come to more than {max_total.with_commas()}." }

@@ -12,7 +12,7 @@ fn food(amount: Int?) -> BillDraft { BillDraft { description: " Food ", amount, 
 test "a bill needs a description, a whole amount above zero and a payer" {
   expect food(1).finished(family(), []) == bill("Food", 1, payer: "Ben")
   expect refusal(BillDraft { ..food(5), description: " " }) == "Say what the bill is for."
-  expect refusal(food(none)) == "Give a whole amount, with no cents."
+  expect refusal(food(none)) == "Give the amount as a whole number."
   expect refusal(food(each(0, -5))) == "Give an amount above zero."
   expect refusal(BillDraft { ..food(5), payer: none }) == "Say who paid it."
 }

@@ -40,7 +40,12 @@ pub view Bills(party: Party, ledger: Ledger, planned_cost: Int, can_change: Bool
     </dl>
     if ledger.standing is :paying(_, shares) {
       <h3>"Final shares"</h3>
-      <Shares names={party.siblings} shares={shares} total={total_of(ledger.bills)} noun="final shares"/>
+      <Shares
+        names={party.siblings}
+        shares={shares}
+        total={total_of(ledger.bills)}
+        noun="final shares"
+      />
     }
     if session.screen is :bill(position) {
       <Editor party={party} ledger={ledger} position={position}/>

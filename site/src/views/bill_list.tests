@@ -31,7 +31,7 @@ test "a bill that can't be taken is refused, with its reason" {
   (description, amount, payer, reason) = each(
     ("Ice", "0", "Cy", "Give an amount above zero."),
     ("Ice", "-5", "Cy", "Give an amount above zero."),
-    ("Ice", "12.50", "Cy", "Give a whole amount, with no cents."),
+    ("Ice", "12.50", "Cy", "Give the amount as a whole number."),
     (" ", "12", "Cy", "Say what the bill is for."),
     ("Ice", "12", "Choose…", "Say who paid it."),
     ("Ice", "998961", "Cy", "The bills can’t come to more than 1,000,000."),

@@ -76,7 +76,7 @@ view Questions(symbol: Str, least_limit: Int, edit entries: Entries) {
     <li class="question">
       <span class="medallion"><Icon name={icons.map_pin}/></span>
       <div class="words">
-        <strong>"Your real fare"</strong><small>"There and back, with any nights away"</small>
+        <strong>"My real fare"</strong><small>"There and back, with any nights away"</small>
       </div>
       <div class="input">
         <span>{symbol}</span>
@@ -86,7 +86,7 @@ view Questions(symbol: Str, least_limit: Int, edit entries: Entries) {
     <li class="question">
       <span class="medallion"><Icon name={icons.wallet}/></span>
       <div class="words">
-        <strong>"Your limit, travel included"</strong>
+        <strong>"My limit, travel included"</strong>
         <small>
           "{money(least_limit)} or more. Money past a budget is used only once every budget is spent."
         </small>
@@ -99,8 +99,8 @@ view Questions(symbol: Str, least_limit: Int, edit entries: Entries) {
     <li class="question">
       <span class="medallion"><Icon name={icons.piggy_bank}/></span>
       <div class="words">
-        <strong>"You and the kitty, so far"</strong>
-        <small>"Leave out any bills that you paid."</small>
+        <strong>"My kitty figure"</strong>
+        <small>"What you’ve put in or taken out so far. Leave out any bills that you paid."</small>
       </div>
       <div class="kitty">
         <select aria-label="Put in or taken out" value={edit @entries.way}>

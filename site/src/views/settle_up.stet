@@ -50,7 +50,7 @@ view Turns(names: [Text], standing: Standing) {
       <p class="tally" role="status">"{have_sealed.count(it => it)} of {names.size} sealed"</p>
     }
     :paying(are_done, _) => {
-      <Envelopes names={names} are_done={are_done} when_done="Done" when_waiting="Open in private"/>
+      <Envelopes names={names} are_done={are_done} when_done="Done" when_waiting="Open yours"/>
       <p class="tally" role="status">"{are_done.count(it => it)} of {names.size} done"</p>
     }
     :no_bills | :needs_payer => ""
