@@ -15,6 +15,7 @@ import ./views/request { Request }
 import ./views/settle_up { SettleUp }
 import ./views/setup { Setup }
 import ./views/table { ChoosingWords, Curtain, FirstRound, SecondRound }
+import ./views/unsaved { NoQuotes }
 import ./views/welcome { Welcome }
 import ./views/word_choice { WordChoice }
 
@@ -32,12 +33,15 @@ view Page() {
   }
   <dialog.ConfirmDialog/>
   <toasts.ToastList/>
+  <NoQuotes/>
 }
 
 // Whatever this draws is made from the party, the board, the ledger and the names of those with new
 // words, which hold no private answer.
 view SharedScreen() {
-  if session.party is some(party) and session.board is some(board) and session.ledger is some(ledger) {
+  if session.party is some(party)
+      and session.board is some(board)
+      and session.ledger is some(ledger) {
     if session.is_example { <ExampleBar/> }
     match board {
       :choosing_words(have_words) => <ChoosingWords party={party} have_words={have_words}/>
@@ -69,7 +73,13 @@ view KittyScreen(guest: Guest, turn: KittyTurn) {
   some(:decided(plan)) = session.board else return
 
   match turn {
-    :form(form) => <FiguresTurn party={party} ledger={ledger} planned_cost={plan.option.cost()} guest={guest} form={form}/>
+    :form(form) => <FiguresTurn
+      party={party}
+      ledger={ledger}
+      planned_cost={plan.option.cost()}
+      guest={guest}
+      form={form}
+    />
     :statement(statement) => <FinalLetter guest={guest} statement={statement}/>
   }
 }

@@ -1,4 +1,5 @@
 // Keeps a slip of the hand from throwing away what's been entered in a form.
+import notices
 import router
 import widgets/dialog
 
@@ -14,4 +15,16 @@ pub fn may_leave(is_touched: Bool) -> Bool {
   if not is_touched { return true }
   detail = "What you’ve entered here will be lost."
   await dialog.confirm(question, detail: detail, accept: "Discard and leave", decline: "Stay")
+}
+
+// When a field goes with text that isn't a number, such as "2012.50", Stet quotes it in a notice.
+// That would follow a private figure onto the shared screen.
+pub view NoQuotes() {
+  task dismiss {
+    restart on notices.all
+
+    for notice in copy notices.all {
+      if not notice.quote.is_empty() { notice.choose(:dismiss) }
+    }
+  }
 }

@@ -1,11 +1,18 @@
 import test_tabs { BrowserTab, css, open_tab }
-import ../steps { forget_word, hand_to, pick }
+import ../rules/helpers { food_and_flowers, garden_lovers, planned }
+import ../steps { forget_word, hand_to, open_as, open_family, pick }
 
 with test_tabs
 
-type Form = setup | celebration | word | interview | reply
+type Form = setup | celebration | word | interview | reply | bill | figures
 
 fn open_form(form: Form) -> BrowserTab {
+  if form is :bill | :figures {
+    settling = open_family(planned(garden_lovers(), bills: food_and_flowers()))
+    if form is :bill { settling.click("Edit Food") } else { open_as(settling, "Ben") }
+    return settling
+  }
+
   tab = open_tab("/")
   tab.click("Try an example family")
   if form is :reply { tab.click("Seal the rest") }
@@ -28,14 +35,16 @@ fn enter_something(tab: BrowserTab, form: Form) {
     :word => tab.type("Choose a secret word", "oak")
     :interview => pick(tab, "Garden party", "Rule it out")
     :reply => pick(tab, "Could you spend up to $80 more?", "No")
+    :bill => tab.type("Who paid?", "Cy")
+    :figures => tab.type("My limit", "2500")
   }
 }
 
 fn leave(tab: BrowserTab, form: Form) {
   match form {
     :setup => tab.click("Cancel")
-    :celebration => tab.press("escape")
-    :word | :interview | :reply => tab.click("Leave")
+    :celebration | :bill => tab.press("escape")
+    :word | :interview | :reply | :figures => tab.click("Leave")
   }
 }
 
@@ -67,4 +76,17 @@ test "every form asks before a reload, just when something would be lost" {
   if is_touched { enter_something(tab, form) }
   tab.reload()
   expect tab.browser_messages().has("Leave site?") == is_touched
+}
+
+test "a private figure that was left half typed isn't quoted on the shared screen" {
+  (form, field) = each((Form.interview, "The most I can spend"), (Form.figures, "My limit"))
+  tab = open_form(form)
+  if form is :interview {
+    for _ in 0..3 { tab.click("Next") }
+  }
+
+  tab.type(field, "2012.50")
+  leave(tab, form)
+  always(() => not tab.screen().contains("“2012"), () => tab.click("Discard and leave"))
+  expect tab.count(css(".tally")) == 1 and not tab.screen().contains("2012")
 }
