@@ -1,10 +1,13 @@
 import json
 import test_tabs { BrowserTab, css, open_tab }
 import ./rules/gathering { Gathering }
-import ./rules/helpers { easygoing, idea, party_with, with_words }
+import ./rules/helpers { bill, easygoing, idea, party_with, with_words }
 import ./rules/party { Job, Money, Party, Task }
 import ./rules/seat { lock_for }
-import ./steps { Script, choose_words, forget_word, hand_to, heading, interview, open_as, start }
+import ./steps {
+  Script, add_bill, choose_words, forget_word, hand_to, heading, interview, open_as, open_family,
+  seal_figures, start,
+}
 
 with test_tabs
 
@@ -53,6 +56,25 @@ test "the largest family's new words fit a small phone" {
   choose_words(tab, names)
   expect tab.is_visible("0 of 6 sealed") and fits_the_screen(tab)
   expect names.all(name => tab.has_text(css(".new-words"), name))
+}
+
+test "the largest family settles 30 bills that come to a million, on a small phone" {
+  set_time_limit(240s)
+  var gathering = largest_gathering()
+  names = copy gathering.party.siblings
+  expect gathering.set_bills(List.filled(29, bill("Extravagance".repeat(4), 1, payer: names[5])))
+  tab = open_family(gathering)
+  tab.resize(320, 640)
+  add_bill(tab, "Hall", "999,971", names[0])
+  expect fits_the_screen(tab)
+  open_as(tab, names[0])
+  expect fits_the_screen(tab)
+  tab.click("Leave")
+  seal_figures(tab, names: names)
+  open_as(tab, names[0])
+  expect tab.is_visible("Take $833,304 out of the kitty") and fits_the_screen(tab)
+  tab.click("Done")
+  expect tab.is_visible("1 of 6 done") and fits_the_screen(tab)
 }
 
 test "the setup and every question fit a small phone" {
@@ -107,5 +129,18 @@ test "nothing breaks when somebody presses things at random" {
   depth = each(0..=3)
   tab = open_tab("/")
   for button in skips[..depth] { tab.click(button) }
+  tab.run_random_steps(80)
+}
+
+test "nothing breaks when somebody settles up at random" {
+  set_time_limit(120s)
+  tab = open_tab("/")
+  for button in ["Try an example family", "Seal the rest", "Have the rest say yes"] {
+    tab.click(button)
+  }
+
+  for button in ["We’re all here", "Settle up"] { tab.click(button) }
+  add_bill(tab, "The house", "1900", "Cara")
+  if each(false, true) { tab.click("Seal the rest") }
   tab.run_random_steps(80)
 }

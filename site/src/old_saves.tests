@@ -1,6 +1,9 @@
 // The page wrote the files in old_saves/ when words were still chosen at the end of an interview.
 import test_tabs { BrowserTab, css, open_tab }
-import ./steps { choose_words, generous, hand_to, heading, interview, named, open_as, shares }
+import ./steps {
+  add_bill, choose_words, final_parts, generous, hand_to, heading, interview, named, open_as,
+  seal_figures, shares,
+}
 
 with test_tabs
 
@@ -43,4 +46,18 @@ test "an old plan opens with the same envelopes, and no share on the shared scre
   expect tab.count(css(".shares")) == 0
   expect tab.is_visible("The shares are in your envelopes. Together they come to exactly $900.")
   expect shares(tab) == ["$259", "$123", "$259", "$259"]
+}
+
+test "an old plan can be settled up" {
+  set_time_limit(120s)
+  tab = open_saved(planned)
+  tab.click("Settle up")
+  add_bill(tab, "All", "1000", "Ann")
+  seal_figures(tab)
+  expect final_parts(tab) == [
+    "$284: Take $716 out of the kitty",
+    "$148: Put $148 into the kitty",
+    "$284: Put $284 into the kitty",
+    "$284: Put $284 into the kitty",
+  ]
 }

@@ -1,7 +1,9 @@
 // A tab that's frozen, or in the browser's back/forward cache, misses what other tabs save.
 import json
 import test_tabs { BrowserTab, open_tab }
-import ./rules/helpers { easygoing, idea, party_with, with_words }
+import ./rules/helpers {
+  bill, easygoing, food_and_flowers, garden_lovers, idea, lock_at, party_with, planned, with_words,
+}
 import ./steps
 
 with test_tabs
@@ -101,4 +103,77 @@ test "of two tabs that choose a word for one sibling, the later is refused" {
   tab.click(button)
   expect tab.stored(:local, "party") == json.encode(changed)
   expect tab.is_visible("That wasn’t saved, because another tab had changed things. Try it again.")
+}
+
+type KittyChange = new_bill | removal | figures | done | go_round
+
+fn seal_as_they_stand(edit gathering: Gathering) {
+  for seat in 0..4 {
+    lock = lock_at(gathering, seat)
+    some(:form(form)) = gathering.open_kitty(seat, lock) else panic("the turns are open")
+    expect gathering.seal_figures(seat, lock, form.figures)
+  }
+}
+
+fn settling(has_result: Bool) -> Gathering {
+  var gathering = planned(garden_lovers(), bills: food_and_flowers())
+  if has_result { seal_as_they_stand(edit gathering) }
+  gathering
+}
+
+// As `prepare` does, but for settling up.
+fn prepare_kitty(tab: BrowserTab, change: KittyChange) -> Text {
+  match change {
+    :new_bill => steps.add_bill(tab, "Ice", "7", "Cy")
+    :removal => tab.click("Remove Food")
+    :figures | :done => steps.open_as(tab, "Ben")
+    :go_round => tab.click("Go round again")
+  }
+
+  if change is :figures { "Seal my figures" } else if change is :done { "Done" } else { "Unseal" }
+}
+
+fn expect_refusal(tab: BrowserTab, button: Str, meanwhile: Gathering, is_heard: Bool = false) {
+  stored = json.encode(Saved { gathering: meanwhile })
+  tab.store(:local, "party", stored, is_heard: is_heard)
+  tab.click(button)
+  expect tab.stored(:local, "party") == stored
+  expect tab.is_visible("That wasn’t saved, because another tab had changed things. Try it again.")
+}
+
+test "a tab that has missed a bill changes nothing in the kitty, and says so" {
+  set_time_limit(120s)
+  change = each(KittyChange.all)
+  var gathering = settling(change is not :figures)
+  tab = steps.open_family(gathering)
+  button = prepare_kitty(tab, change)
+  expect gathering.set_bills([bill("Candles", 60)] + food_and_flowers())
+  if change is not :figures { seal_as_they_stand(edit gathering) }
+  expect_refusal(tab, button, gathering)
+}
+
+test "a warning that was open while another tab added a bill removes none" {
+  var gathering = settling(true)
+  tab = steps.open_family(gathering)
+  button = prepare_kitty(tab, :removal)
+  expect gathering.set_bills(food_and_flowers() + [bill("Candles", 60)])
+  expect_refusal(tab, button, gathering, is_heard: true)
+}
+
+test "of two tabs that press “Done” for one sibling, the later is refused" {
+  var gathering = settling(true)
+  tab = steps.open_family(gathering)
+  button = prepare_kitty(tab, :done)
+  expect gathering.mark_done(1, lock_at(gathering, 1))
+  expect_refusal(tab, button, gathering)
+}
+
+test "a turn that has missed a whole round can't undo the move that was made in it" {
+  var gathering = settling(false)
+  tab = steps.open_family(gathering)
+  button = prepare_kitty(tab, :figures)
+  seal_as_they_stand(edit gathering)
+  expect gathering.mark_done(1, lock_at(gathering, 1))
+  gathering.go_round_again()
+  expect_refusal(tab, button, gathering)
 }
