@@ -25,8 +25,8 @@ pub fn split(cost: Size, payers: [Payer]) -> List<Int> {
   shares
 }
 
-// Splits as much as `payers` have room for, and only the rest among `stretchers`. Those are the same
-// people, with the room that each has past their budget.
+// Splits as much as `payers` have room for, and only the rest among `stretchers`. Those are the
+// same people, with the room that each has past their budget.
 pub fn split_in_two(cost: Size, payers: [Payer], stretchers: [Payer]) -> List<Int> {
   covered = min(cost, payers.sum(payer => payer.room))
   add_up(split(covered, payers), split(cost - covered, stretchers))

@@ -12,7 +12,9 @@ pub view FinalLetter(guest: Guest, statement: Statement) {
       <ul class="sheet paid lines bare">
         <li><span>"Bills that you paid"</span><span>{money(statement.paid_in_bills)}</span></li>
         <li>
-          <span>if statement.put_in < 0 { "Taken out of the kitty" } else { "Put into the kitty" }</span>
+          <span>
+            if statement.put_in < 0 { "Taken out of the kitty" } else { "Put into the kitty" }
+          </span>
           <span>{money(statement.put_in.abs())}</span>
         </li>
         <li><strong>"Paid so far"</strong><span>{money(statement.paid())}</span></li>
@@ -37,7 +39,9 @@ pub view FinalLetter(guest: Guest, statement: Statement) {
           "Close my envelope"
         </button>
         if not statement.is_done {
-          <button class="large primary" on.click={session.mark_done(guest, statement)}>"Done"</button>
+          <button class="large primary" on.click={session.mark_done(guest, statement)}>
+            "Done"
+          </button>
         }
       </div>
     </main>

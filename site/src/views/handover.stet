@@ -24,7 +24,12 @@ pub view Handover(seat: Int, name: Str) {
 
     detail = "Without the word, nobody can open these answers. You can erase them, choose a new word and answer again. "
       + "Everybody else’s answers will be unsealed, and kept for them to seal again."
-      + if session.has_bills { " The bills are kept, but you’ll have to enter your kitty figure again." } else { "" }
+      + if session.has_bills {
+        " The bills are kept, but you’ll have to enter your kitty figure again."
+      } else {
+        ""
+      }
+
     if await dialog.confirm(
       "Erase {name}’s answers?",
       detail: detail,

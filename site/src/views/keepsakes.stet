@@ -22,7 +22,12 @@ action copy_out(message: Text) {
   skip if running
 
   if await Clipboard.write(message) {
-    contents = if session.is_settling { "the plan and what’s on this screen" } else { "what’s on this screen" }
+    contents = if session.is_settling {
+      "the plan and what’s on this screen"
+    } else {
+      "what’s on this screen"
+    }
+
     toasts.show("Copied. It has only {contents}.", kind: :success)
   } else {
     toasts.show("This browser wouldn’t copy it.", kind: :error)
@@ -50,7 +55,9 @@ fn bill_lines(party: Party, ledger: Ledger) -> List<Text> {
   if ledger.bills.is_empty() { return [] }
   var lines: List<Text> = ["", "The real bills, in place of the planned cost:"]
   for bill in ledger.bills {
-    lines.push("{bill.description}: {amount_in(party.currency, bill.amount)} · {paid_by(party, bill)}")
+    lines.push(
+      "{bill.description}: {amount_in(party.currency, bill.amount)} · {paid_by(party, bill)}"
+    )
   }
 
   lines.push("The bills come to: {amount_in(party.currency, total_of(ledger.bills))}")
@@ -59,5 +66,8 @@ fn bill_lines(party: Party, ledger: Ledger) -> List<Text> {
 }
 
 fn share_lines(party: Party, shares: [Int]) -> List<Text> {
-  List.filled_by(shares.size, seat => "{party.siblings[seat]}: {amount_in(party.currency, shares[seat])}")
+  List.filled_by(
+    shares.size,
+    seat => "{party.siblings[seat]}: {amount_in(party.currency, shares[seat])}",
+  )
 }

@@ -14,7 +14,9 @@ pub view Letter(name: Str, envelope: Envelope) {
           " Your {money(envelope.credit.travel)} of travel counted toward yours."
         }
         if envelope.credit.work > 0 { " Your work counted as {money(envelope.credit.work)}." }
-        if session.has_bills { " This is your planned share. “Settle up” gives your final one." }
+        if session.has_bills {
+          " This is your planned share. “Settle up” gives your final one."
+        }
       </Title>
       <Spending envelope={envelope}/>
       <Work envelope={envelope}/>
