@@ -19,6 +19,8 @@ pub Bill is Json
 pub fn total_of(bills: [Bill]) -> Int { bills.sum(bill => Int(bill.amount)) }
 
 pub fn are_within_limits(bills: [Bill]) -> Bool {
+  claim result == (bills.size <= 30 and bills.sum(bill => Int(bill.amount)) <= 1_000_000)
+
   bills.size <= max_bills and total_of(bills) <= max_total
 }
 
@@ -34,7 +36,40 @@ pub fn Bill.has_payer(self, party: Party) -> Bool {
 
 // What one sibling has paid toward the bills from their own pocket.
 pub fn paid_from(seat: Int, bills: [Bill], party: Party) -> Int {
+  claim result == paid_by_seat(seat, bills, party)
+
   bills.sum(bill => if bill.payer_seat(party) == seat { Int(bill.amount) } else { 0 })
+}
+
+// Every bill that has a payer was paid once, by the kitty or by one sibling.
+pub proof fn each_is_paid_once(bills: [Bill], party: Party) {
+  require every bill in bills { bill.has_payer(party) }
+  claim paid_by_first(party.siblings.size, bills, party) + paid_by_kitty(bills)
+    == bills.sum(bill => Int(bill.amount))
+
+  add_up_by_seat(party.siblings.size, bills, party)
+}
+
+proof fn add_up_by_seat(seats: Int, bills: [Bill], party: Party) {
+  require seats >= 0
+  claim paid_by_first(seats, bills, party) == bills.sum(bill => {
+    if bill.payer_seat(party) is some(seat) and seat < seats { Int(bill.amount) } else { 0 }
+  })
+
+  if seats > 0 { add_up_by_seat(seats - 1, bills, party) }
+}
+
+pub spec fn paid_by_first(seats: Int, bills: [Bill], party: Party) -> Int {
+  range_list(0, seats).sum(seat => paid_by_seat(seat, bills, party))
+}
+
+// `paid_from` for claims, where it can't overflow.
+pub spec fn paid_by_seat(seat: Int, bills: [Bill], party: Party) -> Int {
+  bills.sum(bill => if bill.payer_seat(party) == seat { Int(bill.amount) } else { 0 })
+}
+
+pub spec fn paid_by_kitty(bills: [Bill]) -> Int {
+  bills.sum(bill => if bill.paid_by is :kitty { Int(bill.amount) } else { 0 })
 }
 
 // Who can be given as a bill's payer: each sibling, by seat, and then the kitty.
@@ -53,6 +88,13 @@ pub fn BillDraft.new(party: Party, earlier: Bill?) -> BillDraft {
 
 // Makes the bill that's to go beside `others`, or says why it can't.
 pub fn BillDraft.finished(self, party: Party, others: [Bill]) -> Bill {
+  claim if succeeds {
+    others.size < 30
+      and total_of(others) + result.amount <= 1_000_000
+      and @amount == Int(result.amount)
+      and not result.description.is_empty()
+  }
+
   description = unicode.trim(@description)
   if others.size >= max_bills {
     fail Unfinished { reason: "There can be up to {max_bills} bills." }

@@ -112,3 +112,32 @@ pub spec fn is_safe_to_show_final(shares: [Int], means: [Means], offers: [Offer]
         and shares[seat] + means[seat].fare < offer.answers.budget
     }
 }
+
+// Shares that leave everybody some of their budget are the only fair ones, if travel doesn't count.
+pub proof fn only_fair_final_shares(
+  total: Int,
+  option: Option,
+  hourly_rate: Money,
+  of_a: [Int],
+  a_means: [Means],
+  a: [Offer],
+  of_b: [Int],
+  b_means: [Means],
+  b: [Offer],
+) {
+  require covers_within_limits(of_a, total, a_means)
+    and is_fair_at_last(of_a, a_means, option, a, hourly_rate)
+  require covers_within_limits(of_b, total, b_means)
+    and is_fair_at_last(of_b, b_means, option, b, hourly_rate)
+  require a.size == b.size and every seat in 0..a.size {
+    work_credit(option, a, seat, hourly_rate) == work_credit(option, b, seat, hourly_rate)
+  }
+
+  require is_safe_to_show_final(of_a, a_means, a) and is_safe_to_show_final(of_a, b_means, b)
+  claim of_a == of_b
+
+  // The totals are the same, so if the shares differed, one would be higher and another lower.
+  prove every i in 0..a.size {
+    every j in 0..a.size { not (of_a[i] > of_b[i] and of_a[j] < of_b[j]) }
+  }
+}

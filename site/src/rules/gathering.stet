@@ -3,9 +3,15 @@
 // knows their secret word.
 import json { Json }
 import ./answers { Answers, Concession, Offer, answers_in }
-import ./bills { Bill, are_within_limits, paid_from, total_of }
-import ./final_shares { Means, final_shares, may_show_final }
-import ./kitty { Kitty }
+import ./bills {
+  Bill, are_within_limits, each_is_paid_once, paid_by_first, paid_by_kitty, paid_by_seat, paid_from,
+  total_of,
+}
+import ./final_shares {
+  Means, covers_within_limits, final_shares, is_fair_at_last, is_safe_to_show_final, may_show_final,
+  only_fair_final_shares,
+}
+import ./kitty { Kitty, files_figures, is_unsealed_copy, takes_fresh_seals }
 import ./options { Option, fits, has_best_roster, have_same_means, is_listed, same_roster }
 import ./party { Money, Party, is_same_name }
 import ./plan { Plan, earn_the_same_credit, fare_to, is_fair, keeps_promises, only_fair_shares }
@@ -19,6 +25,7 @@ import ./second_round {
   same_second_round,
 }
 
+part empty_kitty
 part one_plan
 part secrecy
 part settling
@@ -78,6 +85,10 @@ pub type Gathering {
     @has_all_answers() or every name in @party.siblings {
       if (old self).new_words.has(name) { @new_words.has(name) }
     }
+  }
+  // A new result or gap takes a fresh seal from everybody, so nobody can probe for one alone.
+  claim every method {
+    if @kitty is some(now) { takes_fresh_seals(old @kitty else Kitty(@seats.size), now) }
   }
 
 pub Gathering is Json
@@ -140,7 +151,7 @@ pub fn Gathering.has_word(self, seat: Int) -> Bool { @seats.get(seat)?.lock() is
 pub fn Gathering.choose_word(edit self, seat: Int, lock: Str) -> Bool {
   claim result == (0 <= seat < @seats.size and old @seats[seat] is :empty)
   claim if result { @seats[seat] == :ready(lock) }
-  claim @new_words == old @new_words
+  claim @new_words == old @new_words and identical(@kitty, old @kitty)
   claim every other in 0..@seats.size {
     if other != seat or not result { identical(@seats[other], old @seats[other]) }
   }
@@ -198,6 +209,7 @@ pub fn Gathering.open(self, seat: Int, lock: Str) -> Turn? {
 // somebody could find the others' limits by trying one budget after another.
 pub fn Gathering.answer(edit self, seat: Int, lock: Str, answers: Answers) -> Bool {
   claim result == (old @open(seat, lock) is some(:interview(_)))
+  claim identical(@kitty, old @kitty)
   claim if result {
     identical(@seats[seat], Seat.answered(Paper { lock, answers }))
   }
@@ -222,6 +234,7 @@ pub fn Gathering.answer(edit self, seat: Int, lock: Str, answers: Answers) -> Bo
 // were asked for.
 pub fn Gathering.reply(edit self, seat: Int, lock: Str, given: Concession) -> Bool {
   claim identical(@first_answers(), old @first_answers()) and @new_words == old @new_words
+  claim identical(@kitty, old @kitty)
 
   // It's taken just when their word would show them a request, and it gives no more than that.
   claim result
@@ -278,6 +291,15 @@ pub fn Gathering.reopened(self, party: Party) -> Gathering {
       or any it in result.seats { identical(it.paper(), @seats[earlier].paper()) }
   }
 
+  // The bills are kept, and a kitty figure stays with its owner. Nothing else of the kitty does.
+  claim (result.kitty is none) == (@kitty is none)
+  claim if @kitty is some(was) and result.kitty is some(now) {
+    now.bills == was.bills and now.gap is none and every seat, name in party.siblings {
+      put_in = if @seat_of(name) is some(earlier) { was.accounts[earlier].put_in } else { 0 }
+      now.accounts[seat].put_in == put_in and now.accounts[seat].slip is :blank
+    }
+  }
+
   seats = party.siblings.map(name => {
     if @seat_of(name) is some(seat) { @seats[seat].unsealed() } else { Seat.empty }
   })
@@ -327,6 +349,17 @@ pub fn Gathering.forget(edit self, seat: Int) {
     every name in @party.siblings {
       @new_words.has(name) == (name == @party.siblings[seat] or (old @new_words).has(name))
     }
+  }
+
+  // Their kitty figure goes too, with everybody's fare and limit. The bills are kept.
+  claim if 0 <= seat < @seats.size and old @kitty is some(was) {
+    @kitty is some(now)
+      and now.bills == was.bills
+      and now.gap is none
+      and every other, it in now.accounts {
+        it.slip is :blank
+          and it.put_in == (if other == seat { 0 } else { was.accounts[other].put_in })
+      }
   }
 
   if not (0 <= seat < @seats.size) { return }

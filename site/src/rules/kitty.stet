@@ -29,6 +29,10 @@ fn Slip.unsealed(self) -> Slip { :reopened(@means() else return self) }
 // `put_in` is their kitty figure, which is negative if they've taken money out.
 pub data Account { put_in: Int = 0, slip: Slip = :blank }
 
+fn Account.room(self) -> Size {
+  if @slip.means() is some(means) { means.room() } else { 0 }
+}
+
 // Accounts are filed by seat, and nothing records when they were sealed.
 pub type Kitty {
   pub readonly bills: List<Bill>,
@@ -39,7 +43,8 @@ pub type Kitty {
   claim are_within_limits(@bills)
   // A round whose limits fall short doesn't stay sealed.
   claim if (any it in @accounts { it.slip.is_sealed() }) {
-    (any it in @accounts { not it.slip.is_sealed() }) or total_of(@bills) <= room_in(@accounts)
+    (any it in @accounts { not it.slip.is_sealed() })
+      or total_of(@bills) <= @accounts.sum(it => it.room())
   }
   // Nobody is done without a result.
   claim if (any it in @accounts { it.slip.is_done() }) {
@@ -52,10 +57,19 @@ pub fn Kitty.new(seats: Size) -> Kitty {
   Kitty { bills: [], accounts: List.filled(seats, Account {}), gap: none }
 }
 
-pub fn Kitty.is_all_sealed(self) -> Bool { @accounts.all(it => it.slip.is_sealed()) }
+pub fn Kitty.is_all_sealed(self) -> Bool {
+  not @accounts.is_empty() and @accounts.all(it => it.slip.is_sealed())
+}
 
 // By seat. It's none until everybody has sealed.
 pub fn Kitty.sealed_means(self) -> List<Means>? {
+  claim (result is not none) == @is_all_sealed()
+  claim if result is some(means) {
+    means.size == @accounts.size
+      and (every seat, it in @accounts { it.slip.means() == means[seat] })
+      and total_of(@bills) <= means.sum(it => it.room())
+  }
+
   if not @is_all_sealed() { return none }
   @accounts.map(it => it.slip.means() else panic("everybody has sealed"))
 }
@@ -74,10 +88,11 @@ pub fn Kitty.unseal(edit self) { @accounts = unsealed(@accounts) }
 // If this is the last seal, it ends the round in either a result or a gap.
 pub fn Kitty.seal(edit self, seat: Int, means: Means, put_in: Int) {
   proved require 0 <= seat < @accounts.size and not @is_all_sealed()
+  claim files_figures(old self, self, seat, means, put_in)
 
   @accounts[seat] = Account { put_in, slip: :sealed(means) }
   if not @accounts.all(it => it.slip.is_sealed()) { return }
-  short = total_of(@bills) - room_in(@accounts)
+  short = total_of(@bills) - @accounts.sum(it => it.room())
   @gap = if short > 0 { short.ceil_div(money_step) * money_step } else { none }
   if short > 0 { @accounts = unsealed(@accounts) }
 }
@@ -99,10 +114,70 @@ pub fn Kitty.without_plan(self, owners: [Int?]) -> Kitty {
   Kitty { bills: copy @bills, accounts, gap: none }
 }
 
-fn unsealed(accounts: [Account]) -> List<Account> {
-  accounts.map(it => Account { ..it, slip: it.slip.unsealed() })
+// One sibling's figures are filed, and nobody else's change. The last seal gives a result just when
+// the limits cover the bills. Otherwise it gives the gap, rounded up to $5, and unseals everybody.
+pub spec fn files_figures(was: Kitty, now: Kitty, seat: Int, filed: Means, put_in: Int) -> Bool {
+  is_last = every other, it in was.accounts { other == seat or it.slip.is_sealed() }
+  short = total_of(now.bills) - now.accounts.sum(it => {
+    if it.slip.means() is some(means) { max(0, means.limit - means.fare) } else { 0 }
+  })
+
+  now.bills == was.bills
+    and now.accounts[seat].put_in == put_in
+    and now.accounts[seat].slip.means() == filed
+    and (every other, it in now.accounts {
+      other == seat
+        or (it.put_in == was.accounts[other].put_in
+          and it.slip.means() == was.accounts[other].slip.means())
+    })
+    and if is_last and short > 0 {
+      now.gap is some(gap)
+        and gap % 5 == 0
+        and short <= gap < short + 5
+        and every it in now.accounts { not it.slip.is_sealed() }
+    } else {
+      now.gap == (if is_last { none } else { was.gap }) and every other, it in now.accounts {
+        it.slip.is_sealed() == (other == seat or was.accounts[other].slip.is_sealed())
+      }
+    }
 }
 
-fn room_in(accounts: [Account]) -> Int {
-  accounts.sum(it => if it.slip.means() is some(means) { means.room() } else { 0 })
+// What one step may do. A seal stands only for the bills that it was given for, and a step files at
+// most one. A result's figures can't change while it stands, and a new gap uses up a whole round.
+pub spec fn takes_fresh_seals(was: Kitty, now: Kitty) -> Bool {
+  is_unsealed = every it in now.accounts { not it.slip.is_sealed() }
+  was.accounts.size == now.accounts.size
+    and (is_unsealed or now.bills == was.bills)
+    and (every a in 0..now.accounts.size {
+      every b in 0..now.accounts.size {
+        if is_new_seal(was, now, a) and is_new_seal(was, now, b) {
+          a == b and not was.is_all_sealed()
+        }
+      }
+    })
+    and (now.gap is none or now.gap == was.gap or (is_unsealed and is_one_seal_short(was)))
+}
+
+spec fn is_new_seal(was: Kitty, now: Kitty, seat: Int) -> Bool {
+  (before, after) = (was.accounts[seat].slip, now.accounts[seat].slip)
+  after.is_sealed() and not (before.is_sealed() and before.means() == after.means())
+}
+
+spec fn is_one_seal_short(kept: Kitty) -> Bool {
+  any last in 0..kept.accounts.size {
+    every seat, it in kept.accounts { it.slip.is_sealed() == (seat != last) }
+  }
+}
+
+// Nobody is sealed or done, and everybody's figures are as they were.
+pub spec fn is_unsealed_copy(was: Kitty, now: Kitty) -> Bool {
+  was.accounts.size == now.accounts.size and every seat, it in now.accounts {
+    not it.slip.is_sealed()
+      and it.slip.means() == was.accounts[seat].slip.means()
+      and it.put_in == was.accounts[seat].put_in
+  }
+}
+
+fn unsealed(accounts: [Account]) -> List<Account> {
+  accounts.map(it => Account { ..it, slip: it.slip.unsealed() })
 }

@@ -130,3 +130,36 @@ spec fn vote_alike(a: Answers, b: Answers) -> Bool {
     and a.votes.get(:count_work) == b.votes.get(:count_work)
     and a.votes.get(:show_shares) == b.votes.get(:show_shares)
 }
+
+// Shown final shares tell nothing of a fare, a budget, a limit or a kitty figure, but that each
+// share and fare are below their budget. Any others of which that's true would show the very same.
+pub proof fn final_shares_hide_figures(a: Gathering, b: Gathering, shown: [Int]) {
+  require identical(a.party, b.party) and a.ledger() returns _ and b.ledger() returns _
+  require a.stage() is :planned(of_a) and b.stage() is :planned(of_b) and of_a.option == of_b.option
+  require every seat, offer in a.offers() { vote_alike(offer.answers, b.offers()[seat].answers) }
+  require a.ledger().bills == b.ledger().bills and b.ledger().standing is :paying(_, _)
+  require a.ledger().standing is :paying(_, some(shares)) and shares == shown
+  require shown.size == b.seats.size
+    and b.kitty?.sealed_means() is some(means)
+    and every seat, offer in b.offers() { shown[seat] + means[seat].fare < offer.answers.budget }
+
+  claim b.ledger().standing is :paying(_, some(shares)) and shares == shown
+
+  if a.stage() is :planned(made_a)
+      and b.stage() is :planned(made_b)
+      and a.kitty is some(kept)
+      and kept.sealed_means() is some(a_means)
+      and b.kitty?.sealed_means() is some(b_means) {
+    only_fair_final_shares(
+      total_of(kept.bills),
+      made_a.option,
+      a.party.hourly_rate,
+      a.shares_of(kept.bills, a_means, made_a),
+      a_means,
+      a.offers(),
+      b.shares_of(kept.bills, b_means, made_b),
+      b_means,
+      b.offers(),
+    )
+  }
+}

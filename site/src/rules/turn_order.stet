@@ -45,3 +45,18 @@ pub fn replies_commute(
   _ = b_first.reply(a.seat, a.lock, a.said)
   proof_only(identical(a_first, b_first))
 }
+
+pub fn figures_commute(start: Gathering, a: Move<Figures>, b: Move<Figures>) -> ProofOnly<Bool> {
+  require a.seat != b.seat and 0 <= a.seat < start.seats.size and 0 <= b.seat < start.seats.size
+  require start.kitty is some(kept)
+    and not kept.accounts[a.seat].slip.is_sealed()
+    and not kept.accounts[b.seat].slip.is_sealed()
+  claim result
+
+  var a_first = copy start, b_first = copy start
+  _ = a_first.seal_figures(a.seat, a.lock, a.said)
+  _ = a_first.seal_figures(b.seat, b.lock, b.said)
+  _ = b_first.seal_figures(b.seat, b.lock, b.said)
+  _ = b_first.seal_figures(a.seat, a.lock, a.said)
+  proof_only(identical(a_first, b_first))
+}
