@@ -39,10 +39,9 @@ pub proof fn envelopes_settle_the_bills(
       and gathering.stage() is :planned(plan) {
     spec made = gathering.shares_of(kept.bills, means, plan)
     prove every seat, it in statements { it.share == made[seat] }
-    prove shares == made
+
+    // So the kitty is given the total, less what the siblings paid from their own pockets.
     each_is_paid_once(bills, gathering.party)
-    prove statements.sum(it => it.paid_in_bills)
-      == paid_by_first(statements.size, bills, gathering.party)
     prove statements.sum(it => it.put_in + it.move())
       == statements.sum(it => it.share) - statements.sum(it => it.paid_in_bills)
   }

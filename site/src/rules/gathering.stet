@@ -4,8 +4,7 @@
 import json { Json }
 import ./answers { Answers, Concession, Offer, answers_in }
 import ./bills {
-  Bill, are_within_limits, each_is_paid_once, paid_by_first, paid_by_kitty, paid_by_seat, paid_from,
-  total_of,
+  Bill, are_within_limits, each_is_paid_once, paid_by_kitty, paid_by_seat, paid_from, total_of,
 }
 import ./final_shares {
   Means, covers_within_limits, final_shares, is_fair_at_last, is_safe_to_show_final, may_show_final,
