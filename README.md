@@ -27,9 +27,9 @@ To see it all in a minute, press **Try an example family**. To use it for real:
 - **Can answers be changed?** Until the last envelope is sealed. After that, or after a change to the setup, there's no new result until everybody has sealed again, so nobody can try one budget after another against the others' answers. Answers are kept by name, and the page asks before a change of names erases any. With other names, the example starts with empty envelopes.
 - **What if a word is forgotten?** That sibling's answers are erased, and everybody else's are unsealed and kept. No interview opens until they've chosen a new word. A name that's added or changed in the setup needs a word in the same way.
 - **Who is named as having a new word?** Each of those siblings, on the shared screen and the last step of every interview, from then until everybody has next sealed. That's so even if others have yet to choose their first word. The words of the first choosing aren't named, and those include a name that's added or corrected while nobody has a word or has lost one, and the missing words of a family that was saved without them.
-- **What if a form is left half done?** It isn't stored, so the page asks before it's left or reloaded, though a phone may not ask at a reload. A change in another tab closes it without asking, and so leaves no private screen open. A tab that has missed a change to the setup, the naming of a new word, or the end of a round, saves no turn, and says so.
+- **What if a form is left half done?** It isn't stored, so the page asks before it's left or reloaded, though a phone may not ask at a reload. A change in another tab closes it without asking, and so leaves no private screen open. A tab that has missed a change to the setup, the naming of a new word, or the end of a round, saves no turn, and says so. Nor does it save a bill, figures or **Done** if the bills or figures that it showed have changed.
 
-There can be 3 to 6 siblings, 8 dates, and 8 celebrations with 5 jobs each. Money is in whole dollars, euros or pounds, up to a million, and an odd dollar goes by alphabetical order.
+There can be 3 to 6 siblings, 8 dates, and 8 celebrations with 5 jobs each. Money is in whole dollars, euros or pounds, up to a million, though a limit or a kitty figure in settling up can be more, and an odd dollar goes by alphabetical order.
 
 Answers don't expire. A result never changes with the calendar, so a date that has gone by stays on the list, and can be chosen. A change of currency converts nothing, so $300 comes back as £300 for its owner to seal again.
 
@@ -60,8 +60,8 @@ The rules are plain functions in site/src/rules. The proofs are about those, and
 | Nobody stretches for nothing | Nobody goes past their first money or hours if a plan with as many hearts fits without anybody doing so, on a date that all have accepted. No share takes conceded money while another sibling has some of their budget left. | That money and hours are asked for only if they'd bring more than the dates alone, and that unneeded ones leave no trace in the plan. |
 | Shares are fair | Counting credits, nobody who pays gives more than somebody with budget to spare, but for the odd dollar, which goes to the earlier seat. Conceded money is drawn on evenly too. If all agree, a fare earns its amount in credit, and work the hourly rate. Otherwise they earn none. | That the seats are in alphabetical order. |
 | Nothing that fits is set aside | The shared screen is given the names of just those celebrations that fit everybody's first money and hours. | How it labels them. |
-| The shared screen shows no private answer | Beside the setup and who has a new word, all it's told before a result is who has a word, or which round it is and who has sealed. It's given the shares just when everybody voted for that, travel doesn't count, and each share plus its owner's fare is below their budget. Any other budgets or fares that leave everybody below their budget would show the same shares, for the same celebration, jobs and votes. Interviews, requests and envelopes open only if the secret word's hash matches. | That the screen draws nothing else, and that a reload never lands on a private one. That the copied message has no more than the screen. |
-| It never tells who ruled an idea out, or why | Take two families with the same setup, for whom the same ideas and dates are possible, with the same hearts: on their first answers, with the dates they conceded, with all they conceded, and with the most that could be asked. The shared screen is told the same for both, apart from the jobs and the shares, whoever stood in the way of the rest, for whatever reason, and whoever gave way. The jobs are the same too if each offered the same hours and jobs, and nobody works conceded hours. All of it is the same if each has the same hours, jobs, budget, fare to that celebration and votes, and conceded the same money and hours. | That an idea that's out of reach leaves the screen as if it had never been listed, and that the page then looks the same. |
+| The shared screen shows no private answer | Beside the setup, who has a new word and what's said below of settling up, all it's told before a result is who has a word, or which round it is and who has sealed. It's given the shares just when everybody voted for that, travel doesn't count, and each share plus its owner's fare is below their budget. Any other budgets or fares that leave everybody below their budget would show the same shares, for the same celebration, jobs and votes. Interviews, requests and envelopes open only if the secret word's hash matches. | That the screen draws nothing else, and that a reload never lands on a private one. That the copied message has no more than the shared screens, and that a half-typed figure isn't quoted on one. |
+| It never tells who ruled an idea out, or why | Take two families with the same setup, for whom the same ideas and dates are possible, with the same hearts: on their first answers, with the dates they conceded, with all they conceded, and with the most that could be asked. The shared screen is told the same of the plan for both, apart from the jobs and the shares, whoever stood in the way of the rest, for whatever reason, and whoever gave way. The jobs are the same too if each offered the same hours and jobs, and nobody works conceded hours. All of it is the same if each has the same hours, jobs, budget, fare to that celebration and votes, and conceded the same money and hours. | That an idea that's out of reach leaves the screen as if it had never been listed, and that the page then looks the same. |
 | The order of turns doesn't matter | In the choosing of words and in either round, swapping two siblings' consecutive turns leaves the very same state, from which every result is worked out. | All 24 orders for one family, and two of them through the page. |
 | Nobody can change an answer alone once all are in | Once all have answered, no first answer changes unless every envelope is unsealed. Reopening unseals them all, and forgetting a word erases that sibling's answers. | That the page then takes the plan back. |
 | Nobody can answer for another unnoticed | Nothing opens or is sealed until everybody has a word. A word can't be replaced without erasing its owner's answers and unsealing everybody's, and a change to the setup unseals them too. There's no second round or result until all have sealed again. Whoever's word is forgotten is on the list to name, and so is a newcomer to a family that has any word. They stay on it, for as long as they're in the family, until the last envelope is sealed, and then it's emptied. | That the screens show that list, that the page warns before it erases a word, and that a frozen tab can't seal without the list. Matching a name to its earlier seat, where the proofs share a helper with the code. |
@@ -69,7 +69,20 @@ The rules are plain functions in site/src/rules. The proofs are about those, and
 
 Drawn families of 3 to 6 also go through both rounds, and all that they're told is compared with a plain version: the celebration, the date, the jobs, the shares and each envelope. That's in rules/whole_plan.tests, and rules/model.tests does the same for what the second round asks. rules/history.tests takes a family through drawn histories of forgotten words, turns and changes of name.
 
-Saved answers are checked at run time, as they're read. If they have a concession that isn't small, the page starts afresh. Two families that an earlier version saved are opened in old_saves.tests. The compiler checks that the page's code never uses the network.
+These are the rules of settling up.
+
+| Rule | Proved | Only tested |
+|-|-|-|
+| The bills are settled exactly | The envelopes' final shares add up to the bills, and any that are shown are the same ones. If everybody makes their envelope's move, each has paid just their final share, and the kitty figures add up to the bills that the kitty paid, so it ends empty. **Done** makes that move in its owner's figure alone, and is refused if they're done already. | That the screens show those figures, and say "put in" and "take out" the right way round. Matching a bill's payer to a seat, where the proofs share a helper with the code. That the party is said to be paid for only when all are done. |
+| Nobody pays past their limit | No final share is negative, or more than its owner's limit leaves after their real fare. A fare and a limit start as said above, and figures are taken from an open turn just when the limit isn't below that start. | That a kitty figure starts at nothing. |
+| Final shares are fair | They're even in the same way as planned ones, with credit for real fares and planned hours if all agreed. Nobody goes past their budget while another has some left, and money past a budget is drawn on evenly. | That the screens show those figures. |
+| A result or a gap takes a fresh seal from everybody | A turn opens just to its owner's word, when there's a plan and a bill and every bill has a payer. A step files one seal at most, and none once there's a result. The last gives a result just when the limits cover the bills, or else the gap, rounded up to $5, and unseals everybody. Changing the bills or going round again unseals everybody too, and all three keep the figures. Swapping two siblings' consecutive first seals of a round leaves the very same state. | All 24 orders for one family. That the page warns before it unseals, and that a stale tab is refused. |
+| The shared screen shows no figure | Until there's a result, it's told the bills, who has sealed, and whether the last round fell short. Then it's told who is done, and is given the final shares just when everybody voted for that, travel doesn't count, and each share plus its real fare is below its owner's budget. Any other fares, budgets, limits or kitty figures that leave everybody below their budget would show the same shares, for the same bills, jobs and votes. | That the screen, the copied message and the printout have nothing else. |
+| The plan and the kitty keep apart | Settling up changes no answer, and so not the celebration, date or jobs. Reopening, a change to the setup and a forgotten word keep the bills, and clear every fare, limit and gap. Each kitty figure stays with its owner's name, unless their word is forgotten. There are never more than 30 bills, or more than a million. | The reasons that are given for refusing a bill. |
+
+rules/kitty_history.tests takes drawn families through drawn histories of bills, turns and moves, and compares all that they're told with a plain version.
+
+Saved answers are checked at run time, as they're read. If they have a concession that isn't small, or a limit that's below its owner's budget, the page starts afresh. Two families that an earlier version saved are opened in old_saves.tests. The compiler checks that the page's code never uses the network.
 
 ## What it can't hide
 
@@ -79,8 +92,16 @@ Saved answers are checked at run time, as they're read. If they have a concessio
 - Answers are kept unencrypted in the browser's storage, so that a reload doesn't lose them, until somebody presses **Erase everything**. The secret word keeps out a curious sibling, and not one who opens the developer tools.
 - The page can't tell who chose a word. It relies on the family being together for the first choosing, and on each sibling checking with whoever is named before they seal. A sibling whose own word stops working should check with all the others, since whoever replaced it could have replaced theirs too, and cleared the names by sealing every envelope.
 
+A real kitty can't hide these either:
+
+- Whoever holds it, or can count it or read its account, sees each move. The bills are public, so a move gives away its owner's final share, and a share that's held down to a limit gives away that limit. A box that nobody counts between turns hides the most, or somebody outside the family can hold it.
+- The others may see who goes to the kitty and who doesn't. Somebody who has to take money out may have to wait until others have put theirs in, which tells them something of those moves.
+- The page never sees the money. It takes each kitty figure and each **Done** on trust, so the real kitty ends empty only if they're true. What a sibling put in or took out before they left the family is in nobody's figure, and has to be squared with them by hand.
+- "The limits can't cover the bills" says that the limits, less the fares, come to less than the total, and the gap tells each sibling that sum to within $5. A later round tells whether somebody gave more, and a sibling's own final share can tell them what the others gave together, though not who.
+- Final shares that stay in the envelopes when the planned ones were shown say that somebody has reached their budget. Siblings who compare envelopes can work out the remaining share, as with the plan.
+
 ## The code
 
-site/src/rules has the rules, session.stet the state, and site/src/views the screens. Start at rules/gathering.stet, which keeps the answers to itself, and rules/plan.stet, which says what a plan promises. The proofs that compare two calls are in one_plan.stet, secrecy.stet, prospects.stet and turn_order.stet.
+site/src/rules has the rules, session.stet the state, and site/src/views the screens. Start at rules/gathering.stet, which keeps the answers to itself, and rules/plan.stet, which says what a plan promises. Settling up starts at rules/settling.stet. The proofs that compare two calls are in one_plan.stet, empty_kitty.stet, secrecy.stet, prospects.stet and turn_order.stet.
 
-The page uses Stet's look, icons, dialog, toasts, combobox, avatar and text_order. It leaves out extra/data_table, since the jobs and costs are short lists to read like a receipt, with no columns to sort or filter. It leaves out tabs, since the interview's steps have to be taken in order.
+The page uses Stet's look, icons, dialog, toasts, combobox, avatar and text_order. It leaves out extra/data_table, since the jobs, costs and bills are short lists to read like a receipt, with no columns to sort or filter. It leaves out tabs, since the interview's steps have to be taken in order, and settling up follows the plan.

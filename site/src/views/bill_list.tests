@@ -1,4 +1,4 @@
-import test_tabs { BrowserTab }
+import test_tabs { css }
 import ../rules/helpers { bill, food_and_flowers, garden_lovers, planned }
 import ../steps { add_bill, bills_shown, heading, open_family, problem, totals }
 
@@ -9,6 +9,7 @@ test "bills are added, changed and removed, and survive a reload" {
   expect heading(tab) == "Garden party"
   tab.click("Settle up")
   expect heading(tab) == "What did it really cost?" and totals(tab) == ["$900", "$0"]
+  expect tab.is_focused(css(".on-screen h1"))
   add_bill(tab, "Food", "640", "Ann")
   add_bill(tab, "Ice", "7", "Cy")
   add_bill(tab, "Flowers", "1,400", "The kitty")
