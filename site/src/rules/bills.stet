@@ -24,6 +24,17 @@ pub fn are_within_limits(bills: [Bill]) -> Bool {
   bills.size <= max_bills and total_of(bills) <= max_total
 }
 
+// Whether they differ in nothing but descriptions and payers, if they differ at all.
+pub fn is_correction(was: [Bill], now: [Bill]) -> Bool {
+  claim result == have_same_amounts(was, now)
+
+  was.map(bill => bill.amount) == now.map(bill => bill.amount)
+}
+
+pub spec fn have_same_amounts(a: [Bill], b: [Bill]) -> Bool {
+  a.size == b.size and every position, bill in a { bill.amount == b[position].amount }
+}
+
 // It's none if the kitty paid, or somebody who has left the family.
 pub fn Bill.payer_seat(self, party: Party) -> Int? {
   :sibling(name) = @paid_by else return none

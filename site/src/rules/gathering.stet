@@ -4,13 +4,13 @@
 import json { Json }
 import ./answers { Answers, Concession, Offer, answers_in }
 import ./bills {
-  Bill, are_within_limits, each_is_paid_once, paid_by_kitty, paid_by_seat, paid_from, total_of,
+  Bill, are_within_limits, each_is_paid_once, have_same_amounts, paid_by_kitty, paid_by_seat, paid_from, total_of,
 }
 import ./final_shares {
   Means, covers_within_limits, final_shares, is_fair_at_last, is_safe_to_show_final, may_show_final,
   only_fair_final_shares,
 }
-import ./kitty { Kitty, files_figures, is_unsealed_copy, takes_fresh_seals }
+import ./kitty { Kitty, files_figures, is_corrected_copy, is_unsealed_copy, takes_fresh_seals }
 import ./options { Option, fits, has_best_roster, have_same_means, is_listed, same_roster }
 import ./party { Money, Party, is_same_name }
 import ./plan { Plan, earn_the_same_credit, fare_to, is_fair, keeps_promises, only_fair_shares }

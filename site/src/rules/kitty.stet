@@ -1,7 +1,10 @@
 // Keeps the bills, and each sibling's private figures. A Gathering decides who may reach them.
 import json { Json }
-import ./bills { Bill, are_within_limits, total_of }
+import ./bills {
+  Bill, are_within_limits, have_same_amounts, is_correction, paid_by_seat, paid_from, total_of,
+}
 import ./final_shares { Means }
+import ./party { Party }
 import ./second_round { money_step }
 
 // How far a sibling has got with their turn.
@@ -25,6 +28,10 @@ pub fn Slip.is_sealed(self) -> Bool { self is :sealed(_) | :done(_) }
 pub fn Slip.is_done(self) -> Bool { self is :done(_) }
 
 fn Slip.unsealed(self) -> Slip { :reopened(@means() else return self) }
+
+fn Slip.not_done(self) -> Slip {
+  if self is :done(means) { :sealed(means) } else { self }
+}
 
 // `put_in` is their kitty figure, which is negative if they've taken money out.
 pub data Account { put_in: Int = 0, slip: Slip = :blank }
@@ -74,13 +81,23 @@ pub fn Kitty.sealed_means(self) -> List<Means>? {
   @accounts.map(it => it.slip.means() else panic("everybody has sealed"))
 }
 
-pub fn Kitty.set_bills(edit self, bills: List<Bill>) {
+pub fn Kitty.set_bills(edit self, bills: List<Bill>, party: Party) {
   proved require are_within_limits(bills)
 
   if bills == @bills { return }
-  @unseal()
+  if is_correction(@bills, bills) {
+    // Whoever gains or loses a bill has another move to make, even if they were done.
+    @accounts = List.filled_by(@accounts.size, seat => {
+      it = @accounts[seat]
+      has_paid_the_same = paid_from(seat, bills, party) == paid_from(seat, @bills, party)
+      Account { ..it, slip: if has_paid_the_same { it.slip } else { it.slip.not_done() } }
+    })
+  } else {
+    @unseal()
+    @gap = none
+  }
+
   @bills = bills
-  @gap = none
 }
 
 pub fn Kitty.unseal(edit self) { @accounts = unsealed(@accounts) }
@@ -142,12 +159,13 @@ pub spec fn files_figures(was: Kitty, now: Kitty, seat: Int, filed: Means, put_i
     }
 }
 
-// What one step may do. A seal stands only for the bills that it was given for, and a step files at
-// most one. A result's figures can't change while it stands, and a new gap uses up a whole round.
+// What one step may do. A seal stands only for the amounts that it was given for, and a step files
+// at most one. A result's figures can't change while it stands, and a new gap uses up a whole
+// round.
 pub spec fn takes_fresh_seals(was: Kitty, now: Kitty) -> Bool {
   is_unsealed = every it in now.accounts { not it.slip.is_sealed() }
   was.accounts.size == now.accounts.size
-    and (is_unsealed or now.bills == was.bills)
+    and (is_unsealed or have_same_amounts(was.bills, now.bills))
     and (every a in 0..now.accounts.size {
       every b in 0..now.accounts.size {
         if is_new_seal(was, now, a) and is_new_seal(was, now, b) {
@@ -175,6 +193,19 @@ pub spec fn is_unsealed_copy(was: Kitty, now: Kitty) -> Bool {
     not it.slip.is_sealed()
       and it.slip.means() == was.accounts[seat].slip.means()
       and it.put_in == was.accounts[seat].put_in
+  }
+}
+
+// Every seal and figure is as it was, and so is any gap. Whoever was done still is, just if the
+// bills that they paid come to the same.
+pub spec fn is_corrected_copy(was: Kitty, now: Kitty, party: Party) -> Bool {
+  now.gap == was.gap and was.accounts.size == now.accounts.size and every seat, it in now.accounts {
+    earlier = was.accounts[seat]
+    has_paid_the_same = paid_by_seat(seat, now.bills, party) == paid_by_seat(seat, was.bills, party)
+    it.slip.is_sealed() == earlier.slip.is_sealed()
+      and it.slip.means() == earlier.slip.means()
+      and it.put_in == earlier.put_in
+      and it.slip.is_done() == (earlier.slip.is_done() and has_paid_the_same)
   }
 }
 

@@ -111,7 +111,7 @@ test "a gap unseals everybody, and stays the same until all have sealed again" {
   expect shares(family) == [250, 260, 250, 283]
 }
 
-test "a second gap replaces the first, and a change to the bills ends it" {
+test "a second gap replaces the first, and a change to an amount ends it" {
   var family = short_by_43()
   seal_all(edit family)
   expect seal(edit family, 1, limit: 283)
@@ -227,4 +227,28 @@ test "a forgotten word erases its owner's kitty figure, and nobody else's" {
   expect seal(edit family, 2, put_in: 240)
   seal_all(edit family, order: [0, 1, 3])
   expect shares(family) == [267, 267, 240, 266] and moves(family) == [-373, 0, 0, -134]
+}
+
+test "a corrected payer has another move to make, as has the old one, and nobody else" {
+  (flowers, are_done, expected) = each(
+    (bill("Roses", 400, payer: "Di"), [true, true, true, true], [0, 0, 0, 0]),
+    (bill("Flowers", 400, payer: "DI"), [true, true, true, true], [0, 0, 0, 0]),
+    (bill("Flowers", 400, payer: "Ben"), [true, false, true, false], [0, -400, 0, 400]),
+    (bill("Flowers", 400), [true, true, true, false], [0, 0, 0, 400]),
+  )
+  var family = with_ben_and_cy_done()
+  expect finish(edit family, 0) and finish(edit family, 3)
+  expect family.set_bills([bill("Food", 640, payer: "Ann"), flowers])
+  expect family.ledger().standing == :paying(are_done, none) and moves(family) == expected
+  expect shares(family) == [267, 267, 240, 266]
+  expect statements(family).map(it => it.put_in) == [-373, 267, 240, -134]
+  for seat, is_done in are_done { expect finish(edit family, seat) == not is_done }
+  expect moves(family) == [0, 0, 0, 0]
+}
+
+test "other amounts are no correction, even if they come to the same total" {
+  amounts: List<bills.Amount> = each([400, 640], [641, 399], [1040], [640, 399, 1])
+  var family = with_ben_and_cy_done()
+  expect family.set_bills(amounts.map(amount => bill("Food", amount, payer: "Ann")))
+  expect family.ledger().standing == :sealing(nobody, false)
 }

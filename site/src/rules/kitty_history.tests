@@ -41,6 +41,26 @@ fn Plain.unseal(edit self) {
   for edit it in @siblings { it = Sibling { ..it, is_sealed: false, is_done: false } }
 }
 
+fn Plain.set_bills(edit self, bills: List<Bill>) {
+  var is_correction = bills.size == @bills.size
+  for at, it in bills {
+    if @bills.get(at)?.amount != it.amount { is_correction = false }
+  }
+
+  @bills = bills
+  if not is_correction {
+    @gap = none
+    @unseal()
+  }
+
+  // To be done is to have paid just one's share.
+  if not @has_result() { return }
+  for seat, share in @shares() {
+    paid = @paid_by(@siblings[seat].name) + @siblings[seat].put_in
+    if paid != share { @siblings[seat].is_done = false }
+  }
+}
+
 fn Plain.start_afresh(edit self) {
   @unseal()
   @gap = none
@@ -154,6 +174,17 @@ fn draw_bills(party: Party, edit rng: random.Rng) -> List<Bill> {
   })
 }
 
+// One bill may get another description, another payer, or both.
+fn draw_correction(bills: [Bill], party: Party, edit rng: random.Rng) -> List<Bill> {
+  if bills.is_empty() { return [] }
+  var changed: List<Bill> = bills
+  edit it = changed[rng.below(bills.size)]
+  if rng.below(2) == 0 { it.description += "!" }
+  payer = party.siblings.get(rng.below(party.siblings.size + 1))
+  it.paid_by = if payer is some(name) { :sibling(name) } else { :kitty }
+  changed
+}
+
 test "all that's told matches a plain version, and the jar ends empty" (seed: u32) {
   var rng = random.new(u64(seed))
   drawn = draw_family(edit rng)
@@ -161,14 +192,11 @@ test "all that's told matches a plain version, and the jar ends empty" (seed: u3
   for _ in 0..150 {
     seat = rng.below(plain.siblings.size)
     (lock, was) = (lock_at(family, seat), copy plain.siblings[seat])
-    match rng.below(60) {
+    match rng.below(66) {
       0..=2 => {
         changed = draw_bills(family.party, edit rng)
         expect family.set_bills(changed)
-        if changed != plain.bills {
-          plain = Plain { ..plain, bills: changed, gap: none }
-          plain.unseal()
-        }
+        plain.set_bills(changed)
       }
       3 => {
         family.go_round_again()
@@ -193,6 +221,11 @@ test "all that's told matches a plain version, and the jar ends empty" (seed: u3
         }
 
         expect family.seal_figures(seat, lock, figures) == plain.seal(seat, figures)
+      }
+      60..=65 => {
+        changed = draw_correction(plain.bills, family.party, edit rng)
+        expect family.set_bills(changed)
+        plain.set_bills(changed)
       }
       else => {
         if family.open_kitty(seat, lock) is some(:statement(it)) and not it.is_done {

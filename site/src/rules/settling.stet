@@ -76,6 +76,8 @@ pub fn Gathering.set_bills(edit self, bills: List<Bill>) -> Bool {
   claim if result and old @kitty is some(was) and @kitty is some(now) {
     if bills == was.bills {
       identical(now, was)
+    } else if have_same_amounts(was.bills, bills) {
+      is_corrected_copy(was, now, @party)
     } else {
       is_unsealed_copy(was, now) and now.gap is none
     }
@@ -83,7 +85,7 @@ pub fn Gathering.set_bills(edit self, bills: List<Bill>) -> Bool {
 
   if not are_within_limits(bills) { return false }
   var changed = @kitty else Kitty(@seats.size)
-  changed.set_bills(bills)
+  changed.set_bills(bills, @party)
   @kitty = changed
   true
 }

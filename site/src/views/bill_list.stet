@@ -1,7 +1,7 @@
 // The bills as everybody may see them, and the dialog that changes one.
 import icons { Icon }
 import widgets/dialog
-import ../rules/bills { Bill, BillDraft, max_bills, payers_in, total_of }
+import ../rules/bills { Bill, BillDraft, is_correction, max_bills, payers_in, total_of }
 import ../rules/gathering { Ledger }
 import ../rules/party { Party }
 import ../session { money }
@@ -141,7 +141,9 @@ fn all_but(position: Int, bills: [Bill]) -> List<Bill> {
 action change_bills(seen: Ledger, changed: List<Bill>) {
   skip if running
 
-  if changed == seen.bills or await may_unseal(seen) { session.set_bills(seen, changed) }
+  if is_correction(seen.bills, changed) or await may_unseal(seen) {
+    session.set_bills(seen, changed)
+  }
 }
 
 pub fn may_unseal(ledger: Ledger) -> Bool {

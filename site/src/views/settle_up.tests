@@ -81,12 +81,13 @@ test "whatever would unseal a turn asks first, and a bill that's saved as it was
   seal_figures(tab, names: ["Di"])
   tab.click("Edit Food")
   tab.type("What was it for?", "Lunch")
+  tab.type("Amount, in dollars", "641")
   tab.click("Save")
   tab.click("Go back")
   expect tab.value("What was it for?") == "Lunch" and tab.is_visible("1 of 4 sealed")
   tab.click("Save")
   tab.click("Unseal")
-  expect tab.is_visible("0 of 4 sealed") and bills_shown(tab)[0] == "Lunch, Paid by Ann, $640"
+  expect tab.is_visible("0 of 4 sealed") and bills_shown(tab)[0] == "Lunch, Paid by Ann, $641"
 }
 
 fn seal_answers_again(tab: BrowserTab, names: [Text]) {
