@@ -154,6 +154,21 @@ pub fn add_bill(tab: BrowserTab, description: Str, amount: Str, payer: Str) {
   tab.click("Save")
 }
 
+// Saves the bill that's called `was`, with whatever is given in place of what it had.
+pub fn edit_bill(
+  tab: BrowserTab,
+  was: Str,
+  description: Str? = none,
+  amount: Str? = none,
+  payer: Str? = none,
+) {
+  tab.click("Edit {was}")
+  if description is some(typed) { tab.type("What was it for?", typed) }
+  if amount is some(typed) { tab.type("Amount, in dollars", typed) }
+  if payer is some(typed) { tab.type("Who paid?", typed) }
+  tab.click("Save")
+}
+
 // Each bill's description, payer and amount.
 pub fn bills_shown(tab: BrowserTab) -> List<Text> {
   tab.texts(css(".bills strong, .bills small, .bills li > span")).chunks(3).map(it => it.join(", "))
@@ -185,4 +200,9 @@ pub fn final_parts(tab: BrowserTab, names: [Text] = siblings) -> List<Text> {
     tab.click("Close my envelope")
     part
   })
+}
+
+pub fn copied(tab: BrowserTab) -> Text {
+  tab.click("Copy for the family chat")
+  tab.copied() else ""
 }

@@ -120,6 +120,9 @@ view Editor(party: Party, ledger: Ledger, position: Int) {
           }
         </select>
       </label>
+      if position < ledger.bills.size {
+        <p class="hint">"Changing only the description or the payer keeps everybody’s seal."</p>
+      }
       if not @problem.is_empty() { <p class="problem" role="alert">{@problem}</p> }
       <footer>
         <button type="button" class="ghost" on.click={session.show_shared()}>"Discard"</button>

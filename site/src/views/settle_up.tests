@@ -1,7 +1,7 @@
 import test_tabs { BrowserTab, css }
 import ../rules/helpers { bill, garden_lovers, planned }
 import ../steps {
-  Script, add_bill, bills_shown, choose_words, final_parts, forget_word, heading, interview,
+  Script, add_bill, bills_shown, choose_words, copied, final_parts, forget_word, heading, interview,
   open_as, open_family, press_done, seal_figures, shares, states, totals,
 }
 
@@ -156,11 +156,6 @@ const planned_message = """
   Cleaning up (3 hours): Di
   To share: $900
   """
-
-fn copied(tab: BrowserTab) -> Text {
-  tab.click("Copy for the family chat")
-  tab.copied() else ""
-}
 
 test "the copied message and the printout have the plan and the bills, and no hidden share" {
   set_time_limit(120s)
