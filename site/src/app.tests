@@ -5,8 +5,8 @@ import ./rules/helpers { bill, easygoing, idea, party_with, with_words }
 import ./rules/party { Job, Money, Party, Task }
 import ./rules/seat { lock_for }
 import ./steps {
-  Script, add_bill, choose_words, forget_word, hand_to, heading, interview, open_as, open_family,
-  seal_figures, start,
+  Script, add_bill, choose_words, edit_bill, forget_word, hand_to, heading, interview, open_as,
+  open_family, seal_figures, start,
 }
 
 with test_tabs
@@ -75,6 +75,10 @@ test "the largest family settles 30 bills that come to a million, on a small pho
   expect tab.is_visible("Take $833,304 out of the kitty") and fits_the_screen(tab)
   tab.click("Done")
   expect tab.is_visible("1 of 6 done") and fits_the_screen(tab)
+  edit_bill(tab, "Hall", payer: names[1])
+  expect tab.is_visible("0 of 6 done")
+  open_as(tab, names[0])
+  expect tab.is_visible("Put $999,971 into the kitty")
 }
 
 test "the setup and every question fit a small phone" {

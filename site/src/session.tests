@@ -177,3 +177,22 @@ test "a turn that has missed a whole round can't undo the move that was made in 
   gathering.go_round_again()
   expect_refusal(tab, button, gathering)
 }
+
+test "a tab that has missed a corrected payer can't make the move that it showed" {
+  var gathering = settling(true)
+  tab = steps.open_family(gathering)
+  button = prepare_kitty(tab, :done)
+  expect gathering.set_bills([bill("Food", 640, payer: "Ann"), bill("Flowers", 400, payer: "Ben")])
+  expect_refusal(tab, button, gathering)
+}
+
+test "a correction from a stale tab undoes no other tab's change, and so unseals nobody" {
+  flowers = each(bill("Roses", 400, payer: "Di"), bill("Flowers", 460, payer: "Di"))
+  var gathering = settling(false)
+  tab = steps.open_family(gathering)
+  tab.click("Edit Food")
+  tab.type("What was it for?", "Lunch")
+  expect gathering.set_bills([bill("Food", 640, payer: "Ann"), flowers])
+  seal_as_they_stand(edit gathering)
+  expect_refusal(tab, "Save", gathering)
+}
