@@ -4,7 +4,8 @@
 import json { Json }
 import ./answers { Answers, Concession, Offer, answers_in }
 import ./bills {
-  Bill, are_within_limits, each_is_paid_once, have_same_amounts, paid_by_kitty, paid_by_seat, paid_from, total_of,
+  Bill, are_within_limits, each_is_paid_once, have_same_amounts, paid_by_kitty, paid_by_seat,
+  paid_from, total_of,
 }
 import ./final_shares {
   Means, covers_within_limits, final_shares, is_fair_at_last, is_safe_to_show_final, may_show_final,
@@ -24,6 +25,7 @@ import ./second_round {
   same_second_round,
 }
 
+part corrections
 part empty_kitty
 part one_plan
 part secrecy

@@ -74,10 +74,8 @@ pub fn Gathering.set_bills(edit self, bills: List<Bill>) -> Bool {
   }
 
   claim if result and old @kitty is some(was) and @kitty is some(now) {
-    if bills == was.bills {
-      identical(now, was)
-    } else if have_same_amounts(was.bills, bills) {
-      is_corrected_copy(was, now, @party)
+    if have_same_amounts(was.bills, bills) {
+      is_corrected_copy(was, now, @party) and (bills != was.bills or identical(now, was))
     } else {
       is_unsealed_copy(was, now) and now.gap is none
     }
