@@ -78,11 +78,12 @@ These are the rules of settling up.
 | The bills are settled exactly | The envelopes' final shares add up to the bills, and any that are shown are the same ones. If everybody makes their envelope's move, each has paid just their final share, and the kitty figures add up to the bills that the kitty paid, so it ends empty. **Done** makes that move in its owner's figure alone, and is refused if they're done already. | That the screens show those figures, and say "put in" and "take out" the right way round. Matching a bill's payer to a seat, where the proofs share a helper with the code. That the party is said to be paid for only when all are done. |
 | Nobody pays past their limit | No final share is negative, or more than its owner's limit leaves after their real fare. A fare and a limit start as said above, and figures are taken from an open turn just when the limit isn't below that start. | That a kitty figure starts at nothing. |
 | Final shares are fair | They're even in the same way as planned ones, with credit for real fares and planned hours if all agreed. Nobody goes past their budget while another has some left, and money past a budget is drawn on evenly. | That the screens show those figures. |
-| A result or a gap takes a fresh seal from everybody | A turn opens just to its owner's word, when there's a plan and a bill and every bill has a payer. A step files one seal at most, and none once there's a result. The last gives a result just when the limits cover the bills, or else the gap, rounded up to $5, and unseals everybody. Changing the bills or going round again unseals everybody too, and all three keep the figures. Swapping two siblings' consecutive first seals of a round leaves the very same state. | All 24 orders for one family. That the page warns before it unseals, and that a stale tab is refused. |
+| A result or a gap takes a fresh seal from everybody | A turn opens just to its owner's word, when there's a plan and a bill and every bill has a payer. A step files one seal at most, and none once there's a result. The last gives a result just when the limits cover the bills, or else the gap, rounded up to $5, and unseals everybody. Adding or removing a bill, changing any amount or going round again unseals everybody too. All of these keep the figures. Swapping two siblings' consecutive first seals of a round leaves the very same state. | All 24 orders for one family. That the page warns before it unseals, and that a stale tab is refused. |
+| A correction changes no share, gap or figure | New descriptions or payers with the same amounts keep every seal, every figure and any gap. Whoever was done still is, just if the bills that they paid come to the same. So long as every bill has a payer, each turn opens with the same three figures and gap, or with the same final share, and the shares are shown or kept in the envelopes as before. | That the page gives no warning, keeps the bill in its place and shows it corrected everywhere. That the form takes no bill without a payer, and matching that payer to a seat. |
 | The shared screen shows no figure | Until there's a result, it's told the bills, who has sealed, and whether the last round fell short. Then it's told who is done, and is given the final shares just when everybody voted for that, travel doesn't count, and each share plus its real fare is below its owner's budget. Any other fares, budgets, limits or kitty figures that leave everybody below their budget would show the same shares, for the same bills, jobs and votes. | That the screen, the copied message and the printout have nothing else. |
 | The plan and the kitty keep apart | Settling up changes no answer, and so not the celebration, date or jobs. Reopening, a change to the setup and a forgotten word keep the bills, and clear every fare, limit and gap. Each kitty figure stays with its owner's name, unless their word is forgotten. There are never more than 30 bills, or more than a million. | The reasons that are given for refusing a bill. |
 
-rules/kitty_history.tests takes drawn families through drawn histories of bills, turns and moves, and compares all that they're told with a plain version.
+rules/kitty_history.tests takes drawn families through drawn histories of bills, corrections, turns and moves, and compares all that they're told with a plain version.
 
 Saved answers are checked at run time, as they're read. If they have a concession that isn't small, or a limit that's below its owner's budget, the page starts afresh. Two families that an earlier version saved are opened in old_saves.tests. The compiler checks that the page's code never uses the network.
 
@@ -104,6 +105,6 @@ A real kitty can't hide these either:
 
 ## The code
 
-site/src/rules has the rules, session.stet the state, and site/src/views the screens. Start at rules/gathering.stet, which keeps the answers to itself, and rules/plan.stet, which says what a plan promises. Settling up starts at rules/settling.stet. The proofs that compare two calls are in one_plan.stet, empty_kitty.stet, secrecy.stet, prospects.stet and turn_order.stet.
+site/src/rules has the rules, session.stet the state, and site/src/views the screens. Start at rules/gathering.stet, which keeps the answers to itself, and rules/plan.stet, which says what a plan promises. Settling up starts at rules/settling.stet. The proofs that compare two calls are in one_plan.stet, empty_kitty.stet, corrections.stet, secrecy.stet, prospects.stet and turn_order.stet.
 
 The page uses Stet's look, icons, dialog, toasts, combobox, avatar and text_order. It leaves out extra/data_table, since the jobs, costs and bills are short lists to read like a receipt, with no columns to sort or filter. It leaves out tabs, since the interview's steps have to be taken in order, and settling up follows the plan.

@@ -1,5 +1,6 @@
-// Takes drawn families through drawn histories of bills, turns and moves, beside a plain version
-// with a jar of real money. It's written from README.md, and takes only the plan from the code.
+// Takes drawn families through drawn histories of bills, corrections, turns and moves, beside a
+// plain version with a jar of real money. It's written from README.md, and takes only the plan from
+// the code.
 import random
 import ./answers { Answers, Proposal }
 import ./bills { Amount, Bill }
