@@ -51,23 +51,26 @@ Answers don't expire. A result never changes with the calendar, so a date that h
 
 ## The rules, and how they're checked
 
-The rules are plain functions in site/src/rules. The proofs are about those, and cover calls that return. All that's on the screen, and the handlers that carry answers from a form to the rules, are only tested.
+The rules are plain functions in site/src/rules. The proofs are about those, and cover calls that return. Two gaps apply to every rule below, and the last column of each table adds what else is only tested.
+
+- **The page itself is only tested.** That's what each screen, the copied message and the printout show, the warnings, closing a private screen, and passing the right answer, sibling or bill to the rules. So a proved rule can still be broken on the page, and REVIEWS.md has the known cases.
+- **Some small helpers are only tested,** since the proofs rely on them just as the code does. They read an answer to judge what fits, and match a name or a bill's payer to a sibling. Turning a typed word into the hash that's compared is only tested too.
 
 | Rule | Proved | Only tested |
 |-|-|-|
-| Shares add up exactly | The shared screen and the envelopes tell of one plan. The envelopes' shares add up to the announced price plus its hired help, none is negative, and any that are shown are the same ones. Each envelope has its owner's jobs from the announced roster, and opens to their word. | That the screens show those figures. |
-| Nobody gives more than they offered | A share plus a fare is within that sibling's budget, and their jobs within their hours, plus whatever they conceded. No plan has a job, a date, a place or a celebration that they refused. It's one of the family's celebrations, on one of their dates, and each job goes to a sibling or to help that can be hired. | That the screens show those figures. |
-| Concessions are small | Nobody is asked for more than 15%, two hours, or a date that they didn't mark "at a pinch". A reply is taken just when that sibling could open a request, and it gives no more than the request asks. A second round is held just when the most that could be asked would bring a plan, or a better-loved one. | That the most that could be asked is the full 15% and two hours, who is asked for what, so that whoever says no, the plan is the most loved that the others would stretch to, and that a yes to a date lapses if it isn't needed. |
-| The best plan is found | There's a plan whenever one fits, and none that fits has more hearts. No cheaper one with as many hearts fits everybody's first money and hours. No other way to share out its jobs ranks higher, by the order above. The search takes the nearest date that suits all, and hires nobody if the family can do every job in their first hours. | The final plan's date, and a tie between two celebrations that both need a concession. Reading an answer to judge what fits, where the proofs share helpers with the code. |
-| Nobody stretches for nothing | Nobody goes past their first money or hours if a plan with as many hearts fits without anybody doing so, on a date that all have accepted. No share takes conceded money while another sibling has some of their budget left. | That money and hours are asked for only if they'd bring more than the dates alone, and that unneeded ones leave no trace in the plan. |
-| Shares are fair | Counting credits, nobody who pays gives more than somebody with budget to spare, but for the odd dollar, which goes to the earlier seat. Conceded money is drawn on evenly too. If all agree, a fare earns its amount in credit, and work the hourly rate. Otherwise they earn none. | That the seats are in alphabetical order. |
-| Nothing that fits is set aside | The shared screen is given the names of just those celebrations that fit everybody's first money and hours. | How it labels them. |
-| The shared screen shows no private answer | Beside the setup, who has a new word and what's said below of settling up, all it's told before a result is who has a word, or which round it is and who has sealed. It's given the shares just when everybody voted for that, travel doesn't count, and each share plus its owner's fare is below their budget. Any other budgets or fares that leave everybody below their budget would show the same shares, for the same celebration, jobs and votes. Interviews, requests and envelopes open only if the secret word's hash matches. | That the screen draws nothing else, and that a reload never lands on a private one. That the copied message has no more than the shared screens, and that a half-typed figure isn't quoted on one. |
-| It never tells who ruled an idea out, or why | Take two families with the same setup, for whom the same ideas and dates are possible, with the same hearts: on their first answers, with the dates they conceded, with all they conceded, and with the most that could be asked. The shared screen is told the same of the plan for both, apart from the jobs and the shares, whoever stood in the way of the rest, for whatever reason, and whoever gave way. The jobs are the same too if each offered the same hours and jobs, and nobody works conceded hours. All of it is the same if each has the same hours, jobs, budget, fare to that celebration and votes, and conceded the same money and hours. | That an idea that's out of reach leaves the screen as if it had never been listed, and that the page then looks the same. |
-| The order of turns doesn't matter | In the choosing of words and in either round, swapping two siblings' consecutive turns leaves the very same state, from which every result is worked out. | All 24 orders for one family, and two of them through the page. |
-| Nobody can change an answer alone once all are in | Once all have answered, no first answer changes unless every envelope is unsealed. Reopening unseals them all, and forgetting a word erases that sibling's answers. | That the page then takes the plan back. |
-| Nobody can answer for another unnoticed | Nothing opens or is sealed until everybody has a word. A word can't be replaced without erasing its owner's answers and unsealing everybody's, and a change to the setup unseals them too. There's no second round or result until all have sealed again. Whoever's word is forgotten is on the list to name, and so is a newcomer to a family that has any word. They stay on it, for as long as they're in the family, until the last envelope is sealed, and then it's emptied. | That the screens show that list, that the page warns before it erases a word, and that a frozen tab can't seal without the list. Matching a name to its earlier seat, where the proofs share a helper with the code. |
-| Answers stay with their owner | When the setup changes, nobody gets answers or a word that weren't under their name, and anybody whose answers would be lost is on the list to warn of. | That the page gives that warning, and names nobody else in it. That a turn is filed under the right seat. |
+| Shares add up exactly | The envelopes' shares add up to the announced price plus its hired help, and none is negative. Any shares on the shared screen are the same ones. Each envelope opens to its owner's word, and has their jobs from the announced plan. | |
+| Nobody gives more than they offered | Each sibling's share plus fare is within their budget, and their jobs are within their hours, counting whatever they conceded. Nobody gets a job, a date, a place or a celebration that they refused. The celebration and date are from the family's lists, and each job goes to a sibling or to help that can be hired. | |
+| Concessions are small | Nobody is asked for more than 15% extra, two more hours, or a date that they didn't mark "at a pinch". A reply is accepted just when its owner could open a request and it gives no more than was asked. A second round is held just when the most that could be asked would bring a plan, or a better-loved one. | That the full 15% and two hours are considered. That the right people are asked for enough, so that whoever says no, the plan is the most loved that the others would stretch to. That a yes to a date lapses if it isn't needed. |
+| The best plan is found | There's a plan whenever one fits, and none that fits is loved by more siblings. None that's loved as much and fits everybody's first money and hours has a lower listed price. That price leaves out hired help, so the plan may cost more in all than one that it tied with. The jobs are shared out in the best way, as "Who does which job?" describes, and nobody is hired if the family can do them all in their first hours. | That the plan's date is the nearest that suits all, which is proved of the search but not of the final plan. A tie between two celebrations that both need a concession. |
+| Nobody stretches for nothing | Nobody goes past their first money or hours if a plan that's loved as much would spare everybody that, on a date that all have accepted. No share takes conceded money while another sibling has some of their budget left. | That money and hours are asked for only if they'd bring more than the dates alone, and that unneeded ones leave no trace in the plan. |
+| Shares are fair | Nobody who pays gives more than a sibling with budget to spare, but for an odd dollar, which goes to whoever is listed first. A fare counts as giving only if all agree, and so does work, at the hourly rate. Conceded money is drawn on evenly too. | That the siblings are listed in alphabetical order. |
+| Nothing that fits is set aside | The celebrations that are said to fit are just those that fit everybody's first money and hours. | |
+| The shared screen shows no private answer | Until there's a result, it's told only the setup, who has a word or a new one, which round it is and who has sealed, beside the settling up below. It's given the shares just when everybody voted for that, travel doesn't count, and each share plus its owner's fare is below their budget. Those shares would be the same for any other budgets and fares that leave everybody below their budget, given the same celebration, jobs and votes. No interview, request or envelope is opened without its owner's word. | That a reload never lands on a private screen, and that a half-typed figure isn't quoted on a shared one. |
+| It never tells who ruled an idea out, or why | The celebration, its date and what's set aside depend only on what's possible for the family as a whole, and how many love each possible idea. They don't depend on who stood in the way, why, or who gave way. "Possible" is judged on the first answers, with the conceded dates, with all that was conceded, and with the most that could be asked. The jobs and shown shares do depend on each sibling's answers. The jobs go only by the hours and jobs that each offered, unless somebody works conceded hours. At most, the jobs and shares also go by each one's budget, fare to that celebration, votes and concessions. | That an idea that's out of reach leaves the screen as if it had never been listed. |
+| The order of turns doesn't matter | In the choosing of words and in either round, two siblings in a row can swap their first turns and leave the very same state, from which every result is worked out. A later change of mind counts only if it comes before the last seal. | All 24 orders for one family, and two of them through the page. |
+| Nobody can change an answer alone once all are in | Once all have answered, no first answer changes unless every envelope is unsealed. Reopening unseals them all, and forgetting a word erases that sibling's answers. | |
+| Nobody can answer for another unnoticed | Nothing opens or is sealed until everybody has a word. Replacing a word erases its owner's answers. That, or a change to the setup, unseals everybody, and there's no second round or result until all have sealed again. Whoever's word is forgotten is listed as having a new one, and so is a newcomer to a family that has any word. They stay listed until they leave the family or the last envelope is sealed, which empties the list. Who really chose a word isn't known, as "What it can't hide" explains. | That a tab which has missed a new word can't seal. |
+| Answers stay with their owner | When the setup changes, nobody gets answers or a word that weren't under their name, and anybody whose answers would be lost is on the list to warn of. | That the warning names nobody else. |
 
 Drawn families of 3 to 6 also go through both rounds, and all that they're told is compared with a plain version: the celebration, the date, the jobs, the shares and each envelope. That's in rules/whole_plan.tests, and rules/model.tests does the same for what the second round asks. rules/history.tests takes a family through drawn histories of forgotten words, turns and changes of name.
 
@@ -75,13 +78,13 @@ These are the rules of settling up.
 
 | Rule | Proved | Only tested |
 |-|-|-|
-| The bills are settled exactly | The envelopes' final shares add up to the bills, and any that are shown are the same ones. If everybody makes their envelope's move, each has paid just their final share, and the kitty figures add up to the bills that the kitty paid, so it ends empty. **Done** makes that move in its owner's figure alone, and is refused if they're done already. | That the screens show those figures, and say "put in" and "take out" the right way round. Matching a bill's payer to a seat, where the proofs share a helper with the code. That the party is said to be paid for only when all are done. |
-| Nobody pays past their limit | No final share is negative, or more than its owner's limit leaves after their real fare. A fare and a limit start as said above, and figures are taken from an open turn just when the limit isn't below that start. | That a kitty figure starts at nothing. |
-| Final shares are fair | They're even in the same way as planned ones, with credit for real fares and planned hours if all agreed. Nobody goes past their budget while another has some left, and money past a budget is drawn on evenly. | That the screens show those figures. |
-| A result or a gap takes a fresh seal from everybody | A turn opens just to its owner's word, when there's a plan and a bill and every bill has a payer. A step files one seal at most, and none once there's a result. The last gives a result just when the limits cover the bills, or else the gap, rounded up to $5, and unseals everybody. Adding or removing a bill, changing any amount or going round again unseals everybody too. All of these keep the figures. Swapping two siblings' consecutive first seals of a round leaves the very same state. | All 24 orders for one family. That the page warns before it unseals, and that a stale tab is refused. |
-| A correction changes no share, gap or figure | New descriptions or payers with the same amounts keep every seal, every figure and any gap. Whoever was done still is, just if the bills that they paid come to the same. So long as every bill has a payer, each turn opens with the same three figures and gap, or with the same final share, and the shares are shown or kept in the envelopes as before. | That the page gives no warning, keeps the bill in its place and shows it corrected everywhere. That the form takes no bill without a payer, and matching that payer to a seat. |
-| The shared screen shows no figure | Until there's a result, it's told the bills, who has sealed, and whether the last round fell short. Then it's told who is done, and is given the final shares just when everybody voted for that, travel doesn't count, and each share plus its real fare is below its owner's budget. Any other fares, budgets, limits or kitty figures that leave everybody below their budget would show the same shares, for the same bills, jobs and votes. | That the screen, the copied message and the printout have nothing else. |
-| The plan and the kitty keep apart | Settling up changes no answer, and so not the celebration, date or jobs. Reopening, a change to the setup and a forgotten word keep the bills, and clear every fare, limit and gap. Each kitty figure stays with its owner's name, unless their word is forgotten. There are never more than 30 bills, or more than a million. | The reasons that are given for refusing a bill. |
+| The bills are settled exactly | The envelopes' final shares add up to the bills, and any on the shared screen are the same ones. If the kitty figures are true and everybody makes their envelope's move, each has paid just their final share, and the kitty ends empty. **Done** adds that move to its owner's figure alone, and is refused if they're done already. | That "put in" and "take out" are the right way round, and that the party is said to be paid for only when all are done. |
+| Nobody pays past their limit | No final share is negative, or more than its owner's limit leaves after their real fare. A fare and a limit start as "Settling up" says, and an open turn's figures are accepted just when the limit isn't below that start. | That a kitty figure starts at nothing. |
+| Final shares are fair | They're even in the same way as planned ones, counting real fares and planned hours if all agreed. Nobody goes past their budget while another has some left, and money past a budget is drawn on evenly. | |
+| A result or a gap takes a fresh seal from everybody | A turn opens just to its owner's word, when there's a plan and a bill and every bill has a payer. Each sibling seals only for themselves, and nobody can once there's a result. The last seal gives a result if the limits, less the fares, cover the bills. If they don't, it gives the gap, rounded up to $5, and unseals everybody. Adding or removing a bill, changing an amount or going round again unseals everybody too. The figures are kept in each case. Two siblings in a row can swap their first seals of a round and leave the very same state. | All 24 orders for one family, and that a tab which has missed a change is refused. |
+| A correction changes no share, gap or figure | A new description or payer, with the same amount, keeps every seal, every figure and any gap. Whoever was done stays done, unless the bills that they paid now come to a different sum. So long as every bill has a payer, each turn opens with the same three figures and gap, or with the same final share, and the shares are shown or kept in the envelopes as before. | That the bill keeps its place, and that the form takes no bill without a payer. |
+| The shared screen shows no figure | Until there's a result, it's told only the bills, who has sealed, and whether the last round fell short. Then it's told who is done. It's given the final shares just when everybody voted for that, travel doesn't count, and each share plus its real fare is below its owner's budget. Those shares would be the same for any other fares, budgets, limits and kitty figures that leave everybody below their budget, given the same bills, jobs and votes. | |
+| The plan and the kitty keep apart | Settling up changes no answer, and so not the celebration, date or jobs. Reopening, a change to the setup and a forgotten word keep the bills, and clear every fare, limit and gap. Each sibling keeps their kitty figure, unless their word is forgotten or their name is changed or removed. Then it goes back to nothing, even if the name returns. There are never more than 30 bills, and they never come to more than a million. | The reasons that are given for refusing a bill. |
 
 rules/kitty_history.tests takes drawn families through drawn histories of bills, corrections, turns and moves, and compares all that they're told with a plain version.
 
@@ -89,8 +92,8 @@ Saved answers are checked at run time, as they're read. If they have a concessio
 
 ## What it can't hide
 
-- A plan says something by existing. Everybody can make its date and afford to get there, and whoever has a job was willing to do it. Siblings who compare envelopes can work out the remaining share. If travel counts, a sibling's own share can tell them what the others' fares come to, though not whose they are.
-- A second round says that something was nearly in reach, which an idea that somebody refused outright never is. It doesn't say what, or who was short, though a private request for money can tell the family's gap to within $5. An idea that's set aside, beside a dearer one that fits with the same place and jobs, was plainly ruled out by somebody. Shares that stay in the envelopes say that travel counts, or that somebody voted no or is at their limit. Shares that are shown say that somebody voted against counting travel. With no plan, the screen says whether any date was open to all.
+- A plan says something by existing. Everybody can make its date and afford to get there, and whoever has a job was willing to do it. A sibling with no job, beside one with several, may well have offered little time or turned them down. Siblings who compare envelopes can work out the remaining share. If travel counts, a sibling's own share can tell them what the others' fares come to, though not whose they are.
+- A second round says that something was nearly in reach, which an idea that somebody refused outright never is. It doesn't say what, or who was short, though a private request for money can tell the family's gap to within $5. An idea that's set aside, beside a dearer one that fits with the same place and jobs, was plainly ruled out by somebody. Shares that stay in the envelopes say that travel counts, or that somebody voted no or is at their limit. Shares that are shown say that somebody voted against counting travel, and can tell whether all voted to count work. With no plan, the screen says whether any date was open to all.
 - When a plan needs conceded money, a cheaper idea in the same place may show as "Set aside". That hints that somebody stretched, though not who.
 - Answers are kept unencrypted in the browser's storage, so that a reload doesn't lose them, until somebody presses **Erase everything**. The secret word keeps out a curious sibling, and not one who opens the developer tools.
 - The page can't tell who chose a word. It relies on the family being together for the first choosing, and on each sibling checking with whoever is named before they seal. A sibling whose own word stops working should check with all the others, since whoever replaced it could have replaced theirs too, and cleared the names by sealing every envelope.
