@@ -40,3 +40,40 @@ I saw each of these. They follow README.md or are left open by it, but could hur
 - **Shown shares tell how the vote on work went.** With budgets of $2,000, they're $225, $165, $245 and $265 if all voted for it, and $225 each if not.
 - **A date that has gone by can be the plan's date,** with no remark.
 - **A mistyped price to hire can vanish.** In a celebration's form, type 650.50 as the price for cooking, and then pick a picture. The field goes blank with no message, and **Save** makes cooking a job that can't be hired out.
+
+## 2027-01-09, a second review, at 8b228eb
+
+I looked where the review above didn't, in the built page in Chromium. I found one more bug, which is in how the page looks, and no wrong plan or share. The code hasn't changed since that review, and I didn't try its three bugs again.
+
+To try the proved rules as the browser runs them, I loaded 180 drawn families of 3 to 6 as saves, took them through the page, and compared what they were told with a model of my own. Every celebration, date, job, share, gap and move agreed, as did when the shares were shown. Of those families, 56 had a second round, 6 had no plan, 35 fell short of their bills and 139 paid up.
+
+These went right too:
+
+- **Typing:** amounts such as "1.200" and "12,50" in German and French browsers, a year of five digits, and names such as `__proto__`, with emoji, Hebrew or markup, from the setup to the plan and through reloads.
+- **Privacy:** Undo and Redo in the field for a word, a half-typed budget that's left behind, and Back to an envelope after **Erase everything** in another tab.
+- **Doing things twice:** a double click on **Next** at each step, Enter pressed twice or held at a warning, and Escape again and again in a bill's form.
+- **The browser:** storage that's full or blocked, which the page warns of, a frozen tab, plain HTTP, dark mode, the copied message and the printout's text.
+- **Size:** a second round for six siblings with eight celebrations of five jobs, and a plan of $6,000,000. No step took much over a second.
+
+The cases below start from the family in TICKET.md's cases, with the changes that they name.
+
+### Bug
+
+**4. In high-contrast mode, nobody can see which answer they've chosen, and a private screen can be light.**
+
+- Input: turn on forced colors, as a contrast theme in Windows does. I used Chromium's emulation of `forced-colors: active`. Give everybody a budget of $220, so that there's a second round. Cy opens their turn, and clicks **Yes** to "Could you spend up to $20 more?".
+- Right: the chosen answer is marked, so that Cy can see what they're about to seal. README.md also says that a dark screen is private and a light one is for everybody, and the page says "It turns light again when it's safe to hand back".
+- Seen: **Yes** isn't marked, in either the light theme or the dark one. In the light one, the screen is the same to the pixel with **Yes**, **No** or neither chosen. A reopened interview doesn't show its kept choices either. In the light theme, Cy's envelope, with "$225 of the $240 you offered", is as white as the shared screen, though it still says "For Cy's eyes only".
+
+### For the owner to decide
+
+I saw each of these. They follow README.md or are left open by it, but could hurt a family.
+
+- **Fixing a typo in the setup drops the real fares, and can ask for more money.** All have $2,000 and vote to count travel, and Ben's real fare is $200. He pays $110, and the party is paid for. Change "Rose" to "Rosa" in the setup and press Enter. Nothing asks first, and the hint says only that the answers are kept. Once all have sealed everything as it stands, Ben's fare is back at $0, and he's told to put in $150 more.
+- **Raising a limit by the whole gap can do nothing.** Every budget is $250, there's one bill of $795, and Cy's real fare is $300. Each turn tells a gap of $45. Cy raises their limit by $45, and after another whole round the gap is still $45. Nothing tells Cy that their fare takes the first $50.
+- **A full refund can't be shared out.** The only bill is a deposit of $400, paid by the kitty, and each has put in $100. It's refunded, so they remove it. The warning says that they'll be asked for the difference, but no turn opens without a bill, so nobody is told to take their $100 back.
+- **One sibling can replace the others' answers, and leave no mark on the plan.** Ann presses **I forgot my word** for the other three, answers for them with $2,000 each, and seals her own. The plan names no new word, and says that "nobody gives more than they offered". README.md warns of this, but the page doesn't.
+- **Trying the example in a second tab throws away a half-done setup** in the first, without asking.
+- **A date that's typed but not added is dropped.** Type one under "Days when you could celebrate", and press **Start passing it around** without **Add date**. Nothing says that it was left out, and adding it later unseals everybody.
+- **A damaged save starts afresh without a word.** With its last 30 characters cut off, the page shows its welcome screen. The answers are still in the browser's storage, and that screen has no **Erase everything**.
+- **On a phone 320 pixels wide, a celebration's form breaks the jobs' names,** as in "Maki / ng / the / booki / ngs". At 360 they're whole.
