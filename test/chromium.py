@@ -1,0 +1,192 @@
+"""Drives the built page in Chromium, for what Stet's test tabs can't do: the back/forward cache,
+forced colors, and clicks that land on whatever has come under the pointer."""
+import functools
+import hashlib
+import http.server
+import json
+import os
+import shutil
+import subprocess
+import tempfile
+import threading
+import time
+import unittest
+from pathlib import Path
+
+NAMES = ["Ann", "Ben", "Cy", "Di"]
+OLD_SAVE = Path(__file__).parent.parent / "site/src/old_saves/planned.json"
+
+
+def family(budgets=(2000, 2000, 240, 2000), stage="answered", bills=(), slip="blank"):
+    """A save in which all love the garden party, and have no fares. A word is a name and "!"."""
+    gathering = json.loads(OLD_SAVE.read_text())["gathering"]
+    answers = gathering["seats"][0]["answered"]["answers"]
+    answers["votes"] = [[proposal, False] for proposal, _ in answers["votes"]]
+    locks = [hashlib.sha256(f"{name.lower()}!".encode()).hexdigest() for name in NAMES]
+    gathering["seats"] = [
+        stage if stage == "empty" else {stage: {"lock": lock, "answers": {**answers, "budget": budget}}}
+        for lock, budget in zip(locks, budgets)
+    ]
+    if bills:
+        gathering["kitty"] = {
+            "bills": [
+                {"description": description, "amount": amount, "paid_by": {"sibling": payer}}
+                for description, amount, payer in bills
+            ],
+            "accounts": [
+                {"slip": slip if slip == "blank" else {slip: {"fare": 0, "limit": budget}}}
+                for budget in budgets
+            ],
+        }
+    return {"gathering": gathering}
+
+
+class Site(http.server.SimpleHTTPRequestHandler):
+    def log_message(self, *_):
+        pass
+
+
+class Chromium:
+    """Speaks the DevTools protocol, over the pipes that Chromium expects as files 3 and 4."""
+
+    def __init__(self, profile):
+        program = os.environ.get("CHROME_PATH") or shutil.which("chromium") or "google-chrome"
+        flags = ["--headless", "--no-sandbox", "--remote-debugging-pipe", f"--user-data-dir={profile}"]
+        self.process = subprocess.Popen(
+            ["sh", "-c", 'exec "$@" 3<&0 4>&1 </dev/null >/dev/null 2>&1', "sh", program, *flags],
+            stdin=subprocess.PIPE,
+            stdout=subprocess.PIPE,
+        )
+        self.unread, self.last_id = b"", 0
+
+    def send(self, method, session=None, **params):
+        self.last_id += 1
+        message = {"id": self.last_id, "method": method, "params": params}
+        if session:
+            message["sessionId"] = session
+        self.process.stdin.write(json.dumps(message).encode() + b"\0")
+        self.process.stdin.flush()
+        return self.last_id
+
+    def call(self, method, session=None, **params):
+        sent = self.send(method, session, **params)
+        while True:
+            while b"\0" not in self.unread:
+                more = self.process.stdout.read1()
+                assert more, "Chromium has gone"
+                self.unread += more
+            text, self.unread = self.unread.split(b"\0", 1)
+            message = json.loads(text)
+            if message.get("method") == "Page.javascriptDialogOpening":  # "Leave site?"
+                self.send("Page.handleJavaScriptDialog", message["sessionId"], accept=True)
+            elif message.get("id") == sent:
+                if "error" in message:
+                    raise RuntimeError(f"{method}: {message['error']}")
+                return message["result"]
+
+    def close(self):
+        self.send("Browser.close")
+        self.process.communicate()
+
+
+class Tab:
+    def __init__(self, chromium, address):
+        self.address = address
+        self.target = chromium.call("Target.createTarget", url="about:blank")["targetId"]
+        session = chromium.call("Target.attachToTarget", targetId=self.target, flatten=True)
+        self.call = functools.partial(chromium.call, session=session["sessionId"])
+        self.call("Page.enable")
+        self.resize(1280, 1400)
+
+    def resize(self, width, height):
+        self.call("Emulation.setDeviceMetricsOverride", width=width, height=height, deviceScaleFactor=1, mobile=False)
+
+    def run(self, script):
+        reply = self.call("Runtime.evaluate", expression=script, returnByValue=True, awaitPromise=True)
+        if "exceptionDetails" in reply:
+            raise RuntimeError(f"{script}: {reply['result']}")
+        return reply["result"].get("value")
+
+    def wait_until(self, script):
+        deadline = time.monotonic() + 30
+        while True:
+            try:
+                if value := self.run(script):
+                    return value
+            except RuntimeError:  # It's between two documents.
+                pass
+            assert time.monotonic() < deadline, f"never true: {script}\n{self.text()}"
+            time.sleep(0.02)
+
+    def wait_for(self, path):
+        self.wait_until(f"location.pathname == '{path}' && document.readyState == 'complete'")
+        if path == "/":
+            self.wait_until("!!document.querySelector('h1')")
+
+    def visit(self, path):
+        self.call("Page.navigate", url=self.address + path)
+        self.wait_for(path)
+
+    def go(self, steps, to):
+        """Presses Back for -1, or Forward for 1."""
+        history = self.call("Page.getNavigationHistory")
+        self.call("Page.navigateToHistoryEntry", entryId=history["entries"][history["currentIndex"] + steps]["id"])
+        self.wait_for(to)
+
+    def text(self):
+        return self.run("document.body.innerText")
+
+    def texts(self, selector):
+        return self.run(f"[...document.querySelectorAll({json.dumps(selector)})].map(it => it.innerText)")
+
+    def find(self, label):
+        """The middle of the control that has this label, or whose label's first line it is."""
+        return self.wait_until(f"""(() => {{
+            const control = [...(document.querySelector('dialog[open]') ?? document).querySelectorAll('button, label, input')]
+              .find(it => (it.ariaLabel ?? (it.querySelector('strong') ?? it).innerText.split('\\n')[0].trim()) == {json.dumps(label)})
+            control?.scrollIntoView({{ block: 'nearest' }})
+            const box = control?.getBoundingClientRect()
+            return box && {{ x: box.x + box.width / 2, y: box.y + box.height / 2 }}
+        }})()""")
+
+    def click_at(self, point, count=1):
+        for kind in ["mousePressed", "mouseReleased"]:
+            self.call("Input.dispatchMouseEvent", type=kind, button="left", clickCount=count, **point)
+
+    def click(self, label):
+        self.click_at(self.find(label))
+        self.run("new Promise(requestAnimationFrame)")
+
+    def type(self, label, text):
+        self.click(label)
+        self.run("document.activeElement.select()")
+        self.call("Input.insertText", text=text)
+
+    def open_as(self, name):
+        self.click(name)
+        self.type("Your secret word", f"{name}!")
+        self.click(f"I’m {name}")
+
+
+class PageTest(unittest.TestCase):
+    @classmethod
+    def setUpClass(cls):
+        handler = functools.partial(Site, directory=os.environ["SITE"])
+        server = http.server.ThreadingHTTPServer(("127.0.0.1", 0), handler)
+        threading.Thread(target=server.serve_forever, daemon=True).start()
+        cls.address = f"http://127.0.0.1:{server.server_port}"
+        profile = cls.enterClassContext(tempfile.TemporaryDirectory(ignore_cleanup_errors=True))
+        cls.chromium = Chromium(profile)
+        cls.addClassCleanup(cls.chromium.close)
+        cls.tab = None
+
+    def open_family(self, saved):
+        """Opens the page on a save, in a tab that has come to it from another address."""
+        if self.tab:
+            self.chromium.call("Target.closeTarget", targetId=self.tab.target)
+        tab = type(self).tab = Tab(self.chromium, self.address)
+        tab.call("Emulation.setEmulatedMedia", features=[{"name": "prefers-reduced-motion", "value": "reduce"}])
+        tab.visit("/icon.svg")
+        tab.run(f"localStorage.setItem('party', {json.dumps(json.dumps(saved))})")
+        tab.visit("/")
+        return tab
