@@ -4,7 +4,7 @@ Siblings planning their parents' fiftieth anniversary pass one device around, sa
 
     stet run --watch    # serves it at http://127.0.0.1:8080, and needs Node 22.15 or later
     stet prove
-    stet test
+    stet test --scripts # the scripts in test/ need Python 3.11 and Chromium
 
 To see it all in a minute, press **Try an example family**. To use it for real:
 
@@ -27,6 +27,7 @@ To see it all in a minute, press **Try an example family**. To use it for real:
 - **Can answers be changed?** Until the last envelope is sealed. After that, or after a change to the setup, there's no new result until everybody has sealed again, so nobody can try one budget after another against the others' answers. Answers are kept by name, and the page asks before a change of names erases any. With other names, the example starts with empty envelopes.
 - **What if a word is forgotten?** That sibling's answers are erased, and everybody else's are unsealed and kept. No interview opens until they've chosen a new word. A name that's added or changed in the setup needs a word in the same way.
 - **Who is named as having a new word?** Each of those siblings, on the shared screen and the last step of every interview, from then until everybody has next sealed. That's so even if others have yet to choose their first word. The words of the first choosing aren't named, and those include a name that's added or corrected while nobody has a word or has lost one, and the missing words of a family that was saved without them.
+- **What if the page is left with a private screen open?** Coming back by Back or Forward gives the shared screen, as a reload does, with no typed word or figure kept. A look at another tab or app closes nothing.
 - **What if a form is left half done?** It isn't stored, so the page asks before it's left or reloaded, though a phone may not ask at a reload. A change in another tab closes it without asking, and so leaves no private screen open. A tab that has missed a change to the setup, the naming of a new word, or the end of a round, saves no turn, and says so. Nor does it save a bill, figures or **Done** if the bills or figures that it showed have changed.
 
 There can be 3 to 6 siblings, 8 dates, and 8 celebrations with 5 jobs each. Money is in whole dollars, euros or pounds, up to a million, though a limit or a kitty figure in settling up can be more, and an odd dollar goes by alphabetical order.
@@ -65,7 +66,7 @@ The rules are plain functions in site/src/rules. The proofs are about those, and
 | Nobody stretches for nothing | Nobody goes past their first money or hours if a plan that's loved as much would spare everybody that, on a date that all have accepted. No share takes conceded money while another sibling has some of their budget left. | That money and hours are asked for only if they'd bring more than the dates alone, and that unneeded ones leave no trace in the plan. |
 | Shares are fair | Nobody who pays gives more than a sibling with budget to spare, but for an odd dollar, which goes to whoever is listed first. A fare counts as giving only if all agree, and so does work, at the hourly rate. Conceded money is drawn on evenly too. | That the siblings are listed in alphabetical order. |
 | Nothing that fits is set aside | The celebrations that are said to fit are just those that fit everybody's first money and hours. | |
-| The shared screen shows no private answer | Until there's a result, it's told only the setup, who has a word or a new one, which round it is and who has sealed, beside the settling up below. It's given the shares just when everybody voted for that, travel doesn't count, and each share plus its owner's fare is below their budget. Those shares would be the same for any other budgets and fares that leave everybody below their budget, given the same celebration, jobs and votes. No interview, request or envelope is opened without its owner's word. | That a reload never lands on a private screen, and that a half-typed figure isn't quoted on a shared one. |
+| The shared screen shows no private answer | Until there's a result, it's told only the setup, who has a word or a new one, which round it is and who has sealed, beside the settling up below. It's given the shares just when everybody voted for that, travel doesn't count, and each share plus its owner's fare is below their budget. Those shares would be the same for any other budgets and fares that leave everybody below their budget, given the same celebration, jobs and votes. No interview, request or envelope is opened without its owner's word. | That a reload, Back or Forward never lands on a private screen, and that a half-typed figure isn't quoted on a shared one. |
 | It never tells who ruled an idea out, or why | The celebration, its date and what's set aside depend only on what's possible for the family as a whole, and how many love each possible idea. They don't depend on who stood in the way, why, or who gave way. "Possible" is judged on the first answers, with the conceded dates, with all that was conceded, and with the most that could be asked. The jobs and shown shares do depend on each sibling's answers. The jobs go only by the hours and jobs that each offered, unless somebody works conceded hours. At most, the jobs and shares also go by each one's budget, fare to that celebration, votes and concessions. | That an idea that's out of reach leaves the screen as if it had never been listed. |
 | The order of turns doesn't matter | In the choosing of words and in either round, two siblings in a row can swap their first turns and leave the very same state, from which every result is worked out. A later change of mind counts only if it comes before the last seal. | All 24 orders for one family, and two of them through the page. |
 | Nobody can change an answer alone once all are in | Once all have answered, no first answer changes unless every envelope is unsealed. Reopening unseals them all, and forgetting a word erases that sibling's answers. | |

@@ -2,6 +2,7 @@
 import json { Json }
 import storage
 import time { Date }
+import widgets/dialog
 import widgets/toasts
 import ./rules/answers { Answers, Concession }
 import ./rules/bills { Bill }
@@ -44,6 +45,47 @@ pub live has_bills = @ledger?.bills.is_empty() == false
 // Whether the shared screen has the kitty in place of the plan.
 var wants_kitty = @has_bills
 pub live is_settling = @wants_kitty and @board is some(:decided(_))
+
+// How many times the screen has been taken away from whoever had it.
+var interruptions = 0
+
+// Back and Forward can bring the page back just as it was left, and perhaps in other hands. A look
+// at another tab or app sends no "pagehide".
+task close_when_left {
+  loop {
+    await Window.wait_for(["pagehide"])
+    if @screen is not (:shared | :setup | :bill(_)) { interrupt() }
+  }
+}
+
+fn interrupt() {
+  @interruptions += 1
+  show_shared()
+}
+
+// Asks a yes-or-no question. If the screen is taken away, the question goes with it, as a no.
+pub fn ask(
+  question: Str,
+  detail: Str,
+  accept: Str,
+  decline: Str? = none,
+  is_destructive: Bool = false,
+) -> Bool {
+  earlier = @interruptions
+  await race(
+    () => await dialog.confirm(
+      question,
+      detail: detail,
+      accept: accept,
+      decline: decline,
+      is_destructive: is_destructive,
+    ),
+    () => {
+      await until @interruptions != earlier
+      false
+    },
+  )
+}
 
 pub fn money(amount: Int) -> Text { amount_in(@party?.currency else :dollars, amount) }
 

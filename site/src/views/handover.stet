@@ -1,5 +1,4 @@
 // Stands between the shared screen and a private one, while the device changes hands.
-import widgets/dialog
 import ../rules/example
 import ../session
 import ./frame { PrivateFrame, Title }
@@ -30,12 +29,7 @@ pub view Handover(seat: Int, name: Str) {
         ""
       }
 
-    if await dialog.confirm(
-      "Erase {name}’s answers?",
-      detail: detail,
-      accept: "Erase",
-      is_destructive: true,
-    ) {
+    if await session.ask("Erase {name}’s answers?", detail, accept: "Erase", is_destructive: true) {
       session.forget(seat)
     }
   }
