@@ -1,6 +1,9 @@
-import test_tabs { css }
+import test_tabs { css, wait }
+import ../rules/gathering { Gathering }
 import ../rules/helpers { bill, food_and_flowers, garden_lovers, planned }
-import ../steps { add_bill, bills_shown, heading, open_family, problem, totals }
+import ../steps {
+  add_bill, bills_shown, final_parts, heading, open_family, problem, seal_figures, totals,
+}
 
 with test_tabs
 
@@ -54,4 +57,32 @@ test "a 31st bill is refused, with its reason, and any of the 30 can still be ch
   tab.click("Save")
   expect bills_shown(tab).last() == "Hall, Paid by Di, $999,971"
   expect totals(tab) == ["$900", "$1,000,000"]
+}
+
+fn with_four_bills() -> Gathering {
+  bills = food_and_flowers() + [bill("Cake", 60, payer: "Ben"), bill("Band", 100, payer: "Cy")]
+  planned(garden_lovers(budgets: [2000, 2000, 240, 2000]), bills: bills)
+}
+
+test "a double click removes just the bill that it began on" {
+  set_time_limit(120s)
+  tab = open_family(with_four_bills())
+  tab.double_click("Remove Flowers")
+  expect tab.texts(css(".bills strong")) == ["Food", "Cake", "Band"]
+  expect totals(tab) == ["$900", "$800"]
+  seal_figures(tab)
+  expect final_parts(tab) == [
+    "$200: Take $440 out of the kitty",
+    "$200: Put $140 into the kitty",
+    "$200: Put $100 into the kitty",
+    "$200: Put $200 into the kitty",
+  ]
+}
+
+test "one bill after another is removed on purpose, with no warning" {
+  tab = open_family(with_four_bills())
+  tab.click("Remove Flowers")
+  wait(1s)
+  tab.click("Remove Cake")
+  expect tab.texts(css(".bills strong")) == ["Food", "Band"] and totals(tab) == ["$900", "$740"]
 }
