@@ -139,19 +139,23 @@ class Tab:
     def texts(self, selector):
         return self.run(f"[...document.querySelectorAll({json.dumps(selector)})].map(it => it.innerText)")
 
+    def middle_of(self, element):
+        """Waits for a script to give an element, and brings that into sight."""
+        return self.wait_until(f"""(element => {{
+            element?.scrollIntoView({{ block: 'nearest' }})
+            const box = element?.getBoundingClientRect()
+            return box && {{ x: box.x + box.width / 2, y: box.y + box.height / 2 }}
+        }})({element})""")
+
     def find(self, label):
         """The middle of the control that has this label, or whose label's first line it is."""
-        return self.wait_until(f"""(() => {{
-            const control = [...(document.querySelector('dialog[open]') ?? document).querySelectorAll('button, label, input')]
-              .find(it => (it.ariaLabel ?? (it.querySelector('strong') ?? it).innerText.split('\\n')[0].trim()) == {json.dumps(label)})
-            control?.scrollIntoView({{ block: 'nearest' }})
-            const box = control?.getBoundingClientRect()
-            return box && {{ x: box.x + box.width / 2, y: box.y + box.height / 2 }}
-        }})()""")
+        controls = "(document.querySelector('dialog[open]') ?? document).querySelectorAll('button, label, input')"
+        words = r"it.ariaLabel ?? (it.querySelector('strong') ?? it).innerText.split('\n')[0].trim()"
+        return self.middle_of(f"[...{controls}].find(it => ({words}) == {json.dumps(label)})")
 
-    def click_at(self, point, count=1):
+    def click_at(self, point, count=1, **details):
         for kind in ["mousePressed", "mouseReleased"]:
-            self.call("Input.dispatchMouseEvent", type=kind, button="left", clickCount=count, **point)
+            self.call("Input.dispatchMouseEvent", type=kind, button="left", clickCount=count, **point, **details)
 
     def click(self, label):
         self.click_at(self.find(label))
