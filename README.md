@@ -44,6 +44,7 @@ Answers don't expire. A result never changes with the calendar, so a date that h
 - **What if the limits can't cover it?** Nobody gets a final share. The shared screen says so, with no amount or name, and every turn is unsealed, with its figures kept. Each turn tells that round's gap, rounded up to $5, until all have sealed again, a bill is added or removed, an amount changes or the plan is taken back.
 - **What does everybody see?** The bills, their total beside the planned cost, and who has sealed or is done. Final shares are shown on the same terms as planned ones, going by real fares and first budgets. A fare, a limit or a kitty figure never is. The copied message and the printout have the plan, the bills and any shown shares.
 - **What takes a result back?** Adding or removing a bill, changing an amount, or **Go round again**, which is offered once there's a result. Each unseals every turn, after a warning if any is sealed. Figures are kept, so a late bill asks each sibling only for the difference. Saving a bill as it was changes nothing.
+- **Does removing a bill ask first?** Only if somebody is sealed. A double click or tap removes just the bill that it began on, as it does a date or a celebration in the setup.
 - **What's a correction?** Saving a bill with a new description, a new payer or both, and the same amount. It's saved at once, at any point and with no warning, and the bill keeps its place. It unseals nobody, and changes no final share, no gap and none of anybody's three figures. The form says so when a bill is being changed, and not for a new one.
 - **What if a payer is corrected after "Done"?** The old payer and the new one have no longer paid just their share, so neither counts as done. They stay sealed, their envelopes ask only for the difference, and the party is paid for once they've pressed **Done** again, even if the payer has been changed back meanwhile. Everybody else who was done still is.
 - **What if the plan is taken back?** The bills and kitty figures are kept, and fares and limits start afresh from the next plan. A kitty figure is erased with its owner's answers. When the example becomes a real family, its bills go too.

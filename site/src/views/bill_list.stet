@@ -14,7 +14,9 @@ pub view Bills(party: Party, ledger: Ledger, planned_cost: Int, can_change: Bool
     <h2>"The bills"</h2>
     if ledger.bills.is_empty() { <p class="hint">"There are none yet."</p> }
     <ul class="bills lines bare" tabindex="-1">
-      for position, bill in ledger.bills key position {
+      // A removal gives every row a new key, so Stet drops the rest of a double click. Otherwise
+      // the button that was pressed would become the next bill's.
+      for position, bill in ledger.bills key (position, ledger.bills.size) {
         <li>
           <div class="words">
             <strong>{bill.description}</strong>
