@@ -22,6 +22,9 @@ import ./views/word_choice { WordChoice }
 // The answers stay on this device.
 claim never uses network
 
+// No question can outlast the screen that it was asked on.
+claim never uses dialog.confirm except [session.ask]
+
 view Page() {
   match session.screen {
     :shared | :bill(_) => <SharedFrame><SharedScreen/></SharedFrame>

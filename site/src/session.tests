@@ -1,8 +1,9 @@
 // A tab that's frozen, or in the browser's back/forward cache, misses what other tabs save.
 import json
-import test_tabs { BrowserTab, open_tab }
+import test_tabs { BrowserTab, css, open_tab }
 import ./rules/helpers {
-  bill, easygoing, food_and_flowers, garden_lovers, idea, lock_at, party_with, planned, with_words,
+  bill, easygoing, food_and_flowers, garden_lovers, idea, lock_at, party_with, planned, usual_party,
+  with_words,
 }
 import ./steps
 
@@ -195,4 +196,103 @@ test "a correction from a stale tab undoes no other tab's change, and so unseals
   expect gathering.set_bills([bill("Food", 640, payer: "Ann"), flowers])
   seal_as_they_stand(edit gathering)
   expect_refusal(tab, "Save", gathering)
+}
+
+type Question = forget | rename | reopen | erase | new_bill | removal | new_amount | go_round
+
+// Opens the question, and returns the button that says yes to it.
+fn raise(tab: BrowserTab, question: Question) -> Text {
+  match question {
+    :forget => {
+      steps.hand_to(tab, "Ben")
+      tab.click("I forgot my word")
+    }
+    :rename => rename_di(tab)
+    :reopen => tab.click("Reopen the questions")
+    :erase => tab.click("Erase everything")
+    :new_bill => steps.add_bill(tab, "Ice", "7", "Cy")
+    :removal => tab.click("Remove Food")
+    :new_amount => steps.edit_bill(tab, "Food", amount: "650")
+    :go_round => tab.click("Go round again")
+  }
+
+  match question {
+    :forget | :rename | :erase => "Erase"
+    :reopen => "Reopen"
+    else => "Unseal"
+  }
+}
+
+fn rename_di(tab: BrowserTab) {
+  tab.click("Change the setup")
+  tab.type("Sibling 4", "Diane")
+  tab.click("Save and reopen")
+}
+
+// The last of these leaves the shared screen just as it was.
+type Elsewhere = newcomer | forgotten_word | reopening | late_bill | done | erasure | other_figures
+
+fn changed(take gathering: Gathering, change: Elsewhere) -> Saved {
+  family = usual_party()
+  match change {
+    :newcomer =>
+      gathering = gathering.reopened(Party { ..family, siblings: [Text("Al")] + family.siblings })
+    :forgotten_word => gathering.forget(2)
+    :reopening => gathering = gathering.reopened(family)
+    :late_bill => expect gathering.set_bills(food_and_flowers() + [bill("Candles", 60)])
+    :done => expect gathering.mark_done(1, lock_at(gathering, 1))
+    :erasure => return Saved {}
+    :other_figures => {
+      gathering.go_round_again()
+      figures = Figures { fare: 30, limit: 2000, put_in: 0 }
+      expect gathering.seal_figures(0, lock_at(gathering, 0), figures)
+      seal_as_they_stand(edit gathering)
+    }
+  }
+
+  Saved { gathering }
+}
+
+test "whatever another tab changes, an open question goes, and nothing comes of it" {
+  set_time_limit(240s)
+  tab = steps.open_family(settling(true))
+  _ = raise(tab, each(Question.all))
+  expect tab.count(css("dialog.confirm")) == 1
+  stored = json.encode(changed(settling(true), each(Elsewhere.all)))
+  tab.store(:local, "party", stored)
+  expect tab.count(css("dialog")) == 0 and tab.stored(:local, "party") == stored
+}
+
+test "whatever change a tab has missed, a yes to its question does nothing, and it says so" {
+  set_time_limit(240s)
+  tab = steps.open_family(settling(true))
+  yes = raise(tab, each(Question.all))
+  stored = json.encode(changed(settling(true), each(Elsewhere.all)))
+  tab.store(:local, "party", stored, is_heard: false)
+  tab.click(yes)
+  expect tab.stored(:local, "party") == stored and tab.count(css("dialog")) == 0
+  expect tab.is_visible("That wasn’t saved, because another tab had changed things. Try it again.")
+}
+
+test "a question that's asked again after another tab's change is acted on" {
+  set_time_limit(120s)
+  question = each(Question.all)
+  tab = steps.open_family(settling(true))
+  yes = raise(tab, question)
+  stored = json.encode(changed(settling(true), :done))
+  is_heard = each(false, true)
+  tab.store(:local, "party", stored, is_heard: is_heard)
+  if not is_heard { tab.click(yes) }
+  tab.click(raise(tab, question))
+  expect tab.stored(:local, "party") != stored
+}
+
+test "a change of name doesn't erase answers that the tab has missed, and so didn't ask about" {
+  var gathering = Gathering(usual_party())
+  for seat in 0..4 { expect gathering.choose_word(seat, lock_at(gathering, seat)) }
+  tab = steps.open_family(gathering)
+  tab.click("Change the setup")
+  tab.type("Sibling 4", "Diane")
+  expect gathering.answer(3, lock_at(gathering, 3), garden_lovers()[3])
+  expect_refusal(tab, "Save and reopen", gathering)
 }
