@@ -29,6 +29,7 @@ To see it all in a minute, press **Try an example family**. To use it for real:
 - **Who is named as having a new word?** Each of those siblings, on the shared screen and the last step of every interview, from then until everybody has next sealed. That's so even if others have yet to choose their first word. The words of the first choosing aren't named, and those include a name that's added or corrected while nobody has a word or has lost one, and the missing words of a family that was saved without them.
 - **What if the page is left with a private screen open?** Coming back by Back or Forward gives the shared screen, as a reload does, with no typed word or figure kept. A look at another tab or app closes nothing.
 - **What if a form is left half done?** It isn't stored, so the page asks before it's left or reloaded, though a phone may not ask at a reload. A change in another tab closes it without asking, and so leaves no private screen open. A tab that has missed a change to the setup, the naming of a new word, or the end of a round, saves no turn, and says so. Nor does it save a bill, figures or **Done** if the bills or figures that it showed have changed.
+- **What if a question is left open?** A change in another tab closes any question about erasing, reopening or unsealing, and nothing comes of it. If the tab has missed any change, a yes does nothing, and the page says so. Nor does a change of names erase answers that the tab has missed.
 
 There can be 3 to 6 siblings, 8 dates, and 8 celebrations with 5 jobs each. Money is in whole dollars, euros or pounds, up to a million, though a limit or a kitty figure in settling up can be more, and an odd dollar goes by alphabetical order.
 
@@ -90,7 +91,7 @@ These are the rules of settling up.
 
 rules/kitty_history.tests takes drawn families through drawn histories of bills, corrections, turns and moves, and compares all that they're told with a plain version.
 
-Saved answers are checked at run time, as they're read. If they have a concession that isn't small, or a limit that's below its owner's budget, the page starts afresh. Two families that an earlier version saved are opened in old_saves.tests. The compiler checks that the page's code never uses the network.
+Saved answers are checked at run time, as they're read. If they have a concession that isn't small, or a limit that's below its owner's budget, the page starts afresh. Two families that an earlier version saved are opened in old_saves.tests. The compiler checks that the page's code never uses the network, and that every yes-or-no question is asked through the one function that closes it when another tab changes something. That it does close is only tested.
 
 ## What it can't hide
 

@@ -105,6 +105,17 @@ test "the interviews go on when the browser can't save them" {
   expect tab.is_visible("2 of 4 sealed")
 }
 
+test "a question is still acted on when the browser hasn't saved what came before it" {
+  tab = start()
+  tab.set_storage_full(true)
+  interview(tab, "Ann", Script { budget: 437 })
+  forget_word(tab, "Ben")
+  choose_words(tab, ["Ben"])
+  open_as(tab, "Ann")
+  for _ in 0..3 { tab.click("Next") }
+  expect tab.value("The most I can spend") == "437"
+}
+
 test "erasing removes the answers even when the browser can't save" {
   tab = start()
   interview(tab, "Ann", Script { budget: 437 })

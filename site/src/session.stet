@@ -28,8 +28,8 @@ pub type Screen =
   | private(Guest, Turn)
   | kitty(Guest, KittyTurn)
 
-// A turn can't go on if another tab has changed the gathering under it.
-live saved = storage.slot("party", Saved {}, on.outside_change: show_shared())
+// No turn or question can go on if another tab has changed the gathering under it.
+live saved = storage.slot("party", Saved {}, on.outside_change: interrupt())
 
 // This isn't saved, so a reload never lands on somebody's private screen.
 pub var screen = Screen.shared
@@ -63,7 +63,8 @@ fn interrupt() {
   show_shared()
 }
 
-// Asks a yes-or-no question. If the screen is taken away, the question goes with it, as a no.
+// Asks a yes-or-no question about the family as it stands. If the screen is taken away, the
+// question goes with it, as a no. A yes doesn't count either if this tab has missed any change.
 pub fn ask(
   question: Str,
   detail: Str,
@@ -71,8 +72,8 @@ pub fn ask(
   decline: Str? = none,
   is_destructive: Bool = false,
 ) -> Bool {
-  earlier = @interruptions
-  await race(
+  (earlier, shown) = (@interruptions, copy @saved.value)
+  is_accepted = await race(
     () => await dialog.confirm(
       question,
       detail: detail,
@@ -85,6 +86,11 @@ pub fn ask(
       false
     },
   )
+
+  if not is_accepted { return false }
+  @saved.read_again()
+  if @saved.value != shown { say_out_of_date() }
+  @saved.value == shown
 }
 
 pub fn money(amount: Int) -> Text { amount_in(@party?.currency else :dollars, amount) }
@@ -101,7 +107,10 @@ pub fn show_bill(position: Int) { @screen = :bill(position) }
 
 // Starts the interviews. If there have been some already, their answers are kept for another look.
 pub fn begin(party: Party) {
+  warned_of = losing_answers(party)
   _ = save(it => {
+    if it.losing_answers(party) != warned_of { fail OutOfDate {} }
+
     // With other names in it, the example has become somebody's real family. Everybody has seen
     // its word, so none of its envelopes can be kept.
     if it.is_example and it.gathering?.party.siblings != party.siblings { it = Saved {} }
@@ -112,8 +121,10 @@ pub fn begin(party: Party) {
 }
 
 // Whose real answers `begin` would erase.
-pub fn losing_answers(party: Party) -> List<Text> {
-  if @is_example { [] } else { @saved.value.gathering?.losing_answers(party) else [] }
+pub fn losing_answers(party: Party) -> List<Text> { @saved.value.losing_answers(party) }
+
+fn Saved.losing_answers(self, party: Party) -> List<Text> {
+  if @is_example { [] } else { @gathering?.losing_answers(party) else [] }
 }
 
 pub fn begin_example(anniversary: Date) {
@@ -252,11 +263,15 @@ fn save(change: pure fn(edit Saved) fails OutOfDate) -> Bool {
     if it.gathering?.party != shown { fail OutOfDate {} }
     change(edit it)
   }) catch _ {
-    notice = "That wasn’t saved, because another tab had changed things. Try it again."
-    toasts.show(notice, kind: :error)
+    say_out_of_date()
     @saved.read_again()
     return false
   }
 
   true
+}
+
+fn say_out_of_date() {
+  notice = "That wasn’t saved, because another tab had changed things. Try it again."
+  toasts.show(notice, kind: :error)
 }

@@ -134,9 +134,9 @@ fn prepare_kitty(tab: BrowserTab, change: KittyChange) -> Text {
   if change is :figures { "Seal my figures" } else if change is :done { "Done" } else { "Unseal" }
 }
 
-fn expect_refusal(tab: BrowserTab, button: Str, meanwhile: Gathering, is_heard: Bool = false) {
+fn expect_refusal(tab: BrowserTab, button: Str, meanwhile: Gathering) {
   stored = json.encode(Saved { gathering: meanwhile })
-  tab.store(:local, "party", stored, is_heard: is_heard)
+  tab.store(:local, "party", stored, is_heard: false)
   tab.click(button)
   expect tab.stored(:local, "party") == stored
   expect tab.is_visible("That wasn’t saved, because another tab had changed things. Try it again.")
@@ -157,8 +157,11 @@ test "a warning that was open while another tab added a bill removes none" {
   var gathering = settling(true)
   tab = steps.open_family(gathering)
   button = prepare_kitty(tab, :removal)
+  expect tab.is_visible(button)
   expect gathering.set_bills(food_and_flowers() + [bill("Candles", 60)])
-  expect_refusal(tab, button, gathering, is_heard: true)
+  tab.store(:local, "party", json.encode(Saved { gathering }))
+  expect not tab.is_visible(button)
+  expect tab.texts(css(".bills strong")) == ["Food", "Flowers", "Candles"]
 }
 
 test "of two tabs that press “Done” for one sibling, the later is refused" {

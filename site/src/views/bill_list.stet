@@ -156,10 +156,5 @@ pub fn may_unseal(ledger: Ledger) -> Bool {
   detail =
     "There will be no final shares until each of you has sealed again. Your figures are kept, "
       + "so you’ll only be asked for the difference."
-  await dialog.confirm(
-    "Unseal everybody’s turn?",
-    detail: detail,
-    accept: "Unseal",
-    decline: "Go back",
-  )
+  await session.ask("Unseal everybody’s turn?", detail, accept: "Unseal", decline: "Go back")
 }

@@ -2,7 +2,6 @@
 import icons { Icon }
 import locale
 import time { Date }
-import widgets/dialog
 import ../rules/ideas { usual_ideas }
 import ../rules/party {
   Currency, Money, Party, max_dates, max_siblings, min_siblings, saturdays_around,
@@ -129,9 +128,9 @@ pub view Setup() {
 
 fn may_erase_answers(names: [Text]) -> Bool {
   names.is_empty()
-    or await dialog.confirm(
+    or await session.ask(
       "Erase the answers of {names.join(" and ")}?",
-      detail: "Answers are kept by name, so anybody whose name is changed has to choose a word and answer again.",
+      "Answers are kept by name, so anybody whose name is changed has to choose a word and answer again.",
       accept: "Erase",
       decline: "Go back",
       is_destructive: true,

@@ -1,5 +1,4 @@
 // The shared screen between turns, with an envelope for each sibling.
-import widgets/dialog
 import ../rules/party { Party }
 import ../session
 import ./frame { Title }
@@ -110,7 +109,7 @@ action ask_to_reopen() {
   skip if running
 
   detail = "Each of you will look over your answers and seal them again, and the result may change."
-  if await dialog.confirm("Reopen the questions?", detail: detail, accept: "Reopen") {
+  if await session.ask("Reopen the questions?", detail, accept: "Reopen") {
     session.begin(session.party else return)
   }
 }
@@ -119,12 +118,7 @@ action ask_to_erase() {
   skip if running
 
   detail = "The setup, everybody’s answers and any plan or bills will be gone from this device."
-  if await dialog.confirm(
-    "Erase everything?",
-    detail: detail,
-    accept: "Erase",
-    is_destructive: true,
-  ) {
+  if await session.ask("Erase everything?", detail, accept: "Erase", is_destructive: true) {
     session.erase()
   }
 }
