@@ -96,10 +96,15 @@ class Tab:
         session = chromium.call("Target.attachToTarget", targetId=self.target, flatten=True)
         self.call = functools.partial(chromium.call, session=session["sessionId"])
         self.call("Page.enable")
-        self.resize(1280, 1400)
+        self.resize(1280, 800)
+        self.set_media({})
 
     def resize(self, width, height):
         self.call("Emulation.setDeviceMetricsOverride", width=width, height=height, deviceScaleFactor=1, mobile=False)
+
+    def set_media(self, features):
+        features = {"prefers-reduced-motion": "reduce", **features}
+        self.call("Emulation.setEmulatedMedia", features=[{"name": k, "value": v} for k, v in features.items()])
 
     def run(self, script):
         reply = self.call("Runtime.evaluate", expression=script, returnByValue=True, awaitPromise=True)
@@ -153,6 +158,26 @@ class Tab:
         words = r"it.ariaLabel ?? (it.querySelector('strong') ?? it).innerText.split('\n')[0].trim()"
         return self.middle_of(f"[...{controls}].find(it => ({words}) == {json.dumps(label)})")
 
+    def picture(self, selector=None, index=0):
+        """How light a match is, or the window, at 48 by 48 points. The pointer and the focus are put aside."""
+        self.call("Input.dispatchMouseEvent", type="mouseMoved", x=0, y=0)
+        self.run("document.activeElement.blur()")
+        box = "{ x: 0, y: 0, width: innerWidth, height: innerHeight }"
+        if selector:
+            element = f"document.querySelectorAll({json.dumps(selector)})[{index}]"
+            self.middle_of(element)
+            box = f"{element}.getBoundingClientRect()"
+        png = self.call("Page.captureScreenshot")["data"]
+        return self.run(f"""(async () => {{
+            const {{ x, y, width, height }} = {box}
+            const image = await createImageBitmap(new Blob([Uint8Array.from(atob('{png}'), it => it.charCodeAt())]))
+            const pen = new OffscreenCanvas(48, 48).getContext('2d')
+            pen.imageSmoothingQuality = 'high'
+            pen.drawImage(image, x, y, width, height, 0, 0, 48, 48)
+            const rgba = pen.getImageData(0, 0, 48, 48).data
+            return Array.from({{ length: 48 * 48 }}, (_, i) => 0.2 * rgba[4 * i] + 0.7 * rgba[4 * i + 1] + 0.1 * rgba[4 * i + 2])
+        }})()""")
+
     def click_at(self, point, count=1, **details):
         for kind in ["mousePressed", "mouseReleased"]:
             self.call("Input.dispatchMouseEvent", type=kind, button="left", clickCount=count, **point, **details)
@@ -189,7 +214,6 @@ class PageTest(unittest.TestCase):
         if self.tab:
             self.chromium.call("Target.closeTarget", targetId=self.tab.target)
         tab = type(self).tab = Tab(self.chromium, self.address)
-        tab.call("Emulation.setEmulatedMedia", features=[{"name": "prefers-reduced-motion", "value": "reduce"}])
         tab.visit("/icon.svg")
         tab.run(f"localStorage.setItem('party', {json.dumps(json.dumps(saved))})")
         tab.visit("/")
