@@ -96,6 +96,7 @@ class Tab:
         session = chromium.call("Target.attachToTarget", targetId=self.target, flatten=True)
         self.call = functools.partial(chromium.call, session=session["sessionId"])
         self.call("Page.enable")
+        self.call("Emulation.setScrollbarsHidden", hidden=True)
         self.resize(1280, 800)
         self.set_media({})
 
