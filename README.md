@@ -9,7 +9,7 @@ Siblings planning their parents' fiftieth anniversary pass one device around, sa
 To see it all in a minute, press **Try an example family**. To use it for real:
 
 1. **Together,** name the siblings, and adjust the dates and the possible celebrations.
-2. **Still together,** each choose a secret word, in any order. A dark screen is private, and a light one is for everybody. No interview opens until everybody has a word.
+2. **Still together,** each choose a secret word, in any order. A dark screen is private, and a light one is for everybody. In high-contrast mode, where the device chooses the colors, a private screen has a thick frame instead. No interview opens until everybody has a word.
 3. **Each in turn,** open your envelope with your word, answer questions about wishes, dates, travel, money, jobs and fairness, and seal them.
 4. **If a small concession would help,** everybody takes a second turn, even those who are asked nothing.
 5. **Together,** see the celebration, its date, its cost and who does what. Each share is in its owner's envelope.

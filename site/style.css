@@ -2,8 +2,8 @@
 
 @palette { color: #8c2f4e; gray: warm }
 
-/* The shared screen is always light and a private one always dark, whatever the device prefers,
-   so that anybody can tell from across the room whether to look away. */
+/* The shared screen is light and a private one dark, whatever the device prefers, so that anybody
+   can tell from across the room whether to look away. frame.css does that job in forced colors. */
 :root {
   --font-heading: "Iowan Old Style", "Palatino Linotype", Palatino, Georgia, "Liberation Serif", serif;
   --font-size: 16px;

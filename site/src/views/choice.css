@@ -26,3 +26,8 @@ label:has(:focus-visible) { outline: 2px solid var(--ink); outline-offset: 2px }
 @media (width < 40rem) {
   .options { flex-basis: 100% }
 }
+
+/* Forced colors would take the gold away, and leave the chosen answer unmarked. */
+@media (forced-colors: active) {
+  label:has(:checked) { forced-color-adjust: none; border-color: CanvasText; outline-color: CanvasText; background: CanvasText; color: Canvas }
+}

@@ -34,6 +34,12 @@ h1 { scroll-margin-top: 100vh }
   .bunting { height: 54px; background-size: auto 100% }
 }
 
+/* The device chooses the colors here, and any screen may be light or dark. So a private one has a
+   frame, whose sides are wide since they're all that shows once it's scrolled. */
+@media (forced-colors: active) {
+  .private { border: solid CanvasText; border-width: 2.5rem clamp(1rem, 50vw - 21rem, 10vw) }
+}
+
 @media print {
   .bunting, footer { display: none }
 }

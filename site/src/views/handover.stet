@@ -43,7 +43,12 @@ pub view Handover(seat: Int, name: Str) {
         </Title>
       } else {
         <Title eyebrow="Everybody else, look away" heading="Pass this to {name}">
-          "While the screen is dark, it’s private. It turns light again when it’s safe to hand back."
+          <span class="in-own-colors">
+            "While the screen is dark, it’s private. It turns light again when it’s safe to hand back."
+          </span>
+          <span class="in-forced-colors">
+            "While the screen has a thick frame, it’s private. The frame goes when it’s safe to hand back."
+          </span>
         </Title>
       }
       <form autocomplete="off" on.submit={open()}>

@@ -14,3 +14,7 @@ form { display: grid; grid-template-columns: minmax(0, 1fr); gap: 0.8rem }
 
 .tasks { display: grid; grid-template-columns: minmax(0, 1fr) 3.8rem 5.8rem; gap: 0.3rem 0.5rem; align-items: center }
 .tasks > input { min-height: 2rem; height: 2rem }
+
+@media (forced-colors: active) {
+  .pictures [aria-pressed="true"] { forced-color-adjust: none; background: CanvasText; color: Canvas }
+}
