@@ -81,6 +81,17 @@ pub fn garden_lovers(
   })
 }
 
+// They love the dinner as much as the garden party, and none will do the `refused` jobs.
+pub fn torn_between_two(refused: [Job]) -> List<Answers> {
+  var family = garden_lovers(budgets: [2000, 2000, 240, 2000])
+  for edit answers in family {
+    answers.wishes["Dinner in a private room"] = :yes
+    for job in refused { answers.jobs[job] = :no }
+  }
+
+  family
+}
+
 // As in the page tests, everybody's word is their name, with an "!".
 pub fn lock_at(gathering: Gathering, seat: Int) -> Text {
   lock_for("{gathering.party.siblings[seat]}!")
