@@ -9,6 +9,7 @@ import ./options {
 import ./party { Hours, Idea, Money, Party }
 import ./plan { Plan, is_fair, keeps_first_limits, keeps_promises, settle }
 import ./results { names_within_reach }
+import ./roster { cost_of_help }
 import ./stretch { least_stretches }
 
 part prospects
@@ -140,6 +141,14 @@ pub fn decide(party: Party, offers: [Offer]) -> Plan? {
   claim every other: Option {
     if is_listed(other, party) and fits_first_limits(other, offers) {
       result is some(plan) and is_as_good(plan.option.idea, other.idea, offers)
+    }
+  }
+
+  // Nor has the family more to share than they would for that one, counting any hired help.
+  claim every other: Option {
+    if is_listed(other, party) and fits_first_limits(other, offers) and result is some(plan) {
+      hearts(plan.option.idea, offers) > hearts(other.idea, offers)
+        or plan.shares.sum() <= other.idea.cost + cost_of_help(other.roster)
     }
   }
 

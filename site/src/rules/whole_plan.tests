@@ -166,16 +166,20 @@ fn without_extras(offers: [Offer]) -> List<Offer> {
   offers.map(offer => Offer { answers: offer.answers })
 }
 
-// The most loved wins, then one that needs no stretch, then the cheaper, and then the first listed.
+// The most loved wins, then one that needs no stretch, then the one with less to share, then the
+// one with the lower listed price, and then the first listed.
 fn plain_option(party: Party, offers: [Offer]) -> Option? {
-  possible = party.ideas.filter(it => plain_roster(it, offers) is not none)
-  chosen = try possible.min_by(it => {
-    love = offers.count(offer => offer.answers.wishes.get(it.name) == :yes)
-    (-love, plain_roster(it, without_extras(offers)) is none, it.cost)
+  date = try plain_date(party, offers)
+  possible = party.ideas.filter_map(it => {
+    roster = plain_roster(it, without_extras(offers)) else try plain_roster(it, offers)
+    Option { idea: it, date, roster }
   })
 
-  roster = plain_roster(chosen, without_extras(offers)) else try plain_roster(chosen, offers)
-  Option { idea: chosen, date: try plain_date(party, offers), roster }
+  possible.min_by(it => {
+    love = offers.count(offer => offer.answers.wishes.get(it.idea.name) == :yes)
+    needs_stretch = plain_roster(it.idea, without_extras(offers)) is none
+    (-love, needs_stretch, it.idea.cost + help_in(it.roster).sum(), it.idea.cost)
+  })
 }
 
 // Raises what everybody has given to one level after another, until the cost is met.
