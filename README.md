@@ -19,7 +19,8 @@ To see it all in a minute, press **Try an example family**. To use it for real:
 
 - **Are shares private?** Yes, since a share that's held down to a limit gives that limit away. The shared screen has them only if everybody votes for that, nobody is at their limit, and travel doesn't count, since shares that count it differ by the fares.
 - **Does "if all agree" cover travel, or only work?** There's a vote on each. A fare always comes out of the traveler's own limit, and lowers their share only if all agree.
-- **Which plan is best?** Of those that fit, it's the one that most siblings love, then one that needs no conceded money or hours, then the one with the lower listed price, and then the first listed. The date is the nearest to the anniversary that suits all, or the earlier of two.
+- **Which plan is best?** Of those that fit, it's the one that most siblings love, then one that needs no conceded money or hours, then the one with less **To share**, which is its price plus the help that its plan would hire. After that come the lower listed price, and then the first listed. Fares don't count. The date is the nearest to the anniversary that suits all, or the earlier of two.
+- **What of a plan that an earlier version made?** That version left hired help out of a tie. The family may have booked their plan, so they keep it until they take it back, by reopening the questions, saving the setup or forgetting a word. Its screen says that a tie went to the lower listed price. A family that was saved with no plan yet gets today's rule.
 - **Who does which job?** Conceded hours are the last resort. Jobs are hired out only when the family can't cover them, even if the help is free, and then as cheaply as can be. They go first to those who'd do them gladly, then as evenly as they can, and then by alphabetical order.
 - **What's a small concession?** Up to 15% more money, two more hours, or a date that was marked "at a pinch". A yes lapses unless it makes a plan possible or brings a better-loved one, and extra money covers only the gap. When a date has to be conceded, money and hours are asked for and used only if they bring more than the date would alone.
 - **Who is asked?** Everybody whose money or hours could be part of a way to a better plan, whether or not it's the favorite. A way is left out if another is loved as much and takes no more from anybody. Each is asked once, for the most that any way could need, and a yes is all or nothing.
@@ -64,12 +65,12 @@ The rules are plain functions in site/src/rules. The proofs are about those, and
 | Shares add up exactly | The envelopes' shares add up to the announced price plus its hired help, and none is negative. Any shares on the shared screen are the same ones. Each envelope opens to its owner's word, and has their jobs from the announced plan. | |
 | Nobody gives more than they offered | Each sibling's share plus fare is within their budget, and their jobs are within their hours, counting whatever they conceded. Nobody gets a job, a date, a place or a celebration that they refused. The celebration and date are from the family's lists, and each job goes to a sibling or to help that can be hired. | |
 | Concessions are small | Nobody is asked for more than 15% extra, two more hours, or a date that they didn't mark "at a pinch". A reply is accepted just when its owner could open a request and it gives no more than was asked. A second round is held just when the most that could be asked would bring a plan, or a better-loved one. | That the full 15% and two hours are considered. That the right people are asked for enough, so that whoever says no, the plan is the most loved that the others would stretch to. That a yes to a date lapses if it isn't needed. |
-| The best plan is found | There's a plan whenever one fits, and none that fits is loved by more siblings. None that's loved as much and fits everybody's first money and hours has a lower listed price. That price leaves out hired help, so the plan may cost more in all than one that it tied with. The jobs are shared out in the best way, as "Who does which job?" describes, and nobody is hired if the family can do them all in their first hours. | That the plan's date is the nearest that suits all, which is proved of the search but not of the final plan. A tie between two celebrations that both need a concession. |
+| The best plan is found | There's a plan whenever one fits, and none that fits is loved by more siblings. No new plan has more to share than another that's loved as much and fits everybody's first money and hours, nor as much and a higher listed price. A plan that an earlier version made goes by the listed price alone. No step changes the rule under a plan that stands, and every sealed turn leads to today's. The jobs are shared out in the best way, as "Who does which job?" describes, and nobody is hired if the family can do them all in their first hours. | That the plan's date is the nearest that suits all, how a tie goes between two celebrations that both need a concession, and that the last tie goes to the first listed. Those are proved of the search, but not of the final plan. That an old save opens on the plan that it had. |
 | Nobody stretches for nothing | Nobody goes past their first money or hours if a plan that's loved as much would spare everybody that, on a date that all have accepted. No share takes conceded money while another sibling has some of their budget left. | That money and hours are asked for only if they'd bring more than the dates alone, and that unneeded ones leave no trace in the plan. |
 | Shares are fair | Nobody who pays gives more than a sibling with budget to spare, but for an odd dollar, which goes to whoever is listed first. A fare counts as giving only if all agree, and so does work, at the hourly rate. Conceded money is drawn on evenly too. | That the siblings are listed in alphabetical order. |
 | Nothing that fits is set aside | The celebrations that are said to fit are just those that fit everybody's first money and hours. | |
 | The shared screen shows no private answer | Until there's a result, it's told only the setup, who has a word or a new one, which round it is and who has sealed, beside the settling up below. It's given the shares just when everybody voted for that, travel doesn't count, and each share plus its owner's fare is below their budget. Those shares would be the same for any other budgets and fares that leave everybody below their budget, given the same celebration, jobs and votes. No interview, request or envelope is opened without its owner's word. | That a reload, Back or Forward never lands on a private screen, and that a half-typed figure isn't quoted on a shared one. |
-| It never tells who ruled an idea out, or why | The celebration, its date and what's set aside depend only on what's possible for the family as a whole, and how many love each possible idea. They don't depend on who stood in the way, why, or who gave way. "Possible" is judged on the first answers, with the conceded dates, with all that was conceded, and with the most that could be asked. The jobs and shown shares do depend on each sibling's answers. The jobs go only by the hours and jobs that each offered, unless somebody works conceded hours. At most, the jobs and shares also go by each one's budget, fare to that celebration, votes and concessions. | That an idea that's out of reach leaves the screen as if it had never been listed. |
+| It never tells who ruled an idea out, or why | The celebration, its date and what's set aside depend only on what's possible for the family as a whole, how many love each possible idea, what each would come to with its hired help, and which rule for ties the plan goes by. They don't depend on who stood in the way, why, or who gave way. "Possible" is judged on the first answers, with the conceded dates, with all that was conceded, and with the most that could be asked. The jobs and shown shares do depend on each sibling's answers. The jobs go only by the hours and jobs that each offered, unless somebody works conceded hours. At most, the jobs and shares also go by each one's budget, fare to that celebration, votes and concessions. | That an idea that's out of reach leaves the screen as if it had never been listed. |
 | The order of turns doesn't matter | In the choosing of words and in either round, two siblings in a row can swap their first turns and leave the very same state, from which every result is worked out. A later change of mind counts only if it comes before the last seal. | All 24 orders for one family, and two of them through the page. |
 | Nobody can change an answer alone once all are in | Once all have answered, no first answer changes unless every envelope is unsealed. Reopening unseals them all, and forgetting a word erases that sibling's answers. | |
 | Nobody can answer for another unnoticed | Nothing opens or is sealed until everybody has a word. Replacing a word erases its owner's answers. That, or a change to the setup, unseals everybody, and there's no second round or result until all have sealed again. Whoever's word is forgotten is listed as having a new one, and so is a newcomer to a family that has any word. They stay listed until they leave the family or the last envelope is sealed, which empties the list. Who really chose a word isn't known, as "What it can't hide" explains. | That a tab which has missed a new word can't seal. |
@@ -91,12 +92,13 @@ These are the rules of settling up.
 
 rules/kitty_history.tests takes drawn families through drawn histories of bills, corrections, turns and moves, and compares all that they're told with a plain version.
 
-Saved answers are checked at run time, as they're read. If they have a concession that isn't small, or a limit that's below its owner's budget, the page starts afresh. Two families that an earlier version saved are opened in old_saves.tests. The compiler checks that the page's code never uses the network, and that every yes-or-no question is asked through the one function that closes it when another tab changes something. That it does close is only tested.
+Saved answers are checked at run time, as they're read. If they have a concession that isn't small, or a limit that's below its owner's budget, the page starts afresh. Four families that earlier versions saved are opened in old_saves.tests. The compiler checks that the page's code never uses the network, and that every yes-or-no question is asked through the one function that closes it when another tab changes something. That it does close is only tested.
 
 ## What it can't hide
 
 - A plan says something by existing. Everybody can make its date and afford to get there, and whoever has a job was willing to do it. A sibling with no job, beside one with several, may well have offered little time or turned them down. Siblings who compare envelopes can work out the remaining share. If travel counts, a sibling's own share can tell them what the others' fares come to, though not whose they are.
 - A second round says that something was nearly in reach, which an idea that somebody refused outright never is. It doesn't say what, or who was short, though a private request for money can tell the family's gap to within $5. An idea that's set aside, beside a dearer one that fits with the same place and jobs, was plainly ruled out by somebody. Shares that stay in the envelopes say that travel counts, or that somebody voted no or is at their limit. Shares that are shown say that somebody voted against counting travel, and can tell whether all voted to count work. With no plan, the screen says whether any date was open to all.
+- If the plan's listed price is above that of an idea that "Also fits", that idea was either loved less or needed hired help. That doesn't say for which job, or who turned it down.
 - When a plan needs conceded money, a cheaper idea in the same place may show as "Set aside". That hints that somebody stretched, though not who.
 - Answers are kept unencrypted in the browser's storage, so that a reload doesn't lose them, until somebody presses **Erase everything**. The secret word keeps out a curious sibling, and not one who opens the developer tools.
 - The page can't tell who chose a word. It relies on the family being together for the first choosing, and on each sibling checking with whoever is named before they seal. A sibling whose own word stops working should check with all the others, since whoever replaced it could have replaced theirs too, and cleared the names by sealing every envelope.

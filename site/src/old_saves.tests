@@ -1,16 +1,23 @@
-// The page wrote the files in old_saves/ when words were still chosen at the end of an interview.
+// Earlier versions of the page wrote the files in old_saves/.
 import test_tabs { BrowserTab, css, open_tab }
 import ./steps {
-  add_bill, choose_words, final_parts, generous, hand_to, heading, interview, named, open_as,
-  seal_figures, shares,
+  Script, add_bill, choose_words, final_parts, generous, forget_word, hand_to, heading, interview,
+  named, open_as, press_done, seal_figures, shares,
 }
 
 with test_tabs
 
+// These two are from when words were still chosen at the end of an interview.
 const ann_sealed: [u8] = embed "old_saves/ann_sealed.json"
 
 // Everybody voted to count travel and to show the shares, and Ben's fare is $136.
 const planned: [u8] = embed "old_saves/planned.json"
+
+// These two are from when a tie went by the listed price. All love the garden party and the dinner,
+// and nobody will cook or decorate. In the second, Ann has conceded a date, and Di has yet to
+// reply.
+const dearer_tie: [u8] = embed "old_saves/dearer_tie.json"
+const tie_in_second_round: [u8] = embed "old_saves/tie_in_second_round.json"
 
 fn open_saved(saved: [u8]) -> BrowserTab {
   tab = open_tab("/")
@@ -60,4 +67,72 @@ test "an old plan can be settled up" {
     "$284: Put $284 into the kitty",
     "$284: Put $284 into the kitty",
   ]
+}
+
+fn expect_the_old_plan(tab: BrowserTab) {
+  expect heading(tab) == "Garden party" and tab.texts(css(".total span")) == ["To share", "$1,700"]
+  expect shares(tab) == ["$487", "$487", "$240", "$486"]
+  expect tab.has_text(css("main"), "was chosen, and the lower listed price in a tie.")
+}
+
+fn expect_the_new_plan(tab: BrowserTab) {
+  tab.click("We’re all here")
+  expect heading(tab) == "Dinner in a private room"
+  expect shares(tab) == ["$387", "$387", "$240", "$386"]
+  expect tab.has_text(css("main"), "was chosen, and the cheaper in a tie.")
+}
+
+test "an old plan that won a tie by its listed price is kept, all through settling up" {
+  set_time_limit(120s)
+  tab = open_saved(dearer_tie)
+  expect_the_old_plan(tab)
+  tab.click("Settle up")
+  add_bill(tab, "All", "1000", "Ann")
+  tab.reload()
+  seal_figures(tab)
+  press_done(tab, ["Ben"])
+  for button in ["Go round again", "Unseal"] { tab.click(button) }
+  tab.reload()
+  tab.click("Back to the plan")
+  expect_the_old_plan(tab)
+}
+
+test "once an old plan is reopened, a tie goes by the amount to share" {
+  set_time_limit(120s)
+  tab = open_saved(dearer_tie)
+  buttons =
+    each(["Reopen the questions", "Reopen"].list(), ["Change the setup", "Save and reopen"].list())
+  for button in buttons { tab.click(button) }
+  for name in ["Ann", "Ben", "Cy", "Di"] { seal_again(tab, name) }
+  expect_the_new_plan(tab)
+}
+
+test "a forgotten word takes an old plan back too" {
+  set_time_limit(120s)
+  tab = open_saved(dearer_tie)
+  forget_word(tab, "Di")
+  choose_words(tab, ["Di"])
+  picks: List<(Text, Text)> = [
+    ("Garden party", "Love it"),
+    ("Dinner in a private room", "Love it"),
+    ("Cooking", "Not me"),
+    ("Decorating", "Not me"),
+  ]
+  interview(tab, "Di", Script { budget: 2000, picks })
+  for name in ["Ann", "Ben", "Cy"] { seal_again(tab, name) }
+  expect_the_new_plan(tab)
+}
+
+fn seal_again(tab: BrowserTab, name: Str) {
+  open_as(tab, name)
+  for _ in 0..6 { tab.click("Next") }
+  tab.click("Seal my answers")
+}
+
+test "an old family that had no plan yet gets the one with less to share" {
+  set_time_limit(120s)
+  tab = open_saved(tie_in_second_round)
+  open_as(tab, "Di")
+  tab.click("Seal my reply")
+  expect_the_new_plan(tab)
 }

@@ -37,6 +37,7 @@ pub var is_curtain_down = false
 pub var is_celebrating = false
 pub live party = @saved.value.gathering?.party
 pub live new_words = @saved.value.gathering?.new_words else []
+pub live tie_break = @saved.value.gathering?.tie_break
 pub live is_example = @saved.value.is_example
 pub live board = @saved.value.gathering?.board()
 pub live ledger = @saved.value.gathering?.ledger()

@@ -12,7 +12,9 @@ import ./final_shares {
   only_fair_final_shares,
 }
 import ./kitty { Kitty, files_figures, is_corrected_copy, is_unsealed_copy, takes_fresh_seals }
-import ./options { Option, fits, has_best_roster, have_same_means, is_listed, same_roster }
+import ./options {
+  Option, TieBreak, fits, has_best_roster, have_same_means, is_listed, same_roster,
+}
 import ./party { Money, Party, is_same_name }
 import ./plan { Plan, earn_the_same_credit, fare_to, is_fair, keeps_promises, only_fair_shares }
 import ./results {
@@ -41,6 +43,9 @@ pub type Gathering {
   pub readonly new_words: List<Text> = [],
   // It's none until the family enters a bill.
   kitty: Kitty? = none,
+  // A save without this is from when a tie went by the listed price. Its family may have booked
+  // their plan, so they keep it. Any turn that's sealed now leads to a new plan, by the new rule.
+  pub readonly tie_break: TieBreak = :listed_price,
 }
   claim @seats.size == @party.siblings.size
   // A fare or a limit outlasts no plan, and no limit is below its owner's budget.
@@ -87,6 +92,13 @@ pub type Gathering {
       if (old self).new_words.has(name) { @new_words.has(name) }
     }
   }
+  // A plan that stands keeps its rule for ties, and every new one goes by the amount to share.
+  claim every method {
+    if @has_all_answers() and not identical(@seats, (old self).seats) { @tie_break is :to_share }
+  }
+  claim every method {
+    if (old self).stage() is :planned(_) { @tie_break == (old self).tie_break }
+  }
   // A new result or gap takes a fresh seal from everybody, so nobody can probe for one alone.
   claim every method {
     if @kitty is some(now) { takes_fresh_seals(old @kitty else Kitty(@seats.size), now) }
@@ -108,7 +120,7 @@ pub type Turn = interview(earlier: Answers?) | request(Concession) | envelope(En
 type Stage = choosing_words | interviewing | asking(List<Concession>) | planned(Plan) | stuck
 
 pub fn Gathering.new(party: Party) -> Gathering {
-  Gathering { party, seats: List.filled(party.siblings.size, Seat.empty) }
+  Gathering { party, seats: List.filled(party.siblings.size, Seat.empty), tie_break: :to_share }
 }
 
 pub fn Gathering.board(self) -> Board {
@@ -227,6 +239,7 @@ pub fn Gathering.answer(edit self, seat: Int, lock: Str, answers: Answers) -> Bo
 
   if not @admits(seat, lock) or not @has_all_words() or @has_all_answers() { return false }
   @seats[seat] = :answered(Paper { lock, answers })
+  @tie_break = :to_share
   if @has_all_answers() { @new_words = [] }
   true
 }
@@ -253,6 +266,7 @@ pub fn Gathering.reply(edit self, seat: Int, lock: Str, given: Concession) -> Bo
   if not given.is_within(asked[seat]) { return false }
   paper = @seats[seat].paper() else return false
   @seats[seat] = :replied(paper, given)
+  @tie_break = :to_share
   true
 }
 
@@ -312,7 +326,7 @@ pub fn Gathering.reopened(self, party: Party) -> Gathering {
   })
 
   owners = party.siblings.map(name => @seat_of(name))
-  Gathering { party, seats, new_words, kitty: @kitty?.without_plan(owners) }
+  Gathering { party, seats, new_words, kitty: @kitty?.without_plan(owners), tie_break: :to_share }
 }
 
 // The siblings who have answered, and whose names aren't in the changed party.
@@ -381,8 +395,8 @@ fn Gathering.stage(self) -> Stage {
   }
 
   // So all that's claimed of `decide` holds of the gathering's plan, or of its having none.
-  claim if result is :planned(plan) { decide(@party, @offers()) == plan }
-  claim if result is :stuck { decide(@party, @offers()) is none }
+  claim if result is :planned(plan) { decide(@party, @offers(), tie_break: @tie_break) == plan }
+  claim if result is :stuck { decide(@party, @offers(), tie_break: @tie_break) is none }
   claim (result is :choosing_words) == not @has_all_words()
   claim (result is :interviewing) == (@has_all_words() and not @has_all_answers())
   claim (result is :asking(_))
@@ -391,7 +405,7 @@ fn Gathering.stage(self) -> Stage {
   if not @has_all_words() { return :choosing_words }
   if not @has_all_answers() { return :interviewing }
   if not @has_all_replies() and @requests() is some(asked) { return :asking(asked) }
-  :planned(decide(@party, @offers()) else return :stuck)
+  :planned(decide(@party, @offers(), tie_break: @tie_break) else return :stuck)
 }
 
 fn Gathering.seat_of(self, name: Str) -> Int? {

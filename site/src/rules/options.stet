@@ -1,4 +1,5 @@
 // Tests each celebration against what the siblings have offered, and picks the best that fits.
+import json { Json }
 import time { Date }
 import ./answers { Offer }
 import ./party { Idea, Party }
@@ -11,6 +12,11 @@ import ./roster {
 pub data Option { idea: Idea, date: Date, roster: List<Duty> }
 
 pub fn Option.cost(self) -> Int { @idea.cost + hire_cost(@roster) }
+
+// Which amount decides between celebrations that are loved equally.
+pub type TieBreak = to_share | listed_price
+
+pub TieBreak is Json
 
 // It's one of the family's celebrations, on one of their dates.
 pub spec fn is_listed(option: Option, party: Party) -> Bool {
@@ -118,6 +124,11 @@ pub fn try_idea(party: Party, idea: Idea, offers: [Offer]) -> Option? {
   }
 
   claim (result is not none) == is_possible(party, idea, offers)
+  claim every other: Option {
+    if other.idea == idea and is_rival(other, party, offers) {
+      result is some(option) and to_share(option) <= to_share(other)
+    }
+  }
 
   if not offers.all(offer => can_join(offer, idea)) { return none }
   date = try best_date(party, offers)
@@ -126,8 +137,8 @@ pub fn try_idea(party: Party, idea: Idea, offers: [Offer]) -> Option? {
   Option { idea, date, roster: try best_roster(idea.tasks, offers, spare) }
 }
 
-// Finds the most loved celebration that fits. Of two that are loved equally, the cheaper wins.
-pub fn best_option(party: Party, offers: [Offer]) -> Option? {
+// Finds the most loved celebration that fits. A tie goes to the lower listed price.
+pub fn most_loved_option(party: Party, offers: [Offer]) -> Option? {
   claim if result is some(option) { is_listed(option, party) and fits(option, offers) }
   claim if result is some(option) { is_best_arranged(option, party, offers) }
   claim every other: Option {
@@ -150,6 +161,104 @@ pub fn best_option(party: Party, offers: [Offer]) -> Option? {
   }
 
   none
+}
+
+// It's how that celebration would be held if it were chosen, but perhaps for the date.
+pub spec fn is_candidate(option: Option, party: Party, offers: [Offer]) -> Bool {
+  is_listed(option, party) and fits(option, offers) and has_best_roster(option, offers)
+}
+
+// It's that, or any other way to hold it within the first hours.
+pub spec fn is_rival(option: Option, party: Party, offers: [Offer]) -> Bool {
+  is_listed(option, party)
+    and fits(option, offers)
+    and (has_best_roster(option, offers) or keeps_first_hours(option.roster, offers))
+}
+
+pub spec fn to_share(option: Option) -> Int { option.idea.cost + cost_of_help(option.roster) }
+
+// It has less to share than the other, or else as much and its listed price is no higher.
+spec fn is_as_cheap(option: Option, other: Option) -> Bool {
+  to_share(option) < to_share(other)
+    or (to_share(option) == to_share(other) and option.idea.cost <= other.idea.cost)
+}
+
+pub spec fn is_as_good_in_all(option: Option, other: Option, offers: [Offer]) -> Bool {
+  hearts(option.idea, offers) > hearts(other.idea, offers)
+    or (hearts(option.idea, offers) == hearts(other.idea, offers) and is_as_cheap(option, other))
+}
+
+// Finds the most loved celebration that fits, and of those that are loved equally, the cheapest.
+pub fn best_option(party: Party, offers: [Offer], tie_break: TieBreak = :to_share) -> Option? {
+  claim if result is some(option) { is_listed(option, party) and fits(option, offers) }
+  claim if result is some(option) { is_best_arranged(option, party, offers) }
+  claim every other: Option {
+    if is_listed(other, party) and fits(other, offers) {
+      result is some(option) and hearts(option.idea, offers) >= hearts(other.idea, offers)
+    }
+  }
+
+  claim if tie_break is :listed_price { identical(result, most_loved_option(party, offers)) }
+  claim if tie_break is :to_share and result is some(option) {
+    every other: Option {
+      if is_rival(other, party, offers) { is_as_good_in_all(option, other, offers) }
+    }
+  }
+
+  // Any tie that's left goes to the one that's listed first.
+  claim if tie_break is :to_share and result is some(option) {
+    any at in 0..party.ideas.size {
+      party.ideas[at] == option.idea and every other: Option {
+        if is_candidate(other, party, offers) and party.ideas[..at].has(other.idea) {
+          not is_as_good_in_all(other, option, offers)
+        }
+      }
+    }
+  }
+
+  first = try most_loved_option(party, offers)
+  if tie_break is :listed_price { return first }
+
+  // Help only adds to a price, so nothing that's listed at what `first` comes to can beat it.
+  contenders = party.ideas.filter(idea => {
+    hearts(idea, offers) == hearts(first.idea, offers)
+      and first.idea.cost <= idea.cost < first.cost()
+  })
+
+  cheapest_of(contenders, party, offers) else first
+}
+
+fn cheapest_of(ideas: [Idea], party: Party, offers: [Offer]) -> Option? {
+  claim is_cheapest_of(result, ideas, party, offers)
+
+  var best: Option? = none
+  for done, idea in ideas {
+    invariant is_cheapest_of(best, ideas[..done], party, offers)
+
+    option = try_idea(party, idea, offers) else continue
+    if best is some(it) and (it.cost(), it.idea.cost) <= (option.cost(), idea.cost) { continue }
+    best = option
+  }
+
+  best
+}
+
+// No way to hold any of them is cheaper, and none that's listed before it is as cheap.
+spec fn is_cheapest_of(best: Option?, ideas: [Idea], party: Party, offers: [Offer]) -> Bool {
+  (every other: Option {
+    if is_rival(other, party, offers) and ideas.has(other.idea) {
+      best is some(option) and is_as_cheap(option, other)
+    }
+  })
+    and if best is some(option) {
+      fits(option, offers) and is_best_arranged(option, party, offers) and any at in 0..ideas.size {
+        ideas[at] == option.idea and every other: Option {
+          if is_rival(other, party, offers) and ideas[..at].has(other.idea) {
+            not is_as_cheap(other, option)
+          }
+        }
+      }
+    }
 }
 
 // A roster that keeps to the first hours and costs least to staff can't be bettered by any other

@@ -3,8 +3,9 @@
 import time { Date }
 import ./answers { Answers, Concession, Offer, answers_in, at_first_limits }
 import ./options {
-  Option, best_date, best_option, first_room, fits, fits_first_limits, has_best_roster, hearts,
-  is_as_good, is_listed, is_possible, room, stays_best,
+  Option, TieBreak, best_date, best_option, first_room, fits, fits_first_limits, has_best_roster,
+  hearts, is_as_good, is_as_good_in_all, is_candidate, is_listed, is_possible, is_rival,
+  most_loved_option, room, stays_best, to_share,
 }
 import ./party { Hours, Idea, Money, Party }
 import ./plan { Plan, is_fair, keeps_first_limits, keeps_promises, settle }
@@ -33,7 +34,7 @@ pub fn requests(party: Party, answers: [Answers]) -> List<Concession>? {
 
   firm = first_offers(answers)
   stretched = at_full_stretch(party, answers)
-  goal = try best_option(party, stretched)
+  goal = try most_loved_option(party, stretched)
   needs_date = best_date(party, firm) is none
   open_dates = party.dates.filter(date => needs_date and answers.all(it => it.on_date(date) != :no))
   for_dates = answers.map(it => {
@@ -46,7 +47,7 @@ pub fn requests(party: Party, answers: [Answers]) -> List<Concession>? {
     every idea in party.ideas { not is_possible(party, idea, firm) }
   }
 
-  fallback = best_option(party, baseline(party, stretched))
+  fallback = most_loved_option(party, baseline(party, stretched))
   if not is_better(goal.idea, fallback, firm) {
     return if needs_date { for_dates } else { none }
   }
@@ -114,7 +115,7 @@ fn is_better(idea: Idea, other: Option?, offers: [Offer]) -> Bool {
 }
 
 // Makes the plan, if anything fits. Money and hours lapse unless they buy something better.
-pub fn decide(party: Party, offers: [Offer]) -> Plan? {
+pub fn decide(party: Party, offers: [Offer], tie_break: TieBreak = :to_share) -> Plan? {
   claim if result is some(plan) {
     is_listed(plan.option, party) and keeps_promises(plan, offers)
   }
@@ -140,13 +141,19 @@ pub fn decide(party: Party, offers: [Offer]) -> Plan? {
   // Nor is a celebration chosen over a cheaper one that's loved as much and needs no stretch.
   claim every other: Option {
     if is_listed(other, party) and fits_first_limits(other, offers) {
-      result is some(plan) and is_as_good(plan.option.idea, other.idea, offers)
+      result is some(plan) and match tie_break {
+        :to_share => is_as_good_in_all(plan.option, other, offers)
+        :listed_price => is_as_good(plan.option.idea, other.idea, offers)
+      }
     }
   }
 
   // Nor has the family more to share than they would for that one, counting any hired help.
   claim every other: Option {
-    if is_listed(other, party) and fits_first_limits(other, offers) and result is some(plan) {
+    if tie_break is :to_share
+        and is_listed(other, party)
+        and fits_first_limits(other, offers)
+        and result is some(plan) {
       hearts(plan.option.idea, offers) > hearts(other.idea, offers)
         or plan.shares.sum() <= other.idea.cost + cost_of_help(other.roster)
     }
@@ -158,12 +165,15 @@ pub fn decide(party: Party, offers: [Offer]) -> Plan? {
   }
 
   modest = baseline(party, offers)
-  fallback = best_option(party, modest)
+  fallback = best_option(party, modest, tie_break: tie_break)
 
   // Whatever fits the first limits also fits the baseline, if perhaps on another date.
   prove every other: Option {
     if is_listed(other, party) and fits_first_limits(other, offers) {
-      fallback is some(it) and is_as_good(it.idea, other.idea, offers)
+      fallback is some(it) and match tie_break {
+        :to_share => is_as_good_in_all(it, other, offers)
+        :listed_price => is_as_good(it.idea, other.idea, offers)
+      }
     }
   } by {
     prove every offer in at_first_limits(offers) { offer.is_free_on(other.date) }
@@ -172,11 +182,13 @@ pub fn decide(party: Party, offers: [Offer]) -> Plan? {
     prove modest.sum(offer => room(offer, other.idea))
       == offers.sum(offer => first_room(offer, other.idea))
     prove is_listed(moved, party) and fits(moved, modest)
+    prove is_rival(moved, party, modest)
     prove hearts(other.idea, offers) == hearts(other.idea, modest)
     prove if fallback is some(it) { hearts(it.idea, offers) == hearts(it.idea, modest) }
   }
 
-  if best_option(party, offers) is some(option) and is_better(option.idea, fallback, offers) {
+  if most_loved_option(party, offers) is some(goal) and is_better(goal.idea, fallback, offers) {
+    option = try best_option(party, offers, tie_break: tie_break)
     return settle(option, offers, party.hourly_rate)
   }
 

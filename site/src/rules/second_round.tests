@@ -129,3 +129,17 @@ test "work still counts in a plan that took a concession" {
 test "there's no plan if nothing fits" {
   expect decide(family(), offers_of(siblings([100, 100, 100, 100]))) is none
 }
+
+test "of two that both need a concession, the one with less to share is chosen" {
+  lunch = idea("Lunch", 810, tasks: [Task { job: :cake, hours: 3, hire: 40 }])
+  party = party_with([lunch, idea("Tea", 830)])
+  offer = Offer { answers: easygoing(party, 200, hours: 0), extra: Concession { money: 30 } }
+  expect decide(party, List.filled(4, offer))?.option.idea.name == "Tea"
+}
+
+test "a celebration that needs no concession wins a tie, even against one with less to share" {
+  party =
+    party_with([idea("Lunch", 100, tasks: [Task { job: :toast, hours: 2 }]), idea("Tea", 700)])
+  offer = Offer { answers: easygoing(party, 200, hours: 0), extra: Concession { hours: 2 } }
+  expect decide(party, List.filled(4, offer))?.option.idea.name == "Tea"
+}

@@ -5,6 +5,7 @@ part of gathering
 
 spec fn are_alike(a: Gathering, b: Gathering) -> Bool {
   identical(a.party, b.party)
+    and a.tie_break == b.tie_break
     and look_alike(a.party, a.offers(), b.offers())
     and every seat in 0..a.seats.size {
       a.seats[seat].has_word() == b.seats[seat].has_word()
@@ -30,7 +31,7 @@ pub proof fn boards_hide_who_and_why(a: Gathering, b: Gathering) {
   prove a.stage() returns _ and b.stage() returns _
   if a.stage() is :planned(_) | :stuck {
     prove b.stage() is :planned(_) | :stuck
-    same_choice(a.party, a.offers(), b.offers())
+    same_choice(a.party, a.offers(), b.offers(), a.tie_break)
     same_dates_and_ideas(a.party, a.offers(), b.offers())
     prove a.has_a_date() == b.has_a_date()
     prove (a.stage() is :stuck) == (b.stage() is :stuck)

@@ -238,5 +238,5 @@ spec fn Gathering.has_result(self) -> Bool {
 
 // These are all that a plan is worked out from.
 spec fn have_same_answers(a: Gathering, b: Gathering) -> Bool {
-  identical(a.party, b.party) and identical(a.seats, b.seats)
+  identical(a.party, b.party) and identical(a.seats, b.seats) and a.tie_break == b.tie_break
 }

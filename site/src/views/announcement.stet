@@ -124,8 +124,10 @@ view Tested(party: Party, plan: Announcement) {
       }
     </ul>
     <p class="hint">
-      "Of those that fit, the most loved was chosen, and the cheaper in a tie. An idea can be set "
-      "aside for money, time, travel or taste. The page never says which, or whose."
+      "Of those that fit, the most loved was chosen, and "
+      if session.tie_break == :listed_price { "the lower listed price" } else { "the cheaper" }
+      " in a tie. An idea can be set aside for money, time, travel or taste. The page never says "
+      "which, or whose."
     </p>
   </section>
 }
