@@ -2,9 +2,9 @@
 
 Siblings planning their parents' fiftieth anniversary pass one device around, say in private what they can really manage, and get one plan that fits everybody. It's a web page with no server, written in Stet. Stet's pages are experimental, and this one has been tried only in Chromium.
 
-    stet run --watch    # serves it at http://127.0.0.1:8080, and needs Node 22.15 or later
+    stet run --watch       # serves it at http://127.0.0.1:8080, and needs Node 22.15 or later
     stet prove
-    stet test --scripts # the scripts in test/ need Python 3.11 and Chromium
+    stet test --scripts    # the scripts need Chromium, and Python 3.11 or later
 
 To see it all in a minute, press **Try an example family**. To use it for real:
 
@@ -57,7 +57,7 @@ Answers don't expire. A result never changes with the calendar, so a date that h
 
 The rules are plain functions in site/src/rules. The proofs are about those, and cover calls that return. Two gaps apply to every rule below, and the last column of each table adds what else is only tested.
 
-- **The page itself is only tested.** That's what each screen, the copied message and the printout show, the warnings, closing a private screen, and passing the right answer, sibling or bill to the rules. So a proved rule can still be broken on the page, and REVIEWS.md has the known cases.
+- **The page itself is only tested.** That's what each screen, the copied message and the printout show, the warnings, closing a private screen, and passing the right answer, sibling or bill to the rules. So a proved rule can still be broken on the page. The scripts in test/ try Back and Forward, double clicks and taps, and high-contrast mode in Chromium, where touch and high contrast are emulated.
 - **Some small helpers are only tested,** since the proofs rely on them just as the code does. They read an answer to judge what fits, and match a name or a bill's payer to a sibling. Turning a typed word into the hash that's compared is only tested too.
 
 | Rule | Proved | Only tested |
@@ -110,6 +110,18 @@ A real kitty can't hide these either:
 - The page never sees the money. It takes each kitty figure and each **Done** on trust, so the real kitty ends empty only if they're true. What a sibling put in or took out before they left the family is in nobody's figure, and has to be squared with them by hand.
 - "The limits can't cover the bills" says that the limits, less the fares, come to less than the total, and the gap tells each sibling that sum to within $5. A later round tells whether somebody gave more, and a sibling's own final share can tell them what the others gave together, though not who.
 - Final shares that stay in the envelopes when the planned ones were shown say that somebody has reached their budget. Siblings who compare envelopes can work out the remaining share, as with the plan.
+
+## Other limits
+
+- Saving the setup, even to fix a typo, drops everybody's real fare and limit with no word of that. A sibling who doesn't enter their fare again may be asked for more.
+- Respelling a name erases that sibling's kitty figure, though the warning speaks only of answers. Unless they enter it again, they're told to put that money in twice. Nor does the page mention the money of a sibling who leaves.
+- A sibling whose fare is above their limit has to cover the fare before a higher limit narrows the gap, and isn't told so.
+- No turn opens without a bill. So if the only bill is refunded and removed, nobody is told to take their money back.
+- The plan's screen doesn't warn that one sibling could have replaced all the others' words and answers.
+- A half-done setup is closed unasked by any change in another tab, even trying the example.
+- A date that's typed in the setup is left out unless **Add date** is pressed. A price to hire that isn't whole, such as 650.50, goes blank if a picture is then picked, and that job can't be hired out. Neither gets a message.
+- A damaged save gives the welcome screen with no message. Its answers stay in the browser's storage until another family is begun and erased.
+- On a phone 320 pixels wide, a celebration's form breaks the jobs' names in the middle of words.
 
 ## The code
 

@@ -1,5 +1,7 @@
 # Reviews
 
+Bugs 1 to 4 below have since been fixed, and so has the tie that went to the dearer celebration. The owner has left the rest as they are, and README.md gives them.
+
 ## 2027-01-09, at c16253e
 
 I read the rules, their claims and the views, and tried the built page in Chromium with real clicks, taps and keys. I found three bugs, all outside the proved rules.
