@@ -65,7 +65,7 @@ The rules are plain functions in site/src/rules. The proofs are about those, and
 | Shares add up exactly | The envelopes' shares add up to the announced price plus its hired help, and none is negative. Any shares on the shared screen are the same ones. Each envelope opens to its owner's word, and has their jobs from the announced plan. | |
 | Nobody gives more than they offered | Each sibling's share plus fare is within their budget, and their jobs are within their hours, counting whatever they conceded. Nobody gets a job, a date, a place or a celebration that they refused. The celebration and date are from the family's lists, and each job goes to a sibling or to help that can be hired. | |
 | Concessions are small | Nobody is asked for more than 15% extra, two more hours, or a date that they didn't mark "at a pinch". A reply is accepted just when its owner could open a request and it gives no more than was asked. A second round is held just when the most that could be asked would bring a plan, or a better-loved one. | That the full 15% and two hours are considered. That the right people are asked for enough, so that whoever says no, the plan is the most loved that the others would stretch to. That a yes to a date lapses if it isn't needed. |
-| The best plan is found | There's a plan whenever one fits, and none that fits is loved by more siblings. No new plan has more to share than another that's loved as much and fits everybody's first money and hours, nor as much and a higher listed price. A plan that an earlier version made goes by the listed price alone. No step changes the rule under a plan that stands, and every sealed turn leads to today's. The jobs are shared out in the best way, as "Who does which job?" describes, and nobody is hired if the family can do them all in their first hours. | That the plan's date is the nearest that suits all, how a tie goes between two celebrations that both need a concession, and that the last tie goes to the first listed. Those are proved of the search, but not of the final plan. That an old save opens on the plan that it had. |
+| The best plan is found | There's a plan whenever one fits, and none that fits is loved by more siblings. No new plan has more to share than another that's loved as much and fits everybody's first money and hours, nor as much and a higher listed price. A plan that an earlier version made goes by the listed price alone. No step changes the rule under a plan that stands, and the last seal before any new plan brings in today's. The jobs are shared out in the best way, as "Who does which job?" describes, and nobody is hired if the family can do them all in their first hours. | That the plan's date is the nearest that suits all, how a tie goes between two celebrations that both need a concession, and that the last tie goes to the first listed. Those are proved of the search, but not of the final plan. That an old save opens on the plan that it had. |
 | Nobody stretches for nothing | Nobody goes past their first money or hours if a plan that's loved as much would spare everybody that, on a date that all have accepted. No share takes conceded money while another sibling has some of their budget left. | That money and hours are asked for only if they'd bring more than the dates alone, and that unneeded ones leave no trace in the plan. |
 | Shares are fair | Nobody who pays gives more than a sibling with budget to spare, but for an odd dollar, which goes to whoever is listed first. A fare counts as giving only if all agree, and so does work, at the hourly rate. Conceded money is drawn on evenly too. | That the siblings are listed in alphabetical order. |
 | Nothing that fits is set aside | The celebrations that are said to fit are just those that fit everybody's first money and hours. | |

@@ -23,7 +23,7 @@ import ./results {
 import ./roster { keeps_first_hours, offer_the_same_work }
 import ./seat { Paper, Seat }
 import ./second_round {
-  could_gain, decide, is_small, look_alike, requests, same_choice, same_dates_and_ideas,
+  cost_alike, could_gain, decide, is_small, look_alike, requests, same_choice, same_dates_and_ideas,
   same_second_round,
 }
 

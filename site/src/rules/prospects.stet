@@ -71,16 +71,18 @@ proof fn same_best_option(party: Party, a: [Offer], b: [Offer], tie_break: TieBr
 }
 
 // Their prospects are the same on their first answers, with the dates that were conceded, with all
-// that was conceded, and with the most that could be asked. So are their costs, in the two of those
-// that the plan is chosen from.
+// that was conceded, and with the most that could be asked.
 pub spec fn look_alike(party: Party, a: [Offer], b: [Offer]) -> Bool {
   (of_a, of_b) = (answers_in(a), answers_in(b))
   have_same_prospects(party, first_offers(of_a), first_offers(of_b))
     and have_same_prospects(party, at_first_limits(a), at_first_limits(b))
     and have_same_prospects(party, a, b)
     and have_same_prospects(party, at_full_stretch(party, of_a), at_full_stretch(party, of_b))
-    and cost_the_same(party, baseline(party, a), baseline(party, b))
-    and cost_the_same(party, a, b)
+}
+
+// The costs are the same too, with and without what was conceded. Only the choice goes by them.
+pub spec fn cost_alike(party: Party, a: [Offer], b: [Offer]) -> Bool {
+  cost_the_same(party, baseline(party, a), baseline(party, b)) and cost_the_same(party, a, b)
 }
 
 pub proof fn same_second_round(party: Party, a: [Offer], b: [Offer]) {
@@ -89,7 +91,7 @@ pub proof fn same_second_round(party: Party, a: [Offer], b: [Offer]) {
 }
 
 pub proof fn same_choice(party: Party, a: [Offer], b: [Offer], tie_break: TieBreak) {
-  require look_alike(party, a, b)
+  require look_alike(party, a, b) and cost_alike(party, a, b)
   require decide(party, a, tie_break: tie_break) returns _
     and decide(party, b, tie_break: tie_break) returns _
   claim decide(party, a, tie_break: tie_break)?.option.idea

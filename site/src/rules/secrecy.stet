@@ -1,12 +1,13 @@
 // Proves that the shared screen can't tell two gatherings apart by who ruled an idea out, or why,
-// or by who gave way. Take any two whose prospects are the same: one may have a veto from Ann where
-// the other has a fare that Ben can't pay, or too little money or time all round.
+// or by who gave way. Take any two whose prospects and costs are the same: one may have a veto from
+// Ann where the other has a fare that Ben can't pay, or too little money or time all round.
 part of gathering
 
 spec fn are_alike(a: Gathering, b: Gathering) -> Bool {
   identical(a.party, b.party)
     and a.tie_break == b.tie_break
     and look_alike(a.party, a.offers(), b.offers())
+    and cost_alike(a.party, a.offers(), b.offers())
     and every seat in 0..a.seats.size {
       a.seats[seat].has_word() == b.seats[seat].has_word()
         and a.seats[seat].has_answered() == b.seats[seat].has_answered()
