@@ -1,12 +1,11 @@
-import json
 import test_tabs { BrowserTab, css, open_tab }
 import ./rules/gathering { Gathering }
 import ./rules/helpers { bill, easygoing, idea, party_with, with_words }
 import ./rules/party { Job, Money, Party, Task }
 import ./rules/seat { lock_for }
 import ./steps {
-  Script, add_bill, choose_words, edit_bill, forget_word, hand_to, heading, interview, open_as,
-  open_family, seal_figures, start,
+  Script, add_bill, choose_words, edit_bill, forget_word, hand_to, heading, interview, kept_budget,
+  open_as, open_family, open_saved, seal_figures, start,
 }
 
 with test_tabs
@@ -36,9 +35,8 @@ test "the first screen says what the page is for" { expect heading(open_tab("/")
 
 test "the largest family gets its plan, and it fits a small phone" {
   set_time_limit(120s)
-  tab = open_tab("/")
+  tab = open_family(largest_gathering())
   tab.resize(320, 640)
-  tab.store(:local, "party", "\{\"gathering\":{json.encode(largest_gathering())}}")
   expect tab.texts(css(".total span")) == ["To share", "$999,993"] and fits_the_screen(tab)
   open_as(tab, "Wolfeschlegelsteinhausen0")
   expect heading(tab) == "Your share is $166,666" and fits_the_screen(tab)
@@ -46,11 +44,10 @@ test "the largest family gets its plan, and it fits a small phone" {
 
 test "the largest family's new words fit a small phone" {
   set_time_limit(120s)
-  tab = open_tab("/")
-  tab.resize(320, 640)
   gathering = largest_gathering()
   names = gathering.party.siblings
-  tab.store(:local, "party", "\{\"gathering\":{json.encode(gathering)}}")
+  tab = open_family(gathering)
+  tab.resize(320, 640)
   for name in names { forget_word(tab, name) }
   expect tab.is_visible("0 of 6 words chosen") and fits_the_screen(tab)
   choose_words(tab, names)
@@ -111,9 +108,7 @@ test "a question is still acted on when the browser hasn't saved what came befor
   interview(tab, "Ann", Script { budget: 437 })
   forget_word(tab, "Ben")
   choose_words(tab, ["Ben"])
-  open_as(tab, "Ann")
-  for _ in 0..3 { tab.click("Next") }
-  expect tab.value("The most I can spend") == "437"
+  expect kept_budget(tab, "Ann") == "437"
 }
 
 test "erasing removes the answers even when the browser can't save" {
@@ -127,9 +122,7 @@ test "erasing removes the answers even when the browser can't save" {
 }
 
 test "damaged data leads to a fresh start, and erasing removes that too" {
-  tab = open_tab("/")
-  tab.store(:local, "party", `{"gathering":{"budget":437`)
-  tab.reload()
+  tab = open_saved(`{"gathering":{"budget":437`)
   expect heading(tab) == first_heading
   tab.click("Try an example family")
   expect tab.stored(:local, "party.unread") is not none

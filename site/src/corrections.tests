@@ -1,14 +1,13 @@
 // Corrects a bill's description or payer through the page, at each point in settling up.
 import test_tabs { BrowserTab, css }
-import ./rules/helpers { bill, garden_lovers, planned }
+import ./rules/helpers { bill, cy_at_240, garden_lovers, planned }
 import ./steps {
   bills_shown, copied, edit_bill, final_parts, heading, open_as, open_family, press_done, problem,
-  seal_figures, states, totals,
+  seal_figures, siblings, states, totals,
 }
 
 with test_tabs
 
-const everybody: List<Text> = ["Ann", "Ben", "Cy", "Di"]
 const as_typed: List<Text> = ["Food, Paid by Ann, $640", "Flowrs, Paid by Di, $400"]
 
 const first_parts: List<Text> = [
@@ -21,7 +20,7 @@ const first_parts: List<Text> = [
 // Cy's budget is $240, and the bills come to $1,040.
 fn sealed_by(names: [Text]) -> BrowserTab {
   bills = [bill("Food", 640, payer: "Ann"), bill("Flowrs", 400, payer: "Di")]
-  tab = open_family(planned(garden_lovers(budgets: [2000, 2000, 240, 2000]), bills: bills))
+  tab = open_family(planned(cy_at_240(), bills: bills))
   seal_figures(tab, names: names)
   tab
 }
@@ -59,8 +58,8 @@ test "a correction in the middle of a round keeps its seals" {
 
 test "a party that's paid for still is with a new description, which is copied and printed" {
   set_time_limit(120s)
-  tab = sealed_by(everybody)
-  press_done(tab, everybody)
+  tab = sealed_by(siblings)
+  press_done(tab, siblings)
   edit_bill(tab, "Food", description: "Food and drink")
   expect not is_warning(tab) and heading(tab) == "The party is paid for"
   tab.reload()
@@ -80,7 +79,7 @@ test "a corrected payer changes the moves, and no final share" {
     ("Ben", "Take $133 out of the kitty", "$400"),
     ("The kitty", "Put $267 into the kitty", "$0"),
   )
-  tab = sealed_by(everybody)
+  tab = sealed_by(siblings)
   edit_bill(tab, "Flowrs", description: "Flowers", payer: payer)
   expect not is_warning(tab) and tab.is_visible("0 of 4 done")
   expect final_parts(tab) == [
@@ -117,7 +116,7 @@ test "a gap outlasts a correction" {
 
 test "a new amount warns and unseals, even with a new description" {
   set_time_limit(120s)
-  tab = sealed_by(everybody)
+  tab = sealed_by(siblings)
   edit_bill(tab, "Flowrs", description: "Flowers", amount: "460")
   expect is_warning(tab)
   tab.click("Go back")
@@ -132,8 +131,8 @@ test "a new amount warns and unseals, even with a new description" {
 
 test "once a payer is corrected, the party isn't paid for until both payers have made it good" {
   set_time_limit(120s)
-  tab = sealed_by(everybody)
-  press_done(tab, everybody)
+  tab = sealed_by(siblings)
+  press_done(tab, siblings)
   edit_bill(tab, "Flowrs", payer: "Ben")
   expect not is_warning(tab)
   tab.reload()

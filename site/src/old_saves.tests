@@ -2,29 +2,22 @@
 import test_tabs { BrowserTab, css, open_tab }
 import ./steps {
   Script, add_bill, choose_words, final_parts, generous, forget_word, hand_to, heading, interview,
-  named, open_as, press_done, seal_figures, shares,
+  kept_budget, named, open_as, open_saved, press_done, seal_again, seal_figures, shares,
 }
 
 with test_tabs
 
 // These two are from when words were still chosen at the end of an interview.
-const ann_sealed: [u8] = embed "old_saves/ann_sealed.json"
+const ann_sealed: Str = embed "old_saves/ann_sealed.json"
 
 // Everybody voted to count travel and to show the shares, and Ben's fare is $136.
-const planned: [u8] = embed "old_saves/planned.json"
+const planned: Str = embed "old_saves/planned.json"
 
 // These two are from when a tie went by the listed price. All love the garden party and the dinner,
 // and nobody will cook or decorate. In the second, Ann has conceded a date, and Di has yet to
 // reply.
-const dearer_tie: [u8] = embed "old_saves/dearer_tie.json"
-const tie_in_second_round: [u8] = embed "old_saves/tie_in_second_round.json"
-
-fn open_saved(saved: [u8]) -> BrowserTab {
-  tab = open_tab("/")
-  tab.store(:local, "party", saved.utf8_lossy())
-  tab.reload()
-  tab
-}
+const dearer_tie: Str = embed "old_saves/dearer_tie.json"
+const tie_in_second_round: Str = embed "old_saves/tie_in_second_round.json"
 
 test "an old family keeps its seals and words, and the rest have their first choosing" {
   set_time_limit(120s)
@@ -38,10 +31,7 @@ test "an old family keeps its seals and words, and the rest have their first cho
   expect tab.texts(css(".envelopes small"))
     == ["Sealed", "Take your turn", "Take your turn", "Take your turn"]
   expect named(tab) == ""
-  open_as(tab, "Ann")
-  for _ in 0..3 { tab.click("Next") }
-  expect tab.value("The most I can spend") == "2000"
-  tab.click("Leave")
+  expect kept_budget(tab, "Ann") == "2000"
 
   for name in ["Ben", "Cy", "Di"] { interview(tab, name, generous()) }
   expect heading(tab) == "Every envelope is sealed"
@@ -103,7 +93,7 @@ test "once an old plan is reopened, a tie goes by the amount to share" {
   buttons =
     each(["Reopen the questions", "Reopen"].list(), ["Change the setup", "Save and reopen"].list())
   for button in buttons { tab.click(button) }
-  for name in ["Ann", "Ben", "Cy", "Di"] { seal_again(tab, name) }
+  seal_again(tab)
   expect_the_new_plan(tab)
 }
 
@@ -119,14 +109,8 @@ test "a forgotten word takes an old plan back too" {
     ("Decorating", "Not me"),
   ]
   interview(tab, "Di", Script { budget: 2000, picks })
-  for name in ["Ann", "Ben", "Cy"] { seal_again(tab, name) }
+  seal_again(tab, names: ["Ann", "Ben", "Cy"])
   expect_the_new_plan(tab)
-}
-
-fn seal_again(tab: BrowserTab, name: Str) {
-  open_as(tab, name)
-  for _ in 0..6 { tab.click("Next") }
-  tab.click("Seal my answers")
 }
 
 test "an old family that had no plan yet gets the one with less to share" {

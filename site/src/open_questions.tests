@@ -1,13 +1,9 @@
 // A question can be left open in one tab while the family changes in another.
 import test_tabs { BrowserTab, css, open_tab }
-import ./rules/helpers { garden_lovers, planned }
-import ./steps { Script, choose_words, hand_to, interview, open_as, open_family, states }
+import ./rules/helpers { cy_at_240, garden_lovers, planned }
+import ./steps { Script, choose_words, hand_to, interview, kept_budget, open_family, states }
 
 with test_tabs
-
-fn family() -> BrowserTab {
-  open_family(planned(garden_lovers(budgets: [2000, 2000, 240, 2000])))
-}
 
 fn question(tab: BrowserTab) -> Text { tab.texts(css("dialog.confirm h2")).join("|") }
 
@@ -17,17 +13,9 @@ fn add_sibling(tab: BrowserTab, name: Str) {
   tab.click("Save and reopen")
 }
 
-fn kept_budget(tab: BrowserTab, name: Str) -> Text {
-  open_as(tab, name)
-  for _ in 0..3 { tab.click("Next") }
-  budget = tab.value("The most I can spend")
-  tab.click("Leave")
-  budget
-}
-
 test "the question about Ben's answers goes when Al is added in another tab, and erases none" {
   set_time_limit(120s)
-  tab = family()
+  tab = open_family(planned(cy_at_240()))
   hand_to(tab, "Ben")
   tab.click("I forgot my word")
   expect question(tab) == "Erase Ben’s answers?"
@@ -41,7 +29,7 @@ test "the question about Ben's answers goes when Al is added in another tab, and
 
 test "the question about Di's answers goes when Ed joins in another tab, and Ed stays sealed" {
   set_time_limit(120s)
-  tab = family()
+  tab = open_family(planned(cy_at_240()))
   tab.click("Change the setup")
   tab.type("Sibling 4", "Diane")
   tab.click("Save and reopen")

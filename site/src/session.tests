@@ -5,7 +5,7 @@ import ./rules/helpers {
   bill, easygoing, food_and_flowers, garden_lovers, idea, lock_at, party_with, planned, usual_party,
   with_words,
 }
-import ./steps
+import ./steps { as_saved, expect_refusal }
 
 with test_tabs
 
@@ -48,62 +48,54 @@ fn prepare(tab: BrowserTab, change: Change) -> Text {
 }
 
 // It's in its second round, so there's a lot to lose.
-fn another_family() -> Saved {
+fn another_family() -> Gathering {
   family = party_with([idea("Tea", 810)])
   var gathering = with_words(family, List.filled(4, lock_for(example.word)))
   for seat in 0..4 {
     expect gathering.answer(seat, lock_for(example.word), easygoing(family, 200))
   }
 
-  Saved { gathering }
+  gathering
+}
+
+// What's stored, once another tab has made a change to it.
+fn after(tab: BrowserTab, change: fn(edit Gathering)) -> Text {
+  var stored = json.decode<Saved>(tab.stored(:local, "party") else "")
+  if edit stored.gathering is some(gathering) { change(edit gathering) }
+  json.encode(stored)
 }
 
 test "a stale tab changes nothing of a family that it hasn't shown, and says so" {
   change = each(Change.all)
   tab = if change is :new_party { steps.fill_setup() } else { open_tab("/") }
   button = prepare(tab, change)
-  tab.store(:local, "party", json.encode(another_family()), is_heard: false)
-  tab.click(button)
-  expect tab.stored(:local, "party") == json.encode(another_family())
+  expect_refusal(tab, button, as_saved(another_family()))
   expect steps.heading(tab) == "You’re close. Once more around"
-  expect tab.is_visible("That wasn’t saved, because another tab had changed things. Try it again.")
 }
 
 test "a turn that comes after another tab has closed the round is refused, and the page says so" {
   tab = open_tab("/")
   button = prepare(tab, each(Change.answer, Change.reply))
-  var closed = json.decode<Saved>(tab.stored(:local, "party") else "")
-  if edit closed.gathering is some(gathering) { example.finish_round(edit gathering) }
-  tab.store(:local, "party", json.encode(closed), is_heard: false)
-  tab.click(button)
-  expect tab.stored(:local, "party") == json.encode(closed)
-  expect tab.is_visible("That wasn’t saved, because another tab had changed things. Try it again.")
+  expect_refusal(tab, button, after(tab, gathering => example.finish_round(edit gathering)))
 }
 
 test "a tab that has missed a new word seals nothing until it has shown whose it is" {
   tab = open_tab("/")
   button = prepare(tab, :answer)
-  var changed = json.decode<Saved>(tab.stored(:local, "party") else "")
-  if edit changed.gathering is some(gathering) {
+  expect_refusal(tab, button, after(tab, gathering => {
     gathering.forget(1)
     expect gathering.choose_word(1, lock_for("oak"))
-  }
+  }))
 
-  tab.store(:local, "party", json.encode(changed), is_heard: false)
-  tab.click(button)
-  expect tab.stored(:local, "party") == json.encode(changed) and steps.named(tab) == "Dev"
-  expect tab.is_visible("That wasn’t saved, because another tab had changed things. Try it again.")
+  expect steps.named(tab) == "Dev"
 }
 
 test "of two tabs that choose a word for one sibling, the later is refused" {
   tab = open_tab("/")
   button = prepare(tab, :word)
-  var changed = json.decode<Saved>(tab.stored(:local, "party") else "")
-  if edit changed.gathering is some(gathering) { expect gathering.choose_word(0, lock_for("elm")) }
-  tab.store(:local, "party", json.encode(changed), is_heard: false)
-  tab.click(button)
-  expect tab.stored(:local, "party") == json.encode(changed)
-  expect tab.is_visible("That wasn’t saved, because another tab had changed things. Try it again.")
+  expect_refusal(tab, button, after(tab, gathering => {
+    expect gathering.choose_word(0, lock_for("elm"))
+  }))
 }
 
 type KittyChange = new_bill | removal | figures | done | go_round
@@ -134,14 +126,6 @@ fn prepare_kitty(tab: BrowserTab, change: KittyChange) -> Text {
   if change is :figures { "Seal my figures" } else if change is :done { "Done" } else { "Unseal" }
 }
 
-fn expect_refusal(tab: BrowserTab, button: Str, meanwhile: Gathering) {
-  stored = json.encode(Saved { gathering: meanwhile })
-  tab.store(:local, "party", stored, is_heard: false)
-  tab.click(button)
-  expect tab.stored(:local, "party") == stored
-  expect tab.is_visible("That wasn’t saved, because another tab had changed things. Try it again.")
-}
-
 test "a tab that has missed a bill changes nothing in the kitty, and says so" {
   set_time_limit(120s)
   change = each(KittyChange.all)
@@ -150,7 +134,7 @@ test "a tab that has missed a bill changes nothing in the kitty, and says so" {
   button = prepare_kitty(tab, change)
   expect gathering.set_bills([bill("Candles", 60)] + food_and_flowers())
   if change is not :figures { seal_as_they_stand(edit gathering) }
-  expect_refusal(tab, button, gathering)
+  expect_refusal(tab, button, as_saved(gathering))
 }
 
 test "a warning that was open while another tab added a bill removes none" {
@@ -159,7 +143,7 @@ test "a warning that was open while another tab added a bill removes none" {
   button = prepare_kitty(tab, :removal)
   expect tab.is_visible(button)
   expect gathering.set_bills(food_and_flowers() + [bill("Candles", 60)])
-  tab.store(:local, "party", json.encode(Saved { gathering }))
+  tab.store(:local, "party", as_saved(gathering))
   expect not tab.is_visible(button)
   expect tab.texts(css(".bills strong")) == ["Food", "Flowers", "Candles"]
 }
@@ -169,7 +153,7 @@ test "of two tabs that press “Done” for one sibling, the later is refused" {
   tab = steps.open_family(gathering)
   button = prepare_kitty(tab, :done)
   expect gathering.mark_done(1, lock_at(gathering, 1))
-  expect_refusal(tab, button, gathering)
+  expect_refusal(tab, button, as_saved(gathering))
 }
 
 test "a turn that has missed a whole round can't undo the move that was made in it" {
@@ -179,7 +163,7 @@ test "a turn that has missed a whole round can't undo the move that was made in 
   seal_as_they_stand(edit gathering)
   expect gathering.mark_done(1, lock_at(gathering, 1))
   gathering.go_round_again()
-  expect_refusal(tab, button, gathering)
+  expect_refusal(tab, button, as_saved(gathering))
 }
 
 test "a tab that has missed a corrected payer can't make the move that it showed" {
@@ -187,7 +171,7 @@ test "a tab that has missed a corrected payer can't make the move that it showed
   tab = steps.open_family(gathering)
   button = prepare_kitty(tab, :done)
   expect gathering.set_bills([bill("Food", 640, payer: "Ann"), bill("Flowers", 400, payer: "Ben")])
-  expect_refusal(tab, button, gathering)
+  expect_refusal(tab, button, as_saved(gathering))
 }
 
 test "a correction from a stale tab undoes no other tab's change, and so unseals nobody" {
@@ -198,7 +182,7 @@ test "a correction from a stale tab undoes no other tab's change, and so unseals
   tab.type("What was it for?", "Lunch")
   expect gathering.set_bills([bill("Food", 640, payer: "Ann"), flowers])
   seal_as_they_stand(edit gathering)
-  expect_refusal(tab, "Save", gathering)
+  expect_refusal(tab, "Save", as_saved(gathering))
 }
 
 type Question = forget | rename | reopen | erase | new_bill | removal | new_amount | go_round
@@ -270,11 +254,8 @@ test "whatever change a tab has missed, a yes to its question does nothing, and 
   set_time_limit(240s)
   tab = steps.open_family(settling(true))
   yes = raise(tab, each(Question.all))
-  stored = json.encode(changed(settling(true), each(Elsewhere.all)))
-  tab.store(:local, "party", stored, is_heard: false)
-  tab.click(yes)
-  expect tab.stored(:local, "party") == stored and tab.count(css("dialog")) == 0
-  expect tab.is_visible("That wasn’t saved, because another tab had changed things. Try it again.")
+  expect_refusal(tab, yes, json.encode(changed(settling(true), each(Elsewhere.all))))
+  expect tab.count(css("dialog")) == 0
 }
 
 test "a question that's asked again after another tab's change is acted on" {
@@ -297,5 +278,5 @@ test "a change of name doesn't erase answers that the tab has missed, and so did
   tab.click("Change the setup")
   tab.type("Sibling 4", "Diane")
   expect gathering.answer(3, lock_at(gathering, 3), garden_lovers()[3])
-  expect_refusal(tab, "Save and reopen", gathering)
+  expect_refusal(tab, "Save and reopen", as_saved(gathering))
 }

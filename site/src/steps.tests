@@ -116,7 +116,34 @@ pub fn interview(tab: BrowserTab, name: Str, script: Script) {
   tab.click("Seal my answers")
 }
 
-const siblings: List<Text> = ["Ann", "Ben", "Cy", "Di"]
+pub const siblings: List<Text> = ["Ann", "Ben", "Cy", "Di"]
+
+// Goes through an open interview that has every answer, and stops at the last step. It returns the
+// budget that it found.
+pub fn look_over(tab: BrowserTab, new_budget: Str? = none) -> Text {
+  for _ in 0..3 { tab.click("Next") }
+  budget = tab.value("The most I can spend")
+  if new_budget is some(typed) { tab.type("The most I can spend", typed) }
+  for _ in 0..3 { tab.click("Next") }
+  expect heading(tab) == "Seal your envelope"
+  budget
+}
+
+pub fn kept_budget(tab: BrowserTab, name: Str) -> Text {
+  open_as(tab, name)
+  budget = look_over(tab)
+  tab.click("Leave")
+  budget
+}
+
+// Each seals their kept answers as they stand.
+pub fn seal_again(tab: BrowserTab, names: [Text] = siblings) {
+  for name in names {
+    open_as(tab, name)
+    _ = look_over(tab)
+    tab.click("Seal my answers")
+  }
+}
 
 // Runs the whole first round, with a script for each of the four names.
 pub fn first_round(scripts: [Script], order: [Int] = [0, 1, 2, 3]) -> BrowserTab {
@@ -138,12 +165,25 @@ pub fn shares(tab: BrowserTab) -> List<Text> {
   })
 }
 
-// Opens the page on a family that was saved earlier.
-pub fn open_family(gathering: Gathering) -> BrowserTab {
+// Opens the page on whatever text the browser's storage holds.
+pub fn open_saved(saved: Str) -> BrowserTab {
   tab = open_tab("/")
-  tab.store(:local, "party", "\{\"gathering\":{json.encode(gathering)}}")
+  tab.store(:local, "party", saved)
   tab.reload()
   tab
+}
+
+pub fn as_saved(gathering: Gathering) -> Text { "\{\"gathering\":{json.encode(gathering)}}" }
+
+pub fn open_family(gathering: Gathering) -> BrowserTab { open_saved(as_saved(gathering)) }
+
+// Another tab saves something while this one is frozen. The button then changes nothing, and the
+// page says so.
+pub fn expect_refusal(tab: BrowserTab, button: Str, saved_meanwhile: Str) {
+  tab.store(:local, "party", saved_meanwhile, is_heard: false)
+  tab.click(button)
+  expect tab.stored(:local, "party") == saved_meanwhile
+  expect tab.is_visible("That wasn’t saved, because another tab had changed things. Try it again.")
 }
 
 pub fn add_bill(tab: BrowserTab, description: Str, amount: Str, payer: Str) {

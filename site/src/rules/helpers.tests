@@ -81,9 +81,12 @@ pub fn garden_lovers(
   })
 }
 
+// Garden lovers of whom only Cy has a budget that can hold a share down.
+pub fn cy_at_240() -> List<Answers> { garden_lovers(budgets: [2000, 2000, 240, 2000]) }
+
 // They love the dinner as much as the garden party, and none will do the `refused` jobs.
 pub fn torn_between_two(refused: [Job]) -> List<Answers> {
-  var family = garden_lovers(budgets: [2000, 2000, 240, 2000])
+  var family = cy_at_240()
   for edit answers in family {
     answers.wishes["Dinner in a private room"] = :yes
     for job in refused { answers.jobs[job] = :no }

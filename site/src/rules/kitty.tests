@@ -2,7 +2,8 @@ import json
 import ./answers { Proposal }
 import ./gathering { Figures, Form, Gathering, Statement }
 import ./helpers {
-  bill, every_order, food_and_flowers, garden_lovers, lock_at, make_plan, planned, usual_party,
+  bill, cy_at_240, every_order, food_and_flowers, garden_lovers, lock_at, make_plan, planned,
+  usual_party,
 }
 import ./party { Money, Party }
 
@@ -48,12 +49,10 @@ fn finish(edit family: Gathering, seat: Int) -> Bool {
 
 const nobody: List<Bool> = [false, false, false, false]
 
-fn with_cy_at_240() -> Gathering {
-  planned(garden_lovers(budgets: [2000, 2000, 240, 2000]), bills: food_and_flowers())
-}
+fn with_two_bills() -> Gathering { planned(cy_at_240(), bills: food_and_flowers()) }
 
 fn with_ben_and_cy_done() -> Gathering {
-  var family = with_cy_at_240()
+  var family = with_two_bills()
   seal_all(edit family)
   expect finish(edit family, 1) and finish(edit family, 2)
   family
@@ -64,7 +63,7 @@ fn short_by_43() -> Gathering {
 }
 
 test "every order of turns gives the same final shares and moves" {
-  start = with_cy_at_240()
+  start = with_two_bills()
   for order in every_order() {
     var family = copy start
     seal_all(edit family, order: order)
@@ -74,8 +73,8 @@ test "every order of turns gives the same final shares and moves" {
 }
 
 test "a turn needs a bill and its owner's word, and can be changed until the last is sealed" {
-  expect planned(garden_lovers()).open_kitty(0, lock_at(with_cy_at_240(), 0)) is none
-  var family = with_cy_at_240()
+  expect planned(garden_lovers()).open_kitty(0, lock_at(with_two_bills(), 0)) is none
+  var family = with_two_bills()
   figures = Figures { fare: 0, limit: 900, put_in: 0 }
   expect family.open_kitty(2, lock_at(family, 1)) is none
   expect not family.seal_figures(2, lock_at(family, 1), figures)
@@ -149,10 +148,10 @@ test "a limit can be raised by any amount" {
 }
 
 test "too many bills, or too large a total, are refused" {
-  var family = with_cy_at_240()
+  var family = with_two_bills()
   expect not family.set_bills(List.filled(31, bill("Ice", 1)))
   expect not family.set_bills([bill("Hall", 1_000_000), bill("Ice", 1)])
-  expect family == with_cy_at_240()
+  expect family == with_two_bills()
 }
 
 test "a new plan keeps the bills and kitty figures, and starts fares, limits and the gap afresh" {
@@ -169,7 +168,7 @@ test "a new plan keeps the bills and kitty figures, and starts fares, limits and
 }
 
 test "no turn opens while a bill's payer has left the family" {
-  var family = with_cy_at_240().reopened(Party { ..usual_party(), siblings: ["Ann", "Ben", "Cy"] })
+  var family = with_two_bills().reopened(Party { ..usual_party(), siblings: ["Ann", "Ben", "Cy"] })
   make_plan(edit family, garden_lovers(budgets: [2000, 2000, 240]))
   expect family.ledger().standing == :needs_payer
   expect [0, 1, 2].all(seat => family.open_kitty(seat, lock_at(family, seat)) is none)
@@ -179,7 +178,7 @@ test "no turn opens while a bill's payer has left the family" {
 }
 
 test "a kitty reads back as it was saved, but not with a limit below its owner's budget" {
-  var family = with_cy_at_240()
+  var family = with_two_bills()
   expect seal(edit family, 2, limit: 241, put_in: -7)
   saved = json.encode(family)
   expect json.try_decode<Gathering>(saved) == family
@@ -188,7 +187,7 @@ test "a kitty reads back as it was saved, but not with a limit below its owner's
 }
 
 test "a move is counted once, with its owner's word, and only when there's a result" {
-  var early = with_cy_at_240(), family = with_ben_and_cy_done()
+  var early = with_two_bills(), family = with_ben_and_cy_done()
   expect seal(edit early, 1) and not finish(edit early, 1)
   expect not finish(edit family, 1) and not family.mark_done(0, lock_at(family, 1))
   expect family == with_ben_and_cy_done()
@@ -221,7 +220,7 @@ test "going round again with a fare past a limit puts shown shares back in the e
 test "a forgotten word erases its owner's kitty figure, and nobody else's" {
   var family = with_ben_and_cy_done()
   family.forget(2)
-  make_plan(edit family, garden_lovers(budgets: [2000, 2000, 240, 2000]))
+  make_plan(edit family, cy_at_240())
   expect family.ledger().bills == food_and_flowers()
   expect [0, 1, 2, 3].map(seat => form(family, seat).figures.put_in) == [0, 267, 0, 0]
   expect seal(edit family, 2, put_in: 240)

@@ -1,7 +1,7 @@
 import test_tabs { BrowserTab, css }
 import ../steps {
-  Script, first_round, answer_questions, generous, heading, interview, open_as, shares, shares_vote,
-  start, travel_vote, work_vote,
+  Script, first_round, answer_questions, generous, heading, interview, open_as, seal_again, shares,
+  shares_vote, start, travel_vote, work_vote,
 }
 
 with test_tabs
@@ -205,9 +205,7 @@ test "reopening takes back the plan until everybody has sealed again" {
   tab.click("Reopen")
   for name in ["Di", "Cy", "Ben", "Ann"] {
     expect tab.texts(css(".tally")).size == 1
-    open_as(tab, name)
-    for _ in 0..6 { tab.click("Next") }
-    tab.click("Seal my answers")
+    seal_again(tab, names: [name])
   }
 
   tab.click("We’re all here")

@@ -1,6 +1,6 @@
 import test_tabs { css, wait }
 import ../rules/gathering { Gathering }
-import ../rules/helpers { bill, food_and_flowers, garden_lovers, planned }
+import ../rules/helpers { bill, cy_at_240, food_and_flowers, garden_lovers, planned }
 import ../steps {
   add_bill, bills_shown, final_parts, heading, open_family, problem, seal_figures, totals,
 }
@@ -61,7 +61,7 @@ test "a 31st bill is refused, with its reason, and any of the 30 can still be ch
 
 fn with_four_bills() -> Gathering {
   bills = food_and_flowers() + [bill("Cake", 60, payer: "Ben"), bill("Band", 100, payer: "Cy")]
-  planned(garden_lovers(budgets: [2000, 2000, 240, 2000]), bills: bills)
+  planned(cy_at_240(), bills: bills)
 }
 
 test "a double click removes just the bill that it began on" {

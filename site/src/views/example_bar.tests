@@ -1,5 +1,7 @@
 import test_tabs { BrowserTab, css, open_tab }
-import ../steps { Script, add_bill, choose_words, hand_to, heading, interview, named, problem }
+import ../steps {
+  Script, add_bill, choose_words, hand_to, heading, interview, look_over, named, problem,
+}
 
 with test_tabs
 
@@ -36,10 +38,7 @@ test "the example goes through both rounds to a plan" {
 test "Josie's answers are ready, and changing them changes the plan" {
   tab = open_example()
   look_in(tab, "Josie")
-  for _ in 0..3 { tab.click("Next") }
-  expect tab.value("The most I can spend") == "300"
-  tab.type("The most I can spend", "380")
-  for _ in 0..3 { tab.click("Next") }
+  expect look_over(tab, new_budget: "380") == "300"
   tab.click("Seal my answers")
   tab.click("We’re all here")
   expect heading(tab) == "Weekend at a lake house"

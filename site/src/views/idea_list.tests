@@ -1,5 +1,7 @@
 import test_tabs { BrowserTab, css }
-import ../steps { Script, fill_setup, first_round, heading, open_as, pick, problem, shares }
+import ../steps {
+  Script, fill_setup, first_round, heading, look_over, open_as, pick, problem, shares,
+}
 
 with test_tabs
 
@@ -86,7 +88,7 @@ test "a family that's stuck can add a cheaper idea, and answer only about that" 
     open_as(tab, name)
     expect tab.texts(css(".question.open strong")) == ["A walk"]
     pick(tab, "A walk", "Fine")
-    for _ in 0..6 { tab.click("Next") }
+    expect look_over(tab) == "5"
     tab.click("Seal my answers")
   }
 

@@ -1,7 +1,7 @@
 import test_tabs { BrowserTab, css, open_tab }
 import ../steps {
-  Script, answer_questions, choose_words, forget_word, hand_to, heading, interview, open_as, pick,
-  problem, start,
+  Script, answer_questions, choose_words, expect_refusal, forget_word, hand_to, heading, interview,
+  kept_budget, look_over, open_as, pick, problem, start,
 }
 
 with test_tabs
@@ -81,14 +81,9 @@ test "sealed answers come back only for the right word, and can be changed" {
   tab.type("Your secret word", " ANN! ")
   tab.click("I’m Ann")
   expect chosen(tab) == ["Fine", "Fine", "Rule it out", "Fine", "Fine", "Fine"]
-  press(tab, "Next", 3)
-  tab.type("The most I can spend", "250")
-  press(tab, "Next", 3)
+  expect look_over(tab, new_budget: "250") == "300"
   tab.click("Seal my answers")
-
-  open_as(tab, "Ann")
-  press(tab, "Next", 3)
-  expect tab.value("The most I can spend") == "250"
+  expect kept_budget(tab, "Ann") == "250"
 }
 
 test "somebody who forgets their word can only start again" {
@@ -159,21 +154,19 @@ test "two tabs share one gathering" {
   expect tab.is_visible("2 of 4 sealed")
 }
 
-// Another tab puts Al in place of Di, which moves everybody along a seat, while this one is frozen.
-fn reseat_unheard(tab: BrowserTab) {
+// Another tab puts Al in place of Di, which moves everybody along a seat.
+fn reseated(tab: BrowserTab) -> Text {
   saved = tab.stored(:local, "party") else panic("the family is saved")
-  reseated = saved.replace(`"Ann","Ben","Cy","Di"`, `"Al","Ann","Ben","Cy"`)
-  expect reseated != saved
-  tab.store(:local, "party", reseated, is_heard: false)
+  changed = saved.replace(`"Ann","Ben","Cy","Di"`, `"Al","Ann","Ben","Cy"`)
+  expect changed != saved
+  changed
 }
 
 test "a tab that has missed a change of seats doesn't seal Ann's answers as Al's" {
   tab = start()
   open_as(tab, "Ann")
   answer_questions(tab, Script { budget: 300 })
-  reseat_unheard(tab)
-  tab.click("Seal my answers")
+  expect_refusal(tab, "Seal my answers", reseated(tab))
   expect tab.is_visible("0 of 4 sealed")
   expect tab.texts(css(".envelopes strong")) == ["Al", "Ann", "Ben", "Cy"]
-  expect tab.is_visible("That wasn’t saved, because another tab had changed things. Try it again.")
 }

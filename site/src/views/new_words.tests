@@ -1,19 +1,10 @@
 import test_tabs { BrowserTab, css }
 import ../steps {
-  Script, choose_words, fill_setup, forget_word, generous, hand_to, heading, interview, named,
-  open_as, start, states,
+  Script, choose_words, fill_setup, forget_word, generous, hand_to, heading, interview, look_over,
+  named, open_as, start, states,
 }
 
 with test_tabs
-
-// Opens earlier answers, checks their budget, and stops at the last step.
-fn look_over(tab: BrowserTab, name: Str, budget: Int) {
-  open_as(tab, name)
-  for _ in 0..3 { tab.click("Next") }
-  expect tab.value("The most I can spend") == "{budget}"
-  for _ in 0..3 { tab.click("Next") }
-  expect heading(tab) == "Seal your envelope"
-}
 
 fn rename(tab: BrowserTab, sibling: Int, name: Str) {
   tab.click("Change the setup")
@@ -42,7 +33,8 @@ test "if Ben takes the others' turns, Ann is unsealed, and told whose words are 
   expect named(tab) == "Cy and Di"
 
   for (name, budget) in [("Ann", 437), ("Ben", 2000), ("Cy", 2000), ("Di", 2000)] {
-    look_over(tab, name, budget)
+    open_as(tab, name)
+    expect look_over(tab) == "{budget}"
     expect named(tab) == "Cy and Di"
     tab.click("Seal my answers")
   }
@@ -71,7 +63,8 @@ test "a sibling who is added needs a word, and only they are named" {
   choose_words(tab, ["Ed"])
   expect tab.is_visible("0 of 5 sealed") and named(tab) == "Ed"
   for (name, budget) in [("Ann", 437), ("Ben", 300)] {
-    look_over(tab, name, budget)
+    open_as(tab, name)
+    expect look_over(tab) == "{budget}"
     expect named(tab) == "Ed"
     tab.click("Leave")
   }

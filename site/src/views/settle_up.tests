@@ -1,8 +1,8 @@
 import test_tabs { BrowserTab, css }
-import ../rules/helpers { bill, garden_lovers, planned }
+import ../rules/helpers { bill, cy_at_240, garden_lovers, planned }
 import ../steps {
   Script, add_bill, bills_shown, choose_words, copied, final_parts, forget_word, heading, interview,
-  open_as, open_family, press_done, seal_figures, shares, states, totals,
+  open_as, open_family, press_done, seal_again, seal_figures, shares, states, totals,
 }
 
 with test_tabs
@@ -11,7 +11,7 @@ const both_bills: List<Text> = ["Food, Paid by Ann, $640", "Flowers, Paid by Di,
 
 // Cy's budget is $240, and the bills come to $1,040.
 fn with_a_result(order: [Text] = ["Ann", "Ben", "Cy", "Di"]) -> BrowserTab {
-  tab = open_family(planned(garden_lovers(budgets: [2000, 2000, 240, 2000])))
+  tab = open_family(planned(cy_at_240()))
   tab.click("Settle up")
   add_bill(tab, "Food", "640", "Ann")
   add_bill(tab, "Flowers", "400", "Di")
@@ -90,13 +90,7 @@ test "whatever would unseal a turn asks first, and a bill that's saved as it was
   expect tab.is_visible("0 of 4 sealed") and bills_shown(tab)[0] == "Lunch, Paid by Ann, $641"
 }
 
-fn seal_answers_again(tab: BrowserTab, names: [Text]) {
-  for name in names {
-    open_as(tab, name)
-    for _ in 0..6 { tab.click("Next") }
-    tab.click("Seal my answers")
-  }
-
+fn return_to_the_bills(tab: BrowserTab) {
   tab.click("We’re all here")
   expect heading(tab) == "Garden party"
   tab.click("Settle up")
@@ -110,7 +104,8 @@ test "a forgotten word keeps the bills, and every kitty figure but its owner's" 
   choose_words(tab, ["Cy"])
   tab.reload()
   interview(tab, "Cy", Script { budget: 240, picks: [("Garden party", "Love it")] })
-  seal_answers_again(tab, ["Ann", "Ben", "Di"])
+  seal_again(tab, names: ["Ann", "Ben", "Di"])
+  return_to_the_bills(tab)
   expect bills_shown(tab) == both_bills
   for (name, kept, entered) in [("Ben", "267", "267"), ("Cy", "0", "240")] {
     open_as(tab, name)
@@ -135,7 +130,8 @@ test "no turn opens until the bill of a sibling who has left has another payer" 
   tab.type("Sibling 4", "")
   tab.click("Save and reopen")
   tab.click("Erase")
-  seal_answers_again(tab, ["Ann", "Ben", "Cy"])
+  seal_again(tab, names: ["Ann", "Ben", "Cy"])
+  return_to_the_bills(tab)
   expect heading(tab) == "A bill needs another payer" and states(tab) == []
   expect bills_shown(tab)[1] == "Flowers, Paid by Di, who has left the family, $400"
   tab.click("Edit Flowers")

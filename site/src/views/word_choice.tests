@@ -1,9 +1,7 @@
 import test_tabs { BrowserTab, css }
-import ../steps { choose_words, fill_setup, hand_to, heading, named, problem }
+import ../steps { choose_words, fill_setup, hand_to, heading, named, problem, siblings }
 
 with test_tabs
-
-const siblings: List<Text> = ["Ann", "Ben", "Cy", "Di"]
 
 fn new_family() -> BrowserTab {
   tab = fill_setup()
