@@ -66,5 +66,16 @@ class Leaving(PageTest):
         away_and_back(tab)
         self.assertIn("Diane", tab.run(CONTENTS))
 
+    def test_a_new_bill_stays_too_until_it_is_discarded(self):
+        tab = self.open_family(family())
+        tab.click("Settle up")
+        tab.click("Add a bill")
+        tab.type("What was it for?", "Candles")
+        back_and_forward(tab)
+        self.assertIn("Candles", tab.run(CONTENTS))
+        tab.click("Discard")
+        self.assertEqual(tab.texts("dialog[open]"), [])
+        self.assertEqual(tab.texts(".bills li"), [])
+
 
 unittest.main()

@@ -4,8 +4,8 @@ import ./rules/helpers { bill, easygoing, idea, party_with, with_words }
 import ./rules/party { Job, Money, Party, Task }
 import ./rules/seat { lock_for }
 import ./steps {
-  Script, add_bill, choose_words, edit_bill, forget_word, hand_to, heading, interview, kept_budget,
-  open_as, open_family, open_saved, seal_figures, start,
+  Script, add_bill, choose_words, edit_bill, example_with_a_bill, forget_word, hand_to, heading,
+  interview, kept_budget, open_as, open_family, open_saved, seal_figures, start,
 }
 
 with test_tabs
@@ -142,13 +142,7 @@ test "nothing breaks when somebody presses things at random" {
 
 test "nothing breaks when somebody settles up at random" {
   set_time_limit(120s)
-  tab = open_tab("/")
-  for button in ["Try an example family", "Seal the rest", "Have the rest say yes"] {
-    tab.click(button)
-  }
-
-  for button in ["We’re all here", "Settle up"] { tab.click(button) }
-  add_bill(tab, "The house", "1900", "Cara")
+  tab = example_with_a_bill("1900")
   if each(false, true) { tab.click("Seal the rest") }
   tab.run_random_steps(80)
 }

@@ -1,7 +1,10 @@
 // A question can be left open in one tab while the family changes in another.
 import test_tabs { BrowserTab, css, open_tab }
 import ./rules/helpers { cy_at_240, garden_lovers, planned }
-import ./steps { Script, choose_words, hand_to, interview, kept_budget, open_family, states }
+import ./steps {
+  Script, choose_words, hand_to, interview, kept_budget, look_over, open_as, open_family,
+  seal_again, states,
+}
 
 with test_tabs
 
@@ -41,4 +44,17 @@ test "the question about Di's answers goes when Ed joins in another tab, and Ed 
   expect question(tab) == ""
   expect tab.texts(css(".envelopes strong")) == ["Ann", "Ben", "Cy", "Di", "Ed"]
   expect states(tab) == List.filled(4, Text("Take your turn")) + ["Sealed"]
+}
+
+test "the question about leaving an interview goes when another tab seals, and nothing is kept" {
+  set_time_limit(120s)
+  tab = open_family(planned(cy_at_240()))
+  for button in ["Reopen the questions", "Reopen"] { tab.click(button) }
+  open_as(tab, "Cy")
+  _ = look_over(tab, new_budget: "300")
+  tab.click("Leave")
+  expect question(tab) == "Leave without saving?"
+  seal_again(open_tab("/"), names: ["Ann"])
+  expect question(tab) == "" and tab.is_visible("1 of 4 sealed")
+  expect kept_budget(tab, "Cy") == "240"
 }

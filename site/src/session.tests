@@ -137,6 +137,19 @@ test "a tab that has missed a bill changes nothing in the kitty, and says so" {
   expect_refusal(tab, button, as_saved(gathering))
 }
 
+test "an example that has missed a bill seals nobody, until it has shown that bill" {
+  tab = steps.example_with_a_bill("1900")
+  expect_refusal(tab, "Seal the rest", after(tab, gathering => {
+    expect gathering.set_bills(gathering.ledger().bills + [bill("Ice", 7)])
+  }))
+
+  expect tab.texts(css(".bills strong")) == ["The house", "Ice"]
+    and steps.totals(tab)[1] == "$1,907"
+  expect tab.is_visible("0 of 4 sealed")
+  tab.click("Seal the rest")
+  expect tab.is_visible("0 of 4 done")
+}
+
 test "a warning that was open while another tab added a bill removes none" {
   var gathering = settling(true)
   tab = steps.open_family(gathering)

@@ -194,6 +194,18 @@ pub fn add_bill(tab: BrowserTab, description: Str, amount: Str, payer: Str) {
   tab.click("Save")
 }
 
+// Takes the example family to its plan, and enters one bill, which Cara paid.
+pub fn example_with_a_bill(amount: Str) -> BrowserTab {
+  tab = open_tab("/")
+  tab.click("Try an example family")
+  for button in ["Seal the rest", "Have the rest say yes", "We’re all here", "Settle up"] {
+    tab.click(button)
+  }
+
+  add_bill(tab, "The house", amount, "Cara")
+  tab
+}
+
 // Saves the bill that's called `was`, with whatever is given in place of what it had.
 pub fn edit_bill(
   tab: BrowserTab,

@@ -39,3 +39,21 @@ test "of two that come to the same, the one with the lower listed price is chose
   make_plan(edit gathering, torn_between_two([:cooking]))
   expect outcome(open_family(gathering)) == "Garden party. To share $1,500: $420, $420, $240, $420"
 }
+
+test "of three that are loved equally, the one with least to share is chosen, with its own help" {
+  var answers = torn_between_two([:cooking, :decorating, :slideshow])
+  for edit it in answers { it.wishes["Weekend at a lake house"] = :yes }
+  tab = open_family(planned(answers))
+  expect outcome(tab) == "Dinner in a private room. To share $1,550: $437, $437, $240, $436"
+  expect tab.texts(css(".costs span"))[2..4] == ["Making the slideshow, hired", "$150"]
+}
+
+test "of two that have the same price and come to the same, the first listed is chosen" {
+  var party = usual_party()
+  party.ideas[3].cost = 900
+  if each(false, true) { party.ideas.swap(2, 3) }
+  var gathering = Gathering(party)
+  make_plan(edit gathering, torn_between_two([]))
+  expect outcome(open_family(gathering))
+    == "{party.ideas[2].name}. To share $900: $225, $225, $225, $225"
+}

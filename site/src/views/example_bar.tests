@@ -1,6 +1,6 @@
 import test_tabs { BrowserTab, css, open_tab }
 import ../steps {
-  Script, add_bill, choose_words, hand_to, heading, interview, look_over, named, problem,
+  Script, choose_words, example_with_a_bill, hand_to, heading, interview, look_over, named, problem,
 }
 
 with test_tabs
@@ -102,19 +102,20 @@ test "nothing made up is left once the names differ, whichever of them stay" {
   }
 }
 
-fn example_with_a_bill() -> BrowserTab {
-  tab = open_example()
-  for button in ["Seal the rest", "Have the rest say yes", "We’re all here", "Settle up"] {
-    tab.click(button)
+test "a bill that the example's budgets cover is shared out at one press" {
+  tab = example_with_a_bill("1900")
+  tab.click("Seal the rest")
+  for (name, share) in [("Cara", 720), ("Dev", 300), ("Josie", 250), ("Theo", 630)] {
+    look_in(tab, name)
+    expect heading(tab) == "Your final share is ${share}"
+    expect tab.is_visible("Take $1,180 out of the kitty") == (name == "Cara")
+    tab.click("Close my envelope")
   }
-
-  add_bill(tab, "The house", "2042", "Cara")
-  tab
 }
 
 // The plan took all of everybody's limit, so the bill is $42 too much.
 test "one person can take the example from its plan to paid for" {
-  tab = example_with_a_bill()
+  tab = example_with_a_bill("2042")
   tab.click("Seal the rest")
   expect heading(tab) == "The limits can’t cover the bills"
   look_in(tab, "Josie")
@@ -131,7 +132,7 @@ test "one person can take the example from its plan to paid for" {
 }
 
 test "the example's bills go when it becomes a real family" {
-  tab = example_with_a_bill()
+  tab = example_with_a_bill("2042")
   expect (tab.stored(:local, "party") else "").contains("The house")
   tab.click("Change the setup")
   tab.type("Sibling 2", "Dan")

@@ -1,8 +1,9 @@
 import test_tabs { BrowserTab, css }
-import ../rules/helpers { bill, cy_at_240, garden_lovers, planned }
+import ../rules/gathering { Gathering }
+import ../rules/helpers { bill, cy_at_240, garden_lovers, make_plan, planned, usual_party }
 import ../steps {
-  Script, add_bill, bills_shown, choose_words, copied, final_parts, forget_word, heading, interview,
-  open_as, open_family, press_done, seal_again, seal_figures, shares, states, totals,
+  Script, add_bill, bills_shown, choose_words, copied, final_parts, forget_word, hand_to, heading,
+  interview, open_as, open_family, press_done, seal_again, seal_figures, shares, states, totals,
 }
 
 with test_tabs
@@ -215,4 +216,58 @@ test "bills that the limits can't cover leave the plan and its envelopes as they
   tab.click("Back to the plan")
   expect tab.texts(plan) == before and before[..2] == ["Garden party", "Saturday, June 11, 2044"]
   expect shares(tab) == ["$210", "$230", "$230", "$230"]
+}
+
+// Ann, Ben and Cy vote to show the shares, and Ann has paid the one bill.
+fn three_in_euros() -> BrowserTab {
+  var gathering =
+    Gathering(Party { ..usual_party(), siblings: ["Ann", "Ben", "Cy"], currency: :euros })
+  make_plan(edit gathering, garden_lovers(budgets: [2000, 2000, 2000], agreed: [:show_shares]))
+  expect gathering.set_bills([bill("Food", 1000, payer: "Ann")])
+  tab = open_family(gathering)
+  seal_figures(tab, names: ["Ann", "Ben"])
+  expect tab.is_visible("2 of 3 sealed")
+  seal_figures(tab, names: ["Cy"])
+  tab
+}
+
+test "a family of three settles up in its own currency, on the screen and in the message" {
+  set_time_limit(120s)
+  tab = three_in_euros()
+  expect tab.is_visible("0 of 3 done")
+  expect tab.texts(css("[aria-label=\"The final shares\"] span"))
+    == ["Ann", "€334", "Ben", "€333", "Cy", "€333"]
+  expect final_parts(tab, names: ["Ann"]) == ["€334: Take €666 out of the kitty"]
+  expect copied(tab).ends_with("""
+    To share: €900
+    Ann: €300
+    Ben: €300
+    Cy: €300
+
+    The real bills, in place of the planned cost:
+    Food: €1,000 · Paid by Ann
+    The bills come to: €1,000
+
+    Final shares:
+    Ann: €334
+    Ben: €333
+    Cy: €333
+    """)
+  expect tab.is_visible("Copied. It has only the plan and what’s on this screen.")
+}
+
+test "once there are bills, the plan and its envelopes say that they're only what was planned" {
+  set_time_limit(120s)
+  tab = three_in_euros()
+  tab.click("Back to the plan")
+  expect tab.is_visible("What was planned")
+  open_as(tab, "Ann")
+  expect heading(tab) == "Your share is €300"
+  expect tab.has_text(css(".lede"), "This is your planned share. “Settle up” gives your final one.")
+  tab.click("Close my envelope")
+  hand_to(tab, "Ann")
+  tab.click("I forgot my word")
+  expect tab.texts(css("dialog.confirm p"))
+    .join("|")
+    .ends_with("The bills are kept, but you’ll have to enter your kitty figure again.")
 }

@@ -1,5 +1,5 @@
 import test_tabs { BrowserTab, css, open_tab }
-import ../rules/helpers { food_and_flowers, garden_lovers, planned }
+import ../rules/helpers { cy_at_240, food_and_flowers, garden_lovers, planned }
 import ../steps { forget_word, hand_to, open_as, open_family, pick }
 
 with test_tabs
@@ -76,6 +76,20 @@ test "every form asks before a reload, just when something would be lost" {
   if is_touched { enter_something(tab, form) }
   tab.reload()
   expect tab.browser_messages().has("Leave site?") == is_touched
+}
+
+test "leaving a celebration's form keeps the half-done setup behind it, which asks in its turn" {
+  tab = open_family(planned(cy_at_240()))
+  tab.click("Change the setup")
+  tab.type("Sibling 4", "Diane")
+  tab.click("Edit Garden party")
+  tab.type("Cost, in dollars", "950")
+  tab.press("escape")
+  tab.click("Discard and leave")
+  expect tab.count(css("dialog")) == 0 and tab.value("Sibling 4") == "Diane"
+  expect tab.texts(css(".ideas small"))[2] == "Our parents’ town · $900 · 20 hours"
+  tab.click("Cancel")
+  expect tab.is_visible("Leave without saving?")
 }
 
 test "a private figure that was left half typed isn't quoted on the shared screen" {
