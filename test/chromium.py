@@ -1,7 +1,6 @@
 """Drives the built page in Chromium, for what Stet's test tabs can't do: the back/forward cache,
 forced colors, and clicks that land on whatever has come under the pointer."""
 import functools
-import hashlib
 import http.server
 import json
 import os
@@ -13,20 +12,17 @@ import time
 import unittest
 from pathlib import Path
 
-NAMES = ["Ann", "Ben", "Cy", "Di"]
-OLD_SAVE = Path(__file__).parent.parent / "site/src/old_saves/planned.json"
+# Ann, Ben, Cy and Di at their plan. A test in app.tests checks that it's what the page saves today.
+SAVE = Path(__file__).parent / "family.json"
 
 
 def family(budgets=(2000, 2000, 240, 2000), stage="answered", bills=(), slip="blank"):
     """A save in which all love the garden party, and have no fares. A word is a name and "!"."""
-    gathering = json.loads(OLD_SAVE.read_text())["gathering"]
-    answers = gathering["seats"][0]["answered"]["answers"]
-    answers["votes"] = [[proposal, False] for proposal, _ in answers["votes"]]
-    locks = [hashlib.sha256(f"{name.lower()}!".encode()).hexdigest() for name in NAMES]
-    gathering["seats"] = [
-        stage if stage == "empty" else {stage: {"lock": lock, "answers": {**answers, "budget": budget}}}
-        for lock, budget in zip(locks, budgets)
-    ]
+    gathering = json.loads(SAVE.read_text())["gathering"]
+    papers = [seat["answered"] for seat in gathering["seats"]]
+    for paper, budget in zip(papers, budgets):
+        paper["answers"]["budget"] = budget
+    gathering["seats"] = [stage if stage == "empty" else {stage: paper} for paper in papers]
     if bills:
         gathering["kitty"] = {
             "bills": [

@@ -1,11 +1,11 @@
 import test_tabs { BrowserTab, css, open_tab }
 import ./rules/gathering { Gathering }
-import ./rules/helpers { bill, easygoing, idea, party_with, with_words }
+import ./rules/helpers { bill, cy_at_240, easygoing, idea, party_with, planned, with_words }
 import ./rules/party { Job, Money, Party, Task }
 import ./rules/seat { lock_for }
 import ./steps {
-  Script, add_bill, choose_words, edit_bill, example_with_a_bill, forget_word, hand_to, heading,
-  interview, kept_budget, open_as, open_family, open_saved, seal_figures, start,
+  Script, add_bill, as_saved, choose_words, edit_bill, example_with_a_bill, forget_word, hand_to,
+  heading, interview, kept_budget, open_as, open_family, open_saved, seal_figures, start,
 }
 
 with test_tabs
@@ -32,6 +32,13 @@ fn largest_gathering() -> Gathering {
 fn fits_the_screen(tab: BrowserTab) -> Bool { not tab.overflows_horizontally(css("html")) }
 
 test "the first screen says what the page is for" { expect heading(open_tab("/")) == first_heading }
+
+// The scripts in test/ can't call the rules, so they start from this.
+const scripts_family: Str = embed "../../test/family.json"
+
+test "the scripts' family is just what the page saves today" {
+  expect scripts_family.trim() == as_saved(planned(cy_at_240()))
+}
 
 test "the largest family gets its plan, and it fits a small phone" {
   set_time_limit(120s)
