@@ -27,12 +27,13 @@ import ./second_round {
   same_second_round,
 }
 
-part corrections
-part empty_kitty
-part one_plan
-part secrecy
 part settling
-part turn_order
+
+part proofs/corrections
+part proofs/empty_kitty
+part proofs/one_plan
+part proofs/secrecy
+part proofs/turn_order
 
 // Answers are filed by seat, and nothing records when they came.
 pub type Gathering {

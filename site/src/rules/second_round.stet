@@ -13,7 +13,7 @@ import ./results { names_within_reach }
 import ./roster { cost_of_help }
 import ./stretch { least_stretches }
 
-part prospects
+part proofs/prospects
 
 pub const stretch_percent = 15
 pub const stretch_hours = 2

@@ -305,7 +305,8 @@ fn with_a_ball(seed: u32) -> (Party, List<Answers>) {
   (party, answers)
 }
 
-// secrecy.stet proves this of any two gatherings that are alike. Here it's seen that these are.
+// proofs/secrecy.stet proves this of any two gatherings that are alike. Here it's seen that these
+// are.
 test "an idea that's ruled out leaves the same board, whoever did it and why" (seed: u32, by: u8) {
   var (party, answers) = with_a_ball(seed)
   if after_both_rounds(party, answers, seed).0.board() is :decided(plan) {

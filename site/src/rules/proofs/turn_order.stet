@@ -2,7 +2,8 @@
 // order can be reached by such swaps, and every result is worked out from the Gathering alone.
 part of gathering
 
-pub data Move<T> { seat: Int, lock: Text, said: T }
+// Who took a turn, with which word, and what they said in it.
+pub data TakenTurn<T> { seat: Int, lock: Text, said: T }
 
 pub fn words_commute(start: Gathering, a: (Int, Text), b: (Int, Text)) -> ProofOnly<Bool> {
   require a.0 != b.0
@@ -16,7 +17,11 @@ pub fn words_commute(start: Gathering, a: (Int, Text), b: (Int, Text)) -> ProofO
   proof_only(identical(a_first, b_first))
 }
 
-pub fn answers_commute(start: Gathering, a: Move<Answers>, b: Move<Answers>) -> ProofOnly<Bool> {
+pub fn answers_commute(
+  start: Gathering,
+  a: TakenTurn<Answers>,
+  b: TakenTurn<Answers>,
+) -> ProofOnly<Bool> {
   require a.seat != b.seat and 0 <= a.seat < start.seats.size and 0 <= b.seat < start.seats.size
   require not start.seats[a.seat].has_answered() and not start.seats[b.seat].has_answered()
   claim result
@@ -31,8 +36,8 @@ pub fn answers_commute(start: Gathering, a: Move<Answers>, b: Move<Answers>) -> 
 
 pub fn replies_commute(
   start: Gathering,
-  a: Move<Concession>,
-  b: Move<Concession>,
+  a: TakenTurn<Concession>,
+  b: TakenTurn<Concession>,
 ) -> ProofOnly<Bool> {
   require a.seat != b.seat and 0 <= a.seat < start.seats.size and 0 <= b.seat < start.seats.size
   require not start.seats[a.seat].has_replied() and not start.seats[b.seat].has_replied()
@@ -46,7 +51,11 @@ pub fn replies_commute(
   proof_only(identical(a_first, b_first))
 }
 
-pub fn figures_commute(start: Gathering, a: Move<Figures>, b: Move<Figures>) -> ProofOnly<Bool> {
+pub fn figures_commute(
+  start: Gathering,
+  a: TakenTurn<Figures>,
+  b: TakenTurn<Figures>,
+) -> ProofOnly<Bool> {
   require a.seat != b.seat and 0 <= a.seat < start.seats.size and 0 <= b.seat < start.seats.size
   require start.kitty is some(kept)
     and not kept.accounts[a.seat].slip.is_sealed()
