@@ -1,4 +1,4 @@
-// An interview that's under way, and may have gaps.
+// An interview that's under way, and may have blanks.
 import ./answers { Answers, Proposal, Trip }
 import ./party { Hours, Money, Party }
 
@@ -39,7 +39,7 @@ pub fn Journey.trip(self) -> Trip? {
 }
 
 // Says what still has to be answered before going on from a step, if anything does.
-pub fn Draft.gap(self, party: Party, step: Step) -> Text? {
+pub fn Draft.problem(self, party: Party, step: Step) -> Text? {
   match step {
     :wishes if not party.ideas.all(idea => @choices.wishes.has(idea.name)) =>
       "Choose an answer for each celebration."

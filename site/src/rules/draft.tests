@@ -8,13 +8,13 @@ fn family() -> Party {
   ])
 }
 
-fn steps_with_gaps(draft: Draft, party: Party) -> List<Step> {
-  Step.all.filter(step => draft.gap(party, step) is not none)
+fn steps_with_blanks(draft: Draft, party: Party) -> List<Step> {
+  Step.all.filter(step => draft.problem(party, step) is not none)
 }
 
 test "a new draft assumes nothing" {
   draft = Draft(family(), none)
-  expect steps_with_gaps(draft, family()) == Step.all[..6]
+  expect steps_with_blanks(draft, family()) == Step.all[..6]
   expect draft.finished() is none
 }
 
@@ -23,7 +23,7 @@ test "earlier answers come back unchanged" {
   answers.trips["Home"] = :fare(35)
   answers.trips["Lake"] = :too_far
   draft = Draft(family(), answers)
-  expect steps_with_gaps(draft, family()) == []
+  expect steps_with_blanks(draft, family()) == []
   expect draft.finished() == answers
 }
 
@@ -31,7 +31,7 @@ test "after the setup changes, only what's new has to be answered" {
   var party = family()
   draft = Draft(party, easygoing(party, 250))
   party.dates.push(june(26))
-  expect steps_with_gaps(draft, party) == [Step.dates]
+  expect steps_with_blanks(draft, party) == [Step.dates]
 }
 
 test "a place that's too far stays so, even with a fare typed in" {

@@ -1,6 +1,7 @@
-// A celebration that's being written or changed, and may have gaps.
+// A celebration that's being written or changed, and may have blanks.
 import unicode
 import ./party { Hours, Idea, Job, Money, Picture, Task, is_same_name }
+import ./unfinished { Unfinished }
 
 pub data TaskDraft { job: Job, is_needed: Bool, hours: Hours?, hire: Money? }
 
@@ -11,8 +12,6 @@ pub data IdeaDraft {
   cost: Money?,
   tasks: List<TaskDraft>,
 }
-
-pub data Unfinished { reason: Text }
 
 pub fn IdeaDraft.new(idea: Idea?) -> IdeaDraft {
   tasks = Job.all.map(job => {

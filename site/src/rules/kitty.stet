@@ -4,8 +4,8 @@ import ./bills {
   Bill, are_within_limits, have_same_amounts, is_correction, paid_by_seat, paid_from, total_of,
 }
 import ./final_shares { Means }
+import ./gap { rounded_up }
 import ./party { Party }
-import ./second_round { money_step }
 
 // How far a sibling has got with their turn.
 pub type Slip =
@@ -110,7 +110,7 @@ pub fn Kitty.seal(edit self, seat: Int, means: Means, put_in: Int) {
   @accounts[seat] = Account { put_in, slip: :sealed(means) }
   if not @accounts.all(it => it.slip.is_sealed()) { return }
   short = total_of(@bills) - @accounts.sum(it => it.room())
-  @gap = if short > 0 { short.ceil_div(money_step) * money_step } else { none }
+  @gap = if short > 0 { rounded_up(short) } else { none }
   if short > 0 { @accounts = unsealed(@accounts) }
 }
 

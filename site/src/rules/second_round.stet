@@ -2,6 +2,7 @@
 // final decision once they've been given or refused.
 import time { Date }
 import ./answers { Answers, Concession, Offer, answers_in, at_first_limits }
+import ./gap { rounded_up }
 import ./options {
   Option, TieBreak, best_date, best_option, first_room, fits, fits_first_limits, has_best_roster,
   hearts, is_as_good, is_as_good_in_all, is_candidate, is_listed, is_possible, is_rival,
@@ -19,9 +20,6 @@ pub const stretch_percent = 15
 pub const stretch_hours = 2
 
 type ExtraHours = Int where 0 <= it <= stretch_hours
-
-// A gap is rounded up to this before anybody is told of it, so that it isn't spelled out exactly.
-pub const money_step = 5
 
 // What to ask of each sibling, by seat. It's none if no small concession would help.
 pub fn requests(party: Party, answers: [Answers]) -> List<Concession>? {
@@ -99,7 +97,7 @@ fn most_money(answers: Answers) -> Money { answers.budget * stretch_percent / 10
 // Each is asked for as much of the whole gap as is small for them, so that one refusal needn't
 // sink the plan. `settle` then takes only what's needed.
 fn money_to_ask(answers: Answers, needed: Size) -> Money {
-  min(most_money(answers), needed.ceil_div(money_step) * money_step)
+  min(most_money(answers), rounded_up(needed))
 }
 
 // What more money or hours have to improve on. That's the first answers, with any conceded dates

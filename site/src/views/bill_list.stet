@@ -1,7 +1,8 @@
 // The bills as everybody may see them, and the dialog that changes one.
 import icons { Icon }
 import widgets/dialog
-import ../rules/bills { Bill, BillDraft, is_correction, max_bills, payers_in, total_of }
+import ../rules/bill_draft { BillDraft, payers_in }
+import ../rules/bills { Bill, is_correction, max_bills, total_of }
 import ../rules/gathering { Ledger }
 import ../rules/party { Party }
 import ../session { money }

@@ -15,7 +15,7 @@ pub view Interview(party: Party, guest: Guest, earlier: Answers?) {
   var step = Step.wishes
   var has_tried = false
   live is_touched = @draft != Draft(party, earlier)
-  live gap = @draft.gap(party, @step)
+  live problem = @draft.problem(party, @step)
 
   fn go(by: Int) {
     @step = Step.all[Int(@step) + by]
@@ -24,9 +24,9 @@ pub view Interview(party: Party, guest: Guest, earlier: Answers?) {
 
   fn go_on() {
     @has_tried = true
-    if @gap is not none { return }
+    if @problem is not none { return }
     if @step != :seal { return go(1) }
-    session.answer(guest, @draft.finished() else panic("no step has a gap"))
+    session.answer(guest, @draft.finished() else panic("every step is answered"))
   }
 
   action leave() {
@@ -56,7 +56,7 @@ pub view Interview(party: Party, guest: Guest, earlier: Answers?) {
           :fairness => <questions.Fairness party={party} draft={edit @draft}/>
           :seal => <Seal draft={@draft}/>
         }
-        if @has_tried and @gap is some(text) { <p class="problem" role="alert">{text}</p> }
+        if @has_tried and @problem is some(text) { <p class="problem" role="alert">{text}</p> }
         <div class="buttons">
           if @step != :wishes {
             <button type="button" class="large ghost" on.click={go(-1)}>

@@ -7,13 +7,10 @@ import ../rules/party {
   Currency, Money, Party, max_dates, max_siblings, min_siblings, saturdays_around,
 }
 import ../session
+import ./calendar { likely_anniversary, today }
 import ./frame { Title }
 import ./idea_list { Ideas }
 import ./unsaved { UnsavedWork, may_leave }
-
-fn today() -> Date { locale.local_date(Clock.now()) else time.date(Clock.now()) }
-
-pub fn likely_anniversary() -> Date { today().plus_months(5) else today() }
 
 fn blank_party() -> Party {
   anniversary = likely_anniversary()

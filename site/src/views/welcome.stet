@@ -1,8 +1,8 @@
 // The first screen, which says what the page is for.
 import icons { Icon }
 import ../session
+import ./calendar { likely_anniversary }
 import ./ornaments { EnvelopeArt, Wreath }
-import ./setup { likely_anniversary }
 
 pub view Welcome() {
   <main class="screen">
