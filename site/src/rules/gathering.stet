@@ -2,29 +2,27 @@
 // what `board` and `ledger` tell everybody, and what `open` and `open_kitty` tell somebody who
 // knows their secret word.
 import json { Json }
-import ./answers { Answers, Concession, Offer, answers_in }
+import ./answers { Answers, Concession, Offer, all_agree, answers_in }
 import ./bills {
   Bill, are_within_limits, each_is_paid_once, have_same_amounts, paid_by_kitty, paid_by_seat,
   paid_from, total_of,
-}
-import ./final_shares {
-  Means, covers_within_limits, final_shares, is_fair_at_last, is_safe_to_show_final, may_show_final,
-  only_fair_final_shares,
 }
 import ./kitty { Kitty, files_figures, is_corrected_copy, is_unsealed_copy, takes_fresh_seals }
 import ./options {
   Option, TieBreak, fits, has_best_roster, have_same_means, is_listed, same_roster,
 }
 import ./party { Money, Party, is_same_name }
-import ./plan { Plan, earn_the_same_credit, fare_to, is_fair, keeps_promises, only_fair_shares }
-import ./results {
-  Announcement, Envelope, announce, envelope_for, is_own_part, is_safe_to_show, names_within_reach,
-}
+import ./plan { Plan, fare_to, has_fair_shares, keeps_promises, planned_means }
+import ./results { Announcement, Envelope, announce, envelope_for, is_own_part, names_within_reach }
 import ./roster { keeps_first_hours, offer_the_same_work }
 import ./seat { Paper, Seat }
 import ./second_round {
   cost_alike, could_gain, decide, is_small, look_alike, requests, same_choice, same_dates_and_ideas,
   same_second_round,
+}
+import ./sharing {
+  Means, are_fair, are_safe_to_show, covers_within_limits, may_show, only_fair_shares, share_out,
+  whole_credit,
 }
 
 part settling
@@ -147,7 +145,8 @@ pub fn Gathering.board(self) -> Board {
       and identical(announced.option, plan.option)
       and announced.within_reach == names_within_reach(@party, @offers())
       and (if announced.shares is some(shown) { shown == plan.shares })
-      and (announced.shares is not none) == is_safe_to_show(plan.shares, plan.option, @offers())
+      and (announced.shares is not none)
+        == are_safe_to_show(plan.shares, planned_means(plan.option, @offers()), @offers())
   }
 
   match @stage() {
@@ -392,7 +391,7 @@ fn Gathering.stage(self) -> Stage {
       and fits(plan.option, @offers())
       and has_best_roster(plan.option, @offers())
       and keeps_promises(plan, @offers())
-      and is_fair(plan, @offers(), @party.hourly_rate)
+      and has_fair_shares(plan, @offers(), @party.hourly_rate)
   }
 
   // So all that's claimed of `decide` holds of the gathering's plan, or of its having none.

@@ -3,9 +3,9 @@ import json { Json }
 import ./bills {
   Bill, are_within_limits, have_same_amounts, is_correction, paid_by_seat, paid_from, total_of,
 }
-import ./final_shares { Means }
 import ./gap { rounded_up }
 import ./party { Party }
+import ./sharing { Means }
 
 // How far a sibling has got with their turn.
 pub type Slip =

@@ -21,7 +21,7 @@ fn siblings(agreed: [Proposal]) -> List<Answers> {
 
 fn shares(offers: [Offer]) -> List<Int> {
   option = best_option(family(), offers) else panic("the lunch fits")
-  settle(option, offers, 20).shares
+  plan_for(option, offers, 20).shares
 }
 
 test "with nothing agreed, the shares are equal" {

@@ -1,9 +1,12 @@
 // Divides a plan into what everybody may see, and what goes in each sibling's envelope.
-import ./answers { Answers, Offer, all_agree, at_first_limits }
+import ./answers { Answers, Offer, at_first_limits }
 import ./options { Option, fits, fits_first_limits, is_listed, is_possible, try_idea }
 import ./party { Hours, Money, Party, Task }
-import ./plan { Credit, Plan, credit_for, fare_to, hours_of, travel_credit, work_credit }
+import ./plan { Plan, fare_to, planned_means }
 import ./roster { hours_worked }
+import ./sharing {
+  Credit, are_safe_to_show, credit_for, hours_of, may_show, travel_credit, work_credit,
+}
 
 // The plan as the shared screen has it. No field can hold an answer, or why an idea was set aside.
 pub data Announcement {
@@ -29,7 +32,8 @@ pub fn announce(party: Party, plan: Plan, offers: [Offer]) -> Announcement {
   require plan.shares.size == offers.size
   claim identical(result.option, plan.option)
   claim if result.shares is some(shown) { shown == plan.shares }
-  claim (result.shares is not none) == is_safe_to_show(plan.shares, plan.option, offers)
+  claim (result.shares is not none)
+    == are_safe_to_show(plan.shares, planned_means(plan.option, offers), offers)
 
   // Nothing is set aside that could be held on the plan's date, within everybody's first limits.
   claim every other: Option {
@@ -53,9 +57,10 @@ pub fn announce(party: Party, plan: Plan, offers: [Offer]) -> Announcement {
     prove fits(other, modest)
   }
 
+  is_shown = may_show(plan.shares, planned_means(plan.option, offers), offers)
   Announcement {
     option: plan.option,
-    shares: if may_show_shares(plan, offers) { plan.shares } else { none },
+    shares: if is_shown { plan.shares } else { none },
     within_reach: fitting.map(idea => idea.name),
   }
 }
@@ -69,30 +74,6 @@ pub spec fn names_within_reach(party: Party, offers: [Offer]) -> [Text] {
 // So `names_within_reach` has just the ideas that need no conceded money or hours.
 pub proof fn first_limits_have_no_extras(option: Option, offers: [Offer]) {
   claim fits(option, at_first_limits(offers)) == fits_first_limits(option, offers)
-}
-
-// Travel doesn't count, and everybody voted to show their share and has money left after both it
-// and their fare. So none was held down to a limit, or took anything that was conceded.
-pub spec fn is_safe_to_show(shares: [Int], option: Option, offers: [Offer]) -> Bool {
-  (any offer in offers { offer.answers.votes.get(:count_travel) != true })
-    and every seat, offer in offers {
-      offer.answers.votes.get(:show_shares) == true
-        and shares[seat] + fare_to(option, offer) < offer.answers.budget
-    }
-}
-
-// A share that's been held down to a limit would give that limit away, and shares that count travel
-// would differ by the fares. So then they stay private, even if everybody voted to show them.
-fn may_show_shares(plan: Plan, offers: [Offer]) -> Bool {
-  require plan.shares.size == offers.size
-  claim result == is_safe_to_show(plan.shares, plan.option, offers)
-
-  for seat, offer in offers {
-    spent = plan.shares[seat] + offer.answers.fare(plan.option.idea.place)
-    if spent >= offer.answers.budget { return false }
-  }
-
-  all_agree(offers, :show_shares) and not all_agree(offers, :count_travel)
 }
 
 // All in the envelope but its share, which is to say the seat's own figures for that celebration.
@@ -110,7 +91,7 @@ pub spec fn is_own_part(
     and envelope.fare == fare_to(option, offers[seat])
     and envelope.budget == offers[seat].answers.budget
     and envelope.hours_offered == offers[seat].answers.hours
-    and envelope.credit.travel == travel_credit(option, offers, seat)
+    and envelope.credit.travel == travel_credit(offers, fare_to(option, offers[seat]))
     and envelope.credit.work == work_credit(option, offers, seat, hourly_rate)
 }
 
@@ -120,14 +101,15 @@ pub fn envelope_for(party: Party, plan: Plan, offers: [Offer], seat: Int) -> Env
   claim is_own_part(result, plan.option, offers, seat, party.hourly_rate)
 
   answers = offers[seat].answers
+  fare = answers.fare(plan.option.idea.place)
   roster = plan.option.roster
   Envelope {
     share: plan.shares[seat],
-    fare: answers.fare(plan.option.idea.place),
+    fare,
     budget: answers.budget,
     tasks: roster.filter(duty => duty.worker == :sibling(seat)).map(duty => duty.task),
     hours: hours_worked(roster, seat),
     hours_offered: answers.hours,
-    credit: credit_for(plan.option, offers, seat, party.hourly_rate),
+    credit: credit_for(plan.option, offers, seat, fare, party.hourly_rate),
   }
 }

@@ -9,7 +9,7 @@ import ./options {
   most_loved_option, room, stays_best, to_share,
 }
 import ./party { Hours, Idea, Money, Party }
-import ./plan { Plan, is_fair, keeps_first_limits, keeps_promises, settle }
+import ./plan { Plan, has_fair_shares, keeps_first_limits, keeps_promises, plan_for }
 import ./results { names_within_reach }
 import ./roster { cost_of_help }
 import ./stretch { least_stretches }
@@ -95,7 +95,7 @@ fn most_to_ask(party: Party, answers: Answers) -> Concession {
 fn most_money(answers: Answers) -> Money { answers.budget * stretch_percent / 100 }
 
 // Each is asked for as much of the whole gap as is small for them, so that one refusal needn't
-// sink the plan. `settle` then takes only what's needed.
+// sink the plan. `share_out` then takes only what's needed.
 fn money_to_ask(answers: Answers, needed: Size) -> Money {
   min(most_money(answers), rounded_up(needed))
 }
@@ -118,7 +118,7 @@ pub fn decide(party: Party, offers: [Offer], tie_break: TieBreak = :to_share) ->
     is_listed(plan.option, party) and keeps_promises(plan, offers)
   }
 
-  claim if result is some(plan) { is_fair(plan, offers, party.hourly_rate) }
+  claim if result is some(plan) { has_fair_shares(plan, offers, party.hourly_rate) }
 
   // There's a plan whenever anything fits, and nothing that fits is loved more.
   claim every other: Option {
@@ -187,10 +187,10 @@ pub fn decide(party: Party, offers: [Offer], tie_break: TieBreak = :to_share) ->
 
   if most_loved_option(party, offers) is some(goal) and is_better(goal.idea, fallback, offers) {
     option = try best_option(party, offers, tie_break: tie_break)
-    return settle(option, offers, party.hourly_rate)
+    return plan_for(option, offers, party.hourly_rate)
   }
 
   option = try fallback
   proof stays_best(option, modest, offers)
-  settle(option, modest, party.hourly_rate)
+  plan_for(option, modest, party.hourly_rate)
 }

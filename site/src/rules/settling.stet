@@ -58,7 +58,7 @@ pub fn Gathering.ledger(self) -> Ledger {
       and are_done == kept.accounts.map(it => it.slip.is_done())
       and (if shown is some(shares) { shares == @shares_of(kept.bills, means, plan) })
       and (shown is not none)
-        == is_safe_to_show_final(@shares_of(kept.bills, means, plan), means, @offers())
+        == are_safe_to_show(@shares_of(kept.bills, means, plan), means, @offers())
   }
 
   Ledger { bills: @kitty?.bills else [], standing: @standing() }
@@ -203,7 +203,7 @@ fn Gathering.standing(self) -> Standing {
   if kept.sealed_means() is some(means) and @stage() is :planned(plan) {
     shares = @shares_of(kept.bills, means, plan)
     are_done = kept.accounts.map(it => it.slip.is_done())
-    return :paying(are_done, if may_show_final(shares, means, @offers()) { shares } else { none })
+    return :paying(are_done, if may_show(shares, means, @offers()) { shares } else { none })
   }
 
   :sealing(kept.accounts.map(it => it.slip.is_sealed()), kept.gap is not none)
@@ -213,9 +213,9 @@ fn Gathering.shares_of(self, bills: [Bill], means: [Means], plan: Plan) -> List<
   proved require means.size == @offers().size and total_of(bills) <= means.sum(it => it.room())
   proved require every seat, offer in @offers() { means[seat].limit >= offer.answers.budget }
   claim covers_within_limits(result, total_of(bills), means)
-  claim is_fair_at_last(result, means, plan.option, @offers(), @party.hourly_rate)
+  claim are_fair(result, means, plan.option, @offers(), @party.hourly_rate)
 
-  final_shares(Size(total_of(bills)), means, plan.option, @offers(), @party.hourly_rate)
+  share_out(Size(total_of(bills)), means, plan.option, @offers(), @party.hourly_rate)
 }
 
 fn is_open(bills: [Bill], party: Party) -> Bool {

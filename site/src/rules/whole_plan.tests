@@ -7,9 +7,9 @@ import ./gathering { Board, Gathering }
 import ./helpers { idea, june, offers_of, party_with }
 import ./options { Option }
 import ./party { Hours, Idea, Job, Money, Party, Task }
-import ./plan { Credit }
 import ./results { Announcement, Envelope }
 import ./roster { Duty, Worker }
+import ./sharing { Credit }
 
 // Prices, hours and distances from the anniversary come from short lists, so ties are common.
 fn draw_party(edit rng: random.Rng) -> Party {

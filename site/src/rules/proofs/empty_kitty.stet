@@ -30,7 +30,7 @@ pub proof fn envelopes_settle_the_bills(
 
   claim gathering.kitty?.sealed_means() is some(means)
     and gathering.stage() is :planned(plan)
-    and is_fair_at_last(shares, means, plan.option, gathering.offers(), gathering.party.hourly_rate)
+    and are_fair(shares, means, plan.option, gathering.offers(), gathering.party.hourly_rate)
   claim if gathering.ledger().standing is :paying(_, some(shown)) { shown == shares }
 
   prove gathering.open_kitty(0, locks[0]) is some(:statement(_))

@@ -26,7 +26,7 @@ pub proof fn envelopes_match_the_board(
   claim every plan: Plan {
     if plan.option == announced.option and plan.shares == envelopes.map(it => it.share) {
       keeps_promises(plan, gathering.offers())
-        and is_fair(plan, gathering.offers(), gathering.party.hourly_rate)
+        and has_fair_shares(plan, gathering.offers(), gathering.party.hourly_rate)
     }
   }
 

@@ -82,18 +82,36 @@ pub proof fn shares_hide_budgets(
   require identical(a.party, b.party) and a.board() returns _ and b.board() returns _
   require a.board() == :decided(of_a) and b.board() == :decided(of_b) and of_a.option == of_b.option
   require earn_the_same_credit(a.offers(), b.offers(), of_a.option, a.party.hourly_rate)
-  require of_a.shares is some(shown) and is_safe_to_show(shown, of_a.option, b.offers())
+  require of_a.shares is some(shown)
+    and are_safe_to_show(shown, planned_means(of_a.option, b.offers()), b.offers())
 
   claim of_b.shares == of_a.shares
 
   if a.stage() is :planned(made_a) and b.stage() is :planned(made_b) {
-    only_fair_shares(made_a, a.offers(), made_b, b.offers(), a.party.hourly_rate)
+    only_fair_shares(
+      made_a.shares.sum(),
+      made_a.option,
+      a.party.hourly_rate,
+      made_a.shares,
+      planned_means(made_a.option, a.offers()),
+      a.offers(),
+      made_b.shares,
+      planned_means(made_b.option, b.offers()),
+      b.offers(),
+    )
+  }
+}
+
+spec fn earn_the_same_credit(a: [Offer], b: [Offer], option: Option, hourly_rate: Money) -> Bool {
+  a.size == b.size and every seat in 0..a.size {
+    whole_credit(planned_means(option, a), option, a, seat, hourly_rate)
+      == whole_credit(planned_means(option, b), option, b, seat, hourly_rate)
   }
 }
 
 // Shown shares tell nothing of a fare, but that it's within its owner's limit. Any other fares of
-// which that's true would show the very same shares. This doesn't go by `is_safe_to_show`, so that
-// it can't share a mistake with the rule.
+// which that's true would show the very same shares. This doesn't go by `are_safe_to_show`, so
+// that it can't share a mistake with the rule.
 pub proof fn shares_hide_fares(a: Gathering, b: Gathering, of_a: Announcement, of_b: Announcement) {
   require identical(a.party, b.party) and a.board() returns _ and b.board() returns _
   require a.board() == :decided(of_a) and b.board() == :decided(of_b) and of_a.option == of_b.option
@@ -103,6 +121,10 @@ pub proof fn shares_hide_fares(a: Gathering, b: Gathering, of_a: Announcement, o
   }
 
   claim of_b.shares == of_a.shares
+
+  // Shares are shown only if travel doesn't count, so no fare earns either family any credit.
+  prove not all_agree(a.offers(), :count_travel) and not all_agree(b.offers(), :count_travel)
+  prove all_agree(a.offers(), :count_work) == all_agree(b.offers(), :count_work)
 
   shares_hide_budgets(a, b, of_a, of_b)
 }
@@ -152,7 +174,9 @@ pub proof fn final_shares_hide_figures(a: Gathering, b: Gathering, shown: [Int])
       and a.kitty is some(kept)
       and kept.sealed_means() is some(a_means)
       and b.kitty?.sealed_means() is some(b_means) {
-    only_fair_final_shares(
+    prove not all_agree(a.offers(), :count_travel) and not all_agree(b.offers(), :count_travel)
+    prove all_agree(a.offers(), :count_work) == all_agree(b.offers(), :count_work)
+    only_fair_shares(
       total_of(kept.bills),
       made_a.option,
       a.party.hourly_rate,

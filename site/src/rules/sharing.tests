@@ -20,7 +20,7 @@ fn shares_of(total: Size, means: [Means], offers: [Offer]) -> List<Int> {
   cooking = Task { job: :cooking, hours: 2 }
   roster = [Duty { task: cooking, worker: :sibling(0) }]
   option = Option { idea: idea("Tea", 900, tasks: [cooking]), date: june(12), roster }
-  final_shares(total, means, option, offers, 20)
+  share_out(total, means, option, offers, 20)
 }
 
 test "a raised limit is used only once every budget is spent, and then evenly" {
@@ -52,5 +52,5 @@ test "final shares are shown only if each and its real fare are below the first 
     (Money(0), Proposal.all.map(it => it), false),
   )
   means = means_of([900, 900, 900, 900], fares: [0, fare, 0, 0])
-  expect may_show_final(shares, means, offers_with(budgets, agreed: agreed)) == is_shown
+  expect may_show(shares, means, offers_with(budgets, agreed: agreed)) == is_shown
 }
