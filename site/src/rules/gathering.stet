@@ -8,17 +8,16 @@ import ./bills {
   paid_from, total_of,
 }
 import ./kitty { Kitty, files_figures, is_corrected_copy, is_unsealed_copy, takes_fresh_seals }
-import ./options {
-  Option, TieBreak, fits, has_best_roster, have_same_means, is_listed, same_roster,
-}
+import ./old_ties { TieBreak }
+import ./options { Option, fits, has_best_roster, have_same_means, is_listed, same_roster }
 import ./party { Money, Party, is_same_name }
 import ./plan { Plan, fare_to, has_fair_shares, keeps_promises, planned_means }
 import ./results { Announcement, Envelope, announce, envelope_for, is_own_part, names_within_reach }
 import ./roster { keeps_first_hours, offer_the_same_work }
 import ./seat { Paper, Seat }
 import ./second_round {
-  cost_alike, could_gain, decide, is_small, look_alike, requests, same_choice, same_dates_and_ideas,
-  same_second_round,
+  have_same_costs_in_each_round, could_gain, decide, is_small, have_same_prospects_in_each_round,
+  requests, same_choice, same_dates_and_ideas, same_second_round,
 }
 import ./sharing {
   Means, are_fair, are_safe_to_show, covers_within_limits, may_show, only_fair_shares, share_out,
@@ -42,8 +41,8 @@ pub type Gathering {
   pub readonly new_words: List<Text> = [],
   // It's none until the family enters a bill.
   kitty: Kitty? = none,
-  // A save without this is from when a tie went by the listed price. Its family may have booked
-  // their plan, so they keep it. Any turn that's sealed now leads to a new plan, by the new rule.
+  // This default is only for reading an old save, which lacks the field (see old_ties.stet). A new
+  // gathering has today's rule, and so does an old one once it's reopened or a turn is sealed.
   pub readonly tie_break: TieBreak = :listed_price,
 }
   claim @seats.size == @party.siblings.size
@@ -395,8 +394,8 @@ fn Gathering.stage(self) -> Stage {
   }
 
   // So all that's claimed of `decide` holds of the gathering's plan, or of its having none.
-  claim if result is :planned(plan) { decide(@party, @offers(), tie_break: @tie_break) == plan }
-  claim if result is :stuck { decide(@party, @offers(), tie_break: @tie_break) is none }
+  claim if result is :planned(plan) { decide(@party, @offers(), @tie_break) == plan }
+  claim if result is :stuck { decide(@party, @offers(), @tie_break) is none }
   claim (result is :choosing_words) == not @has_all_words()
   claim (result is :interviewing) == (@has_all_words() and not @has_all_answers())
   claim (result is :asking(_))
@@ -405,7 +404,7 @@ fn Gathering.stage(self) -> Stage {
   if not @has_all_words() { return :choosing_words }
   if not @has_all_answers() { return :interviewing }
   if not @has_all_replies() and @requests() is some(asked) { return :asking(asked) }
-  :planned(decide(@party, @offers(), tie_break: @tie_break) else return :stuck)
+  :planned(decide(@party, @offers(), @tie_break) else return :stuck)
 }
 
 fn Gathering.seat_of(self, name: Str) -> Int? {

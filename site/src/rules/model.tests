@@ -111,7 +111,7 @@ fn is_possible(plan: Idea, offers: [Offer]) -> Bool {
 }
 
 fn love_decided(party: Party, offers: [Offer]) -> Int? {
-  love_for((try decide(party, offers)).option.idea.name, offers)
+  love_for((try decide(party, offers, :to_share)).option.idea.name, offers)
 }
 
 fn at_full_stretch(answers: Answers) -> Offer {
@@ -190,7 +190,7 @@ test "money and hours leave no trace unless they bring more than the dates alone
   at_best = most_love_possible(party, offers)
   expect love_decided(party, offers) == at_best
   if at_best == most_love_possible(party, unstretched) {
-    expect decide(party, offers) == decide(party, unstretched)
+    expect decide(party, offers, :to_share) == decide(party, unstretched, :to_share)
   }
 }
 
@@ -198,7 +198,7 @@ test "the ideas that are said to fit are those within the first money and hours"
   (party, answers) = each(draw_family(seed), draw_pinched_family(seed))
   asked = requests(party, answers) else List.filled(4, Concession {})
   offers = replying(answers, draw_replies(asked, seed))
-  plan = decide(party, offers) else return
+  plan = decide(party, offers, :to_share) else return
   possible = party.ideas.filter(it => is_possible(it, offers_of(answers)))
   expect announce(party, plan, offers).within_reach == possible.map(it => it.name)
 }
@@ -208,7 +208,7 @@ test "the random families include each kind of ending" {
   for seed in 0..60 {
     (party, answers) = draw_family(u32(seed))
     if requests(party, answers) is not none { second_rounds += 1 }
-    if decide(party, offers_of(answers)) is not none { plans += 1 }
+    if decide(party, offers_of(answers), :to_share) is not none { plans += 1 }
   }
 
   expect 10 <= second_rounds <= 50

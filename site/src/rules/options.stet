@@ -1,5 +1,4 @@
-// Tests each celebration against what the siblings have offered, and picks the best that fits.
-import json { Json }
+// Tests a celebration against what the siblings have offered, and works out its date and its jobs.
 import time { Date }
 import ./answers { Offer }
 import ./party { Idea, Party }
@@ -13,10 +12,8 @@ pub data Option { idea: Idea, date: Date, roster: List<Duty> }
 
 pub fn Option.cost(self) -> Int { @idea.cost + hire_cost(@roster) }
 
-// Which amount decides between celebrations that are loved equally.
-pub type TieBreak = to_share | listed_price
-
-pub TieBreak is Json
+// The same for claims, where it can't overflow.
+pub spec fn to_share(option: Option) -> Int { option.idea.cost + cost_of_help(option.roster) }
 
 // It's one of the family's celebrations, on one of their dates.
 pub spec fn is_listed(option: Option, party: Party) -> Bool {
@@ -78,12 +75,6 @@ pub spec fn days_from(anniversary: Date, date: Date) -> Int {
   max(date.day_number() - anniversary.day_number(), anniversary.day_number() - date.day_number())
 }
 
-// More siblings love it than the other, or else as many do and its price is no higher.
-pub spec fn is_as_good(idea: Idea, other: Idea, offers: [Offer]) -> Bool {
-  hearts(idea, offers) > hearts(other, offers)
-    or (hearts(idea, offers) == hearts(other, offers) and idea.cost <= other.cost)
-}
-
 // Its date is the nearest that suits all, and no roster that fits is to be preferred to its own.
 pub spec fn is_best_arranged(option: Option, party: Party, offers: [Offer]) -> Bool {
   best_date(party, offers) == option.date and has_best_roster(option, offers)
@@ -95,6 +86,16 @@ pub spec fn has_best_roster(option: Option, offers: [Offer]) -> Bool {
       not (rank(roster, offers) < rank(option.roster, offers))
     }
   }
+}
+
+// It's how that celebration would be held if it were chosen, but perhaps for the date.
+pub spec fn fits_with_best_roster(option: Option, party: Party, offers: [Offer]) -> Bool {
+  is_listed(option, party) and fits(option, offers) and has_best_roster(option, offers)
+}
+
+// It's any way to hold that celebration without conceded hours, whether or not it's the best.
+pub spec fn fits_in_first_hours(option: Option, party: Party, offers: [Offer]) -> Bool {
+  is_listed(option, party) and fits(option, offers) and keeps_first_hours(option.roster, offers)
 }
 
 // Of the dates that everybody can make, finds the nearest to the anniversary.
@@ -125,7 +126,9 @@ pub fn try_idea(party: Party, idea: Idea, offers: [Offer]) -> Option? {
 
   claim (result is not none) == is_possible(party, idea, offers)
   claim every other: Option {
-    if other.idea == idea and is_rival(other, party, offers) {
+    if other.idea == idea
+        and (fits_with_best_roster(other, party, offers)
+          or fits_in_first_hours(other, party, offers)) {
       result is some(option) and to_share(option) <= to_share(other)
     }
   }
@@ -135,130 +138,6 @@ pub fn try_idea(party: Party, idea: Idea, offers: [Offer]) -> Option? {
   spare = offers.sum(offer => room(offer, idea)) - idea.cost
   if spare < 0 { return none }
   Option { idea, date, roster: try best_roster(idea.tasks, offers, spare) }
-}
-
-// Finds the most loved celebration that fits. A tie goes to the lower listed price.
-pub fn most_loved_option(party: Party, offers: [Offer]) -> Option? {
-  claim if result is some(option) { is_listed(option, party) and fits(option, offers) }
-  claim if result is some(option) { is_best_arranged(option, party, offers) }
-  claim every other: Option {
-    if is_listed(other, party) and fits(other, offers) {
-      result is some(option) and is_as_good(option.idea, other.idea, offers)
-    }
-  }
-
-  // Any tie that's left goes to the one that's listed first.
-  claim if result is some(option) {
-    any at in 0..party.ideas.size {
-      party.ideas[at] == option.idea and every earlier in party.ideas[..at] {
-        not (is_possible(party, earlier, offers) and is_as_good(earlier, option.idea, offers))
-      }
-    }
-  }
-
-  for idea in party.ideas.sorted_by(it => (-hearts(it, offers), it.cost)) {
-    if try_idea(party, idea, offers) is some(option) { return option }
-  }
-
-  none
-}
-
-// It's how that celebration would be held if it were chosen, but perhaps for the date.
-pub spec fn is_candidate(option: Option, party: Party, offers: [Offer]) -> Bool {
-  is_listed(option, party) and fits(option, offers) and has_best_roster(option, offers)
-}
-
-// It's that, or any other way to hold it within the first hours.
-pub spec fn is_rival(option: Option, party: Party, offers: [Offer]) -> Bool {
-  is_listed(option, party)
-    and fits(option, offers)
-    and (has_best_roster(option, offers) or keeps_first_hours(option.roster, offers))
-}
-
-pub spec fn to_share(option: Option) -> Int { option.idea.cost + cost_of_help(option.roster) }
-
-// It has less to share than the other, or else as much and its listed price is no higher.
-spec fn is_as_cheap(option: Option, other: Option) -> Bool {
-  to_share(option) < to_share(other)
-    or (to_share(option) == to_share(other) and option.idea.cost <= other.idea.cost)
-}
-
-pub spec fn is_as_good_in_all(option: Option, other: Option, offers: [Offer]) -> Bool {
-  hearts(option.idea, offers) > hearts(other.idea, offers)
-    or (hearts(option.idea, offers) == hearts(other.idea, offers) and is_as_cheap(option, other))
-}
-
-// Finds the most loved celebration that fits, and of those that are loved equally, the cheapest.
-pub fn best_option(party: Party, offers: [Offer], tie_break: TieBreak = :to_share) -> Option? {
-  claim if result is some(option) { is_listed(option, party) and fits(option, offers) }
-  claim if result is some(option) { is_best_arranged(option, party, offers) }
-  claim every other: Option {
-    if is_listed(other, party) and fits(other, offers) {
-      result is some(option) and hearts(option.idea, offers) >= hearts(other.idea, offers)
-    }
-  }
-
-  claim if tie_break is :listed_price { identical(result, most_loved_option(party, offers)) }
-  claim if tie_break is :to_share and result is some(option) {
-    every other: Option {
-      if is_rival(other, party, offers) { is_as_good_in_all(option, other, offers) }
-    }
-  }
-
-  // Any tie that's left goes to the one that's listed first.
-  claim if tie_break is :to_share and result is some(option) {
-    any at in 0..party.ideas.size {
-      party.ideas[at] == option.idea and every other: Option {
-        if is_candidate(other, party, offers) and party.ideas[..at].has(other.idea) {
-          not is_as_good_in_all(other, option, offers)
-        }
-      }
-    }
-  }
-
-  first = try most_loved_option(party, offers)
-  if tie_break is :listed_price { return first }
-
-  // Help only adds to a price, so nothing that's listed at what `first` comes to can beat it.
-  contenders = party.ideas.filter(idea => {
-    hearts(idea, offers) == hearts(first.idea, offers)
-      and first.idea.cost <= idea.cost < first.cost()
-  })
-
-  cheapest_of(contenders, party, offers) else first
-}
-
-fn cheapest_of(ideas: [Idea], party: Party, offers: [Offer]) -> Option? {
-  claim is_cheapest_of(result, ideas, party, offers)
-
-  var best: Option? = none
-  for done, idea in ideas {
-    invariant is_cheapest_of(best, ideas[..done], party, offers)
-
-    option = try_idea(party, idea, offers) else continue
-    if best is some(it) and (it.cost(), it.idea.cost) <= (option.cost(), idea.cost) { continue }
-    best = option
-  }
-
-  best
-}
-
-// No way to hold any of them is cheaper, and none that's listed before it is as cheap.
-spec fn is_cheapest_of(best: Option?, ideas: [Idea], party: Party, offers: [Offer]) -> Bool {
-  (every other: Option {
-    if is_rival(other, party, offers) and ideas.has(other.idea) {
-      best is some(option) and is_as_cheap(option, other)
-    }
-  })
-    and if best is some(option) {
-      fits(option, offers) and is_best_arranged(option, party, offers) and any at in 0..ideas.size {
-        ideas[at] == option.idea and every other: Option {
-          if is_rival(other, party, offers) and ideas[..at].has(other.idea) {
-            not is_as_cheap(other, option)
-          }
-        }
-      }
-    }
 }
 
 // A roster that keeps to the first hours and costs least to staff can't be bettered by any other

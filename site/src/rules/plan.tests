@@ -1,7 +1,7 @@
 import ./answers { Answers, Concession, Proposal }
 import ./helpers { easygoing, idea, offers_of, party_with }
-import ./options { best_option }
 import ./party { Party, Task }
+import ./ranking { best_option }
 
 fn family() -> Party {
   party_with([idea("Lunch", 800, tasks: [Task { job: :cooking, hours: 4 }])])

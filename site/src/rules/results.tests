@@ -22,7 +22,7 @@ fn siblings() -> List<Answers> {
 }
 
 fn plan_for(answers: [Answers]) -> Plan {
-  decide(family(), offers_of(answers)) else panic("the lunch fits")
+  decide(family(), offers_of(answers), :to_share) else panic("the lunch fits")
 }
 
 fn announced(answers: [Answers]) -> Announcement {
@@ -51,7 +51,7 @@ test "the announcement lists the ideas that fit" {
 test "an idea that would need a concession isn't said to fit" {
   var offers = offers_of(List.filled(4, easygoing(family(), 220)))
   offers[0].extra = Concession { money: 30 }
-  plan = decide(family(), offers) else panic("the lunch fits")
+  plan = decide(family(), offers, :to_share) else panic("the lunch fits")
   expect announce(family(), plan, offers).within_reach == ["Lunch"]
 }
 

@@ -3,13 +3,15 @@
 import time { Date }
 import ./answers { Answers, Concession, Offer, answers_in, at_first_limits }
 import ./gap { rounded_up }
+import ./old_ties { TieBreak, best_option_by, is_as_good_by, old_best_option }
 import ./options {
-  Option, TieBreak, best_date, best_option, first_room, fits, fits_first_limits, has_best_roster,
-  hearts, is_as_good, is_as_good_in_all, is_candidate, is_listed, is_possible, is_rival,
-  most_loved_option, room, stays_best, to_share,
+  Option, best_date, first_room, fits, fits_first_limits, fits_in_first_hours,
+  fits_with_best_roster, has_best_roster, hearts, is_listed, is_possible, room, stays_best,
+  to_share,
 }
 import ./party { Hours, Idea, Money, Party }
 import ./plan { Plan, has_fair_shares, keeps_first_limits, keeps_promises, plan_for }
+import ./ranking { best_option, is_as_good, most_hearts }
 import ./results { names_within_reach }
 import ./roster { cost_of_help }
 import ./stretch { least_stretches }
@@ -32,7 +34,7 @@ pub fn requests(party: Party, answers: [Answers]) -> List<Concession>? {
 
   firm = first_offers(answers)
   stretched = at_full_stretch(party, answers)
-  goal = try most_loved_option(party, stretched)
+  goal = try most_hearts(party, stretched)
   needs_date = best_date(party, firm) is none
   open_dates = party.dates.filter(date => needs_date and answers.all(it => it.on_date(date) != :no))
   for_dates = answers.map(it => {
@@ -45,13 +47,13 @@ pub fn requests(party: Party, answers: [Answers]) -> List<Concession>? {
     every idea in party.ideas { not is_possible(party, idea, firm) }
   }
 
-  fallback = most_loved_option(party, baseline(party, stretched))
-  if not is_better(goal.idea, fallback, firm) {
+  fallback = most_hearts(party, baseline(party, stretched))
+  if not is_better(goal, fallback) {
     return if needs_date { for_dates } else { none }
   }
 
   // Each is asked for the most that any way to a better plan could need of them.
-  better = party.ideas.filter(idea => is_better(idea, fallback, firm))
+  better = party.ideas.filter(idea => is_better(hearts(idea, firm), fallback))
   ways = least_stretches(better, stretched)
   List.filled_by(answers.size, seat => {
     money = ways.map(way => way.gap + way.unmet_fares[seat]).max() else panic("the goal is one way")
@@ -107,13 +109,11 @@ fn baseline(party: Party, offers: [Offer]) -> List<Offer> {
   if best_date(party, firm) is none { at_first_limits(offers) } else { firm }
 }
 
-fn is_better(idea: Idea, other: Option?, offers: [Offer]) -> Bool {
-  fallback = other else return true
-  hearts(idea, offers) > hearts(fallback.idea, offers)
-}
+// Anything is better than no plan.
+fn is_better(love: Int, other: Int?) -> Bool { love > (other else return true) }
 
 // Makes the plan, if anything fits. Money and hours lapse unless they buy something better.
-pub fn decide(party: Party, offers: [Offer], tie_break: TieBreak = :to_share) -> Plan? {
+pub fn decide(party: Party, offers: [Offer], tie_break: TieBreak) -> Plan? {
   claim if result is some(plan) {
     is_listed(plan.option, party) and keeps_promises(plan, offers)
   }
@@ -139,10 +139,7 @@ pub fn decide(party: Party, offers: [Offer], tie_break: TieBreak = :to_share) ->
   // Nor is a celebration chosen over a cheaper one that's loved as much and needs no stretch.
   claim every other: Option {
     if is_listed(other, party) and fits_first_limits(other, offers) {
-      result is some(plan) and match tie_break {
-        :to_share => is_as_good_in_all(plan.option, other, offers)
-        :listed_price => is_as_good(plan.option.idea, other.idea, offers)
-      }
+      result is some(plan) and is_as_good_by(tie_break, plan.option, other, offers)
     }
   }
 
@@ -163,15 +160,12 @@ pub fn decide(party: Party, offers: [Offer], tie_break: TieBreak = :to_share) ->
   }
 
   modest = baseline(party, offers)
-  fallback = best_option(party, modest, tie_break: tie_break)
+  fallback = best_option_by(tie_break, party, modest)
 
   // Whatever fits the first limits also fits the baseline, if perhaps on another date.
   prove every other: Option {
     if is_listed(other, party) and fits_first_limits(other, offers) {
-      fallback is some(it) and match tie_break {
-        :to_share => is_as_good_in_all(it, other, offers)
-        :listed_price => is_as_good(it.idea, other.idea, offers)
-      }
+      fallback is some(it) and is_as_good_by(tie_break, it, other, offers)
     }
   } by {
     prove every offer in at_first_limits(offers) { offer.is_free_on(other.date) }
@@ -180,13 +174,14 @@ pub fn decide(party: Party, offers: [Offer], tie_break: TieBreak = :to_share) ->
     prove modest.sum(offer => room(offer, other.idea))
       == offers.sum(offer => first_room(offer, other.idea))
     prove is_listed(moved, party) and fits(moved, modest)
-    prove is_rival(moved, party, modest)
+    prove fits_in_first_hours(moved, party, modest)
     prove hearts(other.idea, offers) == hearts(other.idea, modest)
     prove if fallback is some(it) { hearts(it.idea, offers) == hearts(it.idea, modest) }
   }
 
-  if most_loved_option(party, offers) is some(goal) and is_better(goal.idea, fallback, offers) {
-    option = try best_option(party, offers, tie_break: tie_break)
+  loved = fallback.map(it => hearts(it.idea, offers))
+  if most_hearts(party, offers) is some(goal) and is_better(goal, loved) {
+    option = try best_option_by(tie_break, party, offers)
     return plan_for(option, offers, party.hourly_rate)
   }
 

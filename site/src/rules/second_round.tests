@@ -20,7 +20,7 @@ fn money(amounts: [Money]) -> List<Concession> { amounts.map(it => Concession { 
 
 fn decided(answers: [Answers], given: [Concession]) -> (Text, List<Int>)? {
   offers = List.filled_by(4, seat => Offer { answers: answers[seat], extra: given[seat] })
-  plan = try decide(family(), offers)
+  plan = try decide(family(), offers, :to_share)
   (plan.option.idea.name, plan.shares)
 }
 
@@ -115,7 +115,7 @@ test "a conceded date lapses if another suits everybody" {
   answers[0].dates[june(12)] = :maybe
   var offers = offers_of(answers)
   offers[0].extra = Concession { dates: [june(12)] }
-  expect decide(family(), offers)?.option.date == june(19)
+  expect decide(family(), offers, :to_share)?.option.date == june(19)
 }
 
 test "work still counts in a plan that took a concession" {
@@ -123,23 +123,23 @@ test "work still counts in a plan that took a concession" {
   var offers = offers_of(siblings([500, 500, 500, 500], hours: 0))
   for edit offer in offers { offer.answers.votes[:count_work] = true }
   offers[1].extra = Concession { hours: 2 }
-  expect decide(party, offers)?.shares == [260, 220, 260, 260]
+  expect decide(party, offers, :to_share)?.shares == [260, 220, 260, 260]
 }
 
 test "there's no plan if nothing fits" {
-  expect decide(family(), offers_of(siblings([100, 100, 100, 100]))) is none
+  expect decide(family(), offers_of(siblings([100, 100, 100, 100])), :to_share) is none
 }
 
 test "of two that both need a concession, the one with less to share is chosen" {
   lunch = idea("Lunch", 810, tasks: [Task { job: :cake, hours: 3, hire: 40 }])
   party = party_with([lunch, idea("Tea", 830)])
   offer = Offer { answers: easygoing(party, 200, hours: 0), extra: Concession { money: 30 } }
-  expect decide(party, List.filled(4, offer))?.option.idea.name == "Tea"
+  expect decide(party, List.filled(4, offer), :to_share)?.option.idea.name == "Tea"
 }
 
 test "a celebration that needs no concession wins a tie, even against one with less to share" {
   party =
     party_with([idea("Lunch", 100, tasks: [Task { job: :toast, hours: 2 }]), idea("Tea", 700)])
   offer = Offer { answers: easygoing(party, 200, hours: 0), extra: Concession { hours: 2 } }
-  expect decide(party, List.filled(4, offer))?.option.idea.name == "Tea"
+  expect decide(party, List.filled(4, offer), :to_share)?.option.idea.name == "Tea"
 }

@@ -14,7 +14,7 @@ pub spec fn have_same_prospects(party: Party, a: [Offer], b: [Offer]) -> Bool {
 
 // Each idea that's possible for both would come to the same, with the help that it would hire. This
 // says nothing of which jobs would be hired out, or why.
-spec fn cost_the_same(party: Party, a: [Offer], b: [Offer]) -> Bool {
+spec fn have_same_costs(party: Party, a: [Offer], b: [Offer]) -> Bool {
   every idea in party.ideas {
     every amount: Int {
       comes_to(party, idea, amount, a) == comes_to(party, idea, amount, b)
@@ -24,7 +24,9 @@ spec fn cost_the_same(party: Party, a: [Offer], b: [Offer]) -> Bool {
 
 spec fn comes_to(party: Party, idea: Idea, amount: Int, offers: [Offer]) -> Bool {
   any option: Option {
-    option.idea == idea and is_candidate(option, party, offers) and to_share(option) == amount
+    option.idea == idea
+      and fits_with_best_roster(option, party, offers)
+      and to_share(option) == amount
   }
 }
 
@@ -37,42 +39,63 @@ proof fn same_best_date(party: Party, a: [Offer], b: [Offer]) {
   claim best_date(party, a) == best_date(party, b)
 }
 
-proof fn same_most_loved_option(party: Party, a: [Offer], b: [Offer]) {
+proof fn same_most_hearts(party: Party, a: [Offer], b: [Offer]) {
   require have_same_prospects(party, a, b)
-  require most_loved_option(party, a) returns _ and most_loved_option(party, b) returns _
-  claim most_loved_option(party, a)?.idea == most_loved_option(party, b)?.idea
-  claim most_loved_option(party, a)?.date == most_loved_option(party, b)?.date
-  claim if most_loved_option(party, a) is some(it) { hearts(it.idea, a) == hearts(it.idea, b) }
-
-  same_best_date(party, a, b)
+  require most_hearts(party, a) returns _ and most_hearts(party, b) returns _
+  claim most_hearts(party, a) == most_hearts(party, b)
 }
 
-proof fn same_best_option(party: Party, a: [Offer], b: [Offer], tie_break: TieBreak) {
-  require have_same_prospects(party, a, b) and cost_the_same(party, a, b)
-  require best_option(party, a, tie_break: tie_break) returns _
-  require best_option(party, b, tie_break: tie_break) returns _
+proof fn same_best_option(party: Party, a: [Offer], b: [Offer]) {
+  require have_same_prospects(party, a, b) and have_same_costs(party, a, b)
+  require best_option(party, a) returns _ and best_option(party, b) returns _
+  claim best_option(party, a)?.idea == best_option(party, b)?.idea
 
-  spec of_a = best_option(party, a, tie_break: tie_break)
-  spec of_b = best_option(party, b, tie_break: tie_break)
+  if best_option(party, a) is some(x) and best_option(party, b) is some(y) {
+    // Each one's choice was open to the other at the same cost, so they tie, and the first listed
+    // wins.
+    open_to_both(party, a, b, x)
+    open_to_both(party, b, a, y)
+    prove is_as_good(x, y, a) and is_as_good(y, x, b)
+    prove x.idea == y.idea
+  }
+}
+
+proof fn open_to_both(party: Party, a: [Offer], b: [Offer], option: Option) {
+  require have_same_prospects(party, a, b) and have_same_costs(party, a, b)
+  require fits_with_best_roster(option, party, a) and to_share(option) <= Int.max_value()
+  claim comes_to(party, option.idea, to_share(option), b)
+  claim hearts(option.idea, a) == hearts(option.idea, b)
+
+  prove comes_to(party, option.idea, to_share(option), a)
+}
+
+// The rule for old saves doesn't go by the hired help, so this needn't assume the same costs.
+proof fn same_old_best_option(party: Party, a: [Offer], b: [Offer]) {
+  require have_same_prospects(party, a, b)
+  require old_best_option(party, a) returns _ and old_best_option(party, b) returns _
+  claim old_best_option(party, a)?.idea == old_best_option(party, b)?.idea
+}
+
+proof fn same_by_either_rule(party: Party, a: [Offer], b: [Offer], tie_break: TieBreak) {
+  require have_same_prospects(party, a, b) and have_same_costs(party, a, b)
+  require best_option_by(tie_break, party, a) returns _
+  require best_option_by(tie_break, party, b) returns _
+
+  spec of_a = best_option_by(tie_break, party, a)
+  spec of_b = best_option_by(tie_break, party, b)
   claim of_a?.idea == of_b?.idea and of_a?.date == of_b?.date
   claim if of_a is some(it) { hearts(it.idea, a) == hearts(it.idea, b) }
 
   same_best_date(party, a, b)
-  same_most_loved_option(party, a, b)
-  if tie_break is :to_share and of_a is some(x) and of_b is some(y) {
-    // Each one's choice was open to the other at the same cost, so they tie, and the first listed
-    // wins.
-    prove comes_to(party, x.idea, to_share(x), a) and comes_to(party, y.idea, to_share(y), b)
-    prove comes_to(party, x.idea, to_share(x), b) and comes_to(party, y.idea, to_share(y), a)
-    prove hearts(x.idea, a) == hearts(x.idea, b) and hearts(y.idea, a) == hearts(y.idea, b)
-    prove is_as_good_in_all(x, y, a) and is_as_good_in_all(y, x, b)
-    prove x.idea == y.idea
+  match tie_break {
+    :to_share => same_best_option(party, a, b)
+    :listed_price => same_old_best_option(party, a, b)
   }
 }
 
 // Their prospects are the same on their first answers, with the dates that were conceded, with all
 // that was conceded, and with the most that could be asked.
-pub spec fn look_alike(party: Party, a: [Offer], b: [Offer]) -> Bool {
+pub spec fn have_same_prospects_in_each_round(party: Party, a: [Offer], b: [Offer]) -> Bool {
   (of_a, of_b) = (answers_in(a), answers_in(b))
   have_same_prospects(party, first_offers(of_a), first_offers(of_b))
     and have_same_prospects(party, at_first_limits(a), at_first_limits(b))
@@ -81,33 +104,31 @@ pub spec fn look_alike(party: Party, a: [Offer], b: [Offer]) -> Bool {
 }
 
 // The costs are the same too, with and without what was conceded. Only the choice goes by them.
-pub spec fn cost_alike(party: Party, a: [Offer], b: [Offer]) -> Bool {
-  cost_the_same(party, baseline(party, a), baseline(party, b)) and cost_the_same(party, a, b)
+pub spec fn have_same_costs_in_each_round(party: Party, a: [Offer], b: [Offer]) -> Bool {
+  have_same_costs(party, baseline(party, a), baseline(party, b)) and have_same_costs(party, a, b)
 }
 
 pub proof fn same_second_round(party: Party, a: [Offer], b: [Offer]) {
-  require look_alike(party, a, b)
+  require have_same_prospects_in_each_round(party, a, b)
   claim could_gain(party, answers_in(a)) == could_gain(party, answers_in(b))
 }
 
 pub proof fn same_choice(party: Party, a: [Offer], b: [Offer], tie_break: TieBreak) {
-  require look_alike(party, a, b) and cost_alike(party, a, b)
-  require decide(party, a, tie_break: tie_break) returns _
-    and decide(party, b, tie_break: tie_break) returns _
-  claim decide(party, a, tie_break: tie_break)?.option.idea
-    == decide(party, b, tie_break: tie_break)?.option.idea
-  claim decide(party, a, tie_break: tie_break)?.option.date
-    == decide(party, b, tie_break: tie_break)?.option.date
+  require have_same_prospects_in_each_round(party, a, b)
+    and have_same_costs_in_each_round(party, a, b)
+  require decide(party, a, tie_break) returns _ and decide(party, b, tie_break) returns _
+  claim decide(party, a, tie_break)?.option.idea == decide(party, b, tie_break)?.option.idea
+  claim decide(party, a, tie_break)?.option.date == decide(party, b, tie_break)?.option.date
 
   same_best_date(party, first_offers(answers_in(a)), first_offers(answers_in(b)))
 
   // They need a conceded date or not alike, so their baselines have the same prospects.
   prove have_same_prospects(party, baseline(party, a), baseline(party, b))
-  same_best_option(party, baseline(party, a), baseline(party, b), tie_break)
-  same_most_loved_option(party, a, b)
-  if best_option(party, a, tie_break: tie_break) returns _
-      and best_option(party, b, tie_break: tie_break) returns _ {
-    same_best_option(party, a, b, tie_break)
+  same_by_either_rule(party, baseline(party, a), baseline(party, b), tie_break)
+  same_most_hearts(party, a, b)
+  if best_option_by(tie_break, party, a) returns _
+      and best_option_by(tie_break, party, b) returns _ {
+    same_by_either_rule(party, a, b, tie_break)
   }
 
   prove every idea in party.ideas { hearts(idea, baseline(party, a)) == hearts(idea, a) }
@@ -115,7 +136,7 @@ pub proof fn same_choice(party: Party, a: [Offer], b: [Offer], tie_break: TieBre
 }
 
 pub proof fn same_dates_and_ideas(party: Party, a: [Offer], b: [Offer]) {
-  require look_alike(party, a, b)
+  require have_same_prospects_in_each_round(party, a, b)
   claim names_within_reach(party, a) == names_within_reach(party, b)
   claim every date in party.dates {
     (every it in answers_in(a) { it.on_date(date) != :no })

@@ -6,8 +6,8 @@ part of gathering
 spec fn are_alike(a: Gathering, b: Gathering) -> Bool {
   identical(a.party, b.party)
     and a.tie_break == b.tie_break
-    and look_alike(a.party, a.offers(), b.offers())
-    and cost_alike(a.party, a.offers(), b.offers())
+    and have_same_prospects_in_each_round(a.party, a.offers(), b.offers())
+    and have_same_costs_in_each_round(a.party, a.offers(), b.offers())
     and every seat in 0..a.seats.size {
       a.seats[seat].has_word() == b.seats[seat].has_word()
         and a.seats[seat].has_answered() == b.seats[seat].has_answered()

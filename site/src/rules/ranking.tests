@@ -1,3 +1,4 @@
+import time { Date }
 import ./answers { Answers }
 import ./helpers { easygoing, idea, june, offers_of, party_with }
 import ./party { Task }
