@@ -1,7 +1,10 @@
 import widgets/dialog
 import widgets/toasts
 import ./rules/gathering { KittyTurn, Turn }
-import ./session { Guest }
+import ./session/asking
+import ./session/family
+import ./session/outcome
+import ./session/screen { Guest, Private }
 import ./views/announcement { PlanScreen }
 import ./views/example_bar { ExampleBar }
 import ./views/figures { FiguresTurn }
@@ -23,16 +26,13 @@ import ./views/word_choice { WordChoice }
 claim never uses network
 
 // No question can outlast the screen that it was asked on.
-claim never uses dialog.confirm except [session.ask]
+claim never uses dialog.confirm except [asking.ask]
 
 view Page() {
-  match session.screen {
+  match screen.current {
     :shared | :bill(_) => <SharedFrame><SharedScreen/></SharedFrame>
     :setup => <SharedFrame><Setup/></SharedFrame>
-    :handover(seat, name) => <Handover seat={seat} name={name}/>
-    :word_choice(seat, name) => <WordChoice seat={seat} name={name}/>
-    :private(guest, turn) => <PrivateScreen guest={guest} turn={turn}/>
-    :kitty(guest, turn) => <KittyScreen guest={guest} turn={turn}/>
+    :private(shown) => <PrivateScreen shown={shown}/>
   }
   <dialog.ConfirmDialog/>
   <toasts.ToastList/>
@@ -42,16 +42,14 @@ view Page() {
 // Whatever this draws is made from the party, the board, the ledger and the names of those with new
 // words, which hold no private answer.
 view SharedScreen() {
-  if session.party is some(party)
-      and session.board is some(board)
-      and session.ledger is some(ledger) {
-    if session.is_example { <ExampleBar/> }
+  if family.party is some(party) and family.board is some(board) and family.ledger is some(ledger) {
+    if family.is_example { <ExampleBar/> }
     match board {
       :choosing_words(have_words) => <ChoosingWords party={party} have_words={have_words}/>
       :first_round(have_answered) => <FirstRound party={party} have_answered={have_answered}/>
       :second_round(have_replied) => <SecondRound party={party} have_replied={have_replied}/>
-      :decided(_) | :no_plan(_) if session.is_curtain_down => <Curtain party={party}/>
-      :decided(plan) if session.is_settling => <SettleUp party={party} plan={plan} ledger={ledger}/>
+      :decided(_) | :no_plan(_) if outcome.is_curtain_down => <Curtain party={party}/>
+      :decided(plan) if outcome.is_settling => <SettleUp party={party} plan={plan} ledger={ledger}/>
       :decided(plan) => <PlanScreen party={party} plan={plan} ledger={ledger}/>
       :no_plan(has_a_date) => <NoPlan has_a_date={has_a_date}/>
     }
@@ -60,8 +58,17 @@ view SharedScreen() {
   }
 }
 
-view PrivateScreen(guest: Guest, turn: Turn) {
-  party = session.party else return
+view PrivateScreen(shown: Private) {
+  match shown {
+    :handover(seat, name) => <Handover seat={seat} name={name}/>
+    :word_choice(seat, name) => <WordChoice seat={seat} name={name}/>
+    :turn(guest, turn) => <TurnScreen guest={guest} turn={turn}/>
+    :kitty_turn(guest, turn) => <KittyTurnScreen guest={guest} turn={turn}/>
+  }
+}
+
+view TurnScreen(guest: Guest, turn: Turn) {
+  party = family.party else return
 
   match turn {
     :interview(earlier) => <Interview party={party} guest={guest} earlier={earlier}/>
@@ -70,10 +77,10 @@ view PrivateScreen(guest: Guest, turn: Turn) {
   }
 }
 
-view KittyScreen(guest: Guest, turn: KittyTurn) {
-  party = session.party else return
-  ledger = session.ledger else return
-  some(:decided(plan)) = session.board else return
+view KittyTurnScreen(guest: Guest, turn: KittyTurn) {
+  party = family.party else return
+  ledger = family.ledger else return
+  some(:decided(plan)) = family.board else return
 
   match turn {
     :form(form) => <FiguresTurn

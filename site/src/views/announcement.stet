@@ -5,20 +5,21 @@ import ../rules/options { Option }
 import ../rules/party { Party }
 import ../rules/results { Announcement }
 import ../rules/roster { Duty }
-import ../session { money }
+import ../session/family
+import ../session/outcome
 import ./bill_list { Bills }
 import ./keepsakes { Keepsakes }
 import ./ornaments { Confetti, Wreath }
 import ./pictures { JobIcon, PictureIcon }
 import ./shares { Shares }
 import ./table { Envelopes, Housekeeping }
-import ./wording { hours, worker_name }
+import ./wording { hours, money, worker_name }
 
 pub view PlanScreen(party: Party, plan: Announcement, ledger: Ledger) {
-  if session.is_celebrating { <Confetti/> }
+  if outcome.is_celebrating { <Confetti/> }
   <main class="screen">
     <Summary party={party} plan={plan}/>
-    if session.has_bills {
+    if family.has_bills {
       <Bills party={party} ledger={ledger} planned_cost={plan.option.cost()}/>
     }
     <section class="title on-screen">
@@ -32,7 +33,7 @@ pub view PlanScreen(party: Party, plan: Announcement, ledger: Ledger) {
     </section>
     <section class="title on-screen">
       <p class="lede">"A plan’s prices are guesses. The real bills are shared through a kitty."</p>
-      <button class="large primary" on.click={session.show_kitty()}>"Settle up"</button>
+      <button class="large primary" on.click={outcome.show_kitty()}>"Settle up"</button>
     </section>
     <Keepsakes party={party} plan={plan} ledger={ledger}/>
     <Tested party={party} plan={plan}/>
@@ -82,7 +83,7 @@ view Costs(party: Party, plan: Announcement) {
 
   <section class="sheet">
     <h2>
-      if session.has_bills { "What was planned" } else { "What it costs" }
+      if family.has_bills { "What was planned" } else { "What it costs" }
     </h2>
     <ul class="costs lines bare">
       <li><span>{option.idea.name}</span><span>{money(option.idea.cost)}</span></li>
@@ -97,7 +98,7 @@ view Costs(party: Party, plan: Announcement) {
       names={party.siblings}
       shares={plan.shares}
       total={option.cost()}
-      noun={if session.has_bills { "planned shares" } else { "shares" }}
+      noun={if family.has_bills { "planned shares" } else { "shares" }}
     />
     <p class="hint">
       "Each of you pays for your own travel. That’s been allowed for within your limit."
@@ -125,7 +126,7 @@ view Tested(party: Party, plan: Announcement) {
     </ul>
     <p class="hint">
       "Of those that fit, the most loved was chosen, and "
-      if session.tie_break == :listed_price { "the lower listed price" } else { "the cheaper" }
+      if family.tie_break == :listed_price { "the lower listed price" } else { "the cheaper" }
       " in a tie. An idea can be set aside for money, time, travel or taste. The page never says "
       "which, or whose."
     </p>

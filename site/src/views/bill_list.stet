@@ -5,10 +5,12 @@ import ../rules/bill_draft { BillDraft, payers_in }
 import ../rules/bills { Bill, is_correction, max_bills, total_of }
 import ../rules/gathering { Ledger }
 import ../rules/party { Party }
-import ../session { money }
+import ../session/asking { ask }
+import ../session/changes
+import ../session/screen
 import ./shares { Shares }
 import ./unsaved { UnsavedWork, may_leave }
-import ./wording { paid_by }
+import ./wording { money, paid_by }
 
 pub view Bills(party: Party, ledger: Ledger, planned_cost: Int, can_change: Bool = false) {
   <section class="sheet">
@@ -31,7 +33,7 @@ pub view Bills(party: Party, ledger: Ledger, planned_cost: Int, can_change: Bool
     if can_change {
       is_full = ledger.bills.size >= max_bills
       <div class="add">
-        <button disabled={is_full} on.click={session.show_bill(ledger.bills.size)}>
+        <button disabled={is_full} on.click={screen.show(:bill(ledger.bills.size))}>
           <Icon name={icons.plus}/>"Add a bill"
         </button>
         if is_full { <p class="hint">"There can be up to {max_bills} bills."</p> }
@@ -50,7 +52,7 @@ pub view Bills(party: Party, ledger: Ledger, planned_cost: Int, can_change: Bool
         noun="final shares"
       />
     }
-    if session.screen is :bill(position) {
+    if screen.current is :bill(position) {
       <Editor party={party} ledger={ledger} position={position}/>
     }
   </section>
@@ -63,7 +65,7 @@ view Controls(ledger: Ledger, position: Int) {
     <button
       class="ghost icon"
       aria-label="Edit {description}"
-      on.click={session.show_bill(position)}
+      on.click={screen.show(:bill(position))}
     >
       <Icon name={icons.pencil}/>
     </button>
@@ -97,7 +99,7 @@ view Editor(party: Party, ledger: Ledger, position: Int) {
   action leave() {
     skip if running
 
-    if await may_leave(@is_touched) { session.show_shared() }
+    if await may_leave(@is_touched) { screen.show(:shared) }
   }
 
   if @is_touched { <UnsavedWork/> }
@@ -128,7 +130,7 @@ view Editor(party: Party, ledger: Ledger, position: Int) {
       }
       if not @problem.is_empty() { <p class="problem" role="alert">{@problem}</p> }
       <footer>
-        <button type="button" class="ghost" on.click={session.show_shared()}>"Discard"</button>
+        <button type="button" class="ghost" on.click={screen.show(:shared)}>"Discard"</button>
         <button class="primary">"Save"</button>
       </footer>
     </form>
@@ -148,7 +150,7 @@ action change_bills(seen: Ledger, changed: List<Bill>) {
   skip if running
 
   if is_correction(seen.bills, changed) or await may_unseal(seen) {
-    session.set_bills(seen, changed)
+    changes.save(:set_bills(changed, seen))
   }
 }
 
@@ -157,5 +159,5 @@ pub fn may_unseal(ledger: Ledger) -> Bool {
   detail =
     "There will be no final shares until each of you has sealed again. Your figures are kept, "
       + "so you’ll only be asked for the difference."
-  await session.ask("Unseal everybody’s turn?", detail, accept: "Unseal", decline: "Go back")
+  await ask("Unseal everybody’s turn?", detail, accept: "Unseal", decline: "Go back")
 }

@@ -1,24 +1,26 @@
 // The strip above the shared screen while it shows the example family.
 import ../rules/example
 import ../rules/gathering { Ledger }
-import ../session
+import ../session/changes
+import ../session/family
+import ../session/outcome
 
 pub view ExampleBar() {
   <aside>
     <p>"This family is made up. To look in any envelope, use the secret word “{example.word}”."</p>
     <div class="buttons">
-      match session.board {
-        some(:first_round(_)) => <button class="small" on.click={session.skip_round()}>
+      match family.board {
+        some(:first_round(_)) => <button class="small" on.click={changes.save(:skip_round)}>
           "Seal the rest"
         </button>
-        some(:second_round(_)) => <button class="small" on.click={session.skip_round()}>
+        some(:second_round(_)) => <button class="small" on.click={changes.save(:skip_round)}>
           "Have the rest say yes"
         </button>
-        else => if session.is_settling and session.ledger is some(ledger) {
+        else => if outcome.is_settling and family.ledger is some(ledger) {
           <SkipKitty ledger={ledger}/>
         }
       }
-      <button class="ghost small" on.click={session.erase()}>"Leave the example"</button>
+      <button class="ghost small" on.click={changes.save(:erase)}>"Leave the example"</button>
     </div>
   </aside>
 }
@@ -30,5 +32,5 @@ view SkipKitty(ledger: Ledger) {
     else => return
   }
 
-  <button class="small" on.click={session.skip_kitty_round(ledger)}>{label}</button>
+  <button class="small" on.click={changes.save(:skip_kitty_round(ledger))}>{label}</button>
 }

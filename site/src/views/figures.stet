@@ -2,10 +2,12 @@
 import icons { Icon }
 import ../rules/gathering { Figures, Form, Ledger }
 import ../rules/party { Money, Party }
-import ../session { Guest, money }
+import ../session/changes
+import ../session/screen { Guest }
 import ./bill_list { Bills }
 import ./frame { PrivateFrame, Title }
 import ./unsaved { UnsavedWork, may_leave }
+import ./wording { money }
 
 // A phone's number pad has no minus sign, so the kitty figure is a way and an amount.
 type Way = put_in | taken_out
@@ -34,13 +36,13 @@ pub view FiguresTurn(party: Party, ledger: Ledger, planned_cost: Int, guest: Gue
     amount =
       @entries.amount else return refuse("Give a whole amount for the kitty, even if it’s 0.")
     put_in = if @entries.way is :taken_out { -Int(amount) } else { Int(amount) }
-    session.seal_figures(guest, form, Figures { fare, limit, put_in })
+    changes.save(:seal_figures(guest, Figures { fare, limit, put_in }, form, ledger.bills))
   }
 
   action leave() {
     skip if running
 
-    if await may_leave(@is_touched) { session.show_shared() }
+    if await may_leave(@is_touched) { screen.show(:shared) }
   }
 
   if @is_touched { <UnsavedWork/> }

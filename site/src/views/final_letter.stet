@@ -1,10 +1,12 @@
 // What's inside one sibling's envelope once the bills have been shared out.
 import ../rules/gathering { Statement }
-import ../session { Guest, money }
+import ../session/changes
+import ../session/screen { Guest }
 import ./frame { PrivateFrame, Title }
+import ./wording { money }
 
 pub view FinalLetter(guest: Guest, statement: Statement) {
-  <PrivateFrame name={guest.name} on.leave={session.show_shared()}>
+  <PrivateFrame name={guest.name} on.leave={screen.show(:shared)}>
     <main class="screen">
       <Title eyebrow="{guest.name}’s part" heading="Your final share is {money(statement.share)}">
         "Your planned share was {money(statement.planned_share)}."
@@ -35,11 +37,11 @@ pub view FinalLetter(guest: Guest, statement: Statement) {
         }
       </section>
       <div class="buttons">
-        <button class="large" class.primary={statement.is_done} on.click={session.show_shared()}>
+        <button class="large" class.primary={statement.is_done} on.click={screen.show(:shared)}>
           "Close my envelope"
         </button>
         if not statement.is_done {
-          <button class="large primary" on.click={session.mark_done(guest, statement)}>
+          <button class="large primary" on.click={changes.save(:mark_done(guest, statement))}>
             "Done"
           </button>
         }

@@ -1,18 +1,26 @@
 // Stands between the shared screen and a private one, while the device changes hands.
 import ../rules/example
-import ../session
+import ../rules/seat { lock_for }
+import ../session/asking { ask }
+import ../session/changes
+import ../session/family
+import ../session/outcome
+import ../session/screen { Guest, Private }
 import ./frame { PrivateFrame, Title }
 import ./ornaments { EnvelopeArt }
 
 pub view Handover(seat: Int, name: Str) {
-  var word = if session.is_example { Text(example.word) } else { "" }
+  var word = if family.is_example { Text(example.word) } else { "" }
   var was_wrong = false
-  live has_word = session.has_word(seat)
-  live must_wait = @has_word and session.board is some(:choosing_words(_))
+  live has_word = family.has_word(seat)
+  live must_wait = @has_word and family.board is some(:choosing_words(_))
 
   fn open() {
-    if not @has_word { return session.ask_for_word(seat, name) }
-    if session.open(seat, name, @word) { return }
+    if not @has_word { return screen.show(:private(:word_choice(seat, name))) }
+    if turn_for(Guest { seat, name, lock: lock_for(@word) }) is some(turn) {
+      return screen.show(:private(turn))
+    }
+
     @was_wrong = true
     @word = ""
     Window.focus("word")
@@ -23,18 +31,18 @@ pub view Handover(seat: Int, name: Str) {
 
     detail = "Without the word, nobody can open these answers. You can erase them, choose a new word and answer again. "
       + "Everybody else’s answers will be unsealed, and kept for them to seal again."
-      + if session.has_bills {
+      + if family.has_bills {
         " The bills are kept, but you’ll have to enter your kitty figure again."
       } else {
         ""
       }
 
-    if await session.ask("Erase {name}’s answers?", detail, accept: "Erase", is_destructive: true) {
-      session.forget(seat)
+    if await ask("Erase {name}’s answers?", detail, accept: "Erase", is_destructive: true) {
+      changes.save(:forget(seat))
     }
   }
 
-  <PrivateFrame name={name} on.leave={session.show_shared()}>
+  <PrivateFrame name={name} on.leave={screen.show(:shared)}>
     <main class="screen">
       <div class="art"><EnvelopeArt name={name} is_sealed={@has_word}/></div>
       if @must_wait {
@@ -53,7 +61,7 @@ pub view Handover(seat: Int, name: Str) {
       }
       <form autocomplete="off" on.submit={open()}>
         if @must_wait {
-          <button type="button" class="large primary" on.click={session.show_shared()}>
+          <button type="button" class="large primary" on.click={screen.show(:shared)}>
             "Go back"
           </button>
         } else {
@@ -79,4 +87,10 @@ pub view Handover(seat: Int, name: Str) {
       </form>
     </main>
   </PrivateFrame>
+}
+
+// It's none if it's the wrong word.
+fn turn_for(guest: Guest) -> Private? {
+  if outcome.is_settling { return :kitty_turn(guest, try family.open_kitty(guest)) }
+  :turn(guest, try family.open(guest))
 }

@@ -3,7 +3,8 @@ import icons { Icon }
 import ../rules/answers { Answers }
 import ../rules/draft { Draft, Step }
 import ../rules/party { Party }
-import ../session { Guest }
+import ../session/changes
+import ../session/screen { Guest }
 import ./frame { PrivateFrame, Title }
 import ./new_words { NewWords }
 import ./questions
@@ -26,13 +27,13 @@ pub view Interview(party: Party, guest: Guest, earlier: Answers?) {
     @has_tried = true
     if @problem is not none { return }
     if @step != :seal { return go(1) }
-    session.answer(guest, @draft.finished() else panic("every step is answered"))
+    changes.save(:answer(guest, @draft.finished() else panic("every step is answered")))
   }
 
   action leave() {
     skip if running
 
-    if await may_leave(@is_touched) { session.show_shared() }
+    if await may_leave(@is_touched) { screen.show(:shared) }
   }
 
   if @is_touched { <UnsavedWork/> }
@@ -82,7 +83,7 @@ view Seal(draft: Draft) {
   <div class="sheet">
     if draft.budget is some(budget) and draft.hours is some(most) {
       <p class="promise">
-        "The plan won’t ask you for more than " <strong>{session.money(budget)}</strong>
+        "The plan won’t ask you for more than " <strong>{wording.money(budget)}</strong>
         ", travel included, or " <strong>{wording.hours(most)}</strong>
         ", unless you agree to it in private."
       </p>

@@ -6,7 +6,7 @@ import ../rules/bills { total_of }
 import ../rules/gathering { Ledger }
 import ../rules/party { Party }
 import ../rules/results { Announcement }
-import ../session
+import ../session/outcome
 import ./wording { amount_in, hours, paid_by, worker_name }
 
 pub view Keepsakes(party: Party, plan: Announcement, ledger: Ledger) {
@@ -22,7 +22,7 @@ action copy_out(message: Text) {
   skip if running
 
   if await Clipboard.write(message) {
-    contents = if session.is_settling {
+    contents = if outcome.is_settling {
       "the plan and what’s on this screen"
     } else {
       "what’s on this screen"

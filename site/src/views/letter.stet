@@ -1,12 +1,13 @@
 // What's inside one sibling's envelope once there's a plan.
 import ../rules/results { Envelope }
-import ../session { money }
+import ../session/family
+import ../session/screen
 import ./frame { PrivateFrame, Title }
 import ./pictures { JobIcon }
-import ./wording { hours }
+import ./wording { hours, money }
 
 pub view Letter(name: Str, envelope: Envelope) {
-  <PrivateFrame name={name} on.leave={session.show_shared()}>
+  <PrivateFrame name={name} on.leave={screen.show(:shared)}>
     <main class="screen">
       <Title eyebrow="{name}’s part" heading="Your share is {money(envelope.share)}">
         "Shares are as even as everybody’s limits allow."
@@ -14,14 +15,14 @@ pub view Letter(name: Str, envelope: Envelope) {
           " Your {money(envelope.credit.travel)} of travel counted toward yours."
         }
         if envelope.credit.work > 0 { " Your work counted as {money(envelope.credit.work)}." }
-        if session.has_bills {
+        if family.has_bills {
           " This is your planned share. “Settle up” gives your final one."
         }
       </Title>
       <Spending envelope={envelope}/>
       <Work envelope={envelope}/>
       <div class="buttons">
-        <button class="large primary" on.click={session.show_shared()}>"Close my envelope"</button>
+        <button class="large primary" on.click={screen.show(:shared)}>"Close my envelope"</button>
       </div>
     </main>
   </PrivateFrame>

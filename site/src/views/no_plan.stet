@@ -1,5 +1,5 @@
 // What the shared screen says when nothing fits.
-import ../session
+import ../session/screen
 import ./frame { Title }
 import ./ornaments { Wreath }
 import ./table { Housekeeping }
@@ -16,7 +16,7 @@ pub view NoPlan(has_a_date: Bool) {
       "Your answers are kept, and each of you will only have to look them over."
     </Title>
     <div class="buttons">
-      <button class="large primary" on.click={session.show_setup()}>"Add ideas or dates"</button>
+      <button class="large primary" on.click={screen.show(:setup)}>"Add ideas or dates"</button>
     </div>
     <Housekeeping can_reopen={true}/>
   </main>

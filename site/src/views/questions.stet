@@ -4,10 +4,9 @@ import locale
 import ../rules/answers { Proposal, Stance }
 import ../rules/draft { Draft }
 import ../rules/party { Job, Party }
-import ../session { money }
 import ./choice { Choice }
 import ./pictures { JobIcon, PictureIcon }
-import ./wording { hours, distance_from }
+import ./wording { distance_from, hours, money }
 
 pub view Wishes(party: Party, edit draft: Draft) {
   <ul class="questions bare">

@@ -3,11 +3,12 @@ import icons { Icon }
 import locale
 import time { Date }
 import ../rules/answers { Concession, Stance }
-import ../session { Guest, money }
+import ../session/changes
+import ../session/screen { Guest }
 import ./choice { Choice }
 import ./frame { PrivateFrame, Title }
 import ./unsaved { UnsavedWork, may_leave }
-import ./wording { hours }
+import ./wording { hours, money }
 
 type Favor = money | hours | date(Date)
 
@@ -42,13 +43,13 @@ pub view Request(guest: Guest, asked: Concession) {
 
   fn seal() {
     @has_tried = true
-    if @is_complete { session.reply(guest, granted(asked, @replies)) }
+    if @is_complete { changes.save(:reply(guest, granted(asked, @replies))) }
   }
 
   action leave() {
     skip if running
 
-    if await may_leave(@is_touched) { session.show_shared() }
+    if await may_leave(@is_touched) { screen.show(:shared) }
   }
 
   if @is_touched { <UnsavedWork/> }

@@ -3,7 +3,8 @@ import icons { Icon }
 import ../rules/gathering { Ledger, Standing }
 import ../rules/party { Party }
 import ../rules/results { Announcement }
-import ../session
+import ../session/changes
+import ../session/outcome
 import ./announcement { Summary }
 import ./bill_list { Bills, may_unseal }
 import ./frame { Title }
@@ -24,7 +25,7 @@ pub view SettleUp(party: Party, plan: Announcement, ledger: Ledger) {
     </div>
     <Keepsakes party={party} plan={plan} ledger={ledger}/>
     <div class="buttons">
-      <button class="ghost" on.click={session.show_plan()}>
+      <button class="ghost" on.click={outcome.show_plan()}>
         <Icon name={icons.arrow_left}/>"Back to the plan"
       </button>
       if ledger.standing is :paying(_, _) {
@@ -40,7 +41,7 @@ pub view SettleUp(party: Party, plan: Announcement, ledger: Ledger) {
 action go_round_again(seen: Ledger) {
   skip if running
 
-  if await may_unseal(seen) { session.go_round_again(seen) }
+  if await may_unseal(seen) { changes.save(:go_round_again(seen)) }
 }
 
 view Turns(names: [Text], standing: Standing) {

@@ -6,7 +6,10 @@ import ../rules/ideas { usual_ideas }
 import ../rules/party {
   Currency, Money, Party, max_dates, max_siblings, min_siblings, saturdays_around,
 }
-import ../session
+import ../session/asking { ask }
+import ../session/changes
+import ../session/family
+import ../session/screen
 import ./calendar { likely_anniversary, today }
 import ./frame { Title }
 import ./idea_list { Ideas }
@@ -24,7 +27,7 @@ fn blank_party() -> Party {
 }
 
 pub view Setup() {
-  var untouched = session.party else blank_party()
+  var untouched = family.party else blank_party()
   var draft = @untouched
   var anniversary: Date? = @draft.anniversary
   var hourly_rate: Money? = @draft.hourly_rate
@@ -54,14 +57,14 @@ pub view Setup() {
     @has_tried = true
     if @problem is none and @hourly_rate is some(rate) {
       party = Party { ..@draft.tidied(), hourly_rate: rate }
-      if await may_erase_answers(session.losing_answers(party)) { session.begin(party) }
+      if await may_erase_answers(family.losing_answers(party)) { changes.save(:set_up(party)) }
     }
   }
 
   action leave() {
     skip if running
 
-    if await may_leave(@is_touched) { session.show_shared() }
+    if await may_leave(@is_touched) { screen.show(:shared) }
   }
 
   if @is_touched { <UnsavedWork/> }
@@ -105,11 +108,11 @@ pub view Setup() {
     </form>
     <Ideas ideas={edit @draft.ideas} currency={@draft.currency}/>
     if @has_tried and @problem is some(text) { <p class="problem" role="alert">{text}</p> }
-    if session.is_example {
+    if family.is_example {
       <p class="hint reopens">
         "With other names, this becomes your own family, and the made-up answers are erased."
       </p>
-    } else if session.party is not none {
+    } else if family.party is not none {
       <p class="hint reopens">
         "Saving reopens everybody’s envelope. Your answers are kept, for you to look over and seal again."
       </p>
@@ -117,7 +120,7 @@ pub view Setup() {
     <div class="buttons">
       <button class="large ghost" on.click={leave()}>"Cancel"</button>
       <button class="large primary" form="setup">
-        if session.party is none { "Start passing it around" } else { "Save and reopen" }
+        if family.party is none { "Start passing it around" } else { "Save and reopen" }
       </button>
     </div>
   </main>
@@ -125,7 +128,7 @@ pub view Setup() {
 
 fn may_erase_answers(names: [Text]) -> Bool {
   names.is_empty()
-    or await session.ask(
+    or await ask(
       "Erase the answers of {names.join(" and ")}?",
       "Answers are kept by name, so anybody whose name is changed has to choose a word and answer again.",
       accept: "Erase",

@@ -1,6 +1,6 @@
 // The shares of a total, or word that they have to stay in the envelopes.
 import icons { Icon }
-import ../session { money }
+import ./wording { money }
 
 pub view Shares(names: [Text], shares: List<Int>?, total: Int, noun: Str) {
   if shares is some(shown) {

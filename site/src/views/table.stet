@@ -1,6 +1,10 @@
 // The shared screen between turns, with an envelope for each sibling.
 import ../rules/party { Party }
-import ../session
+import ../session/asking { ask }
+import ../session/changes
+import ../session/family
+import ../session/outcome
+import ../session/screen
 import ./frame { Title }
 import ./new_words { NewWords }
 import ./ornaments { EnvelopeArt }
@@ -68,7 +72,7 @@ pub view Curtain(party: Party) {
       for seat, name in party.siblings key seat { <EnvelopeArt name={name} is_sealed={true}/> }
     </div>
     <div class="buttons">
-      <button class="large primary" on.click={session.lift_curtain()}>"We’re all here"</button>
+      <button class="large primary" on.click={outcome.lift_curtain()}>"We’re all here"</button>
     </div>
   </main>
 }
@@ -83,7 +87,7 @@ pub view Envelopes(
   <ul class="envelopes bare">
     for seat, name in names key seat {
       <li>
-        <button class="plain" on.click={session.hand_to(seat, name)}>
+        <button class="plain" on.click={screen.show(:private(:handover(seat, name)))}>
           <EnvelopeArt name={name} is_sealed={has_wax and are_done[seat]}/>
           <strong>{name}</strong>
           <small class.waiting={not are_done[seat]}>
@@ -100,7 +104,7 @@ pub view Housekeeping(can_reopen: Bool = false) {
     if can_reopen {
       <button class="ghost small" on.click={ask_to_reopen()}>"Reopen the questions"</button>
     }
-    <button class="ghost small" on.click={session.show_setup()}>"Change the setup"</button>
+    <button class="ghost small" on.click={screen.show(:setup)}>"Change the setup"</button>
     <button class="ghost small" on.click={ask_to_erase()}>"Erase everything"</button>
   </div>
 }
@@ -109,8 +113,8 @@ action ask_to_reopen() {
   skip if running
 
   detail = "Each of you will look over your answers and seal them again, and the result may change."
-  if await session.ask("Reopen the questions?", detail, accept: "Reopen") {
-    session.begin(session.party else return)
+  if await ask("Reopen the questions?", detail, accept: "Reopen") {
+    changes.save(:set_up(family.party else return))
   }
 }
 
@@ -118,7 +122,7 @@ action ask_to_erase() {
   skip if running
 
   detail = "The setup, everybody’s answers and any plan or bills will be gone from this device."
-  if await session.ask("Erase everything?", detail, accept: "Erase", is_destructive: true) {
-    session.erase()
+  if await ask("Erase everything?", detail, accept: "Erase", is_destructive: true) {
+    changes.save(:erase)
   }
 }

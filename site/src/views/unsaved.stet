@@ -1,7 +1,7 @@
 // Keeps a slip of the hand from throwing away what's been entered in a form.
 import notices
 import router
-import ../session
+import ../session/asking { ask }
 
 const question = "Leave without saving?"
 
@@ -14,7 +14,7 @@ pub view UnsavedWork() {
 pub fn may_leave(is_touched: Bool) -> Bool {
   if not is_touched { return true }
   detail = "What you’ve entered here will be lost."
-  await session.ask(question, detail, accept: "Discard and leave", decline: "Stay")
+  await ask(question, detail, accept: "Discard and leave", decline: "Stay")
 }
 
 // When a field goes with text that isn't a number, such as "2012.50", Stet quotes it in a notice.

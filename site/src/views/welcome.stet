@@ -1,6 +1,7 @@
 // The first screen, which says what the page is for.
 import icons { Icon }
-import ../session
+import ../session/changes
+import ../session/screen
 import ./calendar { likely_anniversary }
 import ./ornaments { EnvelopeArt, Wreath }
 
@@ -15,8 +16,8 @@ pub view Welcome() {
           "answer in private, and get one plan that fits every one of you."
         </p>
         <div class="buttons">
-          <button class="large primary" on.click={session.show_setup()}>"Plan ours"</button>
-          <button class="large ghost" on.click={session.begin_example(likely_anniversary())}>
+          <button class="large primary" on.click={screen.show(:setup)}>"Plan ours"</button>
+          <button class="large ghost" on.click={changes.save(:begin_example(likely_anniversary()))}>
             "Try an example family"
           </button>
         </div>

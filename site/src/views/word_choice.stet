@@ -1,6 +1,8 @@
 // Where a sibling chooses the secret word that guards their envelope.
 import unicode
-import ../session
+import ../rules/seat { lock_for }
+import ../session/changes
+import ../session/screen
 import ./frame { PrivateFrame, Title }
 import ./unsaved { UnsavedWork, may_leave }
 
@@ -11,13 +13,13 @@ pub view WordChoice(seat: Int, name: Str) {
 
   fn choose() {
     @has_tried = true
-    if not @is_blank { session.choose_word(seat, @word) }
+    if not @is_blank { changes.save(:choose_word(seat, lock_for(@word))) }
   }
 
   action leave() {
     skip if running
 
-    if await may_leave(not @is_blank) { session.show_shared() }
+    if await may_leave(not @is_blank) { screen.show(:shared) }
   }
 
   if not @is_blank { <UnsavedWork/> }

@@ -4,10 +4,14 @@ import time { Date }
 import ../rules/bills { Bill }
 import ../rules/party { Currency, Party }
 import ../rules/roster { Worker }
+import ../session/family
 
 pub fn amount_in(currency: Currency, amount: Int) -> Text {
   locale.money(amount, currency.code, decimals: 0)
 }
+
+// An amount in the saved family's currency.
+pub fn money(amount: Int) -> Text { amount_in(family.party?.currency else :dollars, amount) }
 
 pub fn hours(count: Int) -> Text { count.with_noun("hour", "hours") }
 

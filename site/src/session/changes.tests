@@ -1,15 +1,16 @@
 // A tab that's frozen, or in the browser's back/forward cache, misses what other tabs save.
 import json
 import test_tabs { BrowserTab, css, open_tab }
-import ./rules/helpers {
+import ../rules/helpers {
   bill, easygoing, food_and_flowers, garden_lovers, idea, lock_at, party_with, planned, usual_party,
   with_words,
 }
-import ./steps { as_saved, expect_refusal }
+import ../rules/seat { lock_for }
+import ../steps { as_saved, expect_refusal }
 
 with test_tabs
 
-type Change =
+type PlanChange =
   | new_party
   | example
   | setup
@@ -22,7 +23,7 @@ type Change =
   | leave_example
 
 // Takes a tab to just before the change, and returns the button that makes it.
-fn prepare(tab: BrowserTab, change: Change) -> Text {
+fn prepare(tab: BrowserTab, change: PlanChange) -> Text {
   if change is :new_party { return "Start passing it around" }
   if change is :example { return "Try an example family" }
   tab.click("Try an example family")
@@ -66,7 +67,7 @@ fn after(tab: BrowserTab, change: fn(edit Gathering)) -> Text {
 }
 
 test "a stale tab changes nothing of a family that it hasn't shown, and says so" {
-  change = each(Change.all)
+  change = each(PlanChange.all)
   tab = if change is :new_party { steps.fill_setup() } else { open_tab("/") }
   button = prepare(tab, change)
   expect_refusal(tab, button, as_saved(another_family()))
@@ -75,7 +76,7 @@ test "a stale tab changes nothing of a family that it hasn't shown, and says so"
 
 test "a turn that comes after another tab has closed the round is refused, and the page says so" {
   tab = open_tab("/")
-  button = prepare(tab, each(Change.answer, Change.reply))
+  button = prepare(tab, each(PlanChange.answer, PlanChange.reply))
   expect_refusal(tab, button, after(tab, gathering => example.finish_round(edit gathering)))
 }
 
