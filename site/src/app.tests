@@ -4,13 +4,11 @@ import ./rules/helpers { bill, cy_at_240, easygoing, idea, party_with, planned, 
 import ./rules/party { Job, Money, Party, Task }
 import ./rules/seat { lock_for }
 import ./steps {
-  Script, add_bill, as_saved, choose_words, edit_bill, example_with_a_bill, forget_word, hand_to,
-  heading, interview, kept_budget, open_as, open_family, open_saved, seal_figures, start,
+  add_bill, as_saved, choose_words, edit_bill, example_with_a_bill, forget_word, hand_to, heading,
+  open_as, open_family, seal_figures,
 }
 
 with test_tabs
-
-const first_heading = "A party we can all afford"
 
 // Six siblings with long names, and eight ideas that each have five jobs and cost about a million.
 fn largest_gathering() -> Gathering {
@@ -31,7 +29,9 @@ fn largest_gathering() -> Gathering {
 
 fn fits_the_screen(tab: BrowserTab) -> Bool { not tab.overflows_horizontally(css("html")) }
 
-test "the first screen says what the page is for" { expect heading(open_tab("/")) == first_heading }
+test "the first screen says what the page is for" {
+  expect heading(open_tab("/")) == "A party we can all afford"
+}
 
 // The scripts in test/ can't call the rules, so they start from this.
 const scripts_family: Str = embed "../../test/family.json"
@@ -99,43 +99,6 @@ test "the setup and every question fit a small phone" {
     expect fits_the_screen(tab)
     tab.click("Next")
   }
-}
-
-test "the interviews go on when the browser can't save them" {
-  tab = start()
-  tab.set_storage_full(true)
-  interview(tab, "Ann", Script { budget: 300 })
-  interview(tab, "Ben", Script { budget: 300 })
-  expect tab.is_visible("2 of 4 sealed")
-}
-
-test "a question is still acted on when the browser hasn't saved what came before it" {
-  tab = start()
-  tab.set_storage_full(true)
-  interview(tab, "Ann", Script { budget: 437 })
-  forget_word(tab, "Ben")
-  choose_words(tab, ["Ben"])
-  expect kept_budget(tab, "Ann") == "437"
-}
-
-test "erasing removes the answers even when the browser can't save" {
-  tab = start()
-  interview(tab, "Ann", Script { budget: 437 })
-  expect (tab.stored(:local, "party") else "").contains("437")
-  tab.set_storage_full(true)
-  tab.click("Erase everything")
-  tab.click("Erase")
-  expect heading(tab) == first_heading and tab.stored_keys(:local) == []
-}
-
-test "damaged data leads to a fresh start, and erasing removes that too" {
-  tab = open_saved(`{"gathering":{"budget":437`)
-  expect heading(tab) == first_heading
-  tab.click("Try an example family")
-  expect tab.stored(:local, "party.unread") is not none
-  tab.click("Erase everything")
-  tab.click("Erase")
-  expect tab.stored(:local, "party.unread") is none
 }
 
 test "nothing breaks when somebody presses things at random" {

@@ -120,3 +120,18 @@ pub fn planned(answers: [Answers], bills: [Bill] = []) -> Gathering {
 pub fn food_and_flowers() -> List<Bill> {
   [bill("Food", 640, payer: "Ann"), bill("Flowers", 400, payer: "Di")]
 }
+
+pub fn seal_as_they_stand(edit gathering: Gathering) {
+  for seat in 0..4 {
+    lock = lock_at(gathering, seat)
+    some(:form(form)) = gathering.open_kitty(seat, lock) else panic("the turns are open")
+    expect gathering.seal_figures(seat, lock, form.figures)
+  }
+}
+
+// The garden lovers, with two bills.
+pub fn settling(has_result: Bool) -> Gathering {
+  var gathering = planned(garden_lovers(), bills: food_and_flowers())
+  if has_result { seal_as_they_stand(edit gathering) }
+  gathering
+}

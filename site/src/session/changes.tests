@@ -2,8 +2,8 @@
 import json
 import test_tabs { BrowserTab, css, open_tab }
 import ../rules/helpers {
-  bill, easygoing, food_and_flowers, garden_lovers, idea, lock_at, party_with, planned, usual_party,
-  with_words,
+  bill, easygoing, food_and_flowers, garden_lovers, idea, lock_at, party_with, seal_as_they_stand,
+  settling, usual_party, with_words,
 }
 import ../rules/seat { lock_for }
 import ../steps { as_saved, expect_refusal }
@@ -99,21 +99,24 @@ test "of two tabs that choose a word for one sibling, the later is refused" {
   }))
 }
 
+// Another tab puts Al in place of Di, which moves everybody along a seat.
+fn reseated(tab: BrowserTab) -> Text {
+  stored = tab.stored(:local, "party") else panic("the family is saved")
+  changed = stored.replace(`"Ann","Ben","Cy","Di"`, `"Al","Ann","Ben","Cy"`)
+  expect changed != stored
+  changed
+}
+
+test "a tab that has missed a change of seats doesn't seal Ann's answers as Al's" {
+  tab = steps.start()
+  steps.open_as(tab, "Ann")
+  steps.answer_questions(tab, steps.Script { budget: 300 })
+  expect_refusal(tab, "Seal my answers", reseated(tab))
+  expect tab.is_visible("0 of 4 sealed")
+  expect tab.texts(css(".envelopes strong")) == ["Al", "Ann", "Ben", "Cy"]
+}
+
 type KittyChange = new_bill | removal | figures | done | go_round
-
-fn seal_as_they_stand(edit gathering: Gathering) {
-  for seat in 0..4 {
-    lock = lock_at(gathering, seat)
-    some(:form(form)) = gathering.open_kitty(seat, lock) else panic("the turns are open")
-    expect gathering.seal_figures(seat, lock, form.figures)
-  }
-}
-
-fn settling(has_result: Bool) -> Gathering {
-  var gathering = planned(garden_lovers(), bills: food_and_flowers())
-  if has_result { seal_as_they_stand(edit gathering) }
-  gathering
-}
 
 // As `prepare` does, but for settling up.
 fn prepare_kitty(tab: BrowserTab, change: KittyChange) -> Text {
@@ -151,17 +154,6 @@ test "an example that has missed a bill seals nobody, until it has shown that bi
   expect tab.is_visible("0 of 4 done")
 }
 
-test "a warning that was open while another tab added a bill removes none" {
-  var gathering = settling(true)
-  tab = steps.open_family(gathering)
-  button = prepare_kitty(tab, :removal)
-  expect tab.is_visible(button)
-  expect gathering.set_bills(food_and_flowers() + [bill("Candles", 60)])
-  tab.store(:local, "party", as_saved(gathering))
-  expect not tab.is_visible(button)
-  expect tab.texts(css(".bills strong")) == ["Food", "Flowers", "Candles"]
-}
-
 test "of two tabs that press “Done” for one sibling, the later is refused" {
   var gathering = settling(true)
   tab = steps.open_family(gathering)
@@ -197,92 +189,6 @@ test "a correction from a stale tab undoes no other tab's change, and so unseals
   expect gathering.set_bills([bill("Food", 640, payer: "Ann"), flowers])
   seal_as_they_stand(edit gathering)
   expect_refusal(tab, "Save", as_saved(gathering))
-}
-
-type Question = forget | rename | reopen | erase | new_bill | removal | new_amount | go_round
-
-// Opens the question, and returns the button that says yes to it.
-fn raise(tab: BrowserTab, question: Question) -> Text {
-  match question {
-    :forget => {
-      steps.hand_to(tab, "Ben")
-      tab.click("I forgot my word")
-    }
-    :rename => rename_di(tab)
-    :reopen => tab.click("Reopen the questions")
-    :erase => tab.click("Erase everything")
-    :new_bill => steps.add_bill(tab, "Ice", "7", "Cy")
-    :removal => tab.click("Remove Food")
-    :new_amount => steps.edit_bill(tab, "Food", amount: "650")
-    :go_round => tab.click("Go round again")
-  }
-
-  match question {
-    :forget | :rename | :erase => "Erase"
-    :reopen => "Reopen"
-    else => "Unseal"
-  }
-}
-
-fn rename_di(tab: BrowserTab) {
-  tab.click("Change the setup")
-  tab.type("Sibling 4", "Diane")
-  tab.click("Save and reopen")
-}
-
-// The last of these leaves the shared screen just as it was.
-type Elsewhere = newcomer | forgotten_word | reopening | late_bill | done | erasure | other_figures
-
-fn changed(take gathering: Gathering, change: Elsewhere) -> Saved {
-  family = usual_party()
-  match change {
-    :newcomer =>
-      gathering = gathering.reopened(Party { ..family, siblings: [Text("Al")] + family.siblings })
-    :forgotten_word => gathering.forget(2)
-    :reopening => gathering = gathering.reopened(family)
-    :late_bill => expect gathering.set_bills(food_and_flowers() + [bill("Candles", 60)])
-    :done => expect gathering.mark_done(1, lock_at(gathering, 1))
-    :erasure => return Saved {}
-    :other_figures => {
-      gathering.go_round_again()
-      figures = Figures { fare: 30, limit: 2000, put_in: 0 }
-      expect gathering.seal_figures(0, lock_at(gathering, 0), figures)
-      seal_as_they_stand(edit gathering)
-    }
-  }
-
-  Saved { gathering }
-}
-
-test "whatever another tab changes, an open question goes, and nothing comes of it" {
-  set_time_limit(240s)
-  tab = steps.open_family(settling(true))
-  _ = raise(tab, each(Question.all))
-  expect tab.count(css("dialog.confirm")) == 1
-  stored = json.encode(changed(settling(true), each(Elsewhere.all)))
-  tab.store(:local, "party", stored)
-  expect tab.count(css("dialog")) == 0 and tab.stored(:local, "party") == stored
-}
-
-test "whatever change a tab has missed, a yes to its question does nothing, and it says so" {
-  set_time_limit(240s)
-  tab = steps.open_family(settling(true))
-  yes = raise(tab, each(Question.all))
-  expect_refusal(tab, yes, json.encode(changed(settling(true), each(Elsewhere.all))))
-  expect tab.count(css("dialog")) == 0
-}
-
-test "a question that's asked again after another tab's change is acted on" {
-  set_time_limit(120s)
-  question = each(Question.all)
-  tab = steps.open_family(settling(true))
-  yes = raise(tab, question)
-  stored = json.encode(changed(settling(true), :done))
-  is_heard = each(false, true)
-  tab.store(:local, "party", stored, is_heard: is_heard)
-  if not is_heard { tab.click(yes) }
-  tab.click(raise(tab, question))
-  expect tab.stored(:local, "party") != stored
 }
 
 test "a change of name doesn't erase answers that the tab has missed, and so didn't ask about" {

@@ -1,7 +1,7 @@
 import test_tabs { BrowserTab, css, open_tab }
 import ../steps {
-  Script, answer_questions, choose_words, expect_refusal, forget_word, hand_to, heading, interview,
-  kept_budget, look_over, open_as, pick, problem, start,
+  Script, answer_questions, choose_words, forget_word, hand_to, heading, interview, kept_budget,
+  look_over, open_as, pick, problem, start,
 }
 
 with test_tabs
@@ -152,21 +152,4 @@ test "two tabs share one gathering" {
   expect other.is_visible("1 of 4 sealed")
   interview(other, "Ben", Script { budget: 300 })
   expect tab.is_visible("2 of 4 sealed")
-}
-
-// Another tab puts Al in place of Di, which moves everybody along a seat.
-fn reseated(tab: BrowserTab) -> Text {
-  saved = tab.stored(:local, "party") else panic("the family is saved")
-  changed = saved.replace(`"Ann","Ben","Cy","Di"`, `"Al","Ann","Ben","Cy"`)
-  expect changed != saved
-  changed
-}
-
-test "a tab that has missed a change of seats doesn't seal Ann's answers as Al's" {
-  tab = start()
-  open_as(tab, "Ann")
-  answer_questions(tab, Script { budget: 300 })
-  expect_refusal(tab, "Seal my answers", reseated(tab))
-  expect tab.is_visible("0 of 4 sealed")
-  expect tab.texts(css(".envelopes strong")) == ["Al", "Ann", "Ben", "Cy"]
 }

@@ -1,7 +1,7 @@
 // Corrects a bill's description or payer through the page, at each point in settling up.
 import test_tabs { BrowserTab, css }
-import ./rules/helpers { bill, cy_at_240, garden_lovers, planned }
-import ./steps {
+import ../rules/helpers { bill, cy_at_240, garden_lovers, planned }
+import ../steps {
   bills_shown, copied, edit_bill, final_parts, heading, open_as, open_family, press_done, problem,
   seal_figures, siblings, states, totals,
 }

@@ -1,4 +1,5 @@
-// Compares the planner with a slow, plain search, on families that are drawn at random.
+// Checks what the second round asks, and what a yes or a no then brings, against a slow, plain
+// search for the most loved celebration. The families are drawn at random.
 import random
 import ./answers { Answers, Concession, Offer, Proposal, Stance }
 import ./helpers { idea, offers_of, party_with }

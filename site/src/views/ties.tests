@@ -1,9 +1,9 @@
 // The garden party is listed at $900 and the dinner at $1,400. Help for the garden party costs $600
 // for the cooking, and $200 for the decorating.
 import test_tabs { BrowserTab, css }
-import ./rules/gathering { Gathering }
-import ./rules/helpers { make_plan, planned, torn_between_two, usual_party }
-import ./steps { heading, open_family, shares }
+import ../rules/gathering { Gathering }
+import ../rules/helpers { make_plan, planned, torn_between_two, usual_party }
+import ../steps { heading, open_family, shares }
 
 with test_tabs
 
