@@ -9,7 +9,7 @@ import ../session/asking { ask }
 import ../session/changes
 import ../session/screen
 import ./shares { Shares }
-import ./unsaved { UnsavedWork, may_leave }
+import ./unsaved { form_exit }
 import ./wording { money, paid_by }
 
 pub view Bills(party: Party, ledger: Ledger, planned_cost: Int, can_change: Bool = false) {
@@ -84,6 +84,7 @@ view Editor(party: Party, ledger: Ledger, position: Int) {
   var draft = BillDraft(party, ledger.bills.get(position))
   var problem = ""
   live is_touched = @draft != BillDraft(party, ledger.bills.get(position))
+  live exit = form_exit(@is_touched, on.leave: screen.show(:shared))
 
   fn save() {
     var changed = all_but(position, ledger.bills)
@@ -96,14 +97,7 @@ view Editor(party: Party, ledger: Ledger, position: Int) {
     change_bills(ledger, changed)
   }
 
-  action leave() {
-    skip if running
-
-    if await may_leave(@is_touched) { screen.show(:shared) }
-  }
-
-  if @is_touched { <UnsavedWork/> }
-  <dialog.Dialog class="editor" aria-label="Bill" on.close={leave()}>
+  <dialog.Dialog class="editor" aria-label="Bill" on.close={@exit.leave()}>
     <form autocomplete="off" novalidate on.submit={save()}>
       <h2>
         if position < ledger.bills.size { "Change this bill" } else { "A new bill" }

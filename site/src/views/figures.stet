@@ -6,7 +6,7 @@ import ../session/changes
 import ../session/screen { Guest }
 import ./bill_list { Bills }
 import ./frame { PrivateFrame, Title }
-import ./unsaved { UnsavedWork, may_leave }
+import ./unsaved { form_exit }
 import ./wording { money }
 
 // A phone's number pad has no minus sign, so the kitty figure is a way and an amount.
@@ -23,6 +23,7 @@ pub view FiguresTurn(party: Party, ledger: Ledger, planned_cost: Int, guest: Gue
   var entries = entries_for(form.figures)
   var problem = ""
   live is_touched = @entries != entries_for(form.figures)
+  live exit = form_exit(@is_touched, on.leave: screen.show(:shared))
 
   fn refuse(reason: Str) { @problem = reason }
 
@@ -39,14 +40,7 @@ pub view FiguresTurn(party: Party, ledger: Ledger, planned_cost: Int, guest: Gue
     changes.save(:seal_figures(guest, Figures { fare, limit, put_in }, form, ledger.bills))
   }
 
-  action leave() {
-    skip if running
-
-    if await may_leave(@is_touched) { screen.show(:shared) }
-  }
-
-  if @is_touched { <UnsavedWork/> }
-  <PrivateFrame name={guest.name} on.leave={leave()}>
+  <PrivateFrame name={guest.name} on.leave={@exit.leave()}>
     <main class="screen">
       <Title eyebrow="Settling up" heading="Are these figures right?">
         "You can come back and change them until the last turn is sealed."

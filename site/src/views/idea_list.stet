@@ -5,7 +5,7 @@ import widgets/dialog
 import ../rules/idea_draft { IdeaDraft, TaskDraft }
 import ../rules/party { Currency, Idea, Picture, max_ideas, max_tasks }
 import ./pictures { PictureIcon }
-import ./unsaved { UnsavedWork, may_leave }
+import ./unsaved { form_exit }
 import ./wording { amount_in, hours }
 
 pub view Ideas(edit ideas: List<Idea>, currency: Currency) {
@@ -65,6 +65,7 @@ view Editor(ideas: [Idea], position: Int, currency: Currency, on.save: Idea, on.
   var draft = IdeaDraft(ideas.get(position))
   var problem = ""
   live is_touched = @draft != IdeaDraft(ideas.get(position))
+  live exit = form_exit(@is_touched, on.leave: on.close())
   live others = ideas.filter(idea => idea.name != ideas.get(position)?.name)
   live places = Set.of(ideas.map(idea => idea.place)).keys()
 
@@ -77,14 +78,7 @@ view Editor(ideas: [Idea], position: Int, currency: Currency, on.save: Idea, on.
     on.save(idea)
   }
 
-  action leave() {
-    skip if running
-
-    if await may_leave(@is_touched) { await on.close() }
-  }
-
-  if @is_touched { <UnsavedWork/> }
-  <dialog.Dialog class="editor" aria-label="Celebration" on.close={leave()}>
+  <dialog.Dialog class="editor" aria-label="Celebration" on.close={@exit.leave()}>
     <form autocomplete="off" on.submit={save()}>
       <h2>
         if position < ideas.size { "Change this celebration" } else { "A new celebration" }

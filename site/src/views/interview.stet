@@ -8,7 +8,7 @@ import ../session/screen { Guest }
 import ./frame { PrivateFrame, Title }
 import ./new_words { NewWords }
 import ./questions
-import ./unsaved { UnsavedWork, may_leave }
+import ./unsaved { form_exit }
 import ./wording
 
 pub view Interview(party: Party, guest: Guest, earlier: Answers?) {
@@ -16,6 +16,7 @@ pub view Interview(party: Party, guest: Guest, earlier: Answers?) {
   var step = Step.wishes
   var has_tried = false
   live is_touched = @draft != Draft(party, earlier)
+  live exit = form_exit(@is_touched, on.leave: screen.show(:shared))
   live problem = @draft.problem(party, @step)
 
   fn go(by: Int) {
@@ -30,14 +31,7 @@ pub view Interview(party: Party, guest: Guest, earlier: Answers?) {
     changes.save(:answer(guest, @draft.finished() else panic("every step is answered")))
   }
 
-  action leave() {
-    skip if running
-
-    if await may_leave(@is_touched) { screen.show(:shared) }
-  }
-
-  if @is_touched { <UnsavedWork/> }
-  <PrivateFrame name={guest.name} on.leave={leave()}>
+  <PrivateFrame name={guest.name} on.leave={@exit.leave()}>
     <main class="screen">
       <Progress step={@step}/>
       // Autocomplete is off, or the browser would suggest the last sibling's figures to the next.

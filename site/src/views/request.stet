@@ -7,7 +7,7 @@ import ../session/changes
 import ../session/screen { Guest }
 import ./choice { Choice }
 import ./frame { PrivateFrame, Title }
-import ./unsaved { UnsavedWork, may_leave }
+import ./unsaved { form_exit }
 import ./wording { hours, money }
 
 type Favor = money | hours | date(Date)
@@ -39,6 +39,7 @@ pub view Request(guest: Guest, asked: Concession) {
   var replies = Map<Favor, Stance>()
   var has_tried = false
   live is_touched = @replies.size > 0
+  live exit = form_exit(@is_touched, on.leave: screen.show(:shared))
   live is_complete = favors(asked).all(favor => @replies.has(favor))
 
   fn seal() {
@@ -46,14 +47,7 @@ pub view Request(guest: Guest, asked: Concession) {
     if @is_complete { changes.save(:reply(guest, granted(asked, @replies))) }
   }
 
-  action leave() {
-    skip if running
-
-    if await may_leave(@is_touched) { screen.show(:shared) }
-  }
-
-  if @is_touched { <UnsavedWork/> }
-  <PrivateFrame name={guest.name} on.leave={leave()}>
+  <PrivateFrame name={guest.name} on.leave={@exit.leave()}>
     <main class="screen">
       if favors(asked).is_empty() {
         <Title eyebrow="Second round" heading="There’s nothing to ask of you">

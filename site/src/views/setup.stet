@@ -13,7 +13,7 @@ import ../session/screen
 import ./calendar { likely_anniversary, today }
 import ./frame { Title }
 import ./idea_list { Ideas }
-import ./unsaved { UnsavedWork, may_leave }
+import ./unsaved { form_exit }
 
 fn blank_party() -> Party {
   anniversary = likely_anniversary()
@@ -33,6 +33,7 @@ pub view Setup() {
   var hourly_rate: Money? = @draft.hourly_rate
   var has_tried = false
   live is_touched = @draft != @untouched or @hourly_rate != @untouched.hourly_rate
+  live exit = form_exit(@is_touched, on.leave: screen.show(:shared))
   live problem = if @anniversary is none {
     some(Text("Give the date of the anniversary."))
   } else if @hourly_rate is none {
@@ -61,13 +62,6 @@ pub view Setup() {
     }
   }
 
-  action leave() {
-    skip if running
-
-    if await may_leave(@is_touched) { screen.show(:shared) }
-  }
-
-  if @is_touched { <UnsavedWork/> }
   <main class="screen">
     <Title eyebrow="Do this part together" heading="What’s on the table?">
       "Nothing here is private, and nothing commits you. Leave in the ideas that seem too grand."
@@ -118,7 +112,7 @@ pub view Setup() {
       </p>
     }
     <div class="buttons">
-      <button class="large ghost" on.click={leave()}>"Cancel"</button>
+      <button class="large ghost" on.click={@exit.leave()}>"Cancel"</button>
       <button class="large primary" form="setup">
         if family.party is none { "Start passing it around" } else { "Save and reopen" }
       </button>

@@ -5,16 +5,23 @@ import ../session/asking { ask }
 
 const question = "Leave without saving?"
 
-// While this is drawn, the browser asks before it reloads, closes or leaves the page.
-pub view UnsavedWork() {
-  task hold { await router.ask_before_leaving(question) }
-}
+// Every form has one of these, and calls its `leave` for its own way out. While the form is
+// touched, that asks first, and so does the browser before it reloads, closes or leaves the page.
+pub helper form_exit(is_touched: Bool, on.leave) {
+  task ask_in_the_browser {
+    run while is_touched
 
-// For the page's own ways out of a form.
-pub fn may_leave(is_touched: Bool) -> Bool {
-  if not is_touched { return true }
-  detail = "What you’ve entered here will be lost."
-  await ask(question, detail, accept: "Discard and leave", decline: "Stay")
+    await router.ask_before_leaving(question)
+  }
+
+  pub action leave() {
+    skip if running
+
+    detail = "What you’ve entered here will be lost."
+    if not is_touched or await ask(question, detail, accept: "Discard and leave", decline: "Stay") {
+      await on.leave()
+    }
+  }
 }
 
 // When a field goes with text that isn't a number, such as "2012.50", Stet quotes it in a notice.

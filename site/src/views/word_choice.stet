@@ -4,26 +4,20 @@ import ../rules/seat { lock_for }
 import ../session/changes
 import ../session/screen
 import ./frame { PrivateFrame, Title }
-import ./unsaved { UnsavedWork, may_leave }
+import ./unsaved { form_exit }
 
 pub view WordChoice(seat: Int, name: Str) {
   var word = ""
   var has_tried = false
   live is_blank = unicode.trim(@word).is_empty()
+  live exit = form_exit(not @is_blank, on.leave: screen.show(:shared))
 
   fn choose() {
     @has_tried = true
     if not @is_blank { changes.save(:choose_word(seat, lock_for(@word))) }
   }
 
-  action leave() {
-    skip if running
-
-    if await may_leave(not @is_blank) { screen.show(:shared) }
-  }
-
-  if not @is_blank { <UnsavedWork/> }
-  <PrivateFrame name={name} on.leave={leave()}>
+  <PrivateFrame name={name} on.leave={@exit.leave()}>
     <main class="screen">
       <Title eyebrow="Before the questions" heading="What will open your envelope?">
         "You’ll need this word for every turn. Pick one that your siblings wouldn’t guess."
