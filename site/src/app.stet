@@ -6,6 +6,7 @@ import ./session/family
 import ./session/outcome
 import ./session/screen { Guest, Private }
 import ./views/announcement { PlanScreen }
+import ./views/curtain { Curtain }
 import ./views/example_bar { ExampleBar }
 import ./views/figures { FiguresTurn }
 import ./views/final_letter { FinalLetter }
@@ -15,9 +16,9 @@ import ./views/interview { Interview }
 import ./views/letter { Letter }
 import ./views/no_plan { NoPlan }
 import ./views/request { Request }
+import ./views/rounds { ChoosingWords, FirstRound, SecondRound }
 import ./views/settle_up { SettleUp }
 import ./views/setup { Setup }
-import ./views/table { ChoosingWords, Curtain, FirstRound, SecondRound }
 import ./views/unsaved { NoQuotes }
 import ./views/welcome { Welcome }
 import ./views/word_choice { WordChoice }

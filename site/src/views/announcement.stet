@@ -8,11 +8,12 @@ import ../rules/roster { Duty }
 import ../session/family
 import ../session/outcome
 import ./bill_list { Bills }
+import ./envelopes { Envelopes }
+import ./housekeeping { Housekeeping }
 import ./keepsakes { Keepsakes }
 import ./ornaments { Confetti, Wreath }
 import ./pictures { JobIcon, PictureIcon }
 import ./shares { Shares }
-import ./table { Envelopes, Housekeeping }
 import ./wording { hours, money, worker_name }
 
 pub view PlanScreen(party: Party, plan: Announcement, ledger: Ledger) {
@@ -29,6 +30,7 @@ pub view PlanScreen(party: Party, plan: Announcement, ledger: Ledger) {
         names={party.siblings}
         are_done={party.siblings.map(_ => true)}
         when_done="Open in private"
+        tallied_as={none}
       />
     </section>
     <section class="title on-screen">

@@ -1,8 +1,8 @@
 // What the shared screen says when nothing fits.
 import ../session/screen
 import ./frame { Title }
+import ./housekeeping { Housekeeping }
 import ./ornaments { Wreath }
-import ./table { Housekeeping }
 
 pub view NoPlan(has_a_date: Bool) {
   <main class="screen">

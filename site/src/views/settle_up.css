@@ -1,5 +1,4 @@
 .receipt { width: min(100%, 40rem); margin-inline: auto }
-.tally { color: var(--soft-ink); text-align: center }
 .on-screen { display: contents }
 .on-paper { display: none }
 

@@ -7,9 +7,10 @@ import ../session/changes
 import ../session/outcome
 import ./announcement { Summary }
 import ./bill_list { Bills, may_unseal }
+import ./envelopes { Envelopes }
 import ./frame { Title }
+import ./housekeeping { Housekeeping }
 import ./keepsakes { Keepsakes }
-import ./table { Envelopes, Housekeeping }
 
 pub view SettleUp(party: Party, plan: Announcement, ledger: Ledger) {
   <main class="screen">
@@ -46,14 +47,14 @@ action go_round_again(seen: Ledger) {
 
 view Turns(names: [Text], standing: Standing) {
   match standing {
-    :sealing(have_sealed, _) => {
-      <Envelopes names={names} are_done={have_sealed}/>
-      <p class="tally" role="status">"{have_sealed.count(it => it)} of {names.size} sealed"</p>
-    }
-    :paying(are_done, _) => {
-      <Envelopes names={names} are_done={are_done} when_done="Done" when_waiting="Open yours"/>
-      <p class="tally" role="status">"{are_done.count(it => it)} of {names.size} done"</p>
-    }
+    :sealing(have_sealed, _) => <Envelopes names={names} are_done={have_sealed}/>
+    :paying(are_done, _) => <Envelopes
+      names={names}
+      are_done={are_done}
+      when_done="Done"
+      when_waiting="Open yours"
+      tallied_as="done"
+    />
     :no_bills | :needs_payer => ""
   }
 }

@@ -17,17 +17,9 @@
 small { padding: 0.2rem 0.8rem; border-radius: 1rem; color: var(--soft-ink); font-size: 0.85rem }
 small.waiting { background: var(--wine); color: #fff }
 strong { margin-top: 0.4rem; font: 1.45rem / 1.2 var(--font-heading) }
-.pile { display: flex; justify-content: center; padding-bottom: 1.5rem }
-.pile > :global(*) { max-width: 11rem; margin-inline: -0.5rem; rotate: -6deg }
-.pile > :global(:nth-child(even)) { rotate: 5deg; translate: 0 0.75rem }
 .tally { color: var(--soft-ink); text-align: center }
-.housekeeping button { color: var(--soft-ink) }
 
 @media (width < 40rem) {
   .envelopes { row-gap: 0 }
   .envelopes li { width: min(8.5rem, 50% - 0.75rem) }
-}
-
-@media print {
-  .housekeeping { display: none }
 }

@@ -1,0 +1,5 @@
+.housekeeping button { color: var(--soft-ink) }
+
+@media print {
+  .housekeeping { display: none }
+}
