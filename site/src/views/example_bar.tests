@@ -17,6 +17,7 @@ fn look_in(tab: BrowserTab, name: Str) {
 }
 
 // After their fares to the lake they have $740, $300, $250 and $630, which is $80 short.
+// README.md walks through this example, and the bill of $1,900 below.
 test "the example goes through both rounds to a plan" {
   tab = open_example()
   expect tab.is_visible("3 of 4 sealed")
@@ -24,6 +25,10 @@ test "the example goes through both rounds to a plan" {
   tab.click("Have the rest say yes")
   tab.click("We’re all here")
   expect heading(tab) == "Weekend at a lake house"
+  expect tab.texts(css(".total span")) == ["To share", "$2,000"]
+  expect tab.has_text(css(".when"), "Saturday")
+  expect tab.texts(css(".jobs .words span"))
+    == ["Making the bookings", "Cooking", "Baking the cake", "Making the slideshow", "Cleaning up"]
   expect tab.texts(css(".jobs strong")) == ["Dev", "Josie", "Josie", "Cara", "Theo"]
   for (name, share) in [("Cara", 760), ("Dev", 320), ("Josie", 270), ("Theo", 650)] {
     look_in(tab, name)
