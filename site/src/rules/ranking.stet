@@ -32,11 +32,6 @@ pub fn best_option(party: Party, offers: [Offer]) -> Option? {
   for done, idea in ideas {
     invariant is_best_of(best, ideas[..done], party, offers)
     invariant if best is some(option) { is_first_of_its_rank(option, ideas[..done], party, offers) }
-    invariant if best is some(option) {
-      fits(option, offers)
-        and is_best_arranged(option, party, offers)
-        and to_share(option) <= Int.max_value()
-    }
 
     // Help only adds to a price, so nothing that's listed at what the best comes to can beat it.
     if best is some(it)

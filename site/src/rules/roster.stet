@@ -105,8 +105,10 @@ pub fn workable_rosters(tasks: [Task], offers: [Offer]) -> List<List<Duty>> {
 
   var rosters: List<List<Duty>> = [[]]
   for done in 0..tasks.size {
-    // The list has just the workable rosters for the tasks so far.
+    // The list has only workable rosters for the tasks so far.
     invariant every roster in rosters { is_workable(roster, tasks[..done], offers) }
+
+    // And it has all of them.
     invariant every roster: List<Duty> {
       if is_workable(roster, tasks[..done], offers) { rosters.has(roster) }
     }

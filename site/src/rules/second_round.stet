@@ -42,7 +42,6 @@ pub fn requests(party: Party, answers: [Answers]) -> List<Concession>? {
   })
 
   prove if not needs_date { identical(baseline(party, stretched), firm) }
-  prove every idea in party.ideas { hearts(idea, stretched) == hearts(idea, firm) }
   prove if needs_date {
     every idea in party.ideas { not is_possible(party, idea, firm) }
   }

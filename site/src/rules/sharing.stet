@@ -1,5 +1,5 @@
 // Shares out a cost, and says when the shares may be shown. The plan and the real bills both go by
-// these rules, and differ only in whose `Means` they pass. The lists are by seat.
+// these rules, and differ only in the `Means` that they pass. The lists are by seat.
 import json { Json }
 import ./answers { Offer, all_agree }
 import ./options { Option }

@@ -31,6 +31,7 @@ pub proof fn envelopes_match_the_board(
   }
 
   if gathering.stage() is :planned(made) {
+    // Each envelope has its share of the one plan, so together they have all of its shares.
     prove every seat, envelope in envelopes { envelope.share == made.shares[seat] }
     prove made.shares == envelopes.map(envelope => envelope.share)
   }
