@@ -65,9 +65,10 @@ fn is_out_of_date(change: Change, shown: Saved, stored: Saved) -> Bool {
     :answer(_, _) => gathering.new_words != shown.gathering?.new_words
     :set_bills(_, seen) | :go_round_again(seen) | :skip_kitty_round(seen) =>
       gathering.ledger() != seen
-    :seal_figures(guest, _, seen, seen_bills) => gathering.open_kitty(guest.seat, guest.lock)
-        != :form(seen)
-      or gathering.ledger().bills != seen_bills
+    :seal_figures(guest, _, seen, seen_bills) => {
+      turn = gathering.open_kitty(guest.seat, guest.lock)
+      turn != :form(seen) or gathering.ledger().bills != seen_bills
+    }
     :mark_done(guest, seen) => gathering.open_kitty(guest.seat, guest.lock) != :statement(seen)
     :begin_example(_) | :erase | :choose_word(_, _) | :forget(_) | :reply(_, _) | :skip_round =>
       false
